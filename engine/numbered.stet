@@ -1,0 +1,100 @@
+// A grammar whose symbols are numbers, with what can be worked out from its rules alone.
+//
+// Symbols below `token_count` are tokens, and the rest are names. The user's rules keep their
+// indexes, and are followed by the goal rule, `goal -> start end_token`.
+
+import graph { Graph }
+import ./precedence { Rank }
+
+pub const end_token = 0
+
+// Stands for every kind that the grammar doesn't mention. No rule has it, so it's never shifted.
+pub const unknown_token = 1
+
+pub const first_kind = 2
+
+pub data Production { name: Int, symbols: List<Int>, level: Int? = none }
+
+// A name's shortest sentence: its size, and the rule that it begins with. Sizes can be exponential
+// in the number of rules, so the largest Int stands for any size that doesn't fit.
+pub data Shortest { size: Int, rule: Int }
+
+pub type Numbered {
+  // These two are indexed by token and by rule.
+  pub readonly ranks: List<Rank?>,
+  pub readonly rules: List<Production>,
+  // These two are indexed by symbol. A rule that can never be finished isn't an alternative.
+  pub readonly alternatives: List<List<Int>>,
+  pub readonly shortest: List<Shortest?>,
+}
+
+pub fn Numbered.new(
+  take ranks: List<Rank?>,
+  name_count: Size,
+  take rules: List<Production>,
+  start: Int,
+) -> Numbered {
+  token_count = ranks.size
+  goal = token_count + name_count
+  rules.push(Production { name: goal, symbols: [start, end_token] })
+
+  shortest = shortest_sentences(rules, token_count, goal + 1)
+  var alternatives = List.filled(goal + 1, List<Int>())
+  for index, rule in rules {
+    if rule.symbols.all(symbol => symbol < token_count or shortest[symbol] is not none) {
+      alternatives[rule.name].push(index)
+    }
+  }
+
+  Numbered { ranks, rules, alternatives, shortest }
+}
+
+pub fn Numbered.token_count(self) -> Size { @ranks.size }
+pub fn Numbered.symbol_count(self) -> Size { @alternatives.size }
+pub fn Numbered.goal_rule(self) -> Int { @rules.size - 1 }
+pub fn Numbered.is_token(self, symbol: Int) -> Bool { symbol < @ranks.size }
+
+// Says for each rule whether some sentence uses it.
+pub fn Numbered.used_rules(self) -> List<Bool> {
+  mentions = Graph.of(@alternatives, (edit edges, rules) => {
+    for rule in rules { edges.add_all(@rules[rule].symbols) }
+  })
+
+  var is_used = List.filled(@rules.size, false)
+  for name in mentions.reachable([@rules[@goal_rule()].name]) {
+    for rule in @alternatives[name] { is_used[rule] = true }
+  }
+
+  is_used
+}
+
+// This is Knuth's extension of Dijkstra's algorithm. A name is settled by a rule whose names were
+// all settled earlier, so following the chosen rules always comes to an end.
+fn shortest_sentences(
+  rules: [Production],
+  token_count: Size,
+  symbol_count: Size,
+) -> List<Shortest?> {
+  var mentioned_in = List.filled(symbol_count, List<Int>())
+  var sizes = rules.map(rule => Int(rule.symbols.count(symbol => symbol < token_count)))
+  var unsettled = List<Int>(), ready = Heap<(Int, Int)>()
+  for index, rule in rules {
+    for symbol in rule.symbols { mentioned_in[symbol].push(index) }
+    unsettled.push(rule.symbols.size - sizes[index])
+    if unsettled[index] == 0 { ready.push((sizes[index], index), (a, b) => a < b) }
+  }
+
+  var shortest = List<Shortest?>.filled(symbol_count, none)
+  while ready.pop((a, b) => a < b) is some((size, rule)) {
+    name = rules[rule].name
+    if shortest[name] is not none { continue }
+    shortest[name] = Shortest { size, rule }
+    for user in mentioned_in[name] {
+      sizes[user] = sizes[user].saturating_add(size)
+      unsettled[user] -= 1
+      if unsettled[user] == 0 { ready.push((sizes[user], user), (a, b) => a < b) }
+    }
+  }
+
+  shortest
+}

@@ -1,0 +1,135 @@
+// Grammars as the user writes them, and their translation into numbers.
+
+part of lrparse
+
+// One of the user's token kinds, or the name of one or more rules.
+pub type Symbol<Kind> = token(Kind) | rule(Text)
+
+// Says that `symbols`, in that order, make a `name`. Rules with the same name are alternatives.
+// The label is passed to the parser's action, and rules may share one.
+pub data Rule<Kind, Label> { name: Text, symbols: List<Symbol<Kind>>, label: Label }
+
+pub fn Rule.new(
+  take name: Text,
+  take symbols: List<Symbol<Kind>>,
+  take label: Label,
+) -> Rule<Kind, Label> {
+  Rule { name, symbols, label }
+}
+
+// How `a - b - c` groups: `:left`, `:right`, or `:nonassociative` to make it a syntax error.
+pub type Associativity = precedence.Associativity
+
+// Tokens that bind equally tightly. A rule has the level of its last token, unless some level
+// lists its label, as a unary minus needs.
+pub data Level<Kind, Label> {
+  associativity: Associativity,
+  tokens: List<Kind> = [],
+  labels: List<Label> = [],
+}
+
+// `start` names the rules that a whole input has to match. `precedence` goes from the loosest
+// level to the tightest. Wherever a rule is given by a number, that's its index in `rules`.
+pub data Grammar<Kind, Label> {
+  start: Text,
+  rules: List<Rule<Kind, Label>>,
+  precedence: List<Level<Kind, Label>> = [],
+}
+
+pub type GrammarError =
+  // No rule has this name.
+  | undefined(Text)
+  // The levels at these two indexes list the same token or label.
+  | ranked_twice(Int, Int)
+
+GrammarError is Shown {
+  fn text(self) -> Text {
+    match self {
+      :undefined(name) => "no rule is named {name}"
+      :ranked_twice(a, b) => "precedence levels {a} and {b} list the same token or label"
+    }
+  }
+}
+
+// Returns the rules that no sentence can use, because they can't be reached from the start or can
+// never be finished. They're left out of the tables, and cause no conflicts.
+pub fn Grammar.unused_rules<Kind: Key + Copy + Owned, Label: Equal>(self) -> List<Int>
+    fails GrammarError {
+  (_, rules) = number(self)
+  var unused = List<Int>()
+  for rule, is_used in rules.used_rules()[..@rules.size] {
+    if not is_used { unused.push(rule) }
+  }
+
+  unused
+}
+
+// The numbers that the engine knows a grammar's symbols by. Tokens come first, and then names.
+type Alphabet<Kind: Key + Copy + Owned> { tokens: Map<Kind, Int>, names: Map<Text, Int> }
+
+fn Alphabet.of<Kind: Key + Copy + Owned, Label>(rules: [Rule<Kind, Label>]) -> Alphabet<Kind> {
+  var tokens = Map<Kind, Int>(), names = Map<Text, Int>()
+  for rule in rules {
+    for symbol in rule.symbols {
+      if symbol is :token(kind) and not tokens.has(kind) {
+        tokens[kind] = numbered.first_kind + tokens.size
+      }
+    }
+  }
+
+  for rule in rules {
+    if not names.has(rule.name) {
+      names[rule.name] = numbered.first_kind + tokens.size + names.size
+    }
+  }
+
+  Alphabet { tokens, names }
+}
+
+fn Alphabet.token_number(self, kind: Kind) -> Int { @tokens.get(kind) else numbered.unknown_token }
+
+fn Alphabet.name_number(self, name: Str) -> Int fails GrammarError {
+  @names.get(name) else fail :undefined(name)
+}
+
+fn number<Kind: Key + Copy + Owned, Label: Equal>(
+  grammar: Grammar<Kind, Label>,
+) -> (Alphabet<Kind>, Numbered) fails GrammarError {
+  alphabet = Alphabet<Kind>.of(grammar.rules)
+  levels = grammar.precedence
+  var ranks = List<Rank?>.filled(numbered.first_kind, none)
+  for kind, _ in alphabet.tokens {
+    level = only_level(levels, each => each.tokens.has(kind))
+    ranks.push(level.map(at => Rank { level: at, associativity: levels[at].associativity }))
+  }
+
+  var productions = List<Production>()
+  for rule in grammar.rules {
+    symbols = rule.symbols.map(symbol => match symbol {
+      :token(kind) => alphabet.token_number(kind)
+      :rule(name) => alphabet.name_number(name)
+    })
+
+    var level = only_level(levels, each => each.labels.has(rule.label))
+    if level is none
+        and rule.symbols.last_where(symbol => symbol is :token(_)) is some(:token(last)) {
+      level = only_level(levels, each => each.tokens.has(last))
+    }
+
+    productions.push(Production { name: alphabet.name_number(rule.name), symbols, level })
+  }
+
+  start = alphabet.name_number(grammar.start)
+  rules = Numbered.new(ranks, alphabet.names.size, productions, start)
+  (alphabet, rules)
+}
+
+fn only_level<Kind, Label>(
+  levels: [Level<Kind, Label>],
+  lists_it: fn(Level<Kind, Label>) -> Bool,
+) -> Int? fails GrammarError {
+  first = try levels.find_where(lists_it)
+  last = try levels.find_last_where(lists_it)
+  if first != last { fail :ranked_twice(first, last) }
+  first
+}

@@ -54,6 +54,20 @@ pub fn Numbered.symbol_count(self) -> Size { @alternatives.size }
 pub fn Numbered.goal_rule(self) -> Int { @rules.size - 1 }
 pub fn Numbered.is_token(self, symbol: Int) -> Bool { symbol < @ranks.size }
 
+pub fn Numbered.can_be_empty(self, symbol: Int) -> Bool { @shortest[symbol]?.size == 0 }
+
+pub fn Numbered.can_all_be_empty(self, symbols: [Int]) -> Bool {
+  symbols.all(symbol => @can_be_empty(symbol))
+}
+
+// Returns the symbols that can come first, since all those before them can be empty.
+pub fn Numbered.leading(self, symbols: [Int]) -> [Int] {
+  from symbols
+
+  solid = symbols.find_where(symbol => not @can_be_empty(symbol)) else return symbols
+  symbols[..solid + 1]
+}
+
 // Says for each rule whether some sentence uses it.
 pub fn Numbered.used_rules(self) -> List<Bool> {
   mentions = Graph.of(@alternatives, (edit edges, rules) => {

@@ -75,6 +75,8 @@ pub fn Numbered.used_rules(self) -> List<Bool> {
   })
 
   var is_used = List.filled(@rules.size, false)
+
+  // allow(slow-guard): it checks a list of one node, once.
   for name in mentions.reachable([@rules[@goal_rule()].name]) {
     for rule in @alternatives[name] { is_used[rule] = true }
   }

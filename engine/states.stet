@@ -1,0 +1,159 @@
+// An automaton that has exactly the conflicts of the canonical LR(1) one, with far fewer states.
+//
+// A token is contested in a core if it has several actions there under LALR(1) lookaheads. On any
+// other token, all of the core's LR(1) states act alike or find an error. So this runs the
+// canonical construction, but keeps only the lookaheads that can reach a contest. A grammar with
+// no contests gets one state for each core.
+
+import bitset { BitSet }
+import ./cores { Core }
+import ./numbered { Numbered }
+
+// What a core does in any of its contexts. `reduces_on` has the tokens for each of its reductions.
+pub data Outline { reduces_on: List<BitSet>, contested: List<Size> }
+
+pub data State {
+  core: Int,
+  // The state that each of the core's edges leads to.
+  targets: List<Int>,
+  // The rules that can be reduced here on each of the core's contested tokens.
+  offers: List<List<Int>>,
+}
+
+// There's an outline for each core. The parser starts in the first state.
+pub data Automaton { cores: List<Core>, outlines: List<Outline>, states: List<State> }
+
+pub fn build(grammar: Numbered) -> Automaton {
+  all_cores = cores.build(grammar)
+  lalr = lalr_lookaheads(all_cores)
+  outlines = List.filled_by(all_cores.size, at => outline(grammar, all_cores[at], lalr[at]))
+  states = split(all_cores, outlines, deciding_lookaheads(all_cores, outlines))
+  Automaton { cores: all_cores, outlines, states }
+}
+
+// Returns the lookaheads that each core's kernel items have in some context.
+fn lalr_lookaheads(all_cores: [Core]) -> List<List<BitSet>> {
+  var kernels = all_cores.map(core => List.filled(core.kernel_size, BitSet()))
+  until_stable(all_cores.size, at => {
+    lookaheads = all_cores[at].lookaheads(kernels[at])
+    var grown = List<Int>()
+    for edge in all_cores[at].edges {
+      for item, member in edge.members {
+        if grow(edit kernels[edge.target][item], lookaheads[member.source]) {
+          grown.push(edge.target)
+        }
+      }
+    }
+
+    grown
+  })
+
+  kernels
+}
+
+fn outline(grammar: Numbered, core: Core, kernel: [BitSet]) -> Outline {
+  lookaheads = core.lookaheads(kernel)
+  reduces_on = core.reductions.map(member => lookaheads[member.source])
+  var taken = BitSet(), contested = BitSet()
+  for edge in core.edges {
+    if grammar.is_token(edge.symbol) { taken.add(edge.symbol) }
+  }
+
+  for tokens in reduces_on {
+    var shared = copy tokens
+    shared.retain_all(taken)
+    contested.add_all(shared)
+    taken.add_all(tokens)
+  }
+
+  Outline { reduces_on, contested: contested.list() }
+}
+
+// Returns, for each core's kernel items, the lookaheads whose presence can change a contest there
+// or in a later core.
+fn deciding_lookaheads(all_cores: [Core], outlines: [Outline]) -> List<List<BitSet>> {
+  var kernels = all_cores.map(core => List.filled(core.kernel_size, BitSet()))
+  var predecessors = List.filled(all_cores.size, List<Int>())
+  for at, core in all_cores {
+    for edge in core.edges { predecessors[edge.target].push(at) }
+  }
+
+  until_stable(all_cores.size, at => {
+    core = all_cores[at]
+    var wanted = List.filled(core.sources.size, BitSet())
+    contested = BitSet.of(outlines[at].contested)
+    for member in core.reductions { wanted[member.source].add_all(contested) }
+    for edge in core.edges {
+      for item, member in edge.members { wanted[member.source].add_all(kernels[edge.target][item]) }
+    }
+
+    var has_grown = false
+    for index, source in core.sources {
+      // A token that's there in every context tells none of them apart.
+      wanted[index].remove_all(source.fixed)
+      for item in source.inherited {
+        if grow(edit kernels[at][item], wanted[index]) { has_grown = true }
+      }
+    }
+
+    if has_grown { predecessors[at] } else { [] }
+  })
+
+  kernels
+}
+
+fn split(all_cores: [Core], outlines: [Outline], deciding: [List<BitSet>]) -> List<State> {
+  // The goal rule's item has no lookaheads, since the end of the input is one of its symbols.
+  var waiting = Deque<(Int, List<BitSet>)>()
+  waiting.push_back((0, [BitSet()]))
+  var numbers = Map<List<u64>, Int>(), key = List<u64>(), states = List<State>()
+  while waiting.pop_front() is some((at, kernel)) {
+    core = all_cores[at]
+    lookaheads = core.lookaheads(kernel)
+    var targets = List<Int>()
+    for edge in core.edges {
+      var next = copy deciding[edge.target]
+      key.clear()
+      key.push(u64(edge.target))
+      for item, member in edge.members {
+        next[item].retain_all(lookaheads[member.source])
+        key.push(u64(next[item].key().size))
+        key.extend(next[item].key())
+      }
+
+      fresh = numbers.size + 1
+      target = numbers.get_or_insert(key, fresh)
+      if target == fresh { waiting.push_back((edge.target, next)) }
+      targets.push(target)
+    }
+
+    offers = outlines[at].contested.map(token => {
+      core.reductions
+        .filter(member => lookaheads[member.source].has(token))
+        .map(member => member.item.rule)
+    })
+
+    states.push(State { core: at, targets, offers })
+  }
+
+  states
+}
+
+// Adds `more` to a set, and says whether any of it was new.
+fn grow(edit tokens: BitSet, more: BitSet) -> Bool {
+  if tokens.has_all(more) { return false }
+  tokens.add_all(more)
+  true
+}
+
+// Calls `update` on every core, and again on those that it returns, until none is due.
+fn until_stable(core_count: Size, update: fn(Int) -> List<Int>) {
+  var due = Deque<Int>(), is_due = List.filled(core_count, true)
+  for core in 0..core_count { due.push_back(core) }
+  while due.pop_front() is some(core) {
+    is_due[core] = false
+    for other in update(core) {
+      if not replace(edit is_due[other], true) { due.push_back(other) }
+    }
+  }
+}

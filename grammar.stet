@@ -92,6 +92,17 @@ fn Alphabet.name_number(self, name: Str) -> Int fails GrammarError {
   @names.get(name) else fail :undefined(name)
 }
 
+fn Alphabet.kind(self, token: Int) -> Kind { @tokens.key_at(token - numbered.first_kind) }
+
+fn Alphabet.symbol(self, symbol: Int) -> Symbol<Kind> {
+  index = symbol - numbered.first_kind
+  if index < @tokens.size {
+    :token(@tokens.key_at(index))
+  } else {
+    :rule(@names.key_at(index - @tokens.size))
+  }
+}
+
 fn number<Kind: Key + Copy + Owned, Label: Equal>(
   grammar: Grammar<Kind, Label>,
 ) -> (Alphabet<Kind>, Numbered) fails GrammarError {

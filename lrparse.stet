@@ -2,7 +2,10 @@
 
 pub module
 
-part grammar
+part grammar, conflicts
 
+import ./engine/cores { Core }
+import ./engine/examples { Routes }
 import ./engine/numbered { Numbered, Production }
-import ./engine/precedence { Rank }
+import ./engine/precedence { Rank, Verdict }
+import ./engine/states { Automaton }

@@ -68,6 +68,28 @@ pub fn Numbered.leading(self, symbols: [Int]) -> [Int] {
   symbols[..solid + 1]
 }
 
+// Returns none for a name that has no sentence.
+pub fn Numbered.shortest_size(self, symbol: Int) -> Int? {
+  if @is_token(symbol) { 1 } else { @shortest[symbol]?.size }
+}
+
+// Returns the fewest tokens that match these symbols, which all have to have a sentence.
+pub fn Numbered.spell(self, symbols: [Int]) -> List<Int> {
+  var tokens = List<Int>(), pending = symbols.reversed()
+  while pending.pop() is some(symbol) {
+    if @is_token(symbol) {
+      tokens.push(symbol)
+      continue
+    }
+
+    // An empty sentence is skipped whole, since its derivation can be exponentially large.
+    sentence = @shortest[symbol] else panic("only names that have a sentence are spelled")
+    if sentence.size > 0 { pending.append(@rules[sentence.rule].symbols.reversed()) }
+  }
+
+  tokens
+}
+
 // Says for each rule whether some sentence uses it.
 pub fn Numbered.used_rules(self) -> List<Bool> {
   mentions = Graph.of(@alternatives, (edit edges, rules) => {

@@ -8,6 +8,7 @@
 import bitset { BitSet }
 import ./cores { Core }
 import ./numbered { Numbered }
+import ./precedence { Verdict }
 
 // What a core does in any of its contexts. `reduces_on` has the tokens for each of its reductions.
 pub data Outline { reduces_on: List<BitSet>, contested: List<Size> }
@@ -29,6 +30,16 @@ pub fn build(grammar: Numbered) -> Automaton {
   outlines = List.filled_by(all_cores.size, at => outline(grammar, all_cores[at], lalr[at]))
   states = split(all_cores, outlines, deciding_lookaheads(all_cores, outlines))
   Automaton { cores: all_cores, outlines, states }
+}
+
+// Decides what a state does on its core's contested token with this index. Returns none if the
+// token can't come next in this state's context.
+pub fn Automaton.verdict(self, grammar: Numbered, state: State, contest: Int) -> Verdict? {
+  token = @outlines[state.core].contested[contest]
+  can_shift = @cores[state.core].edge_on(token) is not none
+  levels = state.offers[contest].map(rule => grammar.rules[rule].level)
+  if not can_shift and levels.is_empty() { return none }
+  precedence.decide(can_shift, grammar.ranks[token], levels)
 }
 
 // Returns the lookaheads that each core's kernel items have in some context.

@@ -2,6 +2,7 @@
 // name, and anything else is a token.
 
 import lrparse { Associativity, Grammar, Level, Rule, Symbol }
+import random
 
 // Reads rules such as "S=(S)S S=", whose first name is the start. A rule's label is its index.
 pub fn grammar(rules: Str, take precedence: List<Level<Char, Int>> = []) -> Grammar<Char, Int> {
@@ -19,4 +20,52 @@ pub fn symbol(letter: Char) -> Symbol<Char> {
 
 pub fn level(associativity: Associativity, tokens: Str, labels: [Int] = []) -> Level<Char, Int> {
   Level { associativity, tokens: tokens.char_list(), labels }
+}
+
+// Returns a small grammar over the tokens a, b and c. Half of these have precedence. Half put the
+// same few names in several contexts, which is where merging states goes wrong.
+pub fn random_grammar(edit rng: random.Rng) -> Grammar<Char, Int> {
+  var rules = ""
+  if rng.chance(0.5) {
+    for _ in 0..rng.between(2, 5) {
+      rules.add(
+        "S={draw(edit rng, "abc", 1)}{draw(edit rng, "AB", 1)}{draw(edit rng, "abc", rng.below(3))} "
+      )
+    }
+
+    body = draw(edit rng, "abcC", rng.below(3))
+    rules.add(
+      "A={body} B={body}{draw(edit rng, "abc", rng.below(2))} C={draw(edit rng, "abc", rng.below(2))} "
+    )
+  } else {
+    for name in "SABC".chars {
+      rules.add("{name}={draw(edit rng, "aabbccABC", rng.below(4))} ")
+    }
+  }
+
+  for _ in 0..rng.below(4) {
+    rules.add("{draw(edit rng, "SABC", 1)}={draw(edit rng, "aabbccSABC", rng.below(4))} ")
+  }
+
+  var result = grammar(rules)
+  if rng.chance(0.5) { return result }
+  for _ in 0..3 {
+    result.precedence.push(Level { associativity: Associativity.all[rng.below(3)] })
+  }
+
+  for token in "abc".chars {
+    if edit result.precedence.get(rng.below(4)) is some(chosen) { chosen.tokens.push(token) }
+  }
+
+  for label in 0..result.rules.size {
+    if edit result.precedence.get(rng.below(6)) is some(chosen) { chosen.labels.push(label) }
+  }
+
+  result
+}
+
+fn draw(edit rng: random.Rng, letters: Str, count: Int) -> Text {
+  var drawn = ""
+  for _ in 0..count { drawn.push(letters[rng.below(letters.size)]) }
+  drawn
 }

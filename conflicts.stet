@@ -1,0 +1,143 @@
+// Conflicts, and the examples that lead to them.
+
+part of lrparse
+
+// Something that the parser could do at a conflict.
+pub type Choice =
+  // Go on with this rule, in which the next token is the symbol at this index.
+  | shift(Int, Int)
+  // Finish this rule.
+  | reduce(Int)
+  // End the parse.
+  | accept
+
+// What precedence makes the parser do. `reject` comes from a nonassociative level.
+pub type Resolution = shift | reduce(Int) | reject
+
+// After the tokens in `example`, with `next` to come, the rules allow all of `choices`. That may
+// mean that the grammar is ambiguous, or just that it needs more than one token of lookahead.
+pub data Conflict<Kind> {
+  // No shorter input leads to this conflict.
+  example: List<Kind>,
+  // The same input, with the parts that are already reduced given by their names.
+  symbols: List<Symbol<Kind>>,
+  // This is none for the end of the input.
+  next: Kind?,
+  choices: List<Choice>,
+  // This is none if precedence doesn't settle the conflict.
+  resolution: Resolution?,
+}
+
+// A few dozen rules can have a shortest sentence that no memory would hold.
+pub const default_max_example_size = 1_000_000
+
+pub data ExampleTooLong { max_example_size: Size }
+
+ExampleTooLong is Shown {
+  fn text(self) -> Text {
+    "a conflict's shortest example has more than {@max_example_size} tokens (max_example_size)"
+  }
+}
+
+// Returns the grammar's LR(1) conflicts, including those that precedence settles, with the shortest
+// examples first. The same choices on the same token count as one conflict, wherever they arise.
+pub fn Grammar.conflicts<Kind: Key + Copy + Owned, Label: Equal>(
+  self,
+  max_example_size: Size = default_max_example_size,
+) -> List<Conflict<Kind>> fails GrammarError | ExampleTooLong {
+  (alphabet, rules) = number(self)
+  find_conflicts(alphabet, rules, states.build(rules), max_example_size, _ => true)
+}
+
+fn find_conflicts<Kind: Key + Copy + Owned>(
+  alphabet: Alphabet<Kind>,
+  rules: Numbered,
+  automaton: Automaton,
+  max_example_size: Size,
+  is_wanted: fn(Verdict) -> Bool,
+) -> List<Conflict<Kind>> fails ExampleTooLong {
+  routes = Routes(rules, automaton)
+  var conflicts = List<Conflict<Kind>>(), seen = Set<(Int, List<Choice>)>()
+  for at in routes.nearest_first {
+    state = automaton.states[at]
+    for contest, token in automaton.outlines[state.core].contested {
+      offers = state.offers[contest]
+      shifts = shift_choices(rules, automaton.cores[state.core], token)
+      if offers.size + min(shifts.size, 1) < 2 { continue }
+
+      verdict = automaton.verdict(rules, state, contest) else panic("a conflict has a verdict")
+      choices = shifts + offers.map(rule => Choice.reduce(rule))
+      if not is_wanted(verdict) or not seen.add((token, choices)) { continue }
+      if routes.distance(at) > max_example_size { fail ExampleTooLong { max_example_size } }
+
+      symbols = routes.symbols_to(at)
+      conflicts.push(Conflict {
+        example: rules.spell(symbols).map(each => alphabet.kind(each)),
+        symbols: symbols.map(symbol => alphabet.symbol(symbol)),
+        next: if token == numbered.end_token { none } else { alphabet.kind(token) },
+        choices,
+        resolution: resolution(verdict, offers),
+      })
+    }
+  }
+
+  conflicts
+}
+
+fn shift_choices(rules: Numbered, core: Core, token: Int) -> List<Choice> {
+  edge = core.edge_on(token) else return []
+  edge.members.map(member => {
+    item = member.item
+    if item.rule == rules.goal_rule() { Choice.accept } else { :shift(item.rule, item.dot) }
+  })
+}
+
+fn resolution(verdict: Verdict, offers: [Int]) -> Resolution? {
+  if not verdict.is_settled { return none }
+  match verdict.choice {
+    :shift => :shift
+    :reduce(at) => :reduce(offers[at])
+    :reject => :reject
+  }
+}
+
+// Describes one of this grammar's conflicts in a few lines, for a person. A dot marks the place
+// that the parser has got to.
+pub fn Grammar.explain<Kind: Shown, Label>(self, conflict: Conflict<Kind>) -> Text {
+  next = if conflict.next is some(kind) { "{kind}" } else { "(end)" }
+  var lines: List<Text> = [
+    "example: {dotted(conflict.example.map(kind => "{kind}"), [next])}",
+    "read as: {dotted(words(conflict.symbols), [next])}",
+  ]
+
+  for choice in conflict.choices {
+    lines.push(match choice {
+      :shift(rule, at) => "  shift   {@rules[rule].dotted_at(at)}"
+      :reduce(rule) => "  reduce  {@rules[rule].dotted_at(@rules[rule].symbols.size)}"
+      :accept => "  accept"
+    })
+  }
+
+  lines.push(match conflict.resolution {
+    none => "precedence doesn't settle this"
+    some(:shift) => "precedence says to shift"
+    some(:reduce(rule)) =>
+      "precedence says to reduce {@rules[rule].dotted_at(@rules[rule].symbols.size)}"
+    some(:reject) => "precedence makes this a syntax error"
+  })
+
+  lines.join("\n")
+}
+
+fn Rule.dotted_at<Kind: Shown, Label>(self, at: Int) -> Text {
+  "{@name} -> {dotted(words(@symbols[..at]), words(@symbols[at..]))}"
+}
+
+fn dotted(before: [Text], after: [Text]) -> Text { (before + ["•"] + after).join(" ") }
+
+fn words<Kind: Shown>(symbols: [Symbol<Kind>]) -> List<Text> {
+  symbols.map(symbol => match symbol {
+    :token(kind) => "{kind}"
+    :rule(name) => name
+  })
+}

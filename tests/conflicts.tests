@@ -1,0 +1,136 @@
+import lrparse { Choice, Conflict, ExampleTooLong, Grammar, Rule, Symbol }
+import random
+import ./canonical { Canonical, Offer }
+import ./language
+import ./notation { grammar, level, random_grammar }
+
+fn explained(rules: Grammar<Char, Int>) -> List<Text> {
+  rules.conflicts().map(conflict => rules.explain(conflict))
+}
+
+test "the dangling else needs two ifs" {
+  expect explained(grammar("S=iS S=iSeS S=x")) == [
+    """
+      example: i i x • e
+      read as: i i S • e
+        shift   S -> i S • e S
+        reduce  S -> i S •
+      precedence doesn't settle this
+      """,
+  ]
+}
+
+test "a conflict says how precedence settles it" {
+  sums = grammar("E=E+E E=E<E E=n", [level(:nonassociative, "<"), level(:left, "+")])
+  expect sums.conflicts().map(conflict => conflict.resolution)
+    == [:reduce(0), :reduce(0), :shift, :reject]
+  expect explained(sums).map(text => text.lines()[4]).last_items(3) == [
+    "precedence says to reduce E -> E + E •",
+    "precedence says to shift",
+    "precedence makes this a syntax error",
+  ]
+}
+
+test "a conflict can be at either end of the input" {
+  expect explained(grammar("S=S S=")) == [
+    """
+      example: • (end)
+      read as: S • (end)
+        accept
+        reduce  S -> S •
+      precedence doesn't settle this
+      """,
+  ]
+}
+
+test "a grammar that's LR(1) but not LALR(1) has no conflicts" {
+  expect grammar("S=aAc S=bBc S=aBd S=bAd A=e B=e").conflicts() == []
+}
+
+test "an example comes from a context that has the conflict, even if another is nearer" {
+  [conflict] = grammar("S=Ac S=Bd S=xxAc S=xxBc A=e B=e").conflicts() else panic("there's one")
+  expect conflict.example == "xxe".char_list() and conflict.next == 'c'
+}
+
+test "rules that can never be finished cause no conflicts" {
+  expect grammar("S=a S=AU S=BU A=b B=b U=cU").conflicts() == []
+}
+
+// A conflict that comes after 2^depth copies of `leaf`.
+fn doubling(depth: Int, leaf: [Symbol<Char>]) -> Grammar<Char, Int> {
+  var rules = grammar("S=N").rules
+  rules[0].symbols = [:rule("N{depth}"), :rule("A")]
+  rules.append(grammar("A=a A=a").rules + [Rule("N0", leaf, 0)])
+  for n in 0..depth {
+    rules.push(Rule("N{n + 1}", [:rule("N{n}"), :rule("N{n}")], 0))
+  }
+
+  Grammar { start: "S", rules }
+}
+
+test "an example that's too long is refused, and a huge empty derivation isn't walked" {
+  expect doubling(3, [:token('x')]).conflicts(9)[0].example == "xxxxxxxxa".char_list()
+  expect doubling(3, [:token('x')]).conflicts(8) fails ExampleTooLong { max_example_size: 8 }
+  expect doubling(80, [:token('x')]).conflicts() fails ExampleTooLong { .. }
+  expect doubling(80, []).conflicts()[0].example == ['a']
+}
+
+fn choices_of(model: Canonical, offer: Offer) -> List<Choice> {
+  goal = model.grammar.rules.size
+  offer.shifts.map(((rule, dot)) => if rule == goal { Choice.accept } else { :shift(rule, dot) })
+    + offer.reductions.map(rule => Choice.reduce(rule))
+}
+
+// Returns the states that the rules allow the model to be in after some tokens, taking every
+// choice. Each is paired with the fewest tokens that lead there.
+fn distances(model: Canonical) -> Map<Int, Int> {
+  var sizes = Map<Symbol<Char>, Int>.of(model.tokens(), token => (:token(token), 1))
+  var reached = Map.of_pairs([(0, 0)])
+  loop {
+    before = (sizes, reached)
+    for rule in model.rules {
+      parts = rule.symbols.filter_map(symbol => sizes.get(symbol).map(size => size + 0))
+      if parts.size == rule.symbols.size {
+        lower(edit sizes.get_or_insert(:rule(rule.name), parts.sum()), parts.sum())
+      }
+    }
+
+    for (from_state, symbol), target in model.moves {
+      size = (reached.get(from_state) else continue) + (sizes.get(symbol) else continue)
+      lower(edit reached.get_or_insert(target, size), size)
+    }
+
+    if before == (sizes, reached) { return reached }
+  }
+}
+
+fn lower(edit best: Int, size: Int) { best = min(best, size) }
+
+test "conflicts are the canonical automaton's, and each has a shortest example" (seed: u32) {
+  var rng = random.new(seed)
+  for _ in 0..5 {
+    rules = random_grammar(edit rng)
+    model = Canonical(rules)
+    var expected = Map<(Char, List<Choice>), Int>()
+    for state, size in distances(model) {
+      for token in model.tokens() {
+        offer = model.offer(state, token)
+        if offer.is_conflict() {
+          lower(edit expected.get_or_insert((token, choices_of(model, offer)), size), size)
+        }
+      }
+    }
+
+    found = rules.conflicts()
+    expect found.size == expected.size
+    for conflict in found {
+      token = conflict.next else canonical.end
+      expect expected.get((token, conflict.choices)) == conflict.example.size
+
+      var state = 0
+      for symbol in conflict.symbols { state = try model.moves.get((state, symbol)) }
+      expect choices_of(model, model.offer(state, token)) == conflict.choices
+      expect language.derives(rules, conflict.symbols, conflict.example)
+    }
+  }
+}

@@ -11,8 +11,9 @@ pub type Choice =
   // End the parse.
   | accept
 
-// What precedence makes the parser do. `reject` comes from a nonassociative level.
-pub type Resolution = shift | reduce(Int) | reject
+// What precedence makes the parser do: `:shift`, `:reduce(rule)`, or `:reject` at a nonassociative
+// level.
+pub type Resolution = states.Decision
 
 // After the tokens in `example`, with `next` to come, the rules allow all of `choices`. That may
 // mean that the grammar is ambiguous, or just that it needs more than one token of lookahead.
@@ -54,7 +55,7 @@ fn find_conflicts<Kind: Key + Copy + Owned>(
   rules: Numbered,
   automaton: Automaton,
   max_example_size: Size,
-  is_wanted: fn(Verdict) -> Bool,
+  is_wanted: fn(Ruling) -> Bool,
 ) -> List<Conflict<Kind>> fails ExampleTooLong {
   routes = Routes(rules, automaton)
   var conflicts = List<Conflict<Kind>>(), seen = Set<(Int, List<Choice>)>()
@@ -65,9 +66,9 @@ fn find_conflicts<Kind: Key + Copy + Owned>(
       shifts = shift_choices(rules, automaton.cores[state.core], token)
       if offers.size + min(shifts.size, 1) < 2 { continue }
 
-      verdict = automaton.verdict(rules, state, contest) else panic("a conflict has a verdict")
+      ruling = automaton.ruling(rules, state, contest) else panic("a conflict has a ruling")
       choices = shifts + offers.map(rule => Choice.reduce(rule))
-      if not is_wanted(verdict) or not seen.add((token, choices)) { continue }
+      if not is_wanted(ruling) or not seen.add((token, choices)) { continue }
       if routes.distance(at) > max_example_size { fail ExampleTooLong { max_example_size } }
 
       symbols = routes.symbols_to(at)
@@ -76,7 +77,7 @@ fn find_conflicts<Kind: Key + Copy + Owned>(
         symbols: symbols.map(symbol => alphabet.symbol(symbol)),
         next: if token == numbered.end_token { none } else { alphabet.kind(token) },
         choices,
-        resolution: resolution(verdict, offers),
+        resolution: if ruling.is_settled { ruling.decision } else { none },
       })
     }
   }
@@ -90,15 +91,6 @@ fn shift_choices(rules: Numbered, core: Core, token: Int) -> List<Choice> {
     item = member.item
     if item.rule == rules.goal_rule() { Choice.accept } else { :shift(item.rule, item.dot) }
   })
-}
-
-fn resolution(verdict: Verdict, offers: [Int]) -> Resolution? {
-  if not verdict.is_settled { return none }
-  match verdict.choice {
-    :shift => :shift
-    :reduce(at) => :reduce(offers[at])
-    :reject => :reject
-  }
 }
 
 // Describes one of this grammar's conflicts in a few lines, for a person. A dot marks the place

@@ -94,12 +94,15 @@ fn Alphabet.name_number(self, name: Str) -> Int fails GrammarError {
 
 fn Alphabet.kind(self, token: Int) -> Kind { @tokens.key_at(token - numbered.first_kind) }
 
+fn Alphabet.name(self, symbol: Int) -> Str {
+  @names.key_at(symbol - numbered.first_kind - @tokens.size)
+}
+
 fn Alphabet.symbol(self, symbol: Int) -> Symbol<Kind> {
-  index = symbol - numbered.first_kind
-  if index < @tokens.size {
-    :token(@tokens.key_at(index))
+  if symbol < numbered.first_kind + @tokens.size {
+    :token(@kind(symbol))
   } else {
-    :rule(@names.key_at(index - @tokens.size))
+    :rule(@name(symbol))
   }
 }
 

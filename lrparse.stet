@@ -2,10 +2,13 @@
 
 pub module
 
-part grammar, conflicts
+part grammar, conflicts, parser
 
 import ./engine/cores { Core }
 import ./engine/examples { Routes }
+import ./engine/loops
 import ./engine/numbered { Numbered, Production }
-import ./engine/precedence { Rank, Verdict }
-import ./engine/states { Automaton }
+import ./engine/precedence { Rank }
+import ./engine/recognizer { Recognizer }
+import ./engine/states { Automaton, Ruling }
+import ./engine/tables { Tables }

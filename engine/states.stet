@@ -8,7 +8,7 @@
 import bitset { BitSet }
 import ./cores { Core }
 import ./numbered { Numbered }
-import ./precedence { Verdict }
+import ./precedence
 
 // What a core does in any of its contexts. `reduces_on` has the tokens for each of its reductions.
 pub data Outline { reduces_on: List<BitSet>, contested: List<Size> }
@@ -24,6 +24,12 @@ pub data State {
 // There's an outline for each core. The parser starts in the first state.
 pub data Automaton { cores: List<Core>, outlines: List<Outline>, states: List<State> }
 
+// What's done on a contested token. A reduction is given by its rule.
+pub type Decision = shift | reduce(Int) | reject
+
+// A state whose contests have been decided. A decision is none if its token can't come next.
+pub data Resolved { core: Int, targets: List<Int>, decisions: List<Decision?> }
+
 pub fn build(grammar: Numbered) -> Automaton {
   all_cores = cores.build(grammar)
   lalr = lalr_lookaheads(all_cores)
@@ -32,14 +38,34 @@ pub fn build(grammar: Numbered) -> Automaton {
   Automaton { cores: all_cores, outlines, states }
 }
 
+// A decision that isn't settled is a default, in a conflict that precedence leaves open.
+pub data Ruling { decision: Decision, is_settled: Bool }
+
 // Decides what a state does on its core's contested token with this index. Returns none if the
 // token can't come next in this state's context.
-pub fn Automaton.verdict(self, grammar: Numbered, state: State, contest: Int) -> Verdict? {
+pub fn Automaton.ruling(self, grammar: Numbered, state: State, contest: Int) -> Ruling? {
   token = @outlines[state.core].contested[contest]
   can_shift = @cores[state.core].edge_on(token) is not none
-  levels = state.offers[contest].map(rule => grammar.rules[rule].level)
-  if not can_shift and levels.is_empty() { return none }
-  precedence.decide(can_shift, grammar.ranks[token], levels)
+  offers = state.offers[contest]
+  if not can_shift and offers.is_empty() { return none }
+
+  levels = offers.map(rule => grammar.rules[rule].level)
+  verdict = precedence.decide(can_shift, grammar.ranks[token], levels)
+  decision: Decision = match verdict.choice {
+    :shift => :shift
+    :reduce(at) => :reduce(offers[at])
+    :reject => :reject
+  }
+
+  Ruling { decision, is_settled: verdict.is_settled }
+}
+
+pub fn Automaton.resolve(self, grammar: Numbered) -> List<Resolved> {
+  @states.map(state => {
+    decisions =
+      List.filled_by(state.offers.size, contest => @ruling(grammar, state, contest)?.decision)
+    Resolved { core: state.core, targets: state.targets, decisions }
+  })
 }
 
 // Returns the lookaheads that each core's kernel items have in some context.

@@ -41,3 +41,35 @@ fn ends(
 
   places
 }
+
+// Returns every sentence that has at most `limit` tokens.
+pub fn sentences(grammar: Grammar<Char, Int>, limit: Int) -> Set<Text> {
+  var known = Map<Text, Set<Text>>.of(grammar.rules, rule => (rule.name, Set()))
+  loop {
+    var has_grown = false
+    for rule in grammar.rules {
+      var texts = Set<Text>.of([""])
+      for symbol in rule.symbols {
+        tails: List<Text> = match symbol {
+          :token(kind) => ["{kind}"]
+          :rule(name) => known[name].keys()
+        }
+
+        var longer = Set<Text>()
+        for text in texts {
+          for tail in tails {
+            if text.size + tail.size <= limit { longer.add(text + tail) }
+          }
+        }
+
+        texts = longer
+      }
+
+      for text in texts {
+        if known[rule.name].add(text) { has_grown = true }
+      }
+    }
+
+    if not has_grown { return known[grammar.start] }
+  }
+}

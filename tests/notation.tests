@@ -69,3 +69,14 @@ fn draw(edit rng: random.Rng, letters: Str, count: Int) -> Text {
   for _ in 0..count { drawn.push(letters[rng.below(letters.size)]) }
   drawn
 }
+
+// Every string of a, b and c that has at most this many letters.
+pub fn inputs_up_to(size: Int) -> List<List<Char>> {
+  var inputs: List<List<Char>> = [[]], done = 0
+  while inputs[done].size < size {
+    for letter in "abc".chars { inputs.push(inputs[done] + [letter]) }
+    done += 1
+  }
+
+  inputs
+}

@@ -1,0 +1,163 @@
+// The finished tables, and the step that feeds them a token.
+//
+// A state's most common reduction is its default, which it also makes on tokens that can't come
+// next. That's safe because a reduction never lets such a token be shifted, and because callers
+// keep a step's reductions only if its token is shifted.
+
+import ./numbered { Numbered }
+import ./sparse { Entry, Sparse }
+import ./states { Automaton, Resolved }
+
+pub type State = i32
+
+// A positive action shifts to that state, since nothing leads back to state 0. A negative one
+// reduces the rule `-1 - action`.
+const reject: i32 = 0
+
+fn reduce(rule: Int) -> i32 { i32(-1 - rule) }
+
+// `name` counts from the first name, and `usual_target` is where most states go after it.
+data Reduction { size: i32, name: i32, usual_target: State }
+
+pub type Tables {
+  pub readonly token_count: Size,
+  // Both matrices have a row for each state, which leaves out what the defaults cover.
+  actions: Sparse,
+  default_actions: List<i32>,
+  gotos: Sparse,
+  reductions: List<Reduction>,
+}
+
+pub fn Tables.new(grammar: Numbered, automaton: Automaton, resolved: [Resolved]) -> Tables {
+  token_count = grammar.token_count()
+  var actions = resolved.map(state => action_row(grammar, automaton, state))
+  var default_actions = List<i32>()
+  for edit row in actions {
+    usual = most_common(row.map(entry => entry.value).filter(action => action < 0)) else reject
+    row.retain(entry => entry.value != usual)
+    default_actions.push(usual)
+  }
+
+  var gotos = resolved.map(state => goto_row(grammar, automaton, state))
+  var targets = List.filled(grammar.symbol_count() - token_count, List<State>())
+  for row in gotos {
+    for entry in row { targets[entry.column].push(entry.value) }
+  }
+
+  usual_targets = targets.map(each => most_common(each))
+  for edit row in gotos {
+    row.retain(entry => entry.value != usual_targets[entry.column])
+  }
+
+  reductions = grammar.rules.map(rule => {
+    name = rule.name - token_count
+
+    // A name with no targets is never reduced, so its -1 is never read.
+    Reduction {
+      size: i32(rule.symbols.size),
+      name: i32(name),
+      usual_target: usual_targets[name] else -1,
+    }
+  })
+
+  Tables {
+    token_count,
+    actions: Sparse(actions),
+    default_actions,
+    gotos: Sparse(gotos),
+    reductions,
+  }
+}
+
+fn action_row(grammar: Numbered, automaton: Automaton, state: Resolved) -> List<Entry> {
+  core = automaton.cores[state.core]
+  outline = automaton.outlines[state.core]
+  var actions = Map<Size, i32>()
+  for index, member in core.reductions {
+    for token in outline.reduces_on[index].iter() { actions[token] = reduce(member.item.rule) }
+  }
+
+  for index, edge in core.edges {
+    if grammar.is_token(edge.symbol) { actions[edge.symbol] = i32(state.targets[index]) }
+  }
+
+  for contest, token in outline.contested {
+    match state.decisions[contest] {
+      some(:shift) => {}
+      some(:reduce(rule)) => actions[token] = reduce(rule)
+      some(:reject) => actions[token] = reject
+      none => _ = actions.swap_remove(token)
+    }
+  }
+
+  var row = actions.map((column, value) => Entry { column, value })
+  row.sort_by_int(entry => entry.column)
+  row
+}
+
+fn goto_row(grammar: Numbered, automaton: Automaton, state: Resolved) -> List<Entry> {
+  var row = List<Entry>()
+  for index, edge in automaton.cores[state.core].edges {
+    if grammar.is_token(edge.symbol) { continue }
+    row.push(Entry {
+      column: edge.symbol - grammar.token_count(),
+      value: i32(state.targets[index]),
+    })
+  }
+
+  row
+}
+
+fn most_common(values: [i32]) -> i32? {
+  sorted = values.sorted()
+  runs = sorted.chunks_by(value => value).map(run => (run.size, run[0]))
+  runs.max()?.1
+}
+
+pub fn Tables.state_count(self) -> Size { @default_actions.size }
+
+pub fn Tables.byte_size(self) -> Int {
+  @actions.byte_size() + @gotos.byte_size() + 4 * @default_actions.size + 12 * @reductions.size
+}
+
+// A stack that's described by how it differs from another, its base: the base's first `kept`
+// states, and then `pushed`. Trying a token on a branch leaves the base as it was.
+pub data Branch { kept: Int, pushed: List<State> = [] }
+
+fn Branch.top(self, base: [State]) -> State { @pushed.last() else base[@kept - 1] }
+
+// Makes the reductions that come before a token and then shifts it, or returns false if the token
+// can't come next. `on_reduce` gets each reduction's rule and its size. Shifting the end token
+// accepts the input.
+pub fn Tables.feed<E>(
+  self,
+  base: [State],
+  edit branch: Branch,
+  token: Int,
+  on_reduce: fn(Int, Int) fails E,
+) -> Bool fails E {
+  var state = branch.top(base)
+  loop {
+    action = @actions.get(state, token) else @default_actions[state]
+    if action == reject { return false }
+    if action > 0 {
+      branch.pushed.push(action)
+      return true
+    }
+
+    rule = -1 - Int(action)
+    on_reduce(rule, @reductions[rule].size)
+    state = @apply(base, edit branch, rule)
+  }
+}
+
+// Reduces a rule, and returns the new top state.
+inline fn Tables.apply(self, base: [State], edit branch: Branch, rule: Int) -> State {
+  reduction = @reductions[rule]
+  from_pushed = min(Int(reduction.size), branch.pushed.size)
+  branch.pushed.truncate(branch.pushed.size - from_pushed)
+  branch.kept -= reduction.size - from_pushed
+  state = @gotos.get(branch.top(base), reduction.name) else reduction.usual_target
+  branch.pushed.push(state)
+  state
+}

@@ -1,0 +1,122 @@
+// Compiling a grammar, and checking input against it.
+
+part of lrparse
+
+// What to do about conflicts that precedence doesn't settle. `shift_or_first_rule` is what yacc
+// does. It can make the parser reject some of the grammar's sentences.
+pub type Unsettled = refuse | shift_or_first_rule
+
+// The conflicts that precedence doesn't settle. `Grammar.explain` describes each.
+pub data Conflicts<Kind> { conflicts: List<Conflict<Kind>> }
+
+Conflicts<Kind> is Shown {
+  fn text(self) -> Text {
+    "the grammar has {@conflicts.size.with_noun("conflict", "conflicts")} that precedence doesn't settle"
+  }
+}
+
+// The rules with this name can come back to it with no token read, other than by plain left
+// recursion. With its conflicts settled, the parser could go round them forever.
+pub data EndlessRule { name: Text }
+
+EndlessRule is Shown {
+  fn text(self) -> Text { "{@name} can derive itself without reading a token" }
+}
+
+pub type Parser<Kind: Key + Copy + Owned, Label> {
+  alphabet: Alphabet<Kind>,
+  labels: List<Label>,
+  tables: Tables,
+}
+
+// Builds the grammar's parser. That's quick for the usual grammars, but a contrived one can take
+// time and memory that are exponential in its size.
+pub fn Grammar.compile<Kind: Key + Copy + Owned, Label: Equal + Copy>(
+  self,
+  unsettled: Unsettled = :refuse,
+  max_example_size: Size = default_max_example_size,
+) -> Parser<Kind, Label> fails GrammarError | Conflicts<Kind> | ExampleTooLong | EndlessRule {
+  (alphabet, rules) = number(self)
+  automaton = states.build(rules)
+  if unsettled == :refuse {
+    conflicts =
+      find_conflicts(alphabet, rules, automaton, max_example_size, ruling => not ruling.is_settled)
+    if not conflicts.is_empty() { fail Conflicts { conflicts } }
+  }
+
+  if loops.find(rules) is some(name) { fail EndlessRule { name: alphabet.name(name) } }
+  tables = Tables(rules, automaton, automaton.resolve(rules))
+  Parser { alphabet, labels: @rules.map(rule => rule.label), tables }
+}
+
+pub fn Parser.state_count(self) -> Size { @tables.state_count() }
+
+// The size of the packed action and goto tables.
+pub fn Parser.table_bytes(self) -> Int { @tables.byte_size() }
+
+pub data SyntaxError<Kind> {
+  // The index of the first token that can't be read, or the number of tokens if they end too soon.
+  at: Size,
+  // That token's kind, or none at the end.
+  found: Kind?,
+  // Exactly the kinds that could be read there, in the order that the rules first mention them.
+  expected: List<Kind>,
+  // Whether the input could have ended there.
+  could_end: Bool,
+}
+
+SyntaxError<Kind: Shown> is Shown {
+  fn text(self) -> Text {
+    found = if @found is some(kind) { "{kind} at token {@at}" } else { "end of input" }
+    var wanted = @expected.map(kind => "{kind}")
+    if @could_end { wanted.push("the end") }
+    if wanted.is_empty() {
+      "unexpected {found}"
+    } else {
+      "unexpected {found}: expected {wanted.join(" or ")}"
+    }
+  }
+}
+
+// Says whether the tokens parse, in time that's linear in their number.
+pub fn Parser.accepts<Kind: Key + Copy + Owned, Label, Token>(
+  self,
+  tokens: [Token],
+  kind_of: pure fn(Token) -> Kind,
+) -> Bool {
+  input = @encode(tokens, kind_of)
+  var reader = Recognizer()
+  reader.read_from(@tables, input, 0) == input.size
+}
+
+// Like `accepts`, but says what's wrong.
+pub fn Parser.check<Kind: Key + Copy + Owned, Label, Token>(
+  self,
+  tokens: [Token],
+  kind_of: pure fn(Token) -> Kind,
+) fails SyntaxError<Kind> {
+  input = @encode(tokens, kind_of)
+  var reader = Recognizer()
+  at = reader.read_from(@tables, input, 0)
+  if at == input.size { return }
+
+  var expected = List<Kind>()
+  for kind, token in @alphabet.tokens {
+    if reader.can_read(@tables, token) { expected.push(kind) }
+  }
+
+  could_end = reader.can_read(@tables, numbered.end_token)
+  found: Kind? = if at < tokens.size { kind_of(tokens[at]) } else { none }
+  fail SyntaxError { at, found, expected, could_end }
+}
+
+// Returns the tokens' numbers, followed by the end token.
+fn Parser.encode<Kind: Key + Copy + Owned, Label, Token>(
+  self,
+  tokens: [Token],
+  kind_of: pure fn(Token) -> Kind,
+) -> List<i32> {
+  var input = tokens.map(token => i32(@alphabet.token_number(kind_of(token))))
+  input.push(numbered.end_token)
+  input
+}

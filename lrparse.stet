@@ -2,7 +2,7 @@
 
 pub module
 
-part grammar, conflicts, parser
+part grammar, conflicts, parser, actions
 
 import ./engine/cores { Core }
 import ./engine/examples { Routes }
@@ -11,4 +11,4 @@ import ./engine/numbered { Numbered, Production }
 import ./engine/precedence { Rank }
 import ./engine/recognizer { Recognizer }
 import ./engine/states { Automaton, Ruling }
-import ./engine/tables { Tables }
+import ./engine/tables { Branch, Tables }

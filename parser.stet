@@ -95,10 +95,19 @@ pub fn Parser.check<Kind: Key + Copy + Owned, Label, Token>(
   tokens: [Token],
   kind_of: pure fn(Token) -> Kind,
 ) fails SyntaxError<Kind> {
+  _ = @checked_input(tokens, kind_of)
+}
+
+// Returns the encoded tokens, if they parse.
+fn Parser.checked_input<Kind: Key + Copy + Owned, Label, Token>(
+  self,
+  tokens: [Token],
+  kind_of: pure fn(Token) -> Kind,
+) -> List<i32> fails SyntaxError<Kind> {
   input = @encode(tokens, kind_of)
   var reader = Recognizer()
   at = reader.read_from(@tables, input, 0)
-  if at == input.size { return }
+  if at == input.size { return input }
 
   var expected = List<Kind>()
   for kind, token in @alphabet.tokens {

@@ -1,7 +1,7 @@
 // A short way to write grammars in tests. Every symbol is one character: a capital letter is a
 // name, and anything else is a token.
 
-import lrparse { Associativity, Grammar, Level, Rule, Symbol }
+import lrparse { Associativity, Children, Grammar, Level, Parser, Rule, Symbol }
 import random
 
 // Reads rules such as "S=(S)S S=", whose first name is the start. A rule's label is its index.
@@ -79,4 +79,20 @@ pub fn inputs_up_to(size: Int) -> List<List<Char>> {
   }
 
   inputs
+}
+
+// Returns the parse tree, as in "0(1(n)+1(n))", or where the error is and what was expected.
+pub fn outcome(parser: Parser<Char, Int>, input: [Char]) -> Text {
+  parser.parse(input, c => c, show) catch e {
+    "error at {e.at}: {e.expected}{if e.could_end { " or the end" } else { "" }}"
+  }
+}
+
+fn show(label: Int, edit children: Children<Char, Text>) -> Text {
+  var text = "{label}("
+  for at in 0..children.size {
+    text.add(if children.is_token(at) { "{children.token(at)}" } else { children.value(at) })
+  }
+
+  text + ")"
 }

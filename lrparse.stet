@@ -7,6 +7,7 @@ part grammar, conflicts, parser, actions
 import ./engine/cores { Core }
 import ./engine/examples { Routes }
 import ./engine/loops
+import ./engine/merging
 import ./engine/numbered { Numbered, Production }
 import ./engine/precedence { Rank }
 import ./engine/recognizer { Recognizer }

@@ -45,7 +45,7 @@ pub fn Grammar.compile<Kind: Key + Copy + Owned, Label: Equal + Copy>(
   }
 
   if loops.find(rules) is some(name) { fail EndlessRule { name: alphabet.name(name) } }
-  tables = Tables(rules, automaton, automaton.resolve(rules))
+  tables = Tables(rules, automaton, merging.merge(automaton.resolve(rules)))
   Parser { alphabet, labels: @rules.map(rule => rule.label), tables }
 }
 

@@ -72,6 +72,60 @@ pub fn Canonical.tokens(self) -> List<Char> {
   tokens
 }
 
+// Parses with one state for each canonical state, no defaults in the tables, and yacc's answers to
+// open conflicts. The result is written as `notation.outcome` writes it.
+pub fn Canonical.outcome(self, input: [Char]) -> Text {
+  var stack: List<(Int, Text)> = [(0, "")]
+  for at, token in input + [end] {
+    stack = @after(stack, token) else {
+      expected = @tokens().filter(each => each != end and @after(stack, each) is not none)
+      return "error at {at}: {expected}{if @after(stack, end) is none { "" } else { " or the end" }}"
+    }
+  }
+
+  stack[1].1
+}
+
+// Returns the stack of states and trees after a token is shifted.
+fn Canonical.after(self, before: [(Int, Text)], token: Char) -> List<(Int, Text)>? {
+  var stack = copy before
+  loop {
+    state = stack[stack.size - 1].0
+    offer = @offer(state, token)
+    var can_shift = not offer.shifts.is_empty(), reductions = List<Int>()
+    for rule in offer.reductions {
+      winner = if offer.shifts.is_empty() { "open" } else { @winner(rule, token) }
+      if winner == "rule" or winner == "neither" { can_shift = false }
+      if winner == "rule" or winner == "open" { reductions.push(rule) }
+    }
+
+    if can_shift { return stack + [(@moves[(state, :token(token))], "{token}")] }
+    rule = @rules[try reductions.first()]
+    children = stack.split_off(stack.size - rule.symbols.size)
+    target = @moves[(stack[stack.size - 1].0, :rule(rule.name))]
+    stack.push((target, "{rule.label}({children.map(child => child.1).join("")})"))
+  }
+}
+
+fn Canonical.winner(self, rule: Int, token: Char) -> Str {
+  levels = @grammar.precedence
+  var of_rule: Int? = none
+  for symbol in @rules[rule].symbols {
+    if symbol is :token(kind) { of_rule = levels.find_where(level => level.tokens.has(kind)) }
+  }
+
+  if levels.find_where(level => level.labels.has(@rules[rule].label)) is some(own) { of_rule = own }
+  rule_level = of_rule else return "open"
+  token_level = levels.find_where(level => level.tokens.has(token)) else return "open"
+  if rule_level > token_level { return "rule" }
+  if rule_level < token_level { return "token" }
+  match levels[token_level].associativity {
+    :left => "rule"
+    :right => "token"
+    :nonassociative => "neither"
+  }
+}
+
 // Which names have a sentence, which have an empty one, and what their sentences begin with.
 data Facts { finite: Set<Text>, empty: Set<Text>, firsts: Set<(Text, Char)> }
 

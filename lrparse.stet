@@ -2,14 +2,16 @@
 
 pub module
 
-part grammar, conflicts, parser, actions
+part grammar, conflicts, parser, actions, repair
 
 import ./engine/cores { Core }
 import ./engine/examples { Routes }
 import ./engine/loops
+import ./engine/mending
 import ./engine/merging
 import ./engine/numbered { Numbered, Production }
 import ./engine/precedence { Rank }
 import ./engine/recognizer { Recognizer }
+import ./engine/search
 import ./engine/states { Automaton, Ruling }
 import ./engine/tables { Branch, Tables }

@@ -9,7 +9,7 @@ data Cell { owner: i32, value: i32 }
 
 const vacant: i32 = -1
 
-pub type Sparse { rows: List<Row>, cells: List<Cell> }
+pub type Sparse { rows: List<Row>, cells: List<Cell>, empty_owner: Int? }
 
 // Each row's entries have to be in order of their columns.
 pub fn Sparse.new(rows: [List<Entry>]) -> Sparse {
@@ -42,6 +42,7 @@ pub fn Sparse.new(rows: [List<Entry>]) -> Sparse {
   Sparse {
     rows: owner_of.map(owner => Row { offset: i32(offsets[owner]), owner: i32(owner) }),
     cells,
+    empty_owner: owners.get([]),
   }
 }
 
@@ -56,5 +57,7 @@ pub fn Sparse.get(self, row: Int, column: Int) -> i32? {
   cell = try @cells.get(place.offset + column)
   if cell.owner == place.owner { cell.value } else { none }
 }
+
+pub fn Sparse.is_row_empty(self, row: Int) -> Bool { @empty_owner == Int(@rows[row].owner) }
 
 pub fn Sparse.byte_size(self) -> Int { 8 * (@rows.size + @cells.size) }

@@ -151,6 +151,16 @@ pub fn Tables.feed<E>(
   }
 }
 
+// Makes the reductions that would come before any token. Stacks that differ only in which keyword
+// or operator was just read are usually equal afterward.
+pub fn Tables.settle<E>(self, base: [State], edit branch: Branch, on_reduce: fn() fails E) fails E {
+  var state = branch.top(base)
+  while @actions.is_row_empty(state) and @default_actions[state] != reject {
+    on_reduce()
+    state = @apply(base, edit branch, -1 - Int(@default_actions[state]))
+  }
+}
+
 // Reduces a rule, and returns the new top state.
 inline fn Tables.apply(self, base: [State], edit branch: Branch, rule: Int) -> State {
   reduction = @reductions[rule]

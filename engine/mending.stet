@@ -1,0 +1,49 @@
+// Repairs a whole input, one syntax error after another.
+
+import ./recognizer { Recognizer }
+import ./search { Edit, Meter, Obstacle, Site }
+import ./tables { Tables }
+
+// The limits on one repair. Reading the valid parts of the input costs nothing.
+pub data Budget {
+  // How many tokens may be inserted or deleted in all.
+  max_edits: Size = 100,
+  // How much searching there may be in all. A step is about one table lookup.
+  max_steps: Size = 10_000_000,
+}
+
+pub data GaveUp { at: Size, obstacle: Obstacle }
+
+// Returns edits in the order of their places. `input` ends with the end token.
+pub fn find_edits(tables: Tables, input: [i32], budget: Budget) -> List<Edit> fails GaveUp {
+  claim if succeeds { result.size <= budget.max_edits }
+
+  var reader = Recognizer(), meter = Meter { left: budget.max_steps }, edits = List<Edit>()
+  var at = reader.read_from(tables, input, 0)
+  while at < input.size {
+    invariant edits.size <= budget.max_edits
+
+    site = Site { tables, stack: reader.stack, input, error_at: at }
+    room = budget.max_edits - edits.size
+    fix = find_fix(site, room, edit meter) catch obstacle { fail GaveUp { at, obstacle } }
+    if fix.size > room { panic("a fix keeps to the budget") }
+
+    for change in fix {
+      at = reader.read_from(tables, input[..change.at], at)
+      if change.inserted is some(token) {
+        if not reader.read(tables, token) { panic("the search has read this token") }
+      } else {
+        at += 1
+      }
+    }
+
+    edits.extend(fix)
+    at = reader.read_from(tables, input, at)
+  }
+
+  edits
+}
+
+fn find_fix(site: Site, max_edits: Size, edit meter: Meter) -> List<Edit> fails Obstacle {
+  site.cheapest_fix(max_edits, meter.left, edit meter) else fail :out_of_steps
+}

@@ -1,0 +1,116 @@
+// Searches for the cheapest edits that get the parser past one syntax error.
+
+import ./numbered
+import ./tables { Branch, State, Tables }
+
+// Puts a token before `input[at]`, or deletes `input[at]` if `inserted` is none.
+pub data Edit { at: Size, inserted: Int? }
+
+pub type Obstacle = out_of_edits | out_of_steps | dead_end
+
+// A fix has worked once the parser has read this many of the user's tokens after it.
+const proof_of_recovery = 3
+
+// Fixes are compared by how far the parser gets with them, up to this many tokens past the error.
+const horizon = 50
+
+// The parser is stuck with this stack at `input[error_at]`. The input ends with the end token.
+pub data Site { tables: read Tables, stack: [State], input: [i32], error_at: Size }
+
+// Counts the work that's left. A step is about one table lookup.
+pub data Meter { left: Int }
+
+pub fn Meter.spend(edit self, steps: Size) fails Obstacle {
+  if steps > @left { fail :out_of_steps }
+  @left -= steps
+}
+
+pub fn Site.root(self) -> Branch { Branch { kept: @stack.size } }
+
+// Returns the branch after a token, or none if that can't come next.
+pub fn Site.after(self, branch: Branch, token: Int, edit meter: Meter) -> Branch? fails Obstacle {
+  meter.spend(1 + branch.pushed.size)
+  var next = copy branch
+  if not @tables.feed(@stack, edit next, token, (_, _) => meter.spend(1)) { return none }
+  @tables.settle(@stack, edit next, () => meter.spend(1))
+  next
+}
+
+// Reads on from `input[at]` until it's stuck or at `limit`, and returns where that is.
+fn Site.reach(self, branch: Branch, at: Int, limit: Int, edit meter: Meter) -> Int fails Obstacle {
+  var trial = copy branch, next = at
+  while next < min(limit, @input.size) {
+    meter.spend(1)
+    if not @tables.feed(@stack, edit trial, @input[next], (_, _) => meter.spend(1)) { break }
+    next += 1
+  }
+
+  next
+}
+
+// Whether the parser has recovered, if it goes on from `input[at]` with this branch. Getting to the
+// end of the input counts, and whatever is missing there is then an error of its own.
+pub fn Site.recovers(self, branch: Branch, at: Int, edit meter: Meter) -> Bool fails Obstacle {
+  end = @input.size - 1
+  goal = if @error_at == end { @input.size } else { min(at + proof_of_recovery, end) }
+  @reach(branch, at, goal, edit meter) >= goal
+}
+
+data Node { branch: Branch, at: Size, edits: List<Edit> }
+
+// `cost` counts the edits, and one more if the parser is stuck again before the horizon.
+data Fix { edits: List<Edit>, cost: Int, reach: Int }
+
+// The state of a breadth-first search, in which every node of `frontier` has as many edits.
+type Search { seen: Set<(Branch, Size)> = Set(), frontier: List<Node> = [], best: Fix? = none }
+
+// Tries every fix with one edit, then every one with two, and so on. Of equally good ones it takes
+// the first, and insertions come first since they keep all that the user wrote. Returns none if it
+// has found nothing by the time that it's spent `effort` steps.
+pub fn Site.cheapest_fix(self, max_edits: Size, effort: Int, edit meter: Meter) -> List<Edit>?
+    fails Obstacle {
+  reserve = meter.left - effort
+  var search = Search {}
+  search.visit(self, Node { branch: @root(), at: @error_at, edits: [] }, edit meter)
+  for cost in 1..=max_edits {
+    if search.best is some(best) and (best.cost < cost or best.reach >= @horizon_end()) { break }
+    if search.frontier.is_empty() and search.best is none { fail :dead_end }
+    for node in replace(edit search.frontier, []) {
+      for token in numbered.first_kind..@tables.token_count {
+        if meter.left <= reserve { return search.best?.edits }
+        branch = @after(node.branch, token, edit meter) else continue
+        edits = node.edits + [Edit { at: node.at, inserted: token }]
+        search.visit(self, Node { branch, at: node.at, edits }, edit meter)
+      }
+
+      if node.at < @input.size - 1 {
+        edits = node.edits + [Edit { at: node.at, inserted: none }]
+        search.visit(self, Node { branch: node.branch, at: node.at + 1, edits }, edit meter)
+      }
+    }
+  }
+
+  search.best?.edits else fail :out_of_edits
+}
+
+fn Site.horizon_end(self) -> Int { min(@error_at + horizon, @input.size) }
+
+// Records a node as a fix if it is one. Otherwise the next edit can come here, or after any of the
+// few tokens that can be read from here.
+fn Search.visit(edit self, site: Site, take node: Node, edit meter: Meter) fails Obstacle {
+  meter.spend(node.edits.size)
+  if @seen.has((node.branch, node.at)) { return }
+  if site.recovers(node.branch, node.at, edit meter) {
+    reach = site.reach(node.branch, node.at, site.horizon_end(), edit meter)
+    cost = node.edits.size + Int(reach < site.horizon_end())
+    if @best is some(best) and (best.cost, -best.reach) <= (cost, -reach) { return }
+    @best = Fix { edits: node.edits, cost, reach }
+    return
+  }
+
+  while @seen.add((node.branch, node.at)) {
+    @frontier.push(copy node)
+    node.branch = site.after(node.branch, site.input[node.at], edit meter) else return
+    node.at += 1
+  }
+}

@@ -1,0 +1,104 @@
+import lrparse { Budget, Edit, EndlessRule, NotRepaired, Parser }
+import random
+import ./language
+import ./notation { grammar, level, random_grammar }
+
+const sums = "E=E+T E=T T=T*F T=F F=(E) F=n"
+
+fn repaired(rules: Str, text: Str, budget: Budget = Budget {}) -> Text {
+  result = grammar(rules).compile().repair(text.char_list(), c => c, (kind, _) => kind, budget)
+  result.tokens.map(c => "{c}").join("")
+}
+
+fn repaired_sum(text: Str) -> Text { repaired(sums, text) }
+
+test repaired_sum {
+  ""             => "n"
+  "n+"           => "n+n"
+  "nn"           => "n+n"
+  "n+*n"         => "n+n*n"
+  "(n+n"         => "(n+n)"
+  "n+n)*n"       => "n+n*n"
+  "n?+n"         => "n+n"
+  "n?n"          => "n+n"
+  "n++n+n+n(n+n" => "n+n+n+n+n+n+n"
+}
+
+test "of equally short fixes, the one that gets furthest is chosen" {
+  expect repaired("S=axxxxb S=cxxxxd", "xxxxd") == "cxxxxd"
+}
+
+test "two edits are made at once if one would only lead to another error" {
+  expect repaired("S=axxxxb S=cdxxxxeee", "xxxxeee") == "cdxxxxeee"
+}
+
+data Token { kind: Char, offset: Int }
+
+test "edits give their places in the original input, and the user makes the new tokens" {
+  tokens = List.filled_by(7, offset => Token { kind: Char("n?+n*+n"[offset]), offset })
+  result = grammar(sums)
+    .compile()
+    .repair(tokens, token => token.kind, (kind, at) => Token { kind, offset: -at })
+  expect result.edits == [:delete(1), :insert(5, 'n')]
+  expect result.tokens.map(token => token.offset) == [0, 2, 3, 4, -5, 5, 6]
+}
+
+test "valid input needs no budget" {
+  expect repaired(sums, "(n+n)*n", Budget { max_edits: 0, max_steps: 0 }) == "(n+n)*n"
+}
+
+test "repair says where it gave up, and why" {
+  twice = "nn+n+n+nn"
+  expect repaired(sums, twice, Budget { max_edits: 2 }) == "n+n+n+n+n+n"
+  expect repaired(sums, twice, Budget { max_edits: 1 }) fails NotRepaired {
+    at: 8,
+    obstacle: :out_of_edits,
+  }
+
+  expect repaired(sums, twice, Budget { max_steps: 3 }) fails NotRepaired {
+    at: 1,
+    obstacle: :out_of_steps,
+  }
+
+  expect repaired("S=aS", "a") fails NotRepaired { at: 1, obstacle: :dead_end }
+  expect "{NotRepaired { at: 8, obstacle: :out_of_edits }}"
+    == "can't repair the syntax error at token 8: it would take more than max_edits"
+}
+
+// Makes the edits from right to left, so that their indexes stay as they are.
+fn edited(input: [Char], edits: [Edit<Char>]) -> List<Char> {
+  var tokens = copy input
+  for change in reverse edits {
+    match change {
+      :insert(at, kind) => tokens.insert(at, kind)
+      :delete(at) => _ = tokens.remove(at)
+    }
+  }
+
+  tokens
+}
+
+fn random_input(edit rng: random.Rng) -> List<Char> {
+  List.filled_by(rng.below(9), _ => Char("aabbcc?"[rng.below(7)]))
+}
+
+test "a repair is the input with its edits made, and is a sentence" (seed: u32) {
+  var rng = random.new(seed)
+  for _ in 0..3 {
+    rules = random_grammar(edit rng)
+    parser = rules.compile(:shift_or_first_rule) catch EndlessRule(_) { continue }
+    for _ in 0..5 {
+      input = random_input(edit rng)
+      budget = Budget { max_edits: rng.below(10), max_steps: rng.below(5000) }
+      result = parser.repair(input, c => c, (kind, _) => kind, budget) catch _ {
+        expect not parser.accepts(input, c => c)
+        continue
+      }
+
+      expect result.tokens == edited(input, result.edits)
+      expect result.edits.size <= budget.max_edits
+      expect result.edits.is_empty() == parser.accepts(input, c => c)
+      expect language.derives(rules, [:rule("S")], result.tokens)
+    }
+  }
+}

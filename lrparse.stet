@@ -6,6 +6,7 @@ part grammar, conflicts, parser, actions, repair
 
 import ./engine/cores { Core }
 import ./engine/examples { Routes }
+import ./engine/finishing { Finisher }
 import ./engine/loops
 import ./engine/mending
 import ./engine/merging

@@ -27,6 +27,7 @@ pub type Parser<Kind: Key + Copy + Owned, Label> {
   alphabet: Alphabet<Kind>,
   labels: List<Label>,
   tables: Tables,
+  finisher: Finisher,
 }
 
 // Builds the grammar's parser. That's quick for the usual grammars, but a contrived one can take
@@ -45,8 +46,10 @@ pub fn Grammar.compile<Kind: Key + Copy + Owned, Label: Equal + Copy>(
   }
 
   if loops.find(rules) is some(name) { fail EndlessRule { name: alphabet.name(name) } }
-  tables = Tables(rules, automaton, merging.merge(automaton.resolve(rules)))
-  Parser { alphabet, labels: @rules.map(rule => rule.label), tables }
+  merged = merging.merge(automaton.resolve(rules))
+  tables = Tables(rules, automaton, merged)
+  finisher = Finisher(rules, merged.map(state => automaton.cores[state.core].kernel))
+  Parser { alphabet, labels: @rules.map(rule => rule.label), tables, finisher }
 }
 
 pub fn Parser.state_count(self) -> Size { @tables.state_count() }

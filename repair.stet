@@ -2,7 +2,7 @@
 
 part of lrparse
 
-// The limits on one repair: `max_edits` and `max_steps`.
+// The limits on one repair: `max_edits`, `max_steps` and `exhaustive_steps`.
 pub type Budget = mending.Budget
 
 // Indexes are into the original tokens. An insertion goes before the token at its index, which is
@@ -22,7 +22,7 @@ pub data NotRepaired { at: Size, obstacle: Obstacle }
 NotRepaired is Shown {
   fn text(self) -> Text {
     why = match @obstacle {
-      :out_of_edits => "it would take more than max_edits"
+      :out_of_edits => "no fix was found within max_edits"
       :out_of_steps => "the search used up max_steps"
       :dead_end => "no way was found to finish the input"
     }
@@ -51,7 +51,7 @@ pub fn Parser.repair<Kind: Key + Copy + Owned, Label, Token: Copy>(
 
   if @accepts(tokens, kind_of) { return Repaired { tokens, edits: [] } }
 
-  found = mending.find_edits(@tables, @encode(tokens, kind_of), budget) catch e {
+  found = mending.find_edits(@tables, @finisher, @encode(tokens, kind_of), budget) catch e {
     fail NotRepaired { at: e.at, obstacle: e.obstacle }
   }
 

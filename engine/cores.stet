@@ -21,7 +21,7 @@ pub data Member { item: Item, source: Int }
 pub data Edge { symbol: Int, target: Int, members: List<Member> }
 
 pub data Core {
-  kernel_size: Size,
+  kernel: List<Item>,
   sources: List<Source>,
   // These are sorted by symbol and by rule.
   edges: List<Edge>,
@@ -35,7 +35,7 @@ pub fn build(grammar: Numbered) -> List<Core> {
   var kernels: List<List<Item>> = [start], numbers = Map<List<Item>, Int>(), cores = List<Core>()
   while cores.size < kernels.size {
     (members, sources) = close(grammar, firsts, kernels[cores.size])
-    var core = Core { kernel_size: kernels[cores.size].size, sources, edges: [], reductions: [] }
+    var core = Core { kernel: kernels[cores.size], sources, edges: [], reductions: [] }
     var moving = List<(Int, Member)>()
     for member in members.sorted_by(each => (each.item.rule, each.item.dot)) {
       match rest(grammar, member.item).first() {
@@ -72,7 +72,7 @@ pub fn Core.edge_on(self, symbol: Int) -> read Edge? {
   if edge.symbol == symbol { edge } else { none }
 }
 
-fn rest(grammar: Numbered, item: Item) -> [Int] { grammar.rules[item.rule].symbols[item.dot..] }
+pub fn rest(grammar: Numbered, item: Item) -> [Int] { grammar.rules[item.rule].symbols[item.dot..] }
 
 // Returns a kernel's items followed by those that it predicts, and their sources.
 fn close(grammar: Numbered, firsts: [BitSet], kernel: [Item]) -> (List<Member>, List<Source>) {

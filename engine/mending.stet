@@ -1,5 +1,6 @@
 // Repairs a whole input, one syntax error after another.
 
+import ./finishing { Finisher }
 import ./recognizer { Recognizer }
 import ./search { Edit, Meter, Obstacle, Site }
 import ./tables { Tables }
@@ -10,12 +11,16 @@ pub data Budget {
   max_edits: Size = 100,
   // How much searching there may be in all. A step is about one table lookup.
   max_steps: Size = 10_000_000,
+  // How many of those steps may go on trying every combination of edits at one error. After that,
+  // it only tries closing what's open and skipping tokens, which is quick but may take more edits.
+  exhaustive_steps: Size = 100_000,
 }
 
 pub data GaveUp { at: Size, obstacle: Obstacle }
 
 // Returns edits in the order of their places. `input` ends with the end token.
-pub fn find_edits(tables: Tables, input: [i32], budget: Budget) -> List<Edit> fails GaveUp {
+pub fn find_edits(tables: Tables, finisher: Finisher, input: [i32], budget: Budget) -> List<Edit>
+    fails GaveUp {
   claim if succeeds { result.size <= budget.max_edits }
 
   var reader = Recognizer(), meter = Meter { left: budget.max_steps }, edits = List<Edit>()
@@ -25,7 +30,14 @@ pub fn find_edits(tables: Tables, input: [i32], budget: Budget) -> List<Edit> fa
 
     site = Site { tables, stack: reader.stack, input, error_at: at }
     room = budget.max_edits - edits.size
-    fix = find_fix(site, room, edit meter) catch obstacle { fail GaveUp { at, obstacle } }
+
+    // Half of the steps are held back, so that one hard error can't use them all in vain.
+    effort = min(budget.exhaustive_steps, meter.left / 2)
+    fix = (site.cheapest_fix(room, effort, edit meter)
+        else finisher.rough_fix(site, room, edit meter)) catch obstacle {
+      fail GaveUp { at, obstacle }
+    }
+
     if fix.size > room { panic("a fix keeps to the budget") }
 
     for change in fix {
@@ -42,8 +54,4 @@ pub fn find_edits(tables: Tables, input: [i32], budget: Budget) -> List<Edit> fa
   }
 
   edits
-}
-
-fn find_fix(site: Site, max_edits: Size, edit meter: Meter) -> List<Edit> fails Obstacle {
-  site.cheapest_fix(max_edits, meter.left, edit meter) else fail :out_of_steps
 }

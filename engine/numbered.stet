@@ -73,10 +73,11 @@ pub fn Numbered.shortest_size(self, symbol: Int) -> Int? {
   if @is_token(symbol) { 1 } else { @shortest[symbol]?.size }
 }
 
-// Returns the fewest tokens that match these symbols, which all have to have a sentence.
-pub fn Numbered.spell(self, symbols: [Int]) -> List<Int> {
+// Returns the fewest tokens that match these symbols, which all have to have a sentence. It stops
+// after `limit` of them.
+pub fn Numbered.spell(self, symbols: [Int], limit: Size) -> List<Int> {
   var tokens = List<Int>(), pending = symbols.reversed()
-  while pending.pop() is some(symbol) {
+  while tokens.size < limit and pending.pop() is some(symbol) {
     if @is_token(symbol) {
       tokens.push(symbol)
       continue

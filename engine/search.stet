@@ -48,11 +48,12 @@ fn Site.reach(self, branch: Branch, at: Int, limit: Int, edit meter: Meter) -> I
   next
 }
 
-// Whether the parser has recovered, if it goes on from `input[at]` with this branch. Getting to the
-// end of the input counts, and whatever is missing there is then an error of its own.
+// Whether the parser has recovered, if it goes on from `input[at]` with this branch. Reading the
+// user's last token counts, and whatever is missing after it is then an error of its own. Deleting
+// that token doesn't, or throwing away the rest of the input would pass for a cheap fix.
 pub fn Site.recovers(self, branch: Branch, at: Int, edit meter: Meter) -> Bool fails Obstacle {
   end = @input.size - 1
-  goal = if @error_at == end { @input.size } else { min(at + proof_of_recovery, end) }
+  goal = if at == end { @input.size } else { min(at + proof_of_recovery, end) }
   @reach(branch, at, goal, edit meter) >= goal
 }
 
@@ -108,8 +109,8 @@ fn Search.visit(edit self, site: Site, take node: Node, edit meter: Meter) fails
     return
   }
 
-  while @seen.add((node.branch, node.at)) {
-    @frontier.push(copy node)
+  while @seen.add((copy node.branch, node.at)) {
+    @frontier.push(node)
     node.branch = site.after(node.branch, site.input[node.at], edit meter) else return
     node.at += 1
   }

@@ -70,7 +70,7 @@ pub fn Automaton.resolve(self, grammar: Numbered) -> List<Resolved> {
 
 // Returns the lookaheads that each core's kernel items have in some context.
 fn lalr_lookaheads(all_cores: [Core]) -> List<List<BitSet>> {
-  var kernels = all_cores.map(core => List.filled(core.kernel_size, BitSet()))
+  var kernels = all_cores.map(core => List.filled(core.kernel.size, BitSet()))
   until_stable(all_cores.size, at => {
     lookaheads = all_cores[at].lookaheads(kernels[at])
     var grown = List<Int>()
@@ -109,7 +109,7 @@ fn outline(grammar: Numbered, core: Core, kernel: [BitSet]) -> Outline {
 // Returns, for each core's kernel items, the lookaheads whose presence can change a contest there
 // or in a later core.
 fn deciding_lookaheads(all_cores: [Core], outlines: [Outline]) -> List<List<BitSet>> {
-  var kernels = all_cores.map(core => List.filled(core.kernel_size, BitSet()))
+  var kernels = all_cores.map(core => List.filled(core.kernel.size, BitSet()))
   var predecessors = List.filled(all_cores.size, List<Int>())
   for at, core in all_cores {
     for edge in core.edges { predecessors[edge.target].push(at) }

@@ -161,13 +161,19 @@ pub fn Tables.settle<E>(self, base: [State], edit branch: Branch, on_reduce: fn(
   }
 }
 
+// Returns the state that follows `state` once this rule has been reduced there.
+pub inline fn Tables.goto(self, state: State, rule: Int) -> State {
+  reduction = @reductions[rule]
+  @gotos.get(state, reduction.name) else reduction.usual_target
+}
+
 // Reduces a rule, and returns the new top state.
 inline fn Tables.apply(self, base: [State], edit branch: Branch, rule: Int) -> State {
-  reduction = @reductions[rule]
-  from_pushed = min(Int(reduction.size), branch.pushed.size)
+  size = Int(@reductions[rule].size)
+  from_pushed = min(size, branch.pushed.size)
   branch.pushed.truncate(branch.pushed.size - from_pushed)
-  branch.kept -= reduction.size - from_pushed
-  state = @gotos.get(branch.top(base), reduction.name) else reduction.usual_target
+  branch.kept -= size - from_pushed
+  state = @goto(branch.top(base), rule)
   branch.pushed.push(state)
   state
 }

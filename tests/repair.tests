@@ -60,9 +60,45 @@ test "repair says where it gave up, and why" {
     obstacle: :out_of_steps,
   }
 
-  expect repaired("S=aS", "a") fails NotRepaired { at: 1, obstacle: :dead_end }
+  expect repaired("S=aS", "a") fails NotRepaired { at: 0, obstacle: :dead_end }
   expect "{NotRepaired { at: 8, obstacle: :out_of_edits }}"
-    == "can't repair the syntax error at token 8: it would take more than max_edits"
+    == "can't repair the syntax error at token 8: no fix was found within max_edits"
+}
+
+test "a deeply nested input that's cut off is closed" {
+  open = "n*(".repeat(2000)
+  expect repaired(sums, open, Budget { max_edits: 2001 }) == open + "n" + ")".repeat(2000)
+  expect repaired(sums, open, Budget { max_edits: 2000 }) fails NotRepaired {
+    obstacle: :out_of_edits,
+    ..,
+  }
+}
+
+test "brackets are closed in the middle of the input too" {
+  statements = "L=LE; L= {sums}"
+  expect repaired(statements, "{"(".repeat(30)}n;n;n;") == "{"(".repeat(30)}n{")".repeat(30)};n;n;"
+}
+
+test "a long run of junk is skipped" {
+  expect repaired(sums, "(n{"?".repeat(60)}+n)*n") == "(n+n)*n"
+}
+
+test "an ending that precedence forbids isn't used" {
+  parser = grammar("S=Aa S=aab S=abbb A=a", [level(:nonassociative, "a")]).compile()
+  expect parser.repair(['a'], c => c, (kind, _) => kind).tokens == "abbb".char_list()
+
+  // Here the second a always goes to A, so S never gets one.
+  stuck = grammar("S=Aa A=aA A=a", [level(:right, "a")]).compile()
+  expect stuck.repair(['a'], c => c, (kind, _) => kind) fails NotRepaired {
+    at: 1,
+    obstacle: :out_of_edits,
+  }
+
+  hasty = Budget { exhaustive_steps: 0 }
+  expect stuck.repair(['a'], c => c, (kind, _) => kind, hasty) fails NotRepaired {
+    at: 1,
+    obstacle: :dead_end,
+  }
 }
 
 // Makes the edits from right to left, so that their indexes stay as they are.
@@ -100,5 +136,38 @@ test "a repair is the input with its edits made, and is a sentence" (seed: u32) 
       expect result.edits.is_empty() == parser.accepts(input, c => c)
       expect language.derives(rules, [:rule("S")], result.tokens)
     }
+  }
+}
+
+test "without conflicts, any input can be repaired with no exhaustive search" (seed: u32) {
+  var rng = random.new(seed)
+  for _ in 0..10 {
+    rules = random_grammar(edit rng)
+    if not rules.conflicts().is_empty() or rules.unused_rules().size == rules.rules.size {
+      continue
+    }
+
+    parser = rules.compile()
+    for _ in 0..3 {
+      input = random_input(edit rng)
+      budget = Budget { max_edits: 1000, exhaustive_steps: 0 }
+      result = parser.repair(input, c => c, (kind, _) => kind, budget)
+      expect result.tokens == edited(input, result.edits) and parser.accepts(result.tokens, c => c)
+    }
+  }
+}
+
+test "the ending of a cut-off sentence is a shortest one" (seed: u32) {
+  var rng = random.new(seed)
+  for _ in 0..10 {
+    rules = random_grammar(edit rng)
+    if not rules.conflicts().is_empty() { continue }
+    sentences = language.sentences(rules, 6).keys()
+    whole = rng.choice(sentences) else continue
+    start = whole[..rng.below(whole.size + 1)]
+    budget = Budget { exhaustive_steps: 0 }
+    result = rules.compile().repair(start.char_list(), c => c, (kind, _) => kind, budget)
+    expect sentences.filter(each => each.starts_with(start)).map(each => each.size).min()
+      == result.tokens.size
   }
 }

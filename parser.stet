@@ -98,6 +98,8 @@ pub fn Parser.check<Kind: Key + Copy + Owned, Label, Token>(
   tokens: [Token],
   kind_of: pure fn(Token) -> Kind,
 ) fails SyntaxError<Kind> {
+  claim succeeds == @accepts(tokens, kind_of)
+
   _ = @checked_input(tokens, kind_of)
 }
 
@@ -107,6 +109,8 @@ fn Parser.checked_input<Kind: Key + Copy + Owned, Label, Token>(
   tokens: [Token],
   kind_of: pure fn(Token) -> Kind,
 ) -> List<i32> fails SyntaxError<Kind> {
+  claim succeeds == @accepts(tokens, kind_of)
+
   input = @encode(tokens, kind_of)
   var reader = Recognizer()
   at = reader.read_from(@tables, input, 0)

@@ -47,6 +47,16 @@ test "valid input needs no budget" {
   expect repaired(sums, "(n+n)*n", Budget { max_edits: 0, max_steps: 0 }) == "(n+n)*n"
 }
 
+test "the largest budget is as good as none" {
+  budget = Budget {
+    max_edits: Size.largest(),
+    max_steps: Size.largest(),
+    exhaustive_steps: each(0, Size.largest()),
+  }
+
+  expect repaired(sums, "((n", budget) == "((n))"
+}
+
 test "repair says where it gave up, and why" {
   twice = "nn+n+n+nn"
   expect repaired(sums, twice, Budget { max_edits: 2 }) == "n+n+n+n+n+n"

@@ -13,3 +13,14 @@
 5. Repair leaves valid input alone, and keeps to its budget.
 6. What repair returns parses, and differs from my input by exactly the edits that it reports.
 7. No grammar gives a parser that hangs.
+
+## Other rules
+- A name that no rule has is a `GrammarError`. So is a token or a label that the rules use and two levels list. One that the rules don't use is ignored.
+- Rules that can't be reached or finished are left out, and cause no conflicts. If that's all of them, the parser rejects everything.
+- A grammar in which a name can derive itself, or is left recursive behind an empty name, fails with `EndlessRule` once its conflicts are settled, even if that choice wouldn't have looped. Its conflicts can still be listed.
+- The same choices on the same token are one conflict, however many states have them.
+- Precedence never chooses between two reductions. With a shift and several reductions, each rule is compared with the token, and the conflict is settled if all are ranked and at most one rule wins.
+- A conflict whose shortest example has more than `max_example_size` tokens, a million by default, fails with `ExampleTooLong`.
+- A kind that the rules never mention is an ordinary syntax error, and repair deletes it.
+- A fix has worked once three more tokens, or the last token, can be read. One that runs into another error within 50 tokens counts as one edit dearer. Ties go to the fix that gets furthest, and then to insertions, in the order that the rules mention their kinds.
+- If `invent` returns a token of another kind, and the result doesn't parse, `repair` panics.

@@ -1,3 +1,102 @@
 # lrparse
 
-Turns grammars, given as values, into compact LR(1) parsers. SPEC.md says what it's for.
+Turns a grammar, given as an ordinary value, into a compact LR(1) parser. It has typed actions, precedence, repair of broken input, and an example for every conflict. You bring the tokens.
+
+Add it with `stet add PATH/TO/THIS/FOLDER local/lrparse`, and then:
+
+```stet
+import local/lrparse { Children, Grammar, Level, Rule }
+
+type Kind = number | plus | times
+type Label = literal | add | multiply
+data Token { kind: Kind, value: Int = 0 }
+
+const sums = Grammar<Kind, Label> {
+  start: "sum",
+  rules: [
+    Rule("sum", [:token(:number)], :literal),
+    Rule("sum", [:rule("sum"), :token(:plus), :rule("sum")], :add),
+    Rule("sum", [:rule("sum"), :token(:times), :rule("sum")], :multiply),
+  ],
+  precedence: [  // The loosest level comes first.
+    Level { associativity: :left, tokens: [:plus] },
+    Level { associativity: :left, tokens: [:times] },
+  ],
+}
+
+fn evaluate(label: Label, edit children: Children<Token, Int>) -> Int {
+  match label {
+    :literal => children.token(0).value
+    :add => children.value(0) + children.value(2)
+    :multiply => children.value(0) * children.value(2)
+  }
+}
+
+fn main() {
+  parser = sums.compile()
+  two = Token { kind: :number, value: 2 }
+  tokens = [two, Token { kind: :plus }, two, Token { kind: :times }, two]
+  Console.print("{parser.parse(tokens, token => token.kind, evaluate)}")  // 6
+
+  // "2 + 2 *" lacks a number. You choose the value of each token that's inserted.
+  fixed = parser.repair(tokens[..4], token => token.kind, (kind, _) => Token { kind, value: 1 })
+  Console.print("{fixed.edits}")  // [insert(4, number)]
+  Console.print("{parser.parse(fixed.tokens, token => token.kind, evaluate)}")  // 4
+
+  Console.print(sums.explain(sums.conflicts()[0]))
+}
+```
+
+The last line prints:
+
+    example: number plus number • plus
+    read as: sum plus sum • plus
+      shift   sum -> sum • plus sum
+      reduce  sum -> sum plus sum •
+    precedence says to reduce sum -> sum plus sum •
+
+demo/main.stet is a whole calculator, with a scanner, a unary minus and a parser that's built at compile time. Build it with `stet build demo/main.stet -o tmp/demo`, and try `tmp/demo "2 * (3 +"`.
+
+## Calls
+
+| Call | What it does |
+|-|-|
+| `grammar.compile()` | Builds a parser. It fails with `Conflicts` if precedence leaves any open. `compile(:shift_or_first_rule)` settles those as yacc does. |
+| `grammar.conflicts()` | Lists every conflict, settled or not, with its choices and a shortest input that leads to it. An example doesn't show that the grammar is ambiguous. |
+| `grammar.explain(conflict)` | Describes a conflict, as above. |
+| `grammar.unused_rules()` | Lists the rules that no sentence can use. |
+| `parser.parse(tokens, kind_of, action)` | Returns your value for the input. It fails with your action's failure, or with a `SyntaxError` that says where it is and which kinds could have come. On a syntax error, no action runs. |
+| `parser.check(tokens, kind_of)`, `parser.accepts(tokens, kind_of)` | The same with no actions, as a failure or as a Bool. |
+| `parser.repair(tokens, kind_of, invent, budget)` | Returns tokens that parse and the edits that made them, or fails with `NotRepaired`. |
+| `parser.state_count()`, `parser.table_bytes()` | Say how large the tables are. |
+
+- **Kinds** can be any type that's a Map's key, and **labels** any that can be compared and copied. Tokens and results are any types of yours.
+- **Children** are numbered like the rule's symbols. `token(i)` reads a token, and `value(i)` moves a result out, once. Asking for the wrong one panics. There are also `size` and `is_token(i)`, and `start` and `end` give the tokens that the rule covers.
+- **Precedence** is as in yacc: a rule has the level of its last token. To give it another, list its label in a level's `labels`. A level is `:left`, `:right` or `:nonassociative`.
+- **A budget** is `Budget { max_edits: 100, max_steps: 10_000_000, exhaustive_steps: 100_000 }` unless you change it. At each error, repair spends up to `exhaustive_steps` looking for the fewest edits there. Then it falls back on closing what's open and skipping tokens. It never edits what came before the error, so a smaller repair may exist.
+
+## How it works
+
+It builds the LR(0) states, and splits them by only those lookaheads that can affect a conflict. After applying precedence, it merges back the states that decide alike. So it parses as a canonical LR(1) parser would, usually with as few states as LALR(1). A contrived grammar can still take exponential time and memory, so run one that you don't trust in `tasks.isolated`, with limits.
+
+test/scale.stet has a query language of 1,382 rules. On one core it compiles in about 0.1 s, to 3,593 states in 137 KB. It parses about 19 million tokens a second, and repairs a thousand typos in a quarter of a second.
+
+## What's proved
+
+- Given the levels in a conflict, the tighter of a token and a rule wins, and associativity breaks a tie. A conflict counts as settled only if it has a shift and everything in it is ranked. Finding those levels, and putting the choice in the tables, are only tested.
+- When two states' decisions are combined, each is kept and none is added. The rest of merging is only tested.
+- `check` succeeds exactly when `accepts` is true.
+- If `accepts` is true, `repair` succeeds whatever its budget, with the same tokens and no edits.
+
+The last two are proved for the types and closures that this package's demo and script use.
+
+**Checked on every call:** what `repair` returns is accepted, and has at most `max_edits` edits.
+
+**Only tested,** on random grammars and by examples:
+- Without conflicts, a parser accepts exactly the language, as worked out from the definition of a grammar.
+- Conflicts, trees, error positions and expected kinds are those of a textbook canonical LR(1) parser, with and without precedence.
+- Each example leads to its conflict, and is a shortest one.
+- A repair differs from the input by exactly its edits, and stops at `max_steps`. If a grammar has sentences and no conflicts, a large enough budget repairs any input.
+- A grammar whose parser could loop forever is refused.
+
+Linear time is only measured, up to two million tokens.

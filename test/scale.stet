@@ -159,11 +159,22 @@ fn awkward_grammars() {
 
   for n in 0..60 { forks.add("n{n} : x y z\n") }
   _ = compiled("contexts that have to be split", read_grammar(forks))
+
+  // Any subset of the elses can follow a statement, so this is exponential until it's merged.
+  var ifs = "s : x\n", elses = ""
+  for n in 0..10 {
+    ifs.add("s : if{n} s | if{n} s else{n} s\n")
+    elses.add("if{n} else{n} ")
+  }
+
+  dangling = Grammar { ..read_grammar(ifs), precedence: [level(:right, elses)] }
+  if compiled("ten dangling elses", dangling).state_count() != 44 { panic("they didn't all merge") }
 }
 
 fn main() {
   grammar = query_grammar()
   parser = compiled("the query language", grammar)
+  if parser.table_bytes() > 200_000 { panic("the tables aren't compact") }
   conflicts = timed("list its conflicts", () => grammar.conflicts())
   Console.print("  {conflicts.size} conflicts, all settled")
 

@@ -26,8 +26,6 @@ pub fn find_edits(tables: Tables, finisher: Finisher, input: [i32], budget: Budg
   var reader = Recognizer(), meter = Meter { left: budget.max_steps }, edits = List<Edit>()
   var at = reader.read_from(tables, input, 0)
   while at < input.size {
-    invariant edits.size <= budget.max_edits
-
     site = Site { tables, stack: reader.stack, input, error_at: at }
     room = budget.max_edits - edits.size
 

@@ -1,7 +1,7 @@
 // Knuth's canonical LR(1) construction, as slow and plain as the textbook's. It's what the compact
 // tables are compared with, so it calls none of the package's code.
 
-import lrparse { Grammar, Rule, Symbol }
+import lrparse { Grammar, Resolution, Rule, Symbol }
 
 pub const end = '$'
 
@@ -104,6 +104,18 @@ fn Canonical.after(self, before: [(Int, Text)], token: Char) -> List<(Int, Text)
     children = stack.split_off(stack.size - rule.symbols.size)
     target = @moves[(stack[stack.size - 1].0, :rule(rule.name))]
     stack.push((target, "{rule.label}({children.map(child => child.1).join("")})"))
+  }
+}
+
+// How precedence settles a conflict, by the rule in NOTES.md: it has a shift, everything in it is
+// ranked, and at most one rule wins.
+pub fn Canonical.resolution(self, offer: Offer, token: Char) -> Resolution? {
+  winners = offer.reductions.map(rule => @winner(rule, token))
+  if offer.shifts.is_empty() or winners.has("open") { return none }
+  match offer.reductions.filter(rule => @winner(rule, token) == "rule") {
+    [] => if winners.has("neither") { :reject } else { :shift }
+    [rule] => :reduce(rule)
+    else => none
   }
 }
 

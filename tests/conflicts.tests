@@ -1,8 +1,10 @@
-import lrparse { Choice, Conflict, ExampleTooLong, Grammar, Rule, Symbol }
+import lrparse {
+  Associativity, Choice, Conflict, Conflicts, EndlessRule, ExampleTooLong, Grammar, Rule, Symbol,
+}
 import random
 import ./canonical { Canonical, Offer }
 import ./language
-import ./notation { grammar, level, random_grammar }
+import ./notation { grammar, level, outcome, random_grammar }
 
 fn explained(rules: Grammar<Char, Int>) -> List<Text> {
   rules.conflicts().map(conflict => rules.explain(conflict))
@@ -106,31 +108,85 @@ fn distances(model: Canonical) -> Map<Int, Int> {
 
 fn lower(edit best: Int, size: Int) { best = min(best, size) }
 
+// Returns none if it compiles, or gets past its conflicts to fail for a loop.
+fn refused_for(rules: Grammar<Char, Int>) -> List<Conflict<Char>>? {
+  _ = rules.compile() catch e {
+    return match e {
+      Conflicts(open) => open.conflicts
+      EndlessRule(_) => none
+      else => panic("{e}")
+    }
+  }
+
+  none
+}
+
+fn expect_canonical_conflicts(rules: Grammar<Char, Int>) {
+  model = Canonical(rules)
+  var expected = Map<(Char, List<Choice>), Int>()
+  for state, size in distances(model) {
+    for token in model.tokens() {
+      offer = model.offer(state, token)
+      if offer.is_conflict() {
+        lower(edit expected.get_or_insert((token, choices_of(model, offer)), size), size)
+      }
+    }
+  }
+
+  found = rules.conflicts()
+  expect found.size == expected.size
+  expect Set.of(found.map(conflict => (conflict.next, conflict.choices))).size == found.size
+  expect found.map(conflict => conflict.example.size).is_sorted()
+  for conflict in found {
+    token = conflict.next else canonical.end
+    expect expected.get((token, conflict.choices)) == conflict.example.size
+
+    var state = 0
+    for symbol in conflict.symbols { state = model.moves[(state, symbol)] }
+    offer = model.offer(state, token)
+    expect choices_of(model, offer) == conflict.choices
+    expect conflict.resolution == model.resolution(offer, token)
+    expect language.derives(rules, conflict.symbols, conflict.example)
+  }
+
+  open = found.filter(conflict => conflict.resolution is none)
+  expect refused_for(rules) == if open.is_empty() { none } else { some(open) }
+}
+
 test "conflicts are the canonical automaton's, and each has a shortest example" (seed: u32) {
   var rng = random.new(seed)
-  for _ in 0..5 {
-    rules = random_grammar(edit rng)
-    model = Canonical(rules)
-    var expected = Map<(Char, List<Choice>), Int>()
-    for state, size in distances(model) {
-      for token in model.tokens() {
-        offer = model.offer(state, token)
-        if offer.is_conflict() {
-          lower(edit expected.get_or_insert((token, choices_of(model, offer)), size), size)
-        }
+  for _ in 0..5 { expect_canonical_conflicts(random_grammar(edit rng)) }
+}
+
+// After an x, and before an a, up to three rules can be reduced, and the a may be shifted too. Each
+// rule is looser than the a, level with it, tighter or unranked.
+test "every small conflict is settled, or stops the build, as its levels say" {
+  can_shift = each(true, false)
+  count = each(1..=3)
+  associativity = each(Associativity.all)
+  ranked = each("a", "")
+  var text = if can_shift { "S=xab " } else { "" }
+  for name in "ABC"[..count].chars { text.add("S={name}a {name}=x ") }
+
+  for ranking in 0..4.pow(count) {
+    var rules = grammar(text, [level(:left, ""), level(associativity, ranked), level(:left, "")])
+    for at in 0..count {
+      if edit rules.precedence.get(ranking / 4.pow(at) % 4) is some(chosen) {
+        chosen.labels.push(Int(can_shift) + 2 * at + 1)
       }
     }
 
-    found = rules.conflicts()
-    expect found.size == expected.size
-    for conflict in found {
-      token = conflict.next else canonical.end
-      expect expected.get((token, conflict.choices)) == conflict.example.size
-
-      var state = 0
-      for symbol in conflict.symbols { state = try model.moves.get((state, symbol)) }
-      expect choices_of(model, model.offer(state, token)) == conflict.choices
-      expect language.derives(rules, conflict.symbols, conflict.example)
+    expect_canonical_conflicts(rules)
+    (parser, model) = (rules.compile(:shift_or_first_rule), Canonical(rules))
+    for input in ["xa".char_list(), "xab".char_list()] {
+      expect outcome(parser, input) == model.outcome(input)
     }
   }
+}
+
+test "precedence never lets a choice between reductions compile" {
+  expect grammar("S=Aa S=Ba A=x B=x", [level(:left, "a", [2]), level(:left, "", [3])])
+    .compile() fails Conflicts { .. }
+  expect grammar("S=Aa S=Ba S=xab A=x B=x", [level(:left, "a"), level(:left, "x")])
+    .compile() fails Conflicts { .. }
 }

@@ -1,7 +1,8 @@
 import lrparse { Conflicts, EndlessRule, Parser, SyntaxError }
 import random
 import ./language
-import ./notation { grammar, inputs_up_to, level, random_grammar }
+import ./larger
+import ./notation { grammar, inputs_up_to, level, outcome, random_grammar }
 
 fn accepts(parser: Parser<Char, Int>, text: Str) -> Bool {
   parser.accepts(text.char_list(), c => c)
@@ -22,6 +23,16 @@ test "without conflicts, a parser accepts exactly the language" (seed: u32) {
     for input in inputs_up_to(5) {
       expect parser.accepts(input, c => c) == sentences.has(input.map(c => "{c}").join(""))
     }
+  }
+}
+
+test "a long sentence of a larger grammar gets the tree that it was made from" (seed: u32) {
+  var rng = random.new(seed)
+  rules = larger.deterministic_grammar(edit rng)
+  parser = rules.compile()
+  for _ in 0..10 {
+    sentence = larger.sentence(edit rng, rules)
+    expect outcome(parser, sentence.tokens) == sentence.tree
   }
 }
 

@@ -1,6 +1,7 @@
 import lrparse { EndlessRule, Grammar }
 import random
 import ./canonical { Canonical }
+import ./larger
 import ./notation { grammar, inputs_up_to, level, outcome, random_grammar }
 
 fn expect_canonical_parses(rules: Grammar<Char, Int>, max_size: Int) {
@@ -27,6 +28,18 @@ fn expect_canonical_parses(rules: Grammar<Char, Int>, max_size: Int) {
 test "trees and errors are those of the canonical parser" (seed: u32) {
   var rng = random.new(seed)
   for _ in 0..5 { expect_canonical_parses(random_grammar(edit rng), 5) }
+}
+
+test "so are those of long inputs, with and without typos, in larger grammars" (seed: u32) {
+  var rng = random.new(seed)
+  for rules in [larger.deterministic_grammar(edit rng), larger.any_grammar(edit rng)] {
+    parser = rules.compile(:shift_or_first_rule) catch EndlessRule(_) { continue }
+    model = Canonical(rules)
+    for typos in [0, 0, 1, 1, 1, 2] {
+      input = larger.damaged(edit rng, larger.sentence(edit rng, rules).tokens, typos)
+      expect outcome(parser, input) == model.outcome(input)
+    }
+  }
 }
 
 // This is Denny and Malloy's example. LALR(1) and Pager's method both reject "baab".

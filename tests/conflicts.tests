@@ -4,6 +4,7 @@ import lrparse {
 import random
 import ./canonical { Canonical, Offer }
 import ./language
+import ./larger
 import ./notation { grammar, level, outcome, random_grammar }
 
 fn explained(rules: Grammar<Char, Int>) -> List<Text> {
@@ -156,6 +157,11 @@ fn expect_canonical_conflicts(rules: Grammar<Char, Int>) {
 test "conflicts are the canonical automaton's, and each has a shortest example" (seed: u32) {
   var rng = random.new(seed)
   for _ in 0..5 { expect_canonical_conflicts(random_grammar(edit rng)) }
+}
+
+test "so are the conflicts of larger grammars" (seed: u32) {
+  var rng = random.new(seed)
+  expect_canonical_conflicts(larger.any_grammar(edit rng))
 }
 
 // After an x, and before an a, up to three rules can be reduced, and the a may be shifted too. Each

@@ -64,7 +64,7 @@ pub fn random_grammar(edit rng: random.Rng) -> Grammar<Char, Int> {
   result
 }
 
-fn draw(edit rng: random.Rng, letters: Str, count: Int) -> Text {
+pub fn draw(edit rng: random.Rng, letters: Str, count: Int) -> Text {
   var drawn = ""
   for _ in 0..count { drawn.push(letters[rng.below(letters.size)]) }
   drawn

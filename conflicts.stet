@@ -47,28 +47,51 @@ pub fn Grammar.conflicts<Kind: Key + Copy + Owned, Label: Equal>(
   max_example_size: Size = default_max_example_size,
 ) -> List<Conflict<Kind>> fails GrammarError | ExampleTooLong {
   (alphabet, rules) = number(self)
-  find_conflicts(alphabet, rules, states.build(rules), max_example_size, _ => true)
+  find_conflicts(alphabet, rules, states.build(rules), max_example_size, :all)
 }
+
+type Listing = all | open
 
 fn find_conflicts<Kind: Key + Copy + Owned>(
   alphabet: Alphabet<Kind>,
   rules: Numbered,
   automaton: Automaton,
   max_example_size: Size,
-  is_wanted: fn(Ruling) -> Bool,
+  listing: Listing,
 ) -> List<Conflict<Kind>> fails ExampleTooLong {
+  claim if succeeds and listing == :open {
+    result.is_empty() == not has_open_conflict(rules, automaton)
+  }
+
+  claim if succeeds and listing == :open {
+    every conflict in result { conflict.resolution is none }
+  }
+
   routes = Routes(rules, automaton)
   var conflicts = List<Conflict<Kind>>(), seen = Set<(Int, List<Choice>)>()
-  for at in routes.nearest_first {
+  for done, at in routes.nearest_first {
+    invariant seen.size == conflicts.size
+    invariant if listing == :open {
+      conflicts.is_empty()
+        == every i in 0..done { not is_open_at(rules, automaton, routes.nearest_first[i]) }
+    }
+
     state = automaton.states[at]
+    spec was_empty = conflicts.is_empty()
     for contest, token in automaton.outlines[state.core].contested {
+      invariant seen.size == conflicts.size
+      invariant if listing == :open {
+        conflicts.is_empty()
+          == (was_empty and every i in 0..contest { not automaton.is_open(rules, state, i) })
+      }
+
       offers = state.offers[contest]
-      shifts = shift_choices(rules, automaton.cores[state.core], token)
-      if offers.size + min(shifts.size, 1) < 2 { continue }
+      core = automaton.cores[state.core]
+      if offers.size + Int(core.edge_on(token) is not none) < 2 { continue }
 
       ruling = automaton.ruling(rules, state, contest) else panic("a conflict has a ruling")
-      choices = shifts + offers.map(rule => Choice.reduce(rule))
-      if not is_wanted(ruling) or not seen.add((token, choices)) { continue }
+      choices = shift_choices(rules, core, token) + offers.map(rule => Choice.reduce(rule))
+      if (listing == :open and ruling.is_settled) or not seen.add((token, choices)) { continue }
       if routes.distance(at) > max_example_size { fail ExampleTooLong { max_example_size } }
 
       symbols = routes.symbols_to(at)
@@ -83,6 +106,16 @@ fn find_conflicts<Kind: Key + Copy + Owned>(
   }
 
   conflicts
+}
+
+// Whether precedence leaves a conflict open in some state that an input can lead to.
+spec fn has_open_conflict(rules: Numbered, automaton: Automaton) -> Bool {
+  any at in Routes(rules, automaton).nearest_first { is_open_at(rules, automaton, at) }
+}
+
+spec fn is_open_at(rules: Numbered, automaton: Automaton, at: Int) -> Bool {
+  state = automaton.states.get(at) else return false
+  any contest in 0..state.offers.size { automaton.is_open(rules, state, contest) }
 }
 
 fn shift_choices(rules: Numbered, core: Core, token: Int) -> List<Choice> {

@@ -14,5 +14,5 @@ import ./engine/numbered { Numbered, Production }
 import ./engine/precedence { Rank }
 import ./engine/recognizer { Recognizer }
 import ./engine/search
-import ./engine/states { Automaton, Ruling }
+import ./engine/states { Automaton }
 import ./engine/tables { Branch, Tables }

@@ -37,11 +37,15 @@ pub fn Grammar.compile<Kind: Key + Copy + Owned, Label: Equal + Copy>(
   unsettled: Unsettled = :refuse,
   max_example_size: Size = default_max_example_size,
 ) -> Parser<Kind, Label> fails GrammarError | Conflicts<Kind> | ExampleTooLong | EndlessRule {
+  // An open conflict stops the build, unless the caller allows it, and a settled one never does.
+  claim if unsettled == :refuse and number(self) returns (_, numbers) {
+    if has_open_conflict(numbers, states.build(numbers)) { fails } else { never fails Conflicts }
+  }
+
   (alphabet, rules) = number(self)
   automaton = states.build(rules)
   if unsettled == :refuse {
-    conflicts =
-      find_conflicts(alphabet, rules, automaton, max_example_size, ruling => not ruling.is_settled)
+    conflicts = find_conflicts(alphabet, rules, automaton, max_example_size, :open)
     if not conflicts.is_empty() { fail Conflicts { conflicts } }
   }
 

@@ -54,6 +54,10 @@ pub fn Numbered.symbol_count(self) -> Size { @alternatives.size }
 pub fn Numbered.goal_rule(self) -> Int { @rules.size - 1 }
 pub fn Numbered.is_token(self, symbol: Int) -> Bool { symbol < @ranks.size }
 
+pub spec fn Numbered.level_of(self, rule: Int) -> Int? {
+  if 0 <= rule < @rules.size { @rules[rule].level } else { none }
+}
+
 pub fn Numbered.can_be_empty(self, symbol: Int) -> Bool { @shortest[symbol]?.size == 0 }
 
 pub fn Numbered.can_all_be_empty(self, symbols: [Int]) -> Bool {

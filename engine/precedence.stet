@@ -44,6 +44,14 @@ pub fn decide(can_shift: Bool, rank: Rank?, levels: [Int?]) -> Verdict {
     }
   }
 
+  claim result.is_settled == settles(can_shift, rank, levels)
+
+  // A settled shift beat every rule, and a settled reduction beat the shift.
+  claim if result.is_settled and can_shift and rank is some(token) {
+    (result.choice == :shift) == (every level in levels { loses_to(token, level) })
+      and every at in 0..levels.size { (result.choice == :reduce(at)) == beats(token, levels[at]) }
+  }
+
   if not can_shift {
     return Verdict { choice: :reduce(0), is_settled: levels.size == 1 }
   }
@@ -77,4 +85,25 @@ fn compare(rank: Rank?, rule_level: Int?) -> Winner {
 
 spec fn goes_first(token: Rank, level: Int) -> Bool {
   token.level > level or (token.level == level and token.associativity == :right)
+}
+
+// Whether a rule with this level is reduced before the token is shifted, or only afterward. At the
+// token's own level, if that's nonassociative, it's neither.
+pub spec fn beats(token: Rank, rule_level: Int?) -> Bool {
+  rule_level is some(level)
+    and (level > token.level or (level == token.level and token.associativity == :left))
+}
+
+pub spec fn loses_to(token: Rank, rule_level: Int?) -> Bool {
+  rule_level is some(level) and goes_first(token, level)
+}
+
+// Either there's nothing to choose between, or there's a shift, everything is ranked, and at most
+// one rule wins.
+pub spec fn settles(can_shift: Bool, rank: Rank?, levels: [Int?]) -> Bool {
+  if Int(can_shift) + levels.size <= 1 { return true }
+  token = rank else return false
+  can_shift and (every level in levels { level is not none }) and every j in 0..levels.size {
+    every i in 0..j { not (beats(token, levels[i]) and beats(token, levels[j])) }
+  }
 }

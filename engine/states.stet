@@ -44,6 +44,40 @@ pub data Ruling { decision: Decision, is_settled: Bool }
 // Decides what a state does on its core's contested token with this index. Returns none if the
 // token can't come next in this state's context.
 pub fn Automaton.ruling(self, grammar: Numbered, state: State, contest: Int) -> Ruling? {
+  spec next = @outlines[state.core].contested[contest]
+  spec has_shift = @cores[state.core].edge_on(next) is not none
+  spec rules = state.offers[contest]
+
+  claim (result is none) == (not has_shift and rules.size == 0)
+  claim if result is some(ruling) { ruling.is_settled == not @is_open(grammar, state, contest) }
+
+  // It does something that was on offer, and only a conflict makes it reject a token.
+  claim if result is some(ruling) {
+    match ruling.decision {
+      :shift => has_shift
+      :reduce(rule) => rules.has(rule)
+      :reject => has_shift and rules.size > 0
+    }
+  }
+
+  // Two reductions are never settled without a shift, and nothing is unless the user ranked it all.
+  claim if result is some(ruling) and ruling.is_settled and Int(has_shift) + rules.size > 1 {
+    has_shift
+      and grammar.ranks[next] is not none
+      and every rule in rules { grammar.rules[rule].level is not none }
+  }
+
+  // The winner is the one that the levels say.
+  claim if result is some(ruling) and ruling.is_settled and has_shift {
+    if grammar.ranks[next] is some(rank) {
+      (ruling.decision == :shift)
+          == (every rule in rules { precedence.loses_to(rank, grammar.rules[rule].level) })
+        and every rule in rules {
+          (ruling.decision == :reduce(rule)) == precedence.beats(rank, grammar.rules[rule].level)
+        }
+    }
+  }
+
   token = @outlines[state.core].contested[contest]
   can_shift = @cores[state.core].edge_on(token) is not none
   offers = state.offers[contest]
@@ -58,6 +92,17 @@ pub fn Automaton.ruling(self, grammar: Numbered, state: State, contest: Int) -> 
   }
 
   Ruling { decision, is_settled: verdict.is_settled }
+}
+
+// Whether a state has a conflict on this contested token that precedence doesn't settle.
+pub spec fn Automaton.is_open(self, grammar: Numbered, state: State, contest: Int) -> Bool {
+  core = @cores.get(state.core) else return false
+  outlined = @outlines.get(state.core) else return false
+  token = outlined.contested.get(contest) else return false
+  rank = grammar.ranks.get(token) else return false
+  offers = state.offers.get(contest) else return false
+  levels = offers.map(rule => grammar.level_of(rule))
+  not precedence.settles(core.edge_on(token) is not none, rank, levels)
 }
 
 pub fn Automaton.resolve(self, grammar: Numbered) -> List<Resolved> {

@@ -13,6 +13,6 @@ import ./engine/merging
 import ./engine/numbered { Numbered, Production }
 import ./engine/precedence { Rank }
 import ./engine/recognizer { Recognizer }
-import ./engine/search
+import ./engine/meter
 import ./engine/states { Automaton }
 import ./engine/tables { Branch, Tables }

@@ -14,7 +14,7 @@ pub data Repaired<Kind, Token> { tokens: List<Token>, edits: List<Edit<Kind>> }
 
 // Why repair stopped: `:out_of_edits`, `:out_of_steps`, or `:dead_end` if it found no way to finish
 // the input that it had read.
-pub type Obstacle = search.Obstacle
+pub type Obstacle = meter.Obstacle
 
 // `at` is the index of the token that repair couldn't get past, or the number of tokens.
 pub data NotRepaired { at: Size, obstacle: Obstacle }

@@ -7,7 +7,8 @@
 
 import ./cores { Item }
 import ./numbered { Numbered }
-import ./search { Edit, Meter, Obstacle, Site }
+import ./meter { Meter, Obstacle }
+import ./search { Edit, Site }
 import ./tables { Branch, State }
 
 // `kernels` has the kernel items of each of the tables' states.

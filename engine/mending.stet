@@ -2,7 +2,8 @@
 
 import ./finishing { Finisher }
 import ./recognizer { Recognizer }
-import ./search { Edit, Meter, Obstacle, Site }
+import ./meter { Meter, Obstacle }
+import ./search { Edit, Site }
 import ./tables { Tables }
 
 // The limits on one repair. Reading the valid parts of the input costs nothing.
@@ -23,7 +24,14 @@ pub fn find_edits(tables: Tables, finisher: Finisher, input: [i32], budget: Budg
     fails GaveUp {
   claim if succeeds { result.size <= budget.max_edits }
 
-  var reader = Recognizer(), meter = Meter { left: budget.max_steps }, edits = List<Edit>()
+  // All the errors share one meter, which starts with `max_steps`.
+  claim Meter.new.calls.size <= 1
+  claim before Meter.new(steps) { steps == budget.max_steps }
+  claim before Site.cheapest_fix(_, _, steps, rest) {
+    steps <= budget.exhaustive_steps and 2 * steps <= rest.left
+  }
+
+  var reader = Recognizer(), meter = Meter(budget.max_steps), edits = List<Edit>()
   var at = reader.read_from(tables, input, 0)
   while at < input.size {
     site = Site { tables, stack: reader.stack, input, error_at: at }

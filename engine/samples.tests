@@ -1,7 +1,13 @@
-// Numbered grammars for the engine's tests.
+// Numbered grammars and stuck parsers for the engine's tests.
 
+import ./finishing { Finisher }
+import ./merging
 import ./numbered { Numbered, Production }
 import ./precedence { Rank }
+import ./recognizer { Recognizer }
+import ./search { Site }
+import ./states
+import ./tables { Tables }
 
 const token_count = 65
 
@@ -22,4 +28,28 @@ fn is_rule(word: Str) -> Bool {
     and word[0] is 'A'..='Z'
     and word[1] == '='
     and word.bytes.all(byte => byte is '!'..='Z')
+}
+
+// A parser that has read as much as it can of some input.
+pub data Stuck {
+  tables: Tables,
+  finisher: Finisher,
+  reader: Recognizer,
+  input: List<i32>,
+  at: Size,
+}
+
+pub fn Stuck.new(grammar: Numbered, text: Str) -> Stuck {
+  automaton = states.build(grammar)
+  merged = merging.merge(automaton.resolve(grammar))
+  tables = Tables(grammar, automaton, merged)
+  finisher = Finisher(grammar, merged.map(state => automaton.cores[state.core].kernel))
+  input = text.bytes.map(byte => i32(byte)) + [numbered.end_token]
+  var reader = Recognizer()
+  at = reader.read_from(tables, input, 0)
+  Stuck { tables, finisher, reader, input, at }
+}
+
+pub fn Stuck.site(self) -> Site {
+  Site { tables: @tables, stack: @reader.stack, input: @input, error_at: @at }
 }

@@ -1,12 +1,12 @@
 // Searches for the cheapest edits that get the parser past one syntax error.
 
+import cost
+import ./meter { Meter, Obstacle }
 import ./numbered
 import ./tables { Branch, State, Tables }
 
 // Puts a token before `input[at]`, or deletes `input[at]` if `inserted` is none.
 pub data Edit { at: Size, inserted: Int? }
-
-pub type Obstacle = out_of_edits | out_of_steps | dead_end
 
 // A fix has worked once the parser has read this many of the user's tokens after it.
 const proof_of_recovery = 3
@@ -17,18 +17,13 @@ const horizon = 50
 // The parser is stuck with this stack at `input[error_at]`. The input ends with the end token.
 pub data Site { tables: read Tables, stack: [State], input: [i32], error_at: Size }
 
-// Counts the work that's left. A step is about one table lookup.
-pub data Meter { left: Int }
-
-pub fn Meter.spend(edit self, steps: Size) fails Obstacle {
-  if steps > @left { fail :out_of_steps }
-  @left -= steps
-}
-
 pub fn Site.root(self) -> Branch { Branch { kept: @stack.size } }
 
 // Returns the branch after a token, or none if that can't come next.
 pub fn Site.after(self, branch: Branch, token: Int, edit meter: Meter) -> Branch? fails Obstacle {
+  // The meter pays for all of the work.
+  claim cost.steps() <= 4 * (old meter.left - meter.left + 1)
+
   meter.spend(1 + branch.pushed.size)
   var next = copy branch
   if not @tables.feed(@stack, edit next, token, (_, _) => meter.spend(1)) { return none }
@@ -38,6 +33,9 @@ pub fn Site.after(self, branch: Branch, token: Int, edit meter: Meter) -> Branch
 
 // Reads on from `input[at]` until it's stuck or at `limit`, and returns where that is.
 fn Site.reach(self, branch: Branch, at: Int, limit: Int, edit meter: Meter) -> Int fails Obstacle {
+  // The meter pays for all of the work but the copy, which its caller pays for.
+  claim cost.steps() <= 4 * (old meter.left - meter.left + 1) + branch.pushed.size
+
   var trial = copy branch, next = at
   while next < min(limit, @input.size) {
     meter.spend(1)

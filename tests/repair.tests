@@ -75,6 +75,39 @@ test "repair says where it gave up, and why" {
     == "can't repair the syntax error at token 8: no fix was found within max_edits"
 }
 
+test "all the errors in an input share max_steps" {
+  typo = "nn+n+n+n+"
+  budget = Budget { max_edits: 1000, max_steps: 1000, exhaustive_steps: each(0, 100_000) }
+  expect repaired(sums, typo + "n", budget) succeeds
+  expect repaired(sums, typo.repeat(500) + "n", budget) fails NotRepaired {
+    obstacle: :out_of_steps,
+    ..,
+  }
+}
+
+// Only skipping can get past this junk, and the exhaustive search would use any number of steps.
+test "the exhaustive search leaves half of the steps for the quick one" {
+  text = "(n{"?".repeat(30)}+n)*n"
+  needed = least_steps(text, 0)
+  expect needed > 100
+  expect 2 * needed - 100 <= least_steps(text, Size.largest()) <= 2 * needed + 100
+}
+
+// A binary search for the smallest max_steps that repairs a sum.
+fn least_steps(text: Str, exhaustive_steps: Size) -> Int {
+  var too_few = 0, enough = 10_000
+  while enough - too_few > 1 {
+    max_steps = (too_few + enough) / 2
+    is_enough = (repaired(sums, text, Budget { max_steps, exhaustive_steps }) != "") catch _ {
+      false
+    }
+
+    if is_enough { enough = max_steps } else { too_few = max_steps }
+  }
+
+  enough
+}
+
 test "a deeply nested input that's cut off is closed" {
   open = "n*(".repeat(2000)
   expect repaired(sums, open, Budget { max_edits: 2001 }) == open + "n" + ")".repeat(2000)

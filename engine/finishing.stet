@@ -5,6 +5,7 @@
 // is stuck, and then inserts the start of that, and deletes tokens, until the two meet. Without
 // conflicts that always works, since at worst it deletes all the rest and inserts the whole ending.
 
+import cost
 import ./cores { Item }
 import ./numbered { Numbered }
 import ./meter { Meter, Obstacle }
@@ -22,8 +23,8 @@ pub fn Finisher.rough_fix(self, site: Site, max_edits: Size, edit meter: Meter) 
     fails Obstacle {
   // This is one more token than could be paid for, so a cut-off ending never looks like a whole
   // one.
-  ending = @grammar.spell(@shortest_ending(site, edit meter), min(max_edits, meter.left) + 1)
-  meter.spend(ending.size)
+  symbols = @shortest_ending(site, edit meter)
+  ending = @spell(symbols, min(max_edits, meter.left) + 1, edit meter)
 
   // Each branch has read one more token of the ending. Precedence can forbid the next.
   var branches: List<Branch> = [site.root()]
@@ -49,6 +50,17 @@ pub fn Finisher.rough_fix(self, site: Site, max_edits: Size, edit meter: Meter) 
   fail :out_of_edits
 }
 
+fn Finisher.spell(self, symbols: [Int], limit: Size, edit meter: Meter) -> List<Int>
+    fails Obstacle {
+  // The meter pays for all of the work but going through `symbols`, which were paid for when they
+  // were found.
+  claim if succeeds { cost.steps() <= 8 * (old meter.left - meter.left + 1 + symbols.size) }
+
+  tokens = @grammar.spell(symbols, limit, size => meter.spend(size))
+  meter.spend(tokens.size)
+  tokens
+}
+
 // The first `kept` states of the site's stack, and then `top`.
 data Place { kept: Int, top: State }
 
@@ -68,8 +80,7 @@ fn Finisher.shortest_ending(self, site: Site, edit meter: Meter) -> List<Int> fa
     if ways.get(place) is some(best) and best.size < size { continue }
 
     for item in @kernels[top] {
-      meter.spend(1)
-      further = size.saturating_add(@shortest_rest(item) else continue)
+      further = size.saturating_add(@shortest_rest(item, edit meter) else continue)
       next = if item.rule == @grammar.goal_rule() {
         accepted
       } else {
@@ -89,9 +100,14 @@ fn Finisher.shortest_ending(self, site: Site, edit meter: Meter) -> List<Int> fa
 }
 
 // Returns none only for the goal rule of a grammar that has no sentences.
-fn Finisher.shortest_rest(self, item: Item) -> Int? {
+fn Finisher.shortest_rest(self, item: Item, edit meter: Meter) -> Int? fails Obstacle {
+  // The meter pays for all of the work, however long the rule is.
+  claim cost.steps() <= 4 * (old meter.left - meter.left)
+
+  symbols = cores.rest(@grammar, item)
+  meter.spend(1 + symbols.size)
   var size = 0
-  for symbol in cores.rest(@grammar, item) {
+  for symbol in symbols {
     size = size.saturating_add(try @grammar.shortest_size(symbol))
   }
 

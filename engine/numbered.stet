@@ -78,8 +78,13 @@ pub fn Numbered.shortest_size(self, symbol: Int) -> Int? {
 }
 
 // Returns the fewest tokens that match these symbols, which all have to have a sentence. It stops
-// after `limit` of them.
-pub fn Numbered.spell(self, symbols: [Int], limit: Size) -> List<Int> {
+// after `limit` of them. `on_expand` gets the size of each rule that it's about to go through.
+pub fn Numbered.spell<E>(
+  self,
+  symbols: [Int],
+  limit: Size,
+  on_expand: fn(Size) fails E,
+) -> List<Int> fails E {
   var tokens = List<Int>(), pending = symbols.reversed()
   while tokens.size < limit and pending.pop() is some(symbol) {
     if @is_token(symbol) {
@@ -89,7 +94,10 @@ pub fn Numbered.spell(self, symbols: [Int], limit: Size) -> List<Int> {
 
     // An empty sentence is skipped whole, since its derivation can be exponentially large.
     sentence = @shortest[symbol] else panic("only names that have a sentence are spelled")
-    if sentence.size > 0 { pending.append(@rules[sentence.rule].symbols.reversed()) }
+    if sentence.size == 0 { continue }
+    parts = @rules[sentence.rule].symbols
+    on_expand(parts.size)
+    pending.append(parts.reversed())
   }
 
   tokens

@@ -75,6 +75,8 @@ pub fn Site.cheapest_fix(self, max_edits: Size, effort: Int, edit meter: Meter) 
     if search.best is some(best) and (best.cost < cost or best.reach >= @horizon_end()) { break }
     if search.frontier.is_empty() and search.best is none { fail :dead_end }
     for node in replace(edit search.frontier, []) {
+      // A grammar with no tokens never gets to the same test in the next loop.
+      if meter.left <= reserve { return search.best?.edits }
       for token in numbered.first_kind..@tables.token_count {
         if meter.left <= reserve { return search.best?.edits }
         branch = @after(node.branch, token, edit meter) else continue

@@ -93,6 +93,10 @@ test "the exhaustive search leaves half of the steps for the quick one" {
   expect 2 * needed - 100 <= least_steps(text, Size.largest()) <= 2 * needed + 100
 }
 
+test "it does so even if the grammar has no tokens to insert" {
+  expect repaired("S=", "?".repeat(200), Budget { max_edits: 200, max_steps: 5000 }) == ""
+}
+
 // A binary search for the smallest max_steps that repairs a sum.
 fn least_steps(text: Str, exhaustive_steps: Size) -> Int {
   var too_few = 0, enough = 10_000

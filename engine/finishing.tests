@@ -1,0 +1,43 @@
+// What the quick fix is charged.
+
+import ./numbered { Production }
+import ./precedence { Rank }
+import ./samples { Stuck, sample }
+
+const plenty = 1_000_000
+
+// The steps that it takes to fix an input, or to find that it needs more than `max_edits`.
+fn steps_to_fix(stuck: Stuck, max_edits: Size) -> Int {
+  var meter = Meter(plenty)
+  _ = stuck.finisher.rough_fix(stuck.site(), max_edits, edit meter) catch :out_of_edits { [] }
+  plenty - meter.left
+}
+
+test "a long rule is paid for at every depth where it has to be finished" {
+  stuck = Stuck(sample("S=(S{"1".repeat(300)} S=2"), "(".repeat(100))
+  expect steps_to_fix(stuck, 1) >= 100 * 300
+}
+
+test "so is a long chain of names, though it's spelled as one token" {
+  var rules = List<Production>.filled_by(500, at => Production { name: 3 + at, symbols: [4 + at] })
+  rules.push(Production { name: 503, symbols: [2] })
+  grammar = Numbered.new(List<Rank?>.filled(3, none), 501, rules, 3)
+  var meter = Meter(100)
+  expect Finisher(grammar, []).spell([3], 1, edit meter) fails :out_of_steps
+}
+
+test "each place to resume costs a step, one for each state copied, and one to read there" {
+  short = steps_to_fix(Stuck(sample("S=123"), "?".repeat(100)), 50)
+  long = steps_to_fix(Stuck(sample("S=123"), "?".repeat(100)), 60)
+
+  // Each edit more is tried after none, one, two or all of 123, which push 0, 1, 2 and 1 states.
+  expect long - short == 10 * (4 + (0 + 1 + 2 + 1) + 4)
+}
+
+test "finding an ending costs a step for each item and each symbol that it has left" {
+  stuck = Stuck(sample("S=(S) S=1"), "(((")
+  var meter = Meter(plenty)
+  symbols = stuck.finisher.shortest_ending(stuck.site(), edit meter)
+  expect symbols == ['S', ')', ')', ')', numbered.end_token]
+  expect plenty - meter.left == 4 + symbols.size
+}

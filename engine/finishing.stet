@@ -54,7 +54,9 @@ fn Finisher.spell(self, symbols: [Int], limit: Size, edit meter: Meter) -> List<
     fails Obstacle {
   // The meter pays for all of the work but going through `symbols`, which were paid for when they
   // were found.
-  claim if succeeds { cost.steps() <= 8 * (old meter.left - meter.left + 1 + symbols.size) }
+  claim if succeeds {
+    cost.steps() <= 8 * (old meter.left - meter.left + 1 + symbols.size)
+  }
 
   tokens = @grammar.spell(symbols, limit, size => meter.spend(size))
   meter.spend(tokens.size)

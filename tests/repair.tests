@@ -1,6 +1,7 @@
 import lrparse { Budget, Edit, EndlessRule, NotRepaired, Parser }
 import random
 import ./language
+import ./larger
 import ./notation { grammar, level, random_grammar }
 
 const sums = "E=E+T E=T T=T*F T=F F=(E) F=n"
@@ -30,6 +31,29 @@ test "of equally short fixes, the one that gets furthest is chosen" {
 
 test "two edits are made at once if one would only lead to another error" {
   expect repaired("S=axxxxb S=cdxxxxeee", "xxxxeee") == "cdxxxxeee"
+}
+
+// One insertion gets past the xs, and three get to the end.
+test "a fix has worked once three more tokens can be read" {
+  expect repaired("S=axxb S=cdfxxeee", "xxeee") == "cdfxxeee"
+  expect repaired("S=axxxb S=cdfxxxeee", "xxxeee") == "axxxb"
+}
+
+test "or once the last token can be, but not by deleting it" {
+  expect repaired("S=axbbb S=cdfx", "x") == "axbbb"
+  expect repaired("S=bbb S=cdfx", "x") == "cdfx"
+}
+
+// Only the d shows that the input lacks a c, and not an a.
+test "fixes are compared over 50 tokens" {
+  (near, far) = ("x".repeat(49), "x".repeat(50))
+  expect repaired("S=a{near}b S=c{near}d", "{near}d") == "c{near}d"
+  expect repaired("S=a{far}b S=c{far}d", "{far}d") == "a{far}b"
+}
+
+test "a tie goes to an insertion, and to the kind that the rules mention first" {
+  expect repaired("S=bxy S=axy S=y", "xy") == "bxy"
+  expect repaired("S=axy S=bxy S=y", "xy") == "axy"
 }
 
 data Token { kind: Char, offset: Int }
@@ -216,5 +240,24 @@ test "the ending of a cut-off sentence is a shortest one" (seed: u32) {
     result = rules.compile().repair(start.char_list(), c => c, (kind, _) => kind, budget)
     expect sentences.filter(each => each.starts_with(start)).map(each => each.size).min()
       == result.tokens.size
+  }
+}
+
+test "a typo in a larger grammar takes one edit, if one at the error is enough" (seed: u32) {
+  var rng = random.new(seed)
+  rules = larger.deterministic_grammar(edit rng)
+  parser = rules.compile()
+  for _ in 0..10 {
+    input = larger.damaged(edit rng, larger.sentence(edit rng, rules).tokens, 1)
+    result = parser.repair(input, c => c, (kind, _) => kind, Budget { max_edits: 1000 })
+    expect result.tokens == edited(input, result.edits)
+    parser.check(input, c => c) catch error {
+      var fixes = error.expected.map(kind => Edit<Char>.insert(error.at, kind))
+      if error.at < input.size { fixes.push(:delete(error.at)) }
+      is_in_view = input.size - error.at < 50
+      if is_in_view and fixes.any(fix => parser.accepts(edited(input, [fix]), c => c)) {
+        expect result.edits.size == 1
+      }
+    }
   }
 }

@@ -23,4 +23,4 @@
 - A conflict whose shortest example has more than `max_example_size` tokens, a million by default, fails with `ExampleTooLong`.
 - A kind that the rules never mention is an ordinary syntax error, and repair deletes it.
 - A fix has worked once three more tokens, or the last token, can be read. One that runs into another error within 50 tokens counts as one edit dearer. Ties go to the fix that gets furthest, and then to insertions, in the order that the rules mention their kinds.
-- If `invent` returns a token of another kind, and the result doesn't parse, `repair` panics.
+- If `invent` returns a token of another kind, `repair` panics, even if the result would parse.

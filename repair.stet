@@ -35,7 +35,7 @@ NotRepaired is Shown {
 // looks for the fewest insertions and deletions there that let the parser go on.
 //
 // `invent(kind, at)` makes each inserted token, and so chooses its value. It's only called for the
-// edits that are returned, and it's a panic if what it makes doesn't parse in that place.
+// edits that are returned, and it's a panic if it makes a token of another kind.
 pub fn Parser.repair<Kind: Key + Copy + Owned, Label, Token: Copy>(
   self,
   tokens: [Token],
@@ -49,6 +49,9 @@ pub fn Parser.repair<Kind: Key + Copy + Owned, Label, Token: Copy>(
     succeeds and result.edits.size == 0 and identical(result.tokens, tokens)
   }
 
+  // The tokens are the input with exactly these edits. The rest are the caller's own, in order.
+  claim if succeeds { is_edited(result.tokens, tokens, result.edits, kind_of) }
+
   if @accepts(tokens, kind_of) { return Repaired { tokens, edits: [] } }
 
   found = mending.find_edits(@tables, @finisher, @encode(tokens, kind_of), budget) catch e {
@@ -60,36 +63,105 @@ pub fn Parser.repair<Kind: Key + Copy + Owned, Label, Token: Copy>(
     none => :delete(change.at)
   })
 
-  edited = apply_edits(tokens, edits, invent)
-  if not @accepts(edited, kind_of) {
-    panic("`invent` has to make a token of the kind that it's given")
-  }
-
+  edited = apply_edits(tokens, edits, kind_of, invent)
+  if not @accepts(edited, kind_of) { panic("the edits were found by parsing their result") }
   Repaired { tokens: edited, edits }
 }
 
-fn apply_edits<Kind: Copy + Owned, Token: Copy>(
+spec fn is_edited<Kind: Equal, Token>(
+  edited: [Token],
   tokens: [Token],
   edits: [Edit<Kind>],
+  kind_of: pure fn(Token) -> Kind,
+) -> Bool {
+  parts = pieces(edits, tokens.size) else return false
+  edited.size == parts.size and every at in 0..parts.size {
+    match parts[at] {
+      :kept(index) => 0 <= index < tokens.size and identical(edited[at], tokens[index])
+      :inserted(kind) => kind_of(edited[at]) == kind
+    }
+  }
+}
+
+// A token of a repaired input: the original one at this index, or a new one of this kind.
+spec type Piece<Kind> = kept(Int) | inserted(Kind)
+
+// What these edits make of the first `size` tokens, or none if they're out of order or past the
+// end.
+spec fn pieces<Kind>(edits: [Edit<Kind>], size: Int) -> [Piece<Kind>]? {
+  last = edits.last() else return kept(0, size)
+  earlier = edits[..edits.size - 1]
+  match last {
+    :insert(at, kind) => if at <= size and pieces(earlier, at) is some(before) {
+      some(before + [Piece<Kind>.inserted(kind)] + kept(at, size))
+    } else {
+      none
+    }
+    :delete(at) => if at < size and pieces(earlier, at) is some(before) {
+      some(before + kept(at + 1, size))
+    } else {
+      none
+    }
+  }
+}
+
+spec fn kept<Kind>(start: Int, end: Int) -> [Piece<Kind>] {
+  range_list(start, end).map(index => Piece<Kind>.kept(index))
+}
+
+fn apply_edits<Kind: Equal + Copy + Owned, Token: Copy>(
+  tokens: [Token],
+  edits: [Edit<Kind>],
+  kind_of: pure fn(Token) -> Kind,
   invent: fn(take Kind, Int) -> Token,
 ) -> List<Token> {
   from tokens, invent
 
+  claim is_edited(result, tokens, edits, kind_of)
+
   var edited = List<Token>(), done = 0
-  for change in edits {
+  spec var parts = kept<Kind>(0, 0)
+  for count, change in edits {
+    invariant 0 <= done and pieces(edits[..count], done) == some(parts)
+    invariant edited.size == parts.size and every at in 0..parts.size {
+      match parts[at] {
+        :kept(index) => 0 <= index < tokens.size and identical(edited[at], tokens[index])
+        :inserted(kind) => kind_of(edited[at]) == kind
+      }
+    }
+
+    prove edits[..count + 1][..count] == edits[..count]
     match change {
       :insert(at, kind) => {
+        token = invent(kind, at)
+        if kind_of(token) != kind {
+          panic("`invent` has to make a token of the kind that it's given")
+        }
+
         edited.extend(tokens[done..at])
-        edited.push(invent(kind, at))
+        edited.push(token)
+        proof keeps_the_rest(edits[..count], done, at)
+        spec parts = parts + kept<Kind>(done, at) + [Piece<Kind>.inserted(kind)]
         done = at
       }
       :delete(at) => {
         edited.extend(tokens[done..at])
+        proof keeps_the_rest(edits[..count], done, at)
+        spec parts = parts + kept<Kind>(done, at)
         done = at + 1
       }
     }
   }
 
   edited.extend(tokens[done..])
+  proof keeps_the_rest(edits, done, tokens.size)
   edited
+}
+
+proof fn keeps_the_rest<Kind>(edits: [Edit<Kind>], done: Int, size: Int) {
+  require 0 <= done <= size
+
+  claim if pieces(edits, done) is some(parts) {
+    pieces(edits, size) == some(parts + kept<Kind>(done, size))
+  }
 }

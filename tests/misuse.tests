@@ -33,8 +33,11 @@ test "asking for a child that isn't there panics" {
 
 test "inventing a token of the wrong kind panics" {
   sim.allow_panics(1)
-  parser = grammar("S=ab").compile()
-  expect tasks.isolated(() => parser.repair(['a'], c => c, (_, _) => 'a')) fails tasks.StopReport {
-    ..,
-  }
+  parser = grammar("S=ab S=ac").compile()
+
+  // A c would parse, but the edit would say that it's a b.
+  wrong = each('a', 'c')
+  expect tasks.isolated(
+    () => parser.repair(['a'], c => c, (_, _) => wrong)
+  ) fails tasks.StopReport { .. }
 }

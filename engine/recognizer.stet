@@ -1,5 +1,6 @@
 // Runs the tables over tokens, and builds nothing.
 
+import cost
 import ./tables { Branch, State, Tables }
 
 // The parser's stack between two tokens.
@@ -23,6 +24,11 @@ pub fn Recognizer.can_read(edit self, tables: Tables, token: Int) -> Bool {
 
 // Reads as much as it can of `input[start..]`, and returns the index where it stopped.
 pub fn Recognizer.read_from(edit self, tables: Tables, input: [i32], start: Int) -> Int {
+  // Each token and each reduction takes a fixed amount of work, however deep the stack is.
+  claim if succeeds {
+    cost.steps() <= 8 * (result - start + 1 + Tables.apply.calls.size)
+  }
+
   var at = start
   while at < input.size and @read(tables, input[at]) { at += 1 }
   at

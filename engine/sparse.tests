@@ -14,6 +14,7 @@ fn pack(dense: Dense) -> Sparse {
 test "a packed matrix has its own entries and no others" (dense: Dense) {
   packed = pack(dense + dense)
   for row, cells in dense + dense {
+    expect packed.is_row_empty(row) == cells.all(cell => cell is none)
     for column in -9..20 {
       expect packed.get(row, column) == if 0 <= column < 7 { cells[column] } else { none }
     }

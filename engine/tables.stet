@@ -17,7 +17,7 @@ const reject: i32 = 0
 fn reduce(rule: Int) -> i32 { i32(-1 - rule) }
 
 // `name` counts from the first name, and `usual_target` is where most states go after it.
-data Reduction { size: i32, name: i32, usual_target: State }
+data Reduction { size: u32, name: i32, usual_target: State }
 
 pub type Tables {
   pub readonly token_count: Size,
@@ -29,44 +29,111 @@ pub type Tables {
 }
 
 pub fn Tables.new(grammar: Numbered, automaton: Automaton, resolved: [Resolved]) -> Tables {
+  claim result.state_count() == resolved.size
+
+  // Defaults change no action that a state has, and only ever add one of its own reductions.
+  claim every state in 0..resolved.size {
+    every token: Int {
+      allows(action_row(grammar, automaton, resolved[state]), token, result.action(state, token))
+    }
+  }
+
+  // Nor do they change where a state goes after a name.
+  claim every state in 0..resolved.size {
+    every rule, production in grammar.rules {
+      gives(
+        goto_row(grammar, automaton, resolved[state]),
+        production.name - grammar.token_count(),
+        result.target(state, rule),
+      )
+    }
+  }
+
   token_count = grammar.token_count()
-  var actions = resolved.map(state => action_row(grammar, automaton, state))
-  var default_actions = List<i32>()
-  for edit row in actions {
-    usual = most_common(row.map(entry => entry.value).filter(action => action < 0)) else reject
-    row.retain(entry => entry.value != usual)
-    default_actions.push(usual)
-  }
-
-  var gotos = resolved.map(state => goto_row(grammar, automaton, state))
-  var targets = List.filled(grammar.symbol_count() - token_count, List<State>())
-  for row in gotos {
-    for entry in row { targets[entry.column].push(entry.value) }
-  }
-
-  usual_targets = targets.map(each => most_common(each))
-  for edit row in gotos {
-    row.retain(entry => entry.value != usual_targets[entry.column])
-  }
+  (actions, default_actions) =
+    pack_actions(resolved.map(state => action_row(grammar, automaton, state)))
+  (gotos, usual_targets) = pack_gotos(
+    resolved.map(state => goto_row(grammar, automaton, state)),
+    grammar.symbol_count() - token_count,
+  )
 
   reductions = grammar.rules.map(rule => {
     name = rule.name - token_count
-
-    // A name with no targets is never reduced, so its -1 is never read.
-    Reduction {
-      size: i32(rule.symbols.size),
-      name: i32(name),
-      usual_target: usual_targets[name] else -1,
-    }
+    Reduction { size: u32(rule.symbols.size), name: i32(name), usual_target: usual_targets[name] }
   })
 
-  Tables {
-    token_count,
-    actions: Sparse(actions),
-    default_actions,
-    gotos: Sparse(gotos),
-    reductions,
+  Tables { token_count, actions, default_actions, gotos, reductions }
+}
+
+// If the row has an entry in this column, then it's this value.
+spec fn gives(row: [Entry], column: Int, value: Int) -> Bool {
+  sparse.lists(row, column, value) or every entry in row { entry.column != column }
+}
+
+// The action is the row's. If that has none, it's to reject, or a reduction that the row has.
+spec fn allows(row: [Entry], token: Int, action: Int) -> Bool {
+  gives(row, token, action)
+    and (sparse.lists(row, token, action)
+      or action == reject
+      or (action < 0 and any entry in row { entry.value == action }))
+}
+
+// Returns each row's default, and a matrix of the rest.
+fn pack_actions(take rows: List<List<Entry>>) -> (Sparse, List<i32>) {
+  claim result.0.row_count() == rows.size and result.1.size == rows.size
+  claim every state, row in rows {
+    every token: Int {
+      allows(row, token, result.0.at(state, token) else result.1[state])
+    }
   }
+
+  defaults = rows.map(row => default_action(row))
+  spec whole = rows
+  for state in 0..rows.size {
+    invariant rows.size == whole.size and every at in state..rows.size { rows[at] == whole[at] }
+    invariant every at in 0..state {
+      rows[at] == whole[at].filter(entry => entry.value != defaults[at])
+    }
+
+    rows[state].retain(entry => entry.value != defaults[state])
+  }
+
+  (Sparse(rows), defaults)
+}
+
+fn default_action(row: [Entry]) -> i32 {
+  claim result == reject or (result < 0 and any entry in row { entry.value == result })
+
+  most_common(row.map(entry => entry.value).filter(action => action < 0)) else reject
+}
+
+// Returns each name's usual target, and a matrix of the others. A name with no targets is never
+// reduced, so its -1 is never read.
+fn pack_gotos(take rows: List<List<Entry>>, name_count: Size) -> (Sparse, List<State>) {
+  claim result.0.row_count() == rows.size and result.1.size == name_count
+  claim every state, row in rows {
+    every name in 0..name_count {
+      gives(row, name, result.0.at(state, name) else result.1[name])
+    }
+  }
+
+  var targets = List.filled(name_count, List<State>())
+  for row in rows {
+    for entry in row { targets[entry.column].push(entry.value) }
+  }
+
+  usual = targets.map(each => most_common(each) else -1)
+  spec whole = rows
+  for state in 0..rows.size {
+    invariant rows.size == whole.size and every at in state..rows.size { rows[at] == whole[at] }
+    invariant every at in 0..state {
+      rows[at] == whole[at].filter(entry => entry.value != usual.get(entry.column))
+    }
+
+    rows[state].retain(entry => entry.value != usual.get(entry.column))
+  }
+
+  (Sparse(rows), usual)
 }
 
 fn action_row(grammar: Numbered, automaton: Automaton, state: Resolved) -> List<Entry> {
@@ -109,12 +176,24 @@ fn goto_row(grammar: Numbered, automaton: Automaton, state: Resolved) -> List<En
 }
 
 fn most_common(values: [i32]) -> i32? {
+  claim if result is some(value) { values.has(value) }
+
   sorted = values.sorted()
   runs = sorted.chunks_by(value => value).map(run => (run.size, run[0]))
   runs.max()?.1
 }
 
 pub fn Tables.state_count(self) -> Size { @default_actions.size }
+
+// What `feed` finds in the tables. These have a value even for a state or a rule that isn't there.
+pub spec fn Tables.action(self, state: Int, token: Int) -> Int {
+  @actions.at(state, token) else @default_actions.get(state) else reject
+}
+
+pub spec fn Tables.target(self, state: Int, rule: Int) -> Int {
+  reduction = @reductions.get(rule) else return 0
+  @gotos.at(state, reduction.name) else reduction.usual_target
+}
 
 pub fn Tables.byte_size(self) -> Int {
   @actions.byte_size() + @gotos.byte_size() + 4 * @default_actions.size + 12 * @reductions.size

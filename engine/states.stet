@@ -106,6 +106,15 @@ pub spec fn Automaton.is_open(self, grammar: Numbered, state: State, contest: In
 }
 
 pub fn Automaton.resolve(self, grammar: Numbered) -> List<Resolved> {
+  claim result.size == @states.size and every at, state in @states {
+    result[at].core == state.core
+      and result[at].targets == state.targets
+      and result[at].decisions.size == state.offers.size
+      and every contest, decision in result[at].decisions {
+        decision == @ruling(grammar, state, contest)?.decision
+      }
+  }
+
   @states.map(state => {
     decisions =
       List.filled_by(state.offers.size, contest => @ruling(grammar, state, contest)?.decision)

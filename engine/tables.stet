@@ -4,6 +4,7 @@
 // next. That's safe because a reduction never lets such a token be shifted, and because callers
 // keep a step's reductions only if its token is shifted.
 
+import ./cores { Edge }
 import ./numbered { Numbered }
 import ./sparse { Entry, Sparse }
 import ./states { Automaton, Resolved }
@@ -137,6 +138,31 @@ fn pack_gotos(take rows: List<List<Entry>>, name_count: Size) -> (Sparse, List<S
 }
 
 fn action_row(grammar: Numbered, automaton: Automaton, state: Resolved) -> List<Entry> {
+  spec contested = automaton.outlines[state.core].contested
+  spec edges = automaton.cores[state.core].edges
+
+  claim every j in 0..result.size {
+    every i in 0..j { result[i].column != result[j].column }
+  }
+
+  // Each decision is carried out, given that a core lists each of its contested tokens once.
+  claim if is_distinct(contested) {
+    every contest, token in contested {
+      match state.decisions[contest] {
+        some(:shift) => if grammar.is_token(token) and any edge in edges { edge.symbol == token } {
+          any index, edge in edges {
+            edge.symbol == token
+              and state.targets.get(index) is some(next)
+              and sparse.lists(result, token, next)
+          }
+        }
+        some(:reduce(rule)) => sparse.lists(result, token, -1 - rule)
+        some(:reject) => sparse.lists(result, token, reject)
+        none => every entry in result { entry.column != token }
+      }
+    }
+  }
+
   core = automaton.cores[state.core]
   outline = automaton.outlines[state.core]
   var actions = Map<Size, i32>()
@@ -145,10 +171,32 @@ fn action_row(grammar: Numbered, automaton: Automaton, state: Resolved) -> List<
   }
 
   for index, edge in core.edges {
+    invariant every i in 0..index {
+      if grammar.is_token(edges[i].symbol) {
+        has_shift(actions, edges, state.targets, edges[i].symbol)
+      }
+    }
+
     if grammar.is_token(edge.symbol) { actions[edge.symbol] = i32(state.targets[index]) }
   }
 
+  spec uncontested = actions
   for contest, token in outline.contested {
+    invariant if is_distinct(contested) {
+      (every i in contest..contested.size {
+        actions.get(contested[i]) == uncontested.get(contested[i])
+      })
+        and contest <= state.decisions.size
+        and every i in 0..contest {
+          match state.decisions[i] {
+            some(:shift) => actions.get(contested[i]) == uncontested.get(contested[i])
+            some(:reduce(rule)) => actions.get(contested[i]) is some(action) and action == -1 - rule
+            some(:reject) => actions.get(contested[i]) == reject
+            none => not actions.has(contested[i])
+          }
+        }
+    }
+
     match state.decisions[contest] {
       some(:shift) => {}
       some(:reduce(rule)) => actions[token] = reduce(rule)
@@ -157,9 +205,32 @@ fn action_row(grammar: Numbered, automaton: Automaton, state: Resolved) -> List<
     }
   }
 
+  sorted_entries(actions)
+}
+
+fn sorted_entries(actions: Map<Size, i32>) -> List<Entry> {
+  claim every j in 0..result.size {
+    every i in 0..j { result[i].column != result[j].column }
+  }
+
+  claim every entry in result { actions.get(entry.column) == entry.value }
+  claim every column, value in actions { sparse.lists(result, column, value) }
+
   var row = actions.map((column, value) => Entry { column, value })
   row.sort_by_int(entry => entry.column)
   row
+}
+
+spec fn is_distinct(tokens: [Int]) -> Bool {
+  every j in 0..tokens.size {
+    every i in 0..j { tokens[i] != tokens[j] }
+  }
+}
+
+spec fn has_shift(actions: Map<Size, i32>, edges: [Edge], targets: [Int], token: Int) -> Bool {
+  actions.get(token) is some(action) and any index, edge in edges {
+    edge.symbol == token and index < targets.size and targets[index] == action
+  }
 }
 
 fn goto_row(grammar: Numbered, automaton: Automaton, state: Resolved) -> List<Entry> {

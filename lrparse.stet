@@ -8,6 +8,7 @@ import ./engine/cores { Core }
 import ./engine/examples { Routes }
 import ./engine/finishing { Finisher }
 import ./engine/loops
+import ./engine/machine
 import ./engine/mending
 import ./engine/merging
 import ./engine/numbered { Numbered, Production }

@@ -91,6 +91,8 @@ pub fn Parser.accepts<Kind: Key + Copy + Owned, Label, Token>(
   tokens: [Token],
   kind_of: pure fn(Token) -> Kind,
 ) -> Bool {
+  claim result == machine.will_accept(@tables, [0], @encode(tokens, kind_of))
+
   input = @encode(tokens, kind_of)
   var reader = Recognizer()
   reader.read_from(@tables, input, 0) == input.size

@@ -1,6 +1,7 @@
 // Runs the tables over tokens, and builds nothing.
 
 import cost
+import ./machine { Rest, will_accept }
 import ./tables { Branch, State, Tables }
 
 // The parser's stack between two tokens.
@@ -10,15 +11,36 @@ pub fn Recognizer.new() -> Recognizer { Recognizer { stack: [0], scratch: Branch
 
 // Reads a token, or returns false and leaves the stack as it was.
 pub fn Recognizer.read(edit self, tables: Tables, token: Int) -> Bool {
+  claim if succeeds { cost.steps() <= 4 * (1 + Tables.apply.calls.size) }
+  claim result or @stack == old @stack
+  claim every rest: Rest {
+    will_accept(tables, old @stack, [token] + rest.tokens)
+      == (result and will_accept(tables, @stack, rest.tokens))
+  }
+
   if not @can_read(tables, token) { return false }
+  spec next = @scratch.stack(@stack)
   @stack.truncate(@scratch.kept)
   for state in @scratch.pushed { @stack.push(state) }
+  prove @stack == next
   true
 }
 
 pub fn Recognizer.can_read(edit self, tables: Tables, token: Int) -> Bool {
+  claim if succeeds {
+    cost.steps() <= 2 * (1 + Tables.apply.calls.size)
+      and @scratch.pushed.size <= 1 + Tables.apply.calls.size
+  }
+
+  claim @stack == old @stack and 0 <= @scratch.kept <= @stack.size
+  claim every rest: Rest {
+    will_accept(tables, @stack, [token] + rest.tokens)
+      == (result and will_accept(tables, @scratch.stack(@stack), rest.tokens))
+  }
+
   @scratch.kept = @stack.size
   @scratch.pushed.clear()
+  prove @scratch.stack(@stack) == @stack
   tables.feed(@stack, edit @scratch, token, (_, _) => {})
 }
 
@@ -29,7 +51,28 @@ pub fn Recognizer.read_from(edit self, tables: Tables, input: [i32], start: Int)
     cost.steps() <= 8 * (result - start + 1 + Tables.apply.calls.size)
   }
 
+  // It gets to the end exactly when the textbook parser would.
+  claim if 0 <= start <= input.size {
+    (result == input.size) == will_accept(tables, old @stack, input[start..])
+  }
+
   var at = start
-  while at < input.size and @read(tables, input[at]) { at += 1 }
+  while at < input.size {
+    invariant if 0 <= start <= input.size {
+      start <= at <= input.size
+        and will_accept(tables, old @stack, input[start..])
+          == will_accept(tables, @stack, input[at..])
+    }
+
+    invariant cost.steps() <= 8 * (at - start + Tables.apply.calls.size)
+
+    token = input[at]
+    spec rest = Rest { tokens: input[at + 1..] }
+    prove input[at..] == [Int(token)] + rest.tokens
+    if not @read(tables, token) { return at }
+    at += 1
+  }
+
+  proof machine.accepts_at_the_end(tables, @stack)
   at
 }

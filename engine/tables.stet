@@ -5,6 +5,7 @@
 // keep a step's reductions only if its token is shifted.
 
 import ./cores { Edge }
+import ./machine { Rest, will_accept }
 import ./numbered { Numbered }
 import ./sparse { Entry, Sparse }
 import ./states { Automaton, Resolved }
@@ -266,6 +267,12 @@ pub spec fn Tables.target(self, state: Int, rule: Int) -> Int {
   @gotos.at(state, reduction.name) else reduction.usual_target
 }
 
+pub spec fn Tables.rule_size(self, rule: Int) -> Int {
+  claim result >= 0
+
+  if @reductions.get(rule) is some(reduction) { reduction.size } else { 0 }
+}
+
 pub fn Tables.byte_size(self) -> Int {
   @actions.byte_size() + @gotos.byte_size() + 4 * @default_actions.size + 12 * @reductions.size
 }
@@ -273,6 +280,10 @@ pub fn Tables.byte_size(self) -> Int {
 // A stack that's described by how it differs from another, its base: the base's first `kept`
 // states, and then `pushed`. Trying a token on a branch leaves the base as it was.
 pub data Branch { kept: Int, pushed: List<State> = [] }
+
+pub spec fn Branch.stack(self, base: [State]) -> [Int] {
+  if 0 <= @kept <= base.size { base[..@kept] + @pushed } else { [] }
+}
 
 fn Branch.top(self, base: [State]) -> State { @pushed.last() else base[@kept - 1] }
 
@@ -286,12 +297,32 @@ pub fn Tables.feed<E>(
   token: Int,
   on_reduce: fn(Int, Int) fails E,
 ) -> Bool fails E {
+  // It does what the textbook parser would, whatever comes after the token.
+  claim if succeeds and 0 <= old branch.kept <= base.size {
+    0 <= branch.kept <= base.size and every rest: Rest {
+      will_accept(self, (old branch).stack(base), [token] + rest.tokens)
+        == (result and will_accept(self, branch.stack(base), rest.tokens))
+    }
+  }
+
   var state = branch.top(base)
   loop {
+    spec stack = branch.stack(base)
+
+    invariant if 0 <= old branch.kept <= base.size {
+      0 <= branch.kept <= base.size and stack.last() == state and every rest: Rest {
+        will_accept(self, (old branch).stack(base), [token] + rest.tokens)
+          == will_accept(self, stack, [token] + rest.tokens)
+      }
+    }
+
     action = @actions.get(state, token) else @default_actions[state]
+    spec before = branch.stack(base)
+    proof machine.one_move_before_any(self, before, token)
     if action == reject { return false }
     if action > 0 {
       branch.pushed.push(action)
+      prove if 0 <= old branch.kept <= base.size { branch.stack(base) == before + [action] }
       return true
     }
 
@@ -319,6 +350,12 @@ pub inline fn Tables.goto(self, state: State, rule: Int) -> State {
 
 // Reduces a rule, and returns the new top state.
 inline fn Tables.apply(self, base: [State], edit branch: Branch, rule: Int) -> State {
+  claim if 0 <= old branch.kept <= base.size {
+    0 <= branch.kept <= base.size
+      and branch.stack(base) == machine.reduced(self, (old branch).stack(base), rule)
+      and branch.stack(base).last() == result
+  }
+
   size = Int(@reductions[rule].size)
   from_pushed = min(size, branch.pushed.size)
   branch.pushed.truncate(branch.pushed.size - from_pushed)

@@ -2,9 +2,11 @@
 
 pub module
 
-part grammar, conflicts, parser, actions, repair
+part grammar, conflicts, parser, actions, repair, audits
 
+import ./engine/audit { Audit }
 import ./engine/cores { Core }
+import ./engine/evidence { Evidence }
 import ./engine/examples { Routes }
 import ./engine/finishing { Finisher }
 import ./engine/loops

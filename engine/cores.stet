@@ -110,7 +110,7 @@ fn close(grammar: Numbered, firsts: [BitSet], kernel: [Item]) -> (List<Member>, 
 }
 
 // Returns the tokens that each symbol can begin with.
-fn first_sets(grammar: Numbered) -> List<BitSet> {
+pub fn first_sets(grammar: Numbered) -> List<BitSet> {
   begins_with = Graph.of(grammar.alternatives, (edit edges, rules) => {
     for rule in rules { edges.add_all(grammar.leading(grammar.rules[rule].symbols)) }
   })

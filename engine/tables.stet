@@ -316,7 +316,7 @@ pub fn Tables.feed<E>(
       }
     }
 
-    action = @actions.get(state, token) else @default_actions[state]
+    action = @look_up(state, token)
     spec before = branch.stack(base)
     proof machine.one_move_before_any(self, before, token)
     if action == reject { return false }
@@ -342,8 +342,22 @@ pub fn Tables.settle<E>(self, base: [State], edit branch: Branch, on_reduce: fn(
   }
 }
 
+pub inline fn Tables.look_up(self, state: State, token: Int) -> i32 {
+  claim result == @action(state, token)
+
+  @actions.get(state, token) else @default_actions[state]
+}
+
+pub fn Tables.size_of(self, rule: Int) -> Int {
+  claim result == @rule_size(rule)
+
+  @reductions[rule].size
+}
+
 // Returns the state that follows `state` once this rule has been reduced there.
 pub inline fn Tables.goto(self, state: State, rule: Int) -> State {
+  claim result == @target(state, rule)
+
   reduction = @reductions[rule]
   @gotos.get(state, reduction.name) else reduction.usual_target
 }

@@ -4,8 +4,9 @@
 // This is Jourdan, Pottier and Leroy's method, from "Validating LR(1) Parsers". An audit takes
 // several times as long as a build, so only the tests and scripts run one.
 
-part proofs/soundness
+part proofs/soundness, proofs/completeness
 
+import bitset { BitSet }
 import ./evidence { Evidence }
 import ./machine { Moves, Rest, accepts_within, will_accept }
 import ./numbered { Numbered, end_token }
@@ -119,4 +120,103 @@ fn Audit.has_link(self, state: Int, symbol: Int, target: Int) -> Bool {
         and @grammar.rules[rule].symbols.get(dot - 1) == symbol
         and @evidence.items[state].has((rule, dot - 1)))
   })
+}
+
+// Whether the tables accept every sentence. That can only be so if the grammar has no conflicts.
+pub fn Audit.is_complete(self) -> Bool {
+  claim if result {
+    every input: Rest {
+      if is_sentence(@grammar, input.tokens) {
+        will_accept(@tables, [0], input.tokens + [end_token])
+      }
+    }
+  }
+
+  if not @has_rule_sizes() or not @has_true_facts() { return false }
+  if not @has_item(0, @grammar.goal_rule(), 0, BitSet.of([end_token])) { return false }
+  for state, items in @evidence.items {
+    invariant every earlier in 0..state { @state_is_served(earlier) }
+
+    if not items.all((item, lookaheads) => @serves(state, item.0, item.1, lookaheads)) {
+      return false
+    }
+  }
+
+  prove @is_served() by { unfold @is_served() }
+  proof accepts_every_sentence(self)
+  true
+}
+
+// The evidence leaves out no name that has a sentence or an empty one, and no first token.
+fn Audit.has_true_facts(self) -> Bool {
+  claim if result { @facts_hold() }
+
+  for token in 0..@grammar.token_count() {
+    if not @evidence.has_sentence[token] or not @evidence.firsts[token].has(token) { return false }
+  }
+
+  for index in 0..@grammar.goal_rule() {
+    invariant every earlier in 0..index { @rule_facts_hold(earlier) }
+
+    if not @can_finish(index) { continue }
+    rule = @grammar.rules[index]
+    can_be_empty = rule.symbols.all(symbol => @evidence.can_be_empty[symbol])
+    if not @evidence.has_sentence[rule.name]
+        or (can_be_empty and not @evidence.can_be_empty[rule.name])
+        or not @evidence.firsts[rule.name].has_all(@evidence.next_tokens(rule.symbols, BitSet())) {
+      return false
+    }
+  }
+
+  true
+}
+
+fn Audit.can_finish(self, rule: Int) -> Bool {
+  claim result == @rule_is_live(rule)
+
+  @grammar.rules[rule].symbols.all(symbol => @evidence.has_sentence[symbol])
+}
+
+// Whether a state does what this item of it needs: reduce, shift, or predict the next name's rules.
+fn Audit.serves(self, state: Int, rule: Int, dot: Int, lookaheads: BitSet) -> Bool {
+  claim if result {
+    every token: Int {
+      if lookaheads.has(token) { @item_is_served(state, rule, dot, token) }
+    }
+  }
+
+  symbols = @grammar.rules[rule].symbols
+  symbol = symbols.get(dot) else return rule == @grammar.goal_rule()
+    or lookaheads.list().all(token => @tables.look_up(i32(state), token) == -1 - rule)
+
+  if @grammar.is_token(symbol) {
+    action = @tables.look_up(i32(state), symbol)
+    return action > 0 and @has_item(action, rule, dot + 1, lookaheads)
+  }
+
+  next = @evidence.next_tokens(symbols[dot + 1..], lookaheads)
+  for inner in 0..@grammar.goal_rule() {
+    invariant every token: Int {
+      if lookaheads.has(token) {
+        every earlier in 0..inner { @inner_is_served(state, rule, dot, token, earlier) }
+      }
+    }
+
+    if @grammar.rules[inner].name != symbol or not @can_finish(inner) { continue }
+    if not @has_item(state, inner, 0, next) { return false }
+    if not @has_item(@tables.goto(i32(state), inner), rule, dot + 1, lookaheads) { return false }
+  }
+
+  true
+}
+
+fn Audit.has_item(self, state: Int, rule: Int, dot: Int, lookaheads: BitSet) -> Bool {
+  claim if result {
+    every token: Int {
+      if lookaheads.has(token) { @expects(state, rule, dot, token) }
+    }
+  }
+
+  items = @evidence.items.get(state) else return false
+  items.get((rule, dot)) is some(known) and known.has_all(lookaheads)
 }

@@ -1,5 +1,5 @@
 // Works out what each state of some tables must stand for, by running the grammar's items through
-// them. Nothing here is proved, since an audit checks all of it.
+// them. An audit checks the result, so finding it needs no proof.
 
 import bitset { BitSet }
 import ./cores
@@ -60,12 +60,43 @@ fn Evidence.add(
 
 // The tokens that can come first in these symbols followed by one of `lookaheads`.
 pub fn Evidence.next_tokens(self, symbols: [Int], lookaheads: BitSet) -> BitSet {
+  claim every token: Int {
+    if @can_begin(symbols, token) or (@all_vanish(symbols) and lookaheads.has(token)) {
+      result.has(token)
+    }
+  }
+
   var tokens = BitSet()
-  for symbol in symbols {
+  for at, symbol in symbols {
+    invariant every token: Int {
+      if @can_begin(symbols, token) { tokens.has(token) or @can_begin(symbols[at..], token) }
+    }
+
+    prove symbols[at..][1..] == symbols[at + 1..]
     tokens.add_all(@firsts[symbol])
     if not @can_be_empty[symbol] { return tokens }
   }
 
   tokens.add_all(lookaheads)
   tokens
+}
+
+pub spec fn Evidence.vanishes(self, symbol: Int) -> Bool { @can_be_empty.get(symbol) == true }
+
+pub spec fn Evidence.all_vanish(self, symbols: [Int]) -> Bool {
+  every symbol in symbols { @vanishes(symbol) }
+}
+
+pub spec fn Evidence.begins(self, symbol: Int, token: Int) -> Bool {
+  @firsts.get(symbol) is some(tokens) and 0 <= token <= Int.max_value() and tokens.has(token)
+}
+
+pub spec fn Evidence.can_begin(self, symbols: [Int], token: Int) -> Bool {
+  first = symbols.first() else return false
+  @begins(first, token) or (@vanishes(first) and @can_begin(symbols[1..], token))
+}
+
+// Whether `token` can come first in these symbols followed by `lookahead`.
+pub spec fn Evidence.can_come_next(self, symbols: [Int], lookahead: Int, token: Int) -> Bool {
+  @can_begin(symbols, token) or (@all_vanish(symbols) and token == lookahead)
 }

@@ -4,7 +4,7 @@
 import random
 import /lrparse { EndlessRule }
 import ./larger
-import ./notation { grammar, random_grammar }
+import ./notation { grammar, level, random_grammar }
 
 test "whatever precedence does, a parser accepts nothing but sentences" (seed: u32) {
   var rng = random.new(seed)
@@ -17,4 +17,24 @@ test "whatever precedence does, a parser accepts nothing but sentences" (seed: u
 test "a parser for another language isn't sound" {
   parser = grammar("S=aSb S=ab").compile()
   expect not parser.is_sound(grammar(each("S=aSb S=aa", "S=aSa S=ab", "S=aS S=ab", "S=abb S=ab")))
+}
+
+test "without conflicts, a parser accepts exactly the sentences" (seed: u32) {
+  var rng = random.new(seed)
+  var all_rules = List.filled_by(5, _ => random_grammar(edit rng))
+  all_rules.retain(rules => rules.conflicts().is_empty())
+  all_rules.push(larger.deterministic_grammar(edit rng))
+  for rules in all_rules {
+    parser = rules.compile()
+    expect parser.is_sound(rules) and parser.is_complete(rules)
+  }
+}
+
+test "a parser that loses a sentence isn't complete" {
+  nonassociative = grammar("E=E<E E=n", [level(:nonassociative, "<")])
+  expect not nonassociative.compile().is_complete(nonassociative)
+
+  // yacc's defaults never reduce B here, and never reduce A before an a there.
+  rules = grammar(each("S=Aab S=Bac A=x B=x", "S=Aab S=xac A=x"))
+  expect not rules.compile(:shift_or_first_rule).is_complete(rules)
 }

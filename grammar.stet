@@ -88,6 +88,8 @@ fn Alphabet.of<Kind: Key + Copy + Owned, Label>(rules: [Rule<Kind, Label>]) -> A
 
 fn Alphabet.token_number(self, kind: Kind) -> Int { @tokens.get(kind) else numbered.unknown_token }
 
+spec fn Alphabet.numbers(self, kinds: [Kind]) -> [Int] { kinds.map(kind => @token_number(kind)) }
+
 fn Alphabet.name_number(self, name: Str) -> Int fails GrammarError {
   @names.get(name) else fail :undefined(name)
 }

@@ -2,7 +2,7 @@
 
 pub module
 
-part grammar, conflicts, parser, actions, repair, audits
+part grammar, conflicts, parser, actions, repair, audits, proofs/numbering
 
 import ./engine/audit { Audit }
 import ./engine/cores { Core }
@@ -10,12 +10,13 @@ import ./engine/evidence { Evidence }
 import ./engine/examples { Routes }
 import ./engine/finishing { Finisher }
 import ./engine/loops
-import ./engine/machine
+import ./engine/machine { Rest }
 import ./engine/mending
 import ./engine/merging
 import ./engine/numbered { Numbered, Production }
 import ./engine/precedence { Rank }
 import ./engine/recognizer { Recognizer }
 import ./engine/meter
+import ./engine/sentences
 import ./engine/states { Automaton }
 import ./engine/tables { Branch, Tables }

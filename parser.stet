@@ -91,11 +91,16 @@ pub fn Parser.accepts<Kind: Key + Copy + Owned, Label, Token>(
   tokens: [Token],
   kind_of: pure fn(Token) -> Kind,
 ) -> Bool {
-  claim result == machine.will_accept(@tables, [0], @encode(tokens, kind_of))
+  claim result == @reads(tokens.map(token => kind_of(token)))
 
   input = @encode(tokens, kind_of)
   var reader = Recognizer()
   reader.read_from(@tables, input, 0) == input.size
+}
+
+// Whether the textbook LR parser, with these tables, accepts tokens of these kinds.
+spec fn Parser.reads(self, kinds: [Kind]) -> Bool {
+  machine.will_accept(@tables, [0], @alphabet.numbers(kinds) + [numbered.end_token])
 }
 
 // Like `accepts`, but says what's wrong.
@@ -138,6 +143,8 @@ fn Parser.encode<Kind: Key + Copy + Owned, Label, Token>(
   tokens: [Token],
   kind_of: pure fn(Token) -> Kind,
 ) -> List<i32> {
+  claim result == @alphabet.numbers(tokens.map(token => kind_of(token))) + [numbered.end_token]
+
   var input = tokens.map(token => i32(@alphabet.token_number(kind_of(token))))
   input.push(numbered.end_token)
   input

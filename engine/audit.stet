@@ -2,7 +2,7 @@
 // inputs of every length. It trusts none of the code that built them.
 //
 // This is Jourdan, Pottier and Leroy's method, from "Validating LR(1) Parsers". An audit takes
-// several times as long as a build, so only the tests and scripts run one.
+// longer than a build, so only the tests and scripts run one.
 
 part proofs/soundness, proofs/completeness
 
@@ -80,17 +80,16 @@ fn Audit.has_safe_state(self, state: Int) -> Bool {
     if not @has_safe_action(state, token) { return false }
   }
 
-  for rule in 0..@grammar.goal_rule() {
-    invariant every earlier in 0..rule { @goto_is_safe(state, earlier) }
+  items.all(
+    (item, _) => item.1 != 0 or item.0 == @grammar.goal_rule() or @has_safe_goto(state, item.0)
+  )
+}
 
-    if not items.has((rule, 0)) { continue }
-    name = @grammar.rules[rule].name
-    if @grammar.is_token(name) or not @has_link(state, name, @tables.goto(i32(state), rule)) {
-      return false
-    }
-  }
+fn Audit.has_safe_goto(self, state: Int, rule: Int) -> Bool {
+  claim if result { @goto_is_safe(state, rule) }
 
-  true
+  name = @grammar.rules[rule].name
+  not @grammar.is_token(name) and @has_link(state, name, @tables.goto(i32(state), rule))
 }
 
 fn Audit.has_safe_action(self, state: Int, token: Int) -> Bool {

@@ -1,8 +1,9 @@
 // Runs the package at a real size, and prints how long each part takes: a query language with
-// hundreds of keywords, millions of tokens, a thousand typos, and grammars of awkward shapes.
+// hundreds of keywords, millions of tokens, a thousand typos, and grammars of awkward shapes. Each
+// parser is audited.
 
-import lrparse { Associativity, Budget, Children, Grammar, Level, Parser, Rule, Symbol }
 import random
+import /lrparse { Associativity, Budget, Children, Grammar, Level, Parser, Rule, Symbol }
 
 // Each line is a name and its alternatives. A word that begins some line is a name.
 const query_rules = """
@@ -97,6 +98,12 @@ fn timed<T, E>(what: Str, work: fn() -> T fails E) -> T fails E {
 fn compiled(what: Str, grammar: Grammar<Text, Int>) -> Parser<Text, Int> {
   parser = timed("compile {what} ({grammar.rules.size} rules)", () => grammar.compile())
   Console.print("  {parser.state_count()} states, {parser.table_bytes()} bytes")
+  has_conflicts = not grammar.conflicts().is_empty()
+  is_right = timed(
+    "  audit it",
+    () => parser.is_sound(grammar) and (has_conflicts or parser.is_complete(grammar)),
+  )
+  if not is_right { panic("the tables failed their audit") }
   parser
 }
 

@@ -91,20 +91,31 @@ fn Canonical.after(self, before: [(Int, Text)], token: Char) -> List<(Int, Text)
   var stack = copy before
   loop {
     state = stack[stack.size - 1].0
-    offer = @offer(state, token)
-    var can_shift = not offer.shifts.is_empty(), reductions = List<Int>()
-    for rule in offer.reductions {
-      winner = if offer.shifts.is_empty() { "open" } else { @winner(rule, token) }
-      if winner == "rule" or winner == "neither" { can_shift = false }
-      if winner == "rule" or winner == "open" { reductions.push(rule) }
+    rule = match try @action(state, token) {
+      :shift => return stack + [(@moves[(state, :token(token))], "{token}")]
+      :reduce(index) => @rules[index]
+      :reject => return none
     }
 
-    if can_shift { return stack + [(@moves[(state, :token(token))], "{token}")] }
-    rule = @rules[try reductions.first()]
     children = stack.split_off(stack.size - rule.symbols.size)
     target = @moves[(stack[stack.size - 1].0, :rule(rule.name))]
     stack.push((target, "{rule.label}({children.map(child => child.1).join("")})"))
   }
+}
+
+// What a state does on a token, or none if the rules offer it nothing.
+pub fn Canonical.action(self, state: Int, token: Char) -> Resolution? {
+  offer = @offer(state, token)
+  if offer.shifts.is_empty() and offer.reductions.is_empty() { return none }
+  var can_shift = not offer.shifts.is_empty(), reductions = List<Int>()
+  for rule in offer.reductions {
+    winner = if offer.shifts.is_empty() { "open" } else { @winner(rule, token) }
+    if winner == "rule" or winner == "neither" { can_shift = false }
+    if winner == "rule" or winner == "open" { reductions.push(rule) }
+  }
+
+  if can_shift { return :shift }
+  if reductions.first() is some(rule) { :reduce(rule) } else { :reject }
 }
 
 // How precedence settles a conflict, by the rule in NOTES.md: it has a shift, everything in it is

@@ -41,3 +41,10 @@ test "finding an ending costs a step for each item and each symbol that it has l
   expect symbols == ['S', ')', ')', ')', numbered.end_token]
   expect plenty - meter.left == 4 + symbols.size
 }
+
+test "spelling it costs a step for each symbol of the rules used, and one for each token" {
+  finisher = Finisher(sample("S=1AA A=23"), [])
+  var meter = Meter(plenty)
+  expect finisher.spell(['S', '4'], 100, edit meter) == ['1', '2', '3', '2', '3', '4']
+  expect plenty - meter.left == (3 + 2 + 2) + 6
+}

@@ -27,8 +27,12 @@ pub fn find_edits(tables: Tables, finisher: Finisher, input: [i32], budget: Budg
   // All the errors share one meter, which starts with `max_steps`.
   claim Meter.new.calls.size <= 1
   claim before Meter.new(steps) { steps == budget.max_steps }
+
+  // The exhaustive search gets all of its steps, unless that would leave less than half.
   claim before Site.cheapest_fix(_, _, steps, rest) {
-    steps <= budget.exhaustive_steps and 2 * steps <= rest.left
+    steps <= budget.exhaustive_steps
+      and 2 * steps <= rest.left
+      and (steps == budget.exhaustive_steps or 2 * steps >= rest.left - 1)
   }
 
   var reader = Recognizer(), meter = Meter(budget.max_steps), edits = List<Edit>()

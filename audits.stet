@@ -53,8 +53,6 @@ internal fn Parser.is_sound<Kind: Key + Copy + Owned, Label: Equal>(
   prove every kinds: List<Kind> {
     if @reads(kinds) { grammar.has_sentence(kinds) }
   } by {
-    input = Rest { tokens: @alphabet.numbers(kinds) }
-    prove audit.are_tokens(rules, input.tokens)
     sentences_agree(@alphabet, grammar, rules, kinds)
   }
 
@@ -85,9 +83,7 @@ internal fn Parser.is_complete<Kind: Key + Copy + Owned, Label: Equal>(
   prove every kinds: List<Kind> {
     if grammar.has_sentence(kinds) { @reads(kinds) }
   } by {
-    input = Rest { tokens: @alphabet.numbers(kinds) }
     sentences_agree(@alphabet, grammar, rules, kinds)
-    prove sentences.is_sentence(rules, input.tokens)
   }
 
   true

@@ -79,7 +79,6 @@ fn find_conflicts<Kind: Key + Copy + Owned>(
     state = automaton.states[at]
     spec was_empty = conflicts.is_empty()
     for contest, token in automaton.outlines[state.core].contested {
-      invariant seen.size == conflicts.size
       invariant if listing == :open {
         conflicts.is_empty()
           == (was_empty and every i in 0..contest { not automaton.is_open(rules, state, i) })

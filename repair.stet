@@ -130,7 +130,6 @@ fn apply_edits<Kind: Equal + Copy + Owned, Token: Copy>(
       }
     }
 
-    prove edits[..count + 1][..count] == edits[..count]
     match change {
       :insert(at, kind) => {
         token = invent(kind, at)
@@ -146,7 +145,6 @@ fn apply_edits<Kind: Equal + Copy + Owned, Token: Copy>(
       }
       :delete(at) => {
         edited.extend(tokens[done..at])
-        proof keeps_the_rest(edits[..count], done, at)
         spec parts = parts + kept<Kind>(done, at)
         done = at + 1
       }

@@ -29,8 +29,6 @@ pub fn Audit.is_sound(self) -> Bool {
 
   if not @has_sound_outline() { return false }
   for state in 0..@evidence.items.size {
-    invariant every earlier in 0..state { @state_is_safe(earlier) }
-
     if not @has_safe_state(state) { return false }
   }
 
@@ -75,8 +73,6 @@ fn Audit.has_safe_state(self, state: Int) -> Bool {
   // Precedence can leave a state that nothing leads to.
   if items.is_empty() { return true }
   for token in 0..@grammar.token_count() {
-    invariant every earlier in 0..token { @action_is_safe(state, earlier) }
-
     if not @has_safe_action(state, token) { return false }
   }
 
@@ -134,14 +130,11 @@ pub fn Audit.is_complete(self) -> Bool {
   if not @has_rule_sizes() or not @has_true_facts() { return false }
   if not @has_item(0, @grammar.goal_rule(), 0, BitSet.of([end_token])) { return false }
   for state, items in @evidence.items {
-    invariant every earlier in 0..state { @state_is_served(earlier) }
-
     if not items.all((item, lookaheads) => @serves(state, item.0, item.1, lookaheads)) {
       return false
     }
   }
 
-  prove @is_served() by { unfold @is_served() }
   proof accepts_every_sentence(self)
   true
 }
@@ -155,8 +148,6 @@ fn Audit.has_true_facts(self) -> Bool {
   }
 
   for index in 0..@grammar.goal_rule() {
-    invariant every earlier in 0..index { @rule_facts_hold(earlier) }
-
     if not @can_finish(index) { continue }
     rule = @grammar.rules[index]
     can_be_empty = rule.symbols.all(symbol => @evidence.can_be_empty[symbol])

@@ -72,7 +72,6 @@ pub fn Evidence.next_tokens(self, symbols: [Int], lookaheads: BitSet) -> BitSet 
       if @can_begin(symbols, token) { tokens.has(token) or @can_begin(symbols[at..], token) }
     }
 
-    prove symbols[at..][1..] == symbols[at + 1..]
     tokens.add_all(@firsts[symbol])
     if not @can_be_empty[symbol] { return tokens }
   }

@@ -35,9 +35,6 @@ pub spec fn reduced(tables: Tables, stack: [Int], rule: Int) -> [Int] {
 
 pub proof fn accepts_at_the_end(tables: Tables, stack: [Int]) {
   claim will_accept(tables, stack, [])
-
-  unfold will_accept(tables, stack, [])
-  prove accepts_within(tables, stack, [], Moves { count: 0 })
 }
 
 // A move doesn't change whether the parser will accept.
@@ -55,13 +52,6 @@ pub proof fn one_move(tables: Tables, stack: [Int], input: [Int]) {
 
   next = if action > 0 { stack + [action] } else { reduced(tables, stack, -1 - action) }
   rest = if action > 0 { input[1..] } else { input }
-  unfold will_accept(tables, stack, input)
-  unfold will_accept(tables, next, rest)
-  prove every moves: Moves {
-    if accepts_within(tables, stack, input, moves) {
-      action != 0 and accepts_within(tables, next, rest, Moves { count: moves.count - 1 })
-    }
-  }
 
   prove every moves: Moves {
     if action != 0 and accepts_within(tables, next, rest, moves) {
@@ -99,7 +89,6 @@ pub proof fn one_move_before_any(tables: Tables, stack: [Int], token: Int) {
         }
     } by {
       one_move(tables, stack, [token] + rest.tokens)
-      prove ([token] + rest.tokens)[1..] == rest.tokens
     }
   }
 }

@@ -115,7 +115,6 @@ fn Groups.leader(self, state: Int) -> Int {
   var at = state
   while @parents[at] != at {
     invariant @leaders.get(at) == @leaders.get(state)
-    invariant if @is_closed() and 0 <= state < @states.size { @stands_for(at, state) }
 
     at = @parents[at]
   }
@@ -191,13 +190,9 @@ fn Groups.undo(edit self, joins: [Join]) {
     invariant parents_before(@parents, joins[..at]) == parents_before(old @parents, joins)
     invariant states_before(@states, joins[..at]) == states_before(old @states, joins)
 
-    prove joins[..at + 1][..at] == joins[..at]
-    spec before = self
     @parents[join.follower] = join.follower
     @sizes[join.leader] -= @sizes[join.follower]
     @states[join.leader].decisions = join.old_decisions
-    prove @parents == before.parents.with_item_at(join.follower, join.follower)
-    prove @states == with_decisions(before.states, join)
   }
 }
 

@@ -19,10 +19,8 @@ pub fn Recognizer.read(edit self, tables: Tables, token: Int) -> Bool {
   }
 
   if not @can_read(tables, token) { return false }
-  spec next = @scratch.stack(@stack)
   @stack.truncate(@scratch.kept)
   for state in @scratch.pushed { @stack.push(state) }
-  prove @stack == next
   true
 }
 
@@ -40,7 +38,6 @@ pub fn Recognizer.can_read(edit self, tables: Tables, token: Int) -> Bool {
 
   @scratch.kept = @stack.size
   @scratch.pushed.clear()
-  prove @scratch.stack(@stack) == @stack
   tables.feed(@stack, edit @scratch, token, (_, _) => {})
 }
 

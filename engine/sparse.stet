@@ -41,13 +41,8 @@ pub fn Sparse.new(rows: [List<Entry>]) -> Sparse {
 
   var cells = List<Cell>(), offsets = List.filled(owners.size, 0)
   var start = 0, last_size = 0
-  prove every j in 0..order.size {
-    0 <= order[j] < owners.size and every i in 0..j { order[i] != order[j] }
-  }
 
-  prove every owner in 0..owners.size { order.has(owner) }
   for done, owner in order {
-    invariant offsets.size == owners.size
     invariant every at, cell in cells {
       cell.owner == vacant
         or (order[..done].has(Int(cell.owner))
@@ -73,10 +68,6 @@ pub fn Sparse.new(rows: [List<Entry>]) -> Sparse {
 
   prove every owner in 0..owners.size {
     is_placed(cells, owners.key_at(owner), owner, offsets[owner])
-  }
-
-  prove every row, entries in rows {
-    is_placed(cells, entries, owner_of[row], offsets[owner_of[row]])
   }
 
   Sparse {

@@ -92,7 +92,6 @@ fn pack_actions(take rows: List<List<Entry>>) -> (Sparse, List<i32>) {
   defaults = rows.map(row => default_action(row))
   spec whole = rows
   for state in 0..rows.size {
-    invariant rows.size == whole.size and every at in state..rows.size { rows[at] == whole[at] }
     invariant every at in 0..state {
       rows[at] == whole[at].filter(entry => entry.value != defaults[at])
     }
@@ -127,7 +126,6 @@ fn pack_gotos(take rows: List<List<Entry>>, name_count: Size) -> (Sparse, List<S
   usual = targets.map(each => most_common(each) else -1)
   spec whole = rows
   for state in 0..rows.size {
-    invariant rows.size == whole.size and every at in state..rows.size { rows[at] == whole[at] }
     invariant every at in 0..state {
       rows[at] == whole[at].filter(entry => entry.value != usual.get(entry.column))
     }

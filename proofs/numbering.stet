@@ -52,7 +52,6 @@ proof fn numbering_keeps_a_tree<Kind: Key + Copy + Owned, Label>(
 
   if tree is :rule(index, children) {
     made = children.map(child => alphabet.to_numbers(child))
-    prove alphabet.translates_rule(grammar.rules[index], rules.rules[index])
     prove every at in 0..children.size {
       sentences.fits(rules, made[at], rules.rules[index].symbols[at])
         and sentences.leaves(made[at]) == alphabet.numbers(kinds_in(children[at]))
@@ -121,10 +120,7 @@ proof fn leaves_agree<Kind: Key + Copy + Owned>(
   claim trees.flat_map(tree => sentences.leaves(tree))
     == alphabet.numbers(named.flat_map(tree => kinds_in(tree)))
 
-  if trees.size > 0 {
-    leaves_agree(alphabet, trees[1..], named[1..])
-    prove trees == [trees[0]] + trees[1..] and named == [named[0]] + named[1..]
-  }
+  if trees.size > 0 { leaves_agree(alphabet, trees[1..], named[1..]) }
 }
 
 proof fn sentences_agree<Kind: Key + Copy + Owned, Label>(
@@ -153,11 +149,5 @@ proof fn sentences_agree<Kind: Key + Copy + Owned, Label>(
     }
   } by {
     naming_keeps_a_tree(alphabet, grammar, rules, tree, start, sentences.start(rules))
-    found = kinds_in(alphabet.to_kinds(tree))
-    prove found.size == kinds.size
-    prove every at in 0..kinds.size { found[at] == kinds[at] } by {
-      prove sentences.leaves(tree)[at] == alphabet.token_number(found[at])
-      prove sentences.leaves(tree)[at] == alphabet.token_number(kinds[at])
-    }
   }
 }

@@ -79,15 +79,6 @@ spec fn Audit.is_served(self) -> Bool {
     and every state in 0..@evidence.items.size { @state_is_served(state) }
 }
 
-proof fn item_is_served(audit: Audit, state: Int, rule: Int, dot: Int, token: Int) {
-  require audit.is_served(), audit.expects(state, rule, dot, token)
-
-  claim audit.item_is_served(state, rule, dot, token) and audit.sizes_agree()
-
-  unfold audit.is_served()
-  prove audit.state_is_served(state)
-}
-
 // The evidence knows how every tree can begin.
 proof fn tree_is_foreseen(audit: Audit, tree: Tree, symbol: Int) {
   require audit.facts_hold(), fits(audit.grammar, tree, symbol)
@@ -102,7 +93,6 @@ proof fn tree_is_foreseen(audit: Audit, tree: Tree, symbol: Int) {
 
   if tree is :rule(rule, children) {
     trees_are_foreseen(audit, children, body(audit.grammar, rule))
-    prove audit.rule_facts_hold(rule)
   }
 }
 
@@ -118,7 +108,6 @@ proof fn trees_are_foreseen(audit: Audit, trees: [Tree], symbols: [Int]) {
   }
 
   if trees.size > 0 {
-    first_and_rest(trees)
     tree_is_foreseen(audit, trees[0], symbols[0])
     trees_are_foreseen(audit, trees[1..], symbols[1..])
   }
@@ -141,15 +130,6 @@ spec fn total_weight(trees: [Tree]) -> Int {
   claim result >= 0
 
   trees.sum(tree => weight(tree))
-}
-
-proof fn first_and_rest(trees: [Tree]) {
-  require trees.size > 0
-
-  claim all_leaves(trees) == leaves(trees[0]) + all_leaves(trees[1..])
-  claim total_weight(trees) == weight(trees[0]) + total_weight(trees[1..])
-
-  prove trees == [trees[0]] + trees[1..]
 }
 
 // The state that the parser is in once it has read a tree.
@@ -185,18 +165,11 @@ proof fn reads_a_tree(
   claim will_accept(audit.tables, stack, leaves(tree) + rest)
     == will_accept(audit.tables, stack + [next], rest)
 
-  state = stack[stack.size - 1]
-  item_is_served(audit, state, rule, dot, token)
   if tree is :rule(inner, children) {
-    prove audit.facts_hold() by { unfold audit.is_served() }
     trees_are_foreseen(audit, children, body(audit.grammar, inner))
-    prove audit.inner_is_served(state, rule, dot, token, inner)
-    prove stack[..stack.size] == stack
-      and body(audit.grammar, inner)[0..] == body(audit.grammar, inner)
     finishes_a_rule(audit, stack, inner, 0, children, rest)
   } else {
     machine.one_move(audit.tables, stack, leaves(tree) + rest)
-    prove (leaves(tree) + rest)[1..] == rest
   }
 }
 
@@ -227,19 +200,13 @@ proof fn finishes_a_rule(
 
   state = stack[stack.size - 1]
   if trees.size == 0 {
-    item_is_served(audit, state, rule, dot, rest[0])
     machine.one_move(audit.tables, stack, rest)
-    prove all_leaves(trees) + rest == rest
   } else {
     later = all_leaves(trees[1..]) + rest
-    first_and_rest(trees)
-    prove audit.facts_hold() by { unfold audit.is_served() }
     trees_are_foreseen(audit, trees[1..], symbols[dot + 1..])
     reads_a_tree(audit, stack, rule, dot, rest[0], trees[0], later)
     taller = stack + [audit.after(state, trees[0])]
     finishes_a_rule(audit, taller, rule, dot + 1, trees[1..], rest)
-    prove all_leaves(trees) + rest == leaves(trees[0]) + later
-    prove taller[..kept] == stack[..kept]
   }
 }
 
@@ -249,14 +216,10 @@ proof fn accepts_a_tree(audit: Audit, tree: Tree) {
 
   claim will_accept(audit.tables, [0], leaves(tree) + [end_token])
 
-  unfold audit.is_served()
   end = Tree.token(end_token)
-  prove audit.evidence.can_begin(body(audit.grammar, audit.goal())[1..], end_token)
   reads_a_tree(audit, [0], audit.goal(), 0, end_token, tree, [end_token])
   stack = [0] + [audit.after(0, tree)]
   reads_a_tree(audit, stack, audit.goal(), 1, end_token, end, [])
-  machine.accepts_at_the_end(audit.tables, stack + [audit.after(stack[1], end)])
-  prove leaves(end) + [] == [end_token]
 }
 
 proof fn accepts_every_sentence(audit: Audit) {

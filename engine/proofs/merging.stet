@@ -92,10 +92,4 @@ proof fn joining_keeps_closed(
   require after.will_stand_for(leader, follower, pairs)
 
   claim after.is_closed_but(pairs)
-
-  prove every at in 0..after.parents.size {
-    after.will_stand_for(after.parents[at], at, pairs)
-  } by {
-    cases at == follower, at == leader
-  }
 }

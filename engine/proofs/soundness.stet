@@ -99,7 +99,6 @@ proof fn item_was_read(
   }
 
   if dot > 0 {
-    prove at > 0 and audit.is_link(stack[at - 1], symbols[at - 1], stack[at])
     item_was_read(audit, stack, symbols, trees, at - 1, rule, dot - 1)
   }
 }
@@ -108,11 +107,6 @@ proof fn top_is_safe(audit: Audit, stack: [Int], symbols: [Int], trees: [Tree], 
   require audit.is_safe(), audit.is_path(stack, symbols, trees), 0 <= at < stack.size
 
   claim audit.outline_is_safe() and audit.is_used(stack[at]) and audit.state_is_safe(stack[at])
-
-  unfold audit.is_safe()
-  if at > 0 {
-    prove audit.is_link(stack[at - 1], symbols[at - 1], stack[at])
-  }
 }
 
 proof fn reducing_keeps_a_path(
@@ -134,41 +128,7 @@ proof fn reducing_keeps_a_path(
       trees[..kept] + [Tree.rule(rule, trees[kept..])],
     )
 
-  top_is_safe(audit, stack, symbols, trees, 0)
   item_was_read(audit, stack, symbols, trees, stack.size - 1, rule, body(audit.grammar, rule).size)
-  top_is_safe(audit, stack, symbols, trees, kept)
-  prove audit.goto_is_safe(stack[kept], rule)
-  prove every at in 0..trees.size - kept {
-    fits(audit.grammar, trees[kept..][at], body(audit.grammar, rule)[at])
-  }
-
-  prove fits(audit.grammar, Tree.rule(rule, trees[kept..]), audit.grammar.rules[rule].name)
-  prove machine.reduced(audit.tables, stack, rule)
-    == stack[..kept + 1] + [audit.tables.target(stack[kept], rule)]
-}
-
-proof fn reducing_keeps_leaves(trees: [Tree], kept: Int, rule: Int) {
-  require 0 <= kept <= trees.size
-
-  claim all_leaves(trees[..kept] + [Tree.rule(rule, trees[kept..])]) == all_leaves(trees)
-
-  prove trees == trees[..kept] + trees[kept..]
-}
-
-proof fn the_goal_ends_a_sentence(audit: Audit, stack: [Int], symbols: [Int], trees: [Tree]) {
-  require audit.outline_is_safe(), audit.is_path(stack, symbols, trees)
-  require audit.has(stack[stack.size - 1], audit.goal(), 1)
-
-  claim is_sentence(audit.grammar, all_leaves(trees))
-
-  item_was_read(audit, stack, symbols, trees, stack.size - 1, audit.goal(), 1)
-  if trees.size > 1 {
-    prove audit.is_link(stack[trees.size - 2], symbols[trees.size - 2], stack[trees.size - 1])
-  }
-
-  prove trees.size == 1
-  prove fits(audit.grammar, trees[0], sentences.start(audit.grammar))
-    and leaves(trees[0]) == all_leaves(trees)
 }
 
 proof fn a_run_makes_a_sentence(
@@ -190,13 +150,10 @@ proof fn a_run_makes_a_sentence(
   action = audit.tables.action(state, token)
   fewer = Moves { count: moves.count - 1 }
   top_is_safe(audit, stack, symbols, trees, stack.size - 1)
-  prove audit.action_is_safe(state, token)
-  unfold accepts_within(audit.tables, stack, input + [end_token], moves)
   if action < 0 {
     rule = -1 - action
     kept = symbols.size - body(audit.grammar, rule).size
     reducing_keeps_a_path(audit, stack, symbols, trees, rule)
-    reducing_keeps_leaves(trees, kept, rule)
     a_run_makes_a_sentence(
       audit,
       machine.reduced(audit.tables, stack, rule),
@@ -206,10 +163,12 @@ proof fn a_run_makes_a_sentence(
       fewer,
     )
   } else if input.size == 0 {
-    the_goal_ends_a_sentence(audit, stack, symbols, trees)
-    prove all_leaves(trees) + input == all_leaves(trees)
+    // Only the goal rule shifts the end, and it starts at the bottom of the stack.
+    item_was_read(audit, stack, symbols, trees, stack.size - 1, audit.goal(), 1)
+
+    // So there's one tree left, which is the whole sentence's.
+    prove trees.size == 1 and fits(audit.grammar, trees[0], sentences.start(audit.grammar))
   } else {
-    prove (input + [end_token])[1..] == input[1..] + [end_token]
     a_run_makes_a_sentence(
       audit,
       stack + [action],
@@ -218,7 +177,6 @@ proof fn a_run_makes_a_sentence(
       input[1..],
       fewer,
     )
-    prove all_leaves(trees + [Tree.token(token)]) + input[1..] == all_leaves(trees) + input
   }
 }
 
@@ -232,15 +190,12 @@ proof fn accepts_only_sentences(audit: Audit) {
       is_sentence(audit.grammar, input.tokens)
     }
   } by {
-    unfold audit.is_safe()
-    unfold will_accept(audit.tables, [0], input.tokens + [end_token])
     prove every moves: Moves {
       if accepts_within(audit.tables, [0], input.tokens + [end_token], moves) {
         is_sentence(audit.grammar, input.tokens)
       }
     } by {
       a_run_makes_a_sentence(audit, [0], [], [], input.tokens, moves)
-      prove all_leaves([]) + input.tokens == input.tokens
     }
   }
 }

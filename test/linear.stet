@@ -1,6 +1,6 @@
 // Checks that a token takes about as long to read however deep it is, and however long the input.
 
-import lrparse { Children, Grammar, Parser, Rule }
+import /lrparse { Children, Grammar, Parser, Rule }
 
 // Every shape has about this many tokens in all.
 const total = 1_000_000
@@ -11,7 +11,7 @@ const max_slowdown = 6
 
 type Call = accepts | check | parse | repair
 
-fn statements() -> Grammar<u8, Int> {
+fn statements() -> Grammar<Char, Int> {
   Grammar {
     start: "list",
     rules: [
@@ -33,20 +33,21 @@ fn nested(depth: Int) -> Text {
 fn covered(_label: Int, edit children: Children<u8, Int>) -> Int { children.end - children.start }
 
 // `check` and `repair` get the text without its last token, so that they meet an error.
-fn run(parser: Parser<u8, Int>, call: Call, text: Str) -> Bool {
+fn run(parser: Parser<Char, Int>, call: Call, text: Str) -> Bool {
   cut_off = text.bytes[..text.size - 1]
   match call {
-    :accepts => parser.accepts(text.bytes, byte => byte)
+    :accepts => parser.accepts(text.bytes, byte => Char(byte))
     :check => {
-      parser.check(cut_off, byte => byte) catch e { return e.at == cut_off.size }
+      parser.check(cut_off, byte => Char(byte)) catch e { return e.at == cut_off.size }
       false
     }
-    :parse => parser.parse(text.bytes, byte => byte, covered) == text.size
-    :repair => parser.repair(cut_off, byte => byte, (kind, _) => kind).tokens == text.bytes
+    :parse => parser.parse(text.bytes, byte => Char(byte), covered) == text.size
+    :repair =>
+      parser.repair(cut_off, byte => Char(byte), (kind, _) => u8(Int(kind))).tokens == text.bytes
   }
 }
 
-fn time(parser: Parser<u8, Int>, call: Call, text: Str) -> Duration {
+fn time(parser: Parser<Char, Int>, call: Call, text: Str) -> Duration {
   start = Clock.monotonic()
   for _ in 0..max(total / text.size, 1) {
     if not run(parser, call, text) { panic("a call gave the wrong answer") }
@@ -56,7 +57,7 @@ fn time(parser: Parser<u8, Int>, call: Call, text: Str) -> Duration {
 }
 
 // A busy machine can slow any one run, so the two are timed side by side up to five times.
-fn keeps_pace(parser: Parser<u8, Int>, call: Call, text: Str) -> Bool {
+fn keeps_pace(parser: Parser<Char, Int>, call: Call, text: Str) -> Bool {
   for _ in 0..5 {
     usual = time(parser, call, nested(4).repeat(100))
     taken = time(parser, call, text)
@@ -69,6 +70,12 @@ fn keeps_pace(parser: Parser<u8, Int>, call: Call, text: Str) -> Bool {
 
 fn main() -> u8 {
   parser = statements().compile()
+
+  // This also gets the audit's claims proved for Char, which is the kind that the tests use.
+  if not parser.is_sound(statements()) or not parser.is_complete(statements()) {
+    panic("the tables failed their audit")
+  }
+
   for depth in [4, 300, 3_000, 15_000, 60_000, 249_999] {
     Console.print("at depth {depth}")
     text = nested(depth).repeat(total / nested(depth).size)

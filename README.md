@@ -83,20 +83,39 @@ test/scale.stet has a query language of 1,382 rules. On one core it compiles in 
 
 ## What's proved
 
-- Given the levels in a conflict, the tighter of a token and a rule wins, and associativity breaks a tie. A conflict counts as settled only if it has a shift and everything in it is ranked. Finding those levels, and putting the choice in the tables, are only tested.
-- When two states' decisions are combined, each is kept and none is added. The rest of merging is only tested.
-- `check` succeeds exactly when `accepts` is true.
+The proofs are about calls that return. Those of generic code are for the types and closures that this package's demo and scripts use. "Work" is Stet's model of steps, and not time.
+
+**The language**
+- `accepts` is true exactly when a textbook LR parser with the same tables would accept, and `check` succeeds exactly then.
+- A parser that passes the package's audit (audits.stet) accepts only its grammar's sentences, of any length. One that passes the second half too accepts all of them.
+- That `compile` gives a parser that passes is only tested: the first half on random grammars and on those in test/scale.stet, and the second on those of them that have no conflicts. An audit takes longer than a build, so `compile` doesn't run one.
+
+**Linear time**
+- Running the tables takes a fixed amount of work for each token and each reduction, however deep the stack is.
+- The number of reductions, looking up the tokens' kinds and calling the actions are only timed. test/linear.stet fails if a token takes six times as long in a long or deep input, of up to a million tokens.
+
+**Compaction**
+- Merging maps each state to one that makes all of its decisions, and whose edges lead to the states that its own targets map to.
+- Packing the tables changes no action or goto that a state has. Where it has no action, the tables reject or make one of its own reductions, and never shift.
+- That states are split wherever LR(1) needs it, and that these steps together change no conflict and no parse, are only tested.
+
+**Precedence**
+- A conflict is settled exactly when it has a shift, everything in it is ranked and at most one rule wins. The tighter of a token and a rule wins, and associativity breaks a tie.
+- Unless it's asked for yacc's defaults, `compile` fails if it finds a conflict that isn't settled. It never fails with `Conflicts` if all are settled.
+- Each decision gets into its state's row of the tables, given that the state lists each contested token once.
+- Reading the levels from your grammar, finding the conflicts and filling in a `Conflict` are only tested.
+
+**Repair**
 - If `accepts` is true, `repair` succeeds whatever its budget, with the same tokens and no edits.
+- What it returns is your input with exactly the edits that it reports. The other tokens are yours, in their order.
+- All the errors in an input share one meter, which starts at `max_steps` and can't be copied or topped up. At each error, the exhaustive search is allowed `exhaustive_steps`, or half of what's left if that's less.
+- The meter pays for the work of trying a token, of reading on after a fix and of measuring a rule, and for spelling an ending if that finishes. The searches' other charges, and that the exhaustive one stops at its allowance, are only tested.
 
-The last two are proved for the types and closures that this package's demo and script use.
+**Checked on every call:** what `repair` returns is accepted, has at most `max_edits` edits, and has the kind of token that each insertion names. Only states with the same LR(0) items are merged.
 
-**Checked on every call:** what `repair` returns is accepted, and has at most `max_edits` edits.
-
-**Only tested,** on random grammars and by examples:
-- Without conflicts, a parser accepts exactly the language, as worked out from the definition of a grammar.
-- Conflicts, trees, error positions and expected kinds are those of a textbook canonical LR(1) parser, with and without precedence.
+**Only tested,** by examples and on random grammars of up to eight names and twelve kinds:
+- Conflicts, and how each is settled, are those of a textbook canonical LR(1) parser. So is each state's action on each token that can come there, with and without precedence.
+- `parse` gives that parser's trees, error positions and expected kinds.
 - Each example leads to its conflict, and is a shortest one.
-- A repair differs from the input by exactly its edits, and stops at `max_steps`. If a grammar has sentences and no conflicts, a large enough budget repairs any input.
-- A grammar whose parser could loop forever is refused.
-
-Linear time is only measured, up to two million tokens.
+- How repair chooses among fixes. If a grammar has sentences and no conflicts, a large enough budget repairs any input.
+- A grammar whose parser could loop forever is refused, and unused rules are found.

@@ -83,16 +83,12 @@ test/scale.stet has a query language of 1,382 rules. On one core it compiles in 
 
 ## What's proved
 
-The proofs are about calls that return. Those of generic code are for the types and closures that this package's demo and scripts use. "Work" is Stet's model of steps, and not time.
+The proofs are about calls that return. Those of generic code are for the types and closures that this package's demo and scripts use.
 
 **The language**
 - `accepts` is true exactly when a textbook LR parser with the same tables would accept, and `check` succeeds exactly then.
 - A parser that passes the package's audit (audits.stet) accepts only its grammar's sentences, of any length. One that passes the second half too accepts all of them.
 - That `compile` gives a parser that passes is only tested: the first half on random grammars and on those in test/scale.stet, and the second on those of them that have no conflicts. An audit takes longer than a build, so `compile` doesn't run one.
-
-**Linear time**
-- Running the tables takes a fixed amount of work for each token and each reduction, however deep the stack is.
-- The number of reductions, looking up the tokens' kinds and calling the actions are only timed. test/linear.stet fails if a token takes six times as long in a long or deep input, of up to a million tokens.
 
 **Compaction**
 - Merging maps each state to one that makes all of its decisions, and whose edges lead to the states that its own targets map to.
@@ -109,7 +105,7 @@ The proofs are about calls that return. Those of generic code are for the types 
 - If `accepts` is true, `repair` succeeds whatever its budget, with the same tokens and no edits.
 - What it returns is your input with exactly the edits that it reports. The other tokens are yours, in their order.
 - All the errors in an input share one meter, which starts at `max_steps` and can't be copied or topped up. At each error, the exhaustive search is allowed `exhaustive_steps`, or half of what's left if that's less.
-- The meter pays for the work of trying a token, of reading on after a fix and of measuring a rule, and for spelling an ending if that finishes. The searches' other charges, and that the exhaustive one stops at its allowance, are only tested.
+- When a fix is tried or read on from, the meter is charged for each token and each reduction. Trying a token also pays for the states that it copies, and measuring a rule for its symbols. The searches' other charges, and that the exhaustive one stops at its allowance, are only tested.
 
 **Checked on every call:** what `repair` returns is accepted, has at most `max_edits` edits, and has the kind of token that each insertion names. Only states with the same LR(0) items are merged.
 
@@ -119,3 +115,5 @@ The proofs are about calls that return. Those of generic code are for the types 
 - Each example leads to its conflict, and is a shortest one.
 - How repair chooses among fixes. If a grammar has sentences and no conflicts, a large enough budget repairs any input.
 - A grammar whose parser could loop forever is refused, and unused rules are found.
+
+**Linear time** is only timed. test/linear.stet fails if a token takes over six times as long in a long or deep input as in a short one, up to a million tokens.

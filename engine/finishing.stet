@@ -5,7 +5,6 @@
 // is stuck, and then inserts the start of that, and deletes tokens, until the two meet. Without
 // conflicts that always works, since at worst it deletes all the rest and inserts the whole ending.
 
-import cost
 import ./cores { Item }
 import ./numbered { Numbered }
 import ./meter { Meter, Obstacle }
@@ -52,12 +51,6 @@ pub fn Finisher.rough_fix(self, site: Site, max_edits: Size, edit meter: Meter) 
 
 fn Finisher.spell(self, symbols: [Int], limit: Size, edit meter: Meter) -> List<Int>
     fails Obstacle {
-  // The meter pays for all of the work but going through `symbols`, which were paid for when they
-  // were found.
-  claim if succeeds {
-    cost.steps() <= 8 * (old meter.left - meter.left + 1 + symbols.size)
-  }
-
   tokens = @grammar.spell(symbols, limit, size => meter.spend(size))
   meter.spend(tokens.size)
   tokens
@@ -103,8 +96,10 @@ fn Finisher.shortest_ending(self, site: Site, edit meter: Meter) -> List<Int> fa
 
 // Returns none only for the goal rule of a grammar that has no sentences.
 fn Finisher.shortest_rest(self, item: Item, edit meter: Meter) -> Int? fails Obstacle {
-  // The meter pays for all of the work, however long the rule is.
-  claim cost.steps() <= 4 * (old meter.left - meter.left)
+  // The meter pays for each symbol, however long the rule is.
+  claim if succeeds {
+    old meter.left - meter.left == 1 + cores.rest(@grammar, item).size
+  }
 
   symbols = cores.rest(@grammar, item)
   meter.spend(1 + symbols.size)

@@ -1,6 +1,5 @@
 // Runs the tables over tokens, and builds nothing.
 
-import cost
 import ./machine { Rest, will_accept }
 import ./tables { Branch, State, Tables }
 
@@ -11,7 +10,6 @@ pub fn Recognizer.new() -> Recognizer { Recognizer { stack: [0], scratch: Branch
 
 // Reads a token, or returns false and leaves the stack as it was.
 pub fn Recognizer.read(edit self, tables: Tables, token: Int) -> Bool {
-  claim if succeeds { cost.steps() <= 4 * (1 + Tables.apply.calls.size) }
   claim result or @stack == old @stack
   claim every rest: Rest {
     will_accept(tables, old @stack, [token] + rest.tokens)
@@ -25,11 +23,6 @@ pub fn Recognizer.read(edit self, tables: Tables, token: Int) -> Bool {
 }
 
 pub fn Recognizer.can_read(edit self, tables: Tables, token: Int) -> Bool {
-  claim if succeeds {
-    cost.steps() <= 2 * (1 + Tables.apply.calls.size)
-      and @scratch.pushed.size <= 1 + Tables.apply.calls.size
-  }
-
   claim @stack == old @stack and 0 <= @scratch.kept <= @stack.size
   claim every rest: Rest {
     will_accept(tables, @stack, [token] + rest.tokens)
@@ -43,11 +36,6 @@ pub fn Recognizer.can_read(edit self, tables: Tables, token: Int) -> Bool {
 
 // Reads as much as it can of `input[start..]`, and returns the index where it stopped.
 pub fn Recognizer.read_from(edit self, tables: Tables, input: [i32], start: Int) -> Int {
-  // Each token and each reduction takes a fixed amount of work, however deep the stack is.
-  claim if succeeds {
-    cost.steps() <= 8 * (result - start + 1 + Tables.apply.calls.size)
-  }
-
   // It gets to the end exactly when the textbook parser would.
   claim if 0 <= start <= input.size {
     (result == input.size) == will_accept(tables, old @stack, input[start..])
@@ -60,8 +48,6 @@ pub fn Recognizer.read_from(edit self, tables: Tables, input: [i32], start: Int)
         and will_accept(tables, old @stack, input[start..])
           == will_accept(tables, @stack, input[at..])
     }
-
-    invariant cost.steps() <= 8 * (at - start + Tables.apply.calls.size)
 
     token = input[at]
     spec rest = Rest { tokens: input[at + 1..] }

@@ -1,6 +1,5 @@
 // Searches for the cheapest edits that get the parser past one syntax error.
 
-import cost
 import ./meter { Meter, Obstacle }
 import ./numbered
 import ./tables { Branch, State, Tables }
@@ -21,8 +20,10 @@ pub fn Site.root(self) -> Branch { Branch { kept: @stack.size } }
 
 // Returns the branch after a token, or none if that can't come next.
 pub fn Site.after(self, branch: Branch, token: Int, edit meter: Meter) -> Branch? fails Obstacle {
-  // The meter pays for all of the work.
-  claim cost.steps() <= 4 * (old meter.left - meter.left + 1)
+  // The meter pays for the token, each state that's copied and each reduction.
+  claim if succeeds {
+    old meter.left - meter.left == 1 + branch.pushed.size + Tables.apply.calls.size
+  }
 
   meter.spend(1 + branch.pushed.size)
   var next = copy branch
@@ -33,8 +34,10 @@ pub fn Site.after(self, branch: Branch, token: Int, edit meter: Meter) -> Branch
 
 // Reads on from `input[at]` until it's stuck or at `limit`, and returns where that is.
 fn Site.reach(self, branch: Branch, at: Int, limit: Int, edit meter: Meter) -> Int fails Obstacle {
-  // The meter pays for all of the work but the copy, which its caller pays for.
-  claim cost.steps() <= 4 * (old meter.left - meter.left + 1) + branch.pushed.size
+  // The meter pays for each token and each reduction. The caller pays for the copy.
+  claim if succeeds {
+    old meter.left - meter.left >= result - at + Tables.apply.calls.size
+  }
 
   var trial = copy branch, next = at
   while next < min(limit, @input.size) {

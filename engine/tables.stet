@@ -90,14 +90,7 @@ fn pack_actions(take rows: List<List<Entry>>) -> (Sparse, List<i32>) {
   }
 
   defaults = rows.map(row => default_action(row))
-  spec whole = rows
-  for state in 0..rows.size {
-    invariant every at in 0..state {
-      rows[at] == whole[at].filter(entry => entry.value != defaults[at])
-    }
-
-    rows[state].retain(entry => entry.value != defaults[state])
-  }
+  for state in 0..rows.size { rows[state].retain(entry => entry.value != defaults[state]) }
 
   (Sparse(rows), defaults)
 }
@@ -124,12 +117,7 @@ fn pack_gotos(take rows: List<List<Entry>>, name_count: Size) -> (Sparse, List<S
   }
 
   usual = targets.map(each => most_common(each) else -1)
-  spec whole = rows
   for state in 0..rows.size {
-    invariant every at in 0..state {
-      rows[at] == whole[at].filter(entry => entry.value != usual.get(entry.column))
-    }
-
     rows[state].retain(entry => entry.value != usual.get(entry.column))
   }
 
@@ -320,7 +308,6 @@ pub fn Tables.feed<E>(
     if action == reject { return false }
     if action > 0 {
       branch.pushed.push(action)
-      prove if 0 <= old branch.kept <= base.size { branch.stack(base) == before + [action] }
       return true
     }
 

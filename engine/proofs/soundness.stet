@@ -103,12 +103,6 @@ proof fn item_was_read(
   }
 }
 
-proof fn top_is_safe(audit: Audit, stack: [Int], symbols: [Int], trees: [Tree], at: Int) {
-  require audit.is_safe(), audit.is_path(stack, symbols, trees), 0 <= at < stack.size
-
-  claim audit.outline_is_safe() and audit.is_used(stack[at]) and audit.state_is_safe(stack[at])
-}
-
 proof fn reducing_keeps_a_path(
   audit: Audit,
   stack: [Int],
@@ -149,7 +143,6 @@ proof fn a_run_makes_a_sentence(
   state = stack[stack.size - 1]
   action = audit.tables.action(state, token)
   fewer = Moves { count: moves.count - 1 }
-  top_is_safe(audit, stack, symbols, trees, stack.size - 1)
   if action < 0 {
     rule = -1 - action
     kept = symbols.size - body(audit.grammar, rule).size

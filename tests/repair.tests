@@ -33,6 +33,13 @@ test "two edits are made at once if one would only lead to another error" {
   expect repaired("S=axxxxb S=cdxxxxeee", "xxxxeee") == "cdxxxxeee"
 }
 
+// Inserting the a alone gets past the xs, but then all the ds would have to go.
+test "that's so even if the first of them would have worked alone" {
+  expect repaired("S=axxxb S=acxxxddd", "xxxddd") == "acxxxddd"
+  expect repaired("S=axxxb S=axxcxddd", "xxxddd") == "axxcxddd"
+  expect repaired("S=axxxb S=acxxxddd", "xxxddd", Budget { max_edits: 2 }) == "acxxxddd"
+}
+
 // One insertion gets past the xs, and three get to the end.
 test "a fix has worked once three more tokens can be read" {
   expect repaired("S=axxb S=cdfxxeee", "xxeee") == "cdfxxeee"

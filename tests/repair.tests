@@ -63,6 +63,12 @@ test "a tie goes to an insertion, and to the kind that the rules mention first" 
   expect repaired("S=axy S=bxy S=y", "xy") == "axy"
 }
 
+// Once the ? has gone, either deleting the a or inserting a b would do.
+test "so does a tie between later edits, even if the deletion could be made sooner" {
+  expect repaired("S=xc S=xabc", "?xac") == "xabc"
+  expect repaired("L=Ln; L=", "?n") == "n;"
+}
+
 data Token { kind: Char, offset: Int }
 
 test "edits give their places in the original input, and the user makes the new tokens" {

@@ -186,7 +186,7 @@ test "an ending that precedence forbids isn't used" {
 }
 
 // Makes the edits from right to left, so that their indexes stay as they are.
-fn edited(input: [Char], edits: [Edit<Char>]) -> List<Char> {
+pub fn edited(input: [Char], edits: [Edit<Char>]) -> List<Char> {
   var tokens = copy input
   for change in reverse edits {
     match change {
@@ -198,7 +198,7 @@ fn edited(input: [Char], edits: [Edit<Char>]) -> List<Char> {
   tokens
 }
 
-fn random_input(edit rng: random.Rng) -> List<Char> {
+pub fn random_input(edit rng: random.Rng) -> List<Char> {
   List.filled_by(rng.below(9), _ => Char("aabbcc?"[rng.below(7)]))
 }
 

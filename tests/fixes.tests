@@ -1,0 +1,94 @@
+// Chooses repairs by the rules in NOTES.md, by listing every fix and parsing its result afresh. It
+// shares nothing with the search.
+
+import lrparse { Budget, Edit, EndlessRule, NotRepaired, Parser, Symbol }
+import random
+import ./notation { draw, grammar, random_grammar }
+import ./repair { edited, random_input }
+
+// `kinds` are in the order that the rules mention them.
+data Problem { parser: read Parser<Char, Int>, kinds: List<Char>, input: [Char] }
+
+// All the edits so far, and the index of the first token after them.
+data Draft { edits: List<Edit<Char>>, resume_at: Int }
+
+// The index in the input where the parser gets stuck after these edits, or one past the end if it
+// accepts. It's less than `resume_at` if the parser doesn't get through the edits.
+fn Problem.reach(self, draft: Draft) -> Int {
+  tokens = edited(@input, draft.edits)
+  @parser.check(tokens, c => c) catch error {
+    return if error.at < tokens.size - (@input.size - draft.resume_at) {
+      -1
+    } else {
+      @input.size - (tokens.size - error.at)
+    }
+  }
+
+  @input.size + 1
+}
+
+fn Problem.has_worked(self, draft: Draft) -> Bool {
+  reach = @reach(draft)
+  reach >= draft.resume_at + 3 or reach > @input.size or draft.resume_at < reach == @input.size
+}
+
+// Each way to make one more edit, at most two tokens after the last. Insertions come first.
+fn Problem.longer(self, draft: Draft) -> List<Draft> {
+  var insertions = List<Draft>(), deletions = List<Draft>()
+  stuck_at = min(@reach(draft), @input.size)
+  for at in draft.resume_at..=min(draft.resume_at + 2, stuck_at) {
+    for kind in @kinds {
+      insertions.push(Draft { edits: draft.edits + [Edit<Char>.insert(at, kind)], resume_at: at })
+    }
+
+    if at < @input.size {
+      deletions.push(Draft { edits: draft.edits + [Edit<Char>.delete(at)], resume_at: at + 1 })
+    }
+  }
+
+  insertions + deletions
+}
+
+// These inputs are short, so any later error is within 50 tokens.
+fn Problem.edits(self, max_edits: Int) -> List<Edit<Char>>? {
+  var done = Draft { edits: [], resume_at: 0 }
+  while @reach(done) <= @input.size {
+    var drafts: List<Draft> = [Draft { ..done, resume_at: @reach(done) }], fixes = List<Draft>()
+    for _ in done.edits.size..max_edits {
+      drafts = drafts.flat_map(draft => @longer(draft))
+      fixes.append(drafts.filter(draft => @has_worked(draft)))
+    }
+
+    done = try fixes.min_by(fix => (fix.edits.size + Int(@reach(fix) <= @input.size), -@reach(fix)))
+  }
+
+  done.edits
+}
+
+// Sentences that begin alike, so that a fix can seem to work for a while.
+fn look_alikes(edit rng: random.Rng) -> Text {
+  var rules = ""
+  for _ in 0..4 {
+    rules.add("S={draw(edit rng, "aaab", 5)}{draw(edit rng, "abc", 2)} ")
+  }
+
+  rules
+}
+
+test "repair chooses the edits that a list of every fix would" (seed: u32) {
+  var rng = random.new(seed)
+  for rules in [random_grammar(edit rng), grammar(look_alikes(edit rng))] {
+    parser = rules.compile(:shift_or_first_rule) catch EndlessRule(_) { continue }
+    var kinds = List<Char>()
+    for symbol in rules.rules.flat_map(rule => rule.symbols) {
+      if symbol is :token(kind) { kinds.push_unique(kind) }
+    }
+
+    for _ in 0..3 {
+      input = random_input(edit rng)
+      budget = Budget { max_edits: 3 }
+      found = some(parser.repair(input, c => c, (kind, _) => kind, budget).edits) catch _ { none }
+      expect found == Problem { parser, kinds, input }.edits(budget.max_edits)
+    }
+  }
+}

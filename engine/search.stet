@@ -58,13 +58,17 @@ pub fn Site.recovers(self, branch: Branch, at: Int, edit meter: Meter) -> Bool f
   @reach(branch, at, goal, edit meter) >= goal
 }
 
-data Node { branch: Branch, at: Size, edits: List<Edit> }
+// The parser has this stack, and `input[at]` comes next.
+data Place { branch: Branch, at: Size }
+
+// Some edits, and the places where one more could be made.
+data Node { edits: List<Edit>, places: List<Place> }
 
 // `cost` counts the edits, and one more if the parser is stuck again before the horizon.
 data Fix { edits: List<Edit>, cost: Int, reach: Int }
 
 // The state of a breadth-first search, in which every node of `frontier` has as many edits.
-type Search { seen: Set<(Branch, Size)> = Set(), frontier: List<Node> = [], best: Fix? = none }
+type Search { seen: Set<Place> = Set(), frontier: List<Node> = [], best: Fix? = none }
 
 // Tries every fix with one edit, then every one with two, and so on. Of equally good ones it takes
 // the first, and insertions come first since they keep all that the user wrote. Returns none if it
@@ -73,23 +77,25 @@ pub fn Site.cheapest_fix(self, max_edits: Size, effort: Int, edit meter: Meter) 
     fails Obstacle {
   reserve = meter.left - effort
   var search = Search {}
-  search.visit(self, Node { branch: @root(), at: @error_at, edits: [] }, edit meter)
+  search.visit(self, [], Place { branch: @root(), at: @error_at }, edit meter)
   for cost in 1..=max_edits {
     if search.best is some(best) and (best.cost < cost or best.reach >= @horizon_end()) { break }
     if search.frontier.is_empty() and search.best is none { fail :dead_end }
     for node in replace(edit search.frontier, []) {
-      // A grammar with no tokens never gets to the same test in the next loop.
-      if meter.left <= reserve { return search.best?.edits }
-      for token in numbered.first_kind..@tables.token_count {
-        if meter.left <= reserve { return search.best?.edits }
-        branch = @after(node.branch, token, edit meter) else continue
-        edits = node.edits + [Edit { at: node.at, inserted: token }]
-        search.visit(self, Node { branch, at: node.at, edits }, edit meter)
+      for place in node.places {
+        for token in numbered.first_kind..@tables.token_count {
+          if meter.left <= reserve { return search.best?.edits }
+          branch = @after(place.branch, token, edit meter) else continue
+          edits = node.edits + [Edit { at: place.at, inserted: token }]
+          search.visit(self, edits, Place { branch, at: place.at }, edit meter)
+        }
       }
 
-      if node.at < @input.size - 1 {
-        edits = node.edits + [Edit { at: node.at, inserted: none }]
-        search.visit(self, Node { branch: node.branch, at: node.at + 1, edits }, edit meter)
+      for place in node.places {
+        if meter.left <= reserve { return search.best?.edits }
+        if place.at == @input.size - 1 { continue }
+        edits = node.edits + [Edit { at: place.at, inserted: none }]
+        search.visit(self, edits, Place { ..place, at: place.at + 1 }, edit meter)
       }
     }
   }
@@ -99,22 +105,26 @@ pub fn Site.cheapest_fix(self, max_edits: Size, effort: Int, edit meter: Meter) 
 
 fn Site.horizon_end(self) -> Int { min(@error_at + horizon, @input.size) }
 
-// Records a node as a fix if it is one. Otherwise the next edit can come here, or after any of the
-// few tokens that can be read from here.
-fn Search.visit(edit self, site: Site, take node: Node, edit meter: Meter) fails Obstacle {
-  meter.spend(node.edits.size)
-  if @seen.has((node.branch, node.at)) { return }
-  if site.recovers(node.branch, node.at, edit meter) {
-    reach = site.reach(node.branch, node.at, site.horizon_end(), edit meter)
-    cost = node.edits.size + Int(reach < site.horizon_end())
+// Records edits as a fix if they are one. Otherwise the next edit can come at the place that they
+// lead to, or after any of the few tokens that can be read from there.
+fn Search.visit(edit self, site: Site, take edits: List<Edit>, take place: Place, edit meter: Meter)
+    fails Obstacle {
+  meter.spend(edits.size)
+  if @seen.has(place) { return }
+  if site.recovers(place.branch, place.at, edit meter) {
+    reach = site.reach(place.branch, place.at, site.horizon_end(), edit meter)
+    cost = edits.size + Int(reach < site.horizon_end())
     if @best is some(best) and (best.cost, -best.reach) <= (cost, -reach) { return }
-    @best = Fix { edits: node.edits, cost, reach }
+    @best = Fix { edits, cost, reach }
     return
   }
 
-  while @seen.add((copy node.branch, node.at)) {
-    @frontier.push(node)
-    node.branch = site.after(node.branch, site.input[node.at], edit meter) else return
-    node.at += 1
+  var places = List<Place>()
+  while @seen.add(place) {
+    places.push(place)
+    place.branch = site.after(place.branch, site.input[place.at], edit meter) else break
+    place.at += 1
   }
+
+  @frontier.push(Node { edits, places })
 }

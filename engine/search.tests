@@ -34,9 +34,10 @@ test "reading on costs a step for each token and each reduction" {
 test "a node costs a step for each of its edits, even if it has been seen" {
   stuck = Stuck(sample("S=1"), "?")
   site = stuck.site()
-  node = Node { branch: site.root(), at: 0, edits: List.filled(7, Edit { at: 0, inserted: none }) }
-  var search = Search { seen: Set.of([(site.root(), Size(0))]) }
-  expect spent((edit meter) => search.visit(site, node, edit meter)) == 7
+  (edits, place) =
+    (List.filled(7, Edit { at: 0, inserted: none }), Place { branch: site.root(), at: 0 })
+  var search = Search { seen: Set.of([place]) }
+  expect spent((edit meter) => search.visit(site, edits, place, edit meter)) == 7
 }
 
 test "a hopeless search spends its effort, and at most one more try" {

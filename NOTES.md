@@ -23,6 +23,7 @@
 - A conflict whose shortest example has more than `max_example_size` tokens, a million by default, fails with `ExampleTooLong`.
 - A kind that the rules never mention is an ordinary syntax error, and repair deletes it.
 - A fix has worked once three more tokens, or the last token, can be read. One that runs into another error within 50 tokens counts as one edit dearer. Ties go to the fix that gets furthest. Then the first edit that differs decides: an insertion beats a deletion, then the earlier place wins, and then the kind that the rules mention first.
+- A fix's edits are at most two tokens apart. One that has worked is only added to by inserting at its end, so repair never deletes more just to avoid a later error.
 - At each error, the exhaustive search gets at most half of the steps that are left. It finishes the fix that it's trying, so it can pass `exhaustive_steps` by that much, but never `max_steps`.
 - Closing what's open costs a step for each symbol of the rules that it goes through, so long rules need more `max_steps`.
 - If `invent` returns a token of another kind, `repair` panics, even if the result would parse.

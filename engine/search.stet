@@ -61,8 +61,8 @@ pub fn Site.recovers(self, branch: Branch, at: Int, edit meter: Meter) -> Bool f
 // The parser has this stack, and `input[at]` comes next.
 data Place { branch: Branch, at: Size }
 
-// Some edits, and the places where one more could be made.
-data Node { edits: List<Edit>, places: List<Place> }
+// Some edits, and the places where one more could be made. `is_fix` means that they work already.
+data Node { edits: List<Edit>, places: List<Place>, is_fix: Bool = false }
 
 // `cost` counts the edits, and one more if the parser is stuck again before the horizon.
 data Fix { edits: List<Edit>, cost: Int, reach: Int }
@@ -91,6 +91,8 @@ pub fn Site.cheapest_fix(self, max_edits: Size, effort: Int, edit meter: Meter) 
         }
       }
 
+      // Deleting more to dodge a later error would lose a token that that error's fix might keep.
+      if node.is_fix { continue }
       for place in node.places {
         if meter.left <= reserve { return search.best?.edits }
         if place.at == @input.size - 1 { continue }
@@ -114,6 +116,13 @@ fn Search.visit(edit self, site: Site, take edits: List<Edit>, take place: Place
   if site.recovers(place.branch, place.at, edit meter) {
     reach = site.reach(place.branch, place.at, site.horizon_end(), edit meter)
     cost = edits.size + Int(reach < site.horizon_end())
+    @seen.add(place)
+
+    // One more insertion here may get further.
+    if reach < site.horizon_end() {
+      @frontier.push(Node { edits, places: [place], is_fix: true })
+    }
+
     if @best is some(best) and (best.cost, -best.reach) <= (cost, -reach) { return }
     @best = Fix { edits, cost, reach }
     return

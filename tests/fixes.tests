@@ -33,6 +33,7 @@ fn Problem.has_worked(self, draft: Draft) -> Bool {
 }
 
 // Each way to make one more edit, at most two tokens after the last. Insertions come first.
+// A fix that has worked only gets insertions at its end.
 fn Problem.longer(self, draft: Draft) -> List<Draft> {
   var insertions = List<Draft>(), deletions = List<Draft>()
   stuck_at = min(@reach(draft), @input.size)
@@ -41,6 +42,7 @@ fn Problem.longer(self, draft: Draft) -> List<Draft> {
       insertions.push(Draft { edits: draft.edits + [Edit<Char>.insert(at, kind)], resume_at: at })
     }
 
+    if @has_worked(draft) { break }
     if at < @input.size {
       deletions.push(Draft { edits: draft.edits + [Edit<Char>.delete(at)], resume_at: at + 1 })
     }

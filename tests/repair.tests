@@ -36,7 +36,6 @@ test "two edits are made at once if one would only lead to another error" {
 // Inserting the a alone gets past the xs, but then all the ds would have to go.
 test "that's so even if the first of them would have worked alone" {
   expect repaired("S=axxxb S=acxxxddd", "xxxddd") == "acxxxddd"
-  expect repaired("S=axxxb S=axxcxddd", "xxxddd") == "axxcxddd"
   expect repaired("S=axxxb S=acxxxddd", "xxxddd", Budget { max_edits: 2 }) == "acxxxddd"
 }
 
@@ -66,7 +65,11 @@ test "a tie goes to an insertion, and to the kind that the rules mention first" 
 // Once the ? has gone, either deleting the a or inserting a b would do.
 test "so does a tie between later edits, even if the deletion could be made sooner" {
   expect repaired("S=xc S=xabc", "?xac") == "xabc"
+}
+
+test "a fix that has worked doesn't delete more to avoid a later error" {
   expect repaired("L=Ln; L=", "?n") == "n;"
+  expect repaired(sums, "?(n+n+n") == "(n+n+n)"
 }
 
 data Token { kind: Char, offset: Int }

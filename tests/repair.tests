@@ -152,6 +152,15 @@ fn least_steps(text: Str, exhaustive_steps: Size) -> Int {
   enough
 }
 
+// With right recursion, every statement so far is still on the parser's stack.
+test "a typo late in a long list is fixed as well as an early one" {
+  list = each("L=LT;", "L=T;L")
+  names = "abcdefghijklmnop".char_list().map(name => "N={name}").join(" ")
+  statements = "{list} L= T=(N) {names} T=xy"
+  start = "(a);".repeat(each(1, 10_000))
+  expect repaired(statements, start + "y;").strip_prefix(start) == "xy;"
+}
+
 test "a deeply nested input that's cut off is closed" {
   open = "n*(".repeat(2000)
   expect repaired(sums, open, Budget { max_edits: 2001 }) == open + "n" + ")".repeat(2000)

@@ -6,13 +6,28 @@ import ./tests/canonical { Canonical }
 import ./tests/larger
 import ./tests/notation { random_grammar }
 
+// A canonical state's items, without their lookaheads.
+fn core_of(model: Canonical, state: Int) -> List<(Int, Int)> {
+  var core = model.states[state].map(item => (item.rule, item.dot))
+  core.dedup()
+  core
+}
+
 fn expect_canonical_tables(grammar: Grammar<Char, Int>) {
   parser = grammar.compile(:shift_or_first_rule) catch EndlessRule(_) { return }
   model = Canonical(grammar)
+  var reductions = Map<List<(Int, Int)>, Set<(Int, Char)>>()
+  for state, items in model.states {
+    finished = items.filter(item => item.dot == model.rules[item.rule].symbols.size)
+    reductions.get_or_insert(core_of(model, state), Set())
+      .extend(finished.map(item => (item.rule, item.lookahead)))
+  }
+
   var due: List<(Int, i32)> = [(0, 0)], seen = Set<(Int, i32)>()
   while due.pop() is some((state, packed)) {
     if not seen.add((state, packed)) { continue }
     items = model.states[state]
+    core = core_of(model, state)
     for kind in model.tokens() + ['?'] {
       token = if kind == canonical.end {
         numbered.end_token
@@ -32,11 +47,9 @@ fn expect_canonical_tables(grammar: Grammar<Char, Int>) {
         some(:reduce(rule)) => expect reduced == rule
         some(:reject) => expect action == 0
 
-        // The token can't come next. Reducing a finished rule first can't change that.
-        none => expect action == 0
-          or items.any(
-            item => item.rule == reduced and item.dot == model.rules[reduced].symbols.size
-          )
+        // The token can't come next, so reducing would be wasted work. That's only allowed if the
+        // same items reduce on it in another context, since the two may share a state.
+        none => expect action == 0 or reductions[core].has((reduced, kind))
       }
     }
 

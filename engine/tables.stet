@@ -33,7 +33,7 @@ pub type Tables {
 pub fn Tables.new(grammar: Numbered, automaton: Automaton, resolved: [Resolved]) -> Tables {
   claim result.state_count() == resolved.size
 
-  // Defaults change no action that a state has, and only ever add one of its own reductions.
+  // Defaults change no action that a state has, and add none.
   claim every state in 0..resolved.size {
     every token: Int {
       allows(action_row(grammar, automaton, resolved[state]), token, result.action(state, token))
@@ -72,12 +72,9 @@ spec fn gives(row: [Entry], column: Int, value: Int) -> Bool {
   sparse.lists(row, column, value) or every entry in row { entry.column != column }
 }
 
-// The action is the row's. If that has none, it's to reject, or a reduction that the row has.
+// The action is the row's. If that has none, it's to reject.
 spec fn allows(row: [Entry], token: Int, action: Int) -> Bool {
-  gives(row, token, action)
-    and (sparse.lists(row, token, action)
-      or action == reject
-      or (action < 0 and any entry in row { entry.value == action }))
+  gives(row, token, action) and (sparse.lists(row, token, action) or action == reject)
 }
 
 // Returns each row's default, and a matrix of the rest.

@@ -26,4 +26,5 @@
 - A fix's edits are at most two tokens apart. One that has worked is only added to by inserting at its end, so repair never deletes more just to avoid a later error.
 - At each error, the exhaustive search gets at most half of the steps that are left. It finishes the fix that it's trying, so it can pass `exhaustive_steps` by that much, but never `max_steps`.
 - Closing what's open costs a step for each symbol of the rules that it goes through, so long rules need more `max_steps`.
+- Trying a kind that can end a right-recursive list, here or in another context, costs a step for each of the list's items so far. Other kinds don't.
 - If `invent` returns a token of another kind, `repair` panics, even if the result would parse.

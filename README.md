@@ -79,7 +79,7 @@ demo/main.stet is a whole calculator, with a scanner, a unary minus and a parser
 
 It builds the LR(0) states, and splits them by only those lookaheads that can affect a conflict. After applying precedence, it merges back the states that decide alike. So it parses as a canonical LR(1) parser would, usually with as few states as LALR(1). A contrived grammar can still take exponential time and memory, so run one that you don't trust in `tasks.isolated`, with limits.
 
-test/scale.stet has a query language of 1,382 rules. On one core it compiles in about 0.1 s, to 3,593 states in 137 KB. It parses about 19 million tokens a second, and repairs a thousand typos in a quarter of a second.
+test/scale.stet has a query language of 1,382 rules. On one core it compiles in about 0.1 s, to 3,593 states in 151 KB. It parses about 19 million tokens a second, and repairs a thousand typos in a quarter of a second.
 
 ## What's proved
 
@@ -92,7 +92,7 @@ The proofs are about calls that return. Those of generic code are for the types 
 
 **Compaction**
 - Merging maps each state to one that makes all of its decisions, and whose edges lead to the states that its own targets map to.
-- Packing the tables changes no action or goto that a state has. Where it has no action, the tables reject or make one of its own reductions, and never shift.
+- Packing the tables changes no action or goto that a state has. Where it has no action, the tables reject.
 - That states are split wherever LR(1) needs it, and that these steps together change no conflict and no parse, are only tested.
 
 **Precedence**
@@ -110,10 +110,10 @@ The proofs are about calls that return. Those of generic code are for the types 
 **Checked on every call:** what `repair` returns is accepted, has at most `max_edits` edits, and has the kind of token that each insertion names. Only states with the same LR(0) items are merged.
 
 **Only tested,** by examples and on random grammars of up to eight names and twelve kinds:
-- Conflicts, and how each is settled, are those of a textbook canonical LR(1) parser. So is each state's action on each token that can come there, with and without precedence.
+- Conflicts, and how each is settled, are those of a textbook canonical LR(1) parser. So is each state's action on each token that can come there, with and without precedence. A token that can't is rejected at once, unless the same items reduce on it in another context.
 - `parse` gives that parser's trees, error positions and expected kinds.
 - Each example leads to its conflict, and is a shortest one.
-- How repair chooses among fixes. If a grammar has sentences and no conflicts, a large enough budget repairs any input.
+- How repair chooses among fixes, which is compared with a list of every fix of up to three edits. If a grammar has sentences and no conflicts, a large enough budget repairs any input.
 - A grammar whose parser could loop forever is refused, and unused rules are found.
 
 **Linear time** is only timed. test/linear.stet fails if a token takes over six times as long in a long or deep input as in a short one, up to a million tokens.

@@ -1,11 +1,16 @@
 // The finished tables, and the step that feeds them a token.
 //
-// A state's most common reduction is its default, which it also makes on tokens that can't come
-// next. That's safe because a reduction never lets such a token be shifted, and because callers
-// keep a step's reductions only if its token is shifted.
+// A state's most common reduction is its default, which takes just a bit for each of its tokens.
+// Making it on every other token too would save those bits, but then a token that can't come next
+// could unwind the whole stack before it was rejected.
+//
+// A state that's shared by several contexts still reduces on the tokens of them all. That's safe
+// because a reduction never lets a token be shifted that can't come next, and because callers keep
+// a step's reductions only if its token is shifted.
 
 import ./cores { Edge }
 import ./machine { Rest, will_accept }
+import ./masks { Masks }
 import ./numbered { Numbered }
 import ./sparse { Entry, Sparse }
 import ./states { Automaton, Resolved }
@@ -26,6 +31,7 @@ pub type Tables {
   // Both matrices have a row for each state, which leaves out what the defaults cover.
   actions: Sparse,
   default_actions: List<i32>,
+  default_tokens: Masks,
   gotos: Sparse,
   reductions: List<Reduction>,
 }
@@ -52,7 +58,7 @@ pub fn Tables.new(grammar: Numbered, automaton: Automaton, resolved: [Resolved])
   }
 
   token_count = grammar.token_count()
-  (actions, default_actions) =
+  (actions, default_actions, default_tokens) =
     pack_actions(resolved.map(state => action_row(grammar, automaton, state)))
   (gotos, usual_targets) = pack_gotos(
     resolved.map(state => goto_row(grammar, automaton, state)),
@@ -64,7 +70,7 @@ pub fn Tables.new(grammar: Numbered, automaton: Automaton, resolved: [Resolved])
     Reduction { size: u32(rule.symbols.size), name: i32(name), usual_target: usual_targets[name] }
   })
 
-  Tables { token_count, actions, default_actions, gotos, reductions }
+  Tables { token_count, actions, default_actions, default_tokens, gotos, reductions }
 }
 
 // If the row has an entry in this column, then it's this value.
@@ -77,19 +83,21 @@ spec fn allows(row: [Entry], token: Int, action: Int) -> Bool {
   gives(row, token, action) and (sparse.lists(row, token, action) or action == reject)
 }
 
-// Returns each row's default, and a matrix of the rest.
-fn pack_actions(take rows: List<List<Entry>>) -> (Sparse, List<i32>) {
+// Returns a matrix of what the defaults don't cover, each row's default, and the tokens it's for.
+fn pack_actions(take rows: List<List<Entry>>) -> (Sparse, List<i32>, Masks) {
   claim result.0.row_count() == rows.size and result.1.size == rows.size
   claim every state, row in rows {
     every token: Int {
-      allows(row, token, result.0.at(state, token) else result.1[state])
+      usual = if result.2.at(state, token) { result.1[state] } else { reject }
+      allows(row, token, result.0.at(state, token) else usual)
     }
   }
 
   defaults = rows.map(row => default_action(row))
+  default_tokens = Masks(rows, defaults)
   for state in 0..rows.size { rows[state].retain(entry => entry.value != defaults[state]) }
 
-  (Sparse(rows), defaults)
+  (Sparse(rows), defaults, default_tokens)
 }
 
 fn default_action(row: [Entry]) -> i32 {
@@ -242,7 +250,8 @@ pub fn Tables.state_count(self) -> Size { @default_actions.size }
 
 // What `feed` finds in the tables. These have a value even for a state or a rule that isn't there.
 pub spec fn Tables.action(self, state: Int, token: Int) -> Int {
-  @actions.at(state, token) else @default_actions.get(state) else reject
+  usual = if @default_tokens.at(state, token) { @default_actions.get(state) } else { none }
+  @actions.at(state, token) else usual else reject
 }
 
 pub spec fn Tables.target(self, state: Int, rule: Int) -> Int {
@@ -257,7 +266,8 @@ pub spec fn Tables.rule_size(self, rule: Int) -> Int {
 }
 
 pub fn Tables.byte_size(self) -> Int {
-  @actions.byte_size() + @gotos.byte_size() + 4 * @default_actions.size + 12 * @reductions.size
+  defaults = 4 * @default_actions.size + @default_tokens.byte_size()
+  @actions.byte_size() + defaults + @gotos.byte_size() + 12 * @reductions.size
 }
 
 // A stack that's described by how it differs from another, its base: the base's first `kept`
@@ -314,8 +324,8 @@ pub fn Tables.feed<E>(
   }
 }
 
-// Makes the reductions that would come before any token. Stacks that differ only in which keyword
-// or operator was just read are usually equal afterward.
+// Makes the reductions that would come before any token that can be read. Stacks that differ only
+// in which keyword or operator was just read are usually equal afterward.
 pub fn Tables.settle<E>(self, base: [State], edit branch: Branch, on_reduce: fn() fails E) fails E {
   var state = branch.top(base)
   while @actions.is_row_empty(state) and @default_actions[state] != reject {
@@ -327,7 +337,8 @@ pub fn Tables.settle<E>(self, base: [State], edit branch: Branch, on_reduce: fn(
 pub inline fn Tables.look_up(self, state: State, token: Int) -> i32 {
   claim result == @action(state, token)
 
-  @actions.get(state, token) else @default_actions[state]
+  @actions.get(state, token)
+    else if @default_tokens.has(state, token) { @default_actions[state] } else { reject }
 }
 
 pub fn Tables.size_of(self, rule: Int) -> Int {

@@ -86,7 +86,7 @@ test/scale.stet has a query language of 1,382 rules. On one core it compiles in 
 The proofs are about calls that return. Those of generic code are for the types and closures that this package's demo and scripts use.
 
 **The language**
-- `accepts` is true exactly when a textbook LR parser with the same tables would accept, and `check` succeeds exactly then.
+- `accepts` is true exactly when a textbook LR parser with the same tables would accept, and `check` succeeds exactly then. `parse` fails on any other input.
 - A parser that passes the package's audit (audits.stet) accepts only its grammar's sentences, of any length. One that passes the second half too accepts all of them.
 - That `compile` gives a parser that passes is only tested: the first half on random grammars and on those in test/scale.stet, and the second on those of them that have no conflicts. An audit takes longer than a build, so `compile` doesn't run one.
 
@@ -97,7 +97,7 @@ The proofs are about calls that return. Those of generic code are for the types 
 
 **Precedence**
 - A conflict is settled exactly when it has a shift, everything in it is ranked and at most one rule wins. The tighter of a token and a rule wins, and associativity breaks a tie.
-- Unless it's asked for yacc's defaults, `compile` fails if it finds a conflict that isn't settled. It never fails with `Conflicts` if all are settled.
+- Unless it's asked for yacc's defaults, `compile` fails if it finds a conflict that isn't settled. It never fails with `Conflicts` if all are settled, or if it's asked for those defaults.
 - Each decision gets into its state's row of the tables, given that the state lists each contested token once.
 - Reading the levels from your grammar, finding the conflicts and filling in a `Conflict` are only tested.
 
@@ -111,7 +111,7 @@ The proofs are about calls that return. Those of generic code are for the types 
 
 **Only tested,** by examples and on random grammars of up to eight names and twelve kinds:
 - Conflicts, and how each is settled, are those of a textbook canonical LR(1) parser. So is each state's action on each token that can come there, with and without precedence. A token that can't is rejected at once, unless the same items reduce on it in another context.
-- `parse` gives that parser's trees, error positions and expected kinds.
+- `parse` gives that parser's trees, error positions and expected kinds, and runs no action if there's a syntax error.
 - Each example leads to its conflict, and is a shortest one.
 - How repair chooses among fixes, which is compared with a list of every fix of up to three edits. If a grammar has sentences and no conflicts, a large enough budget repairs any input.
 - A grammar whose parser could loop forever is refused, and unused rules are found.

@@ -47,6 +47,9 @@ pub fn Parser.parse<Kind: Key + Copy + Owned, Label, Token, Value, E>(
   kind_of: pure fn(Token) -> Kind,
   action: fn(Label, edit Children<Token, Value>) -> Value fails E,
 ) -> Value fails SyntaxError<Kind> | E {
+  // Input that isn't accepted never gets a value.
+  claim if not @accepts(tokens, kind_of) { fails }
+
   input = @checked_input(tokens, kind_of)
   var stack = Branch { kept: 0, pushed: [0] }
   var children = Children<Token, Value> { size: 0, start: 0, end: 0, tokens, slots: [] }

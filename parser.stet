@@ -42,6 +42,8 @@ pub fn Grammar.compile<Kind: Key + Copy + Owned, Label: Equal + Copy>(
     if has_open_conflict(numbers, states.build(numbers)) { fails } else { never fails Conflicts }
   }
 
+  claim if unsettled == :shift_or_first_rule { never fails Conflicts }
+
   (alphabet, rules) = number(self)
   automaton = states.build(rules)
   if unsettled == :refuse {

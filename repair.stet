@@ -52,6 +52,10 @@ pub fn Parser.repair<Kind: Key + Copy + Owned, Label, Token: Copy>(
   // The tokens are the input with exactly these edits. The rest are the caller's own, in order.
   claim if succeeds { is_edited(result.tokens, tokens, result.edits, kind_of) }
 
+  // There's one search, and it gets the caller's own budget.
+  claim mending.find_edits.calls.size <= 1
+  claim before mending.find_edits(_, _, _, given) { given == budget }
+
   if @accepts(tokens, kind_of) { return Repaired { tokens, edits: [] } }
 
   found = mending.find_edits(@tables, @finisher, @encode(tokens, kind_of), budget) catch e {

@@ -2,17 +2,18 @@
 
 ## Open questions
 - What should a conflict that precedence doesn't settle do? For now it stops the build, unless the caller asks for yacc's defaults.
-- Should conflicts and their examples ignore precedence? For now they do: they describe the rules as written. So a conflict is reported even if precedence would turn away every input that leads to it.
-- May repair edit tokens before the one where the parser got stuck? For now it doesn't, so a repair needn't be the smallest possible.
+- Should conflicts and their examples ignore precedence? For now they do: they describe the rules as written. So a conflict is reported even if precedence would turn away every input that leads to it, and then still stops the build. And the parser may reject an example though a longer one would get there: `S=Aa S=aabX S=ccccX A=a X=B X=C B=x C=x` with a left-associative `a` gives `aabx`, and not `ccccx`. The alternative is to follow only the moves that precedence allows.
+- May repair edit tokens before the one where the parser got stuck? For now it doesn't, so a repair needn't be the smallest possible: `S=axxxb S=cxxxdddd` takes five edits for `axxxdddd`, where two would do.
+- Should a grammar be refused if its empty input has a huge tree? For now it isn't, since it may have no conflicts. With `N0` empty and each `N(k+1) = Nk Nk`, one token can take 2^k reductions: seconds at k = 28, and years at 60. That's linear in the input, and `max_steps` doesn't bound it, since reading valid input is free. The alternative is a limit in `compile`, like `max_example_size`.
 
 ## What must always hold
 1. If my grammar has no conflicts, the parser accepts all of its sentences and nothing else, in linear time.
 2. Compact tables report the same conflicts, and give the same trees and errors, as full LR(1) tables would.
 3. Precedence groups operators as I declared, and never settles a conflict that I didn't rank.
-4. Each conflict's example really leads to that conflict.
+4. By the rules as written, each conflict's example really leads to that conflict.
 5. Repair leaves valid input alone, and keeps to its budget.
 6. What repair returns parses, and differs from my input by exactly the edits that it reports.
-7. No grammar gives a parser that hangs.
+7. No grammar gives a parser that loops forever.
 
 ## Other rules
 - A name that no rule has is a `GrammarError`. So is a token or a label that the rules use and two levels list. One that the rules don't use is ignored.

@@ -62,7 +62,7 @@ demo/main.stet is a whole calculator, with a scanner, a unary minus and a parser
 | Call | What it does |
 |-|-|
 | `grammar.compile()` | Builds a parser. It fails with `Conflicts` if precedence leaves any open. `compile(:shift_or_first_rule)` settles those as yacc does. |
-| `grammar.conflicts()` | Lists every conflict, settled or not, with its choices and a shortest input that leads to it. An example doesn't show that the grammar is ambiguous. |
+| `grammar.conflicts()` | Lists every conflict, settled or not, with its choices and a shortest input that leads to it. An example ignores precedence, and doesn't show that the grammar is ambiguous. |
 | `grammar.explain(conflict)` | Describes a conflict, as above. |
 | `grammar.unused_rules()` | Lists the rules that no sentence can use. |
 | `parser.parse(tokens, kind_of, action)` | Returns your value for the input. It fails with your action's failure, or with a `SyntaxError` that says where it is and which kinds could have come. On a syntax error, no action runs. |
@@ -70,14 +70,14 @@ demo/main.stet is a whole calculator, with a scanner, a unary minus and a parser
 | `parser.repair(tokens, kind_of, invent, budget)` | Returns tokens that parse and the edits that made them, or fails with `NotRepaired`. |
 | `parser.state_count()`, `parser.table_bytes()` | Say how large the tables are. |
 
-- **Kinds** can be any type that's a Map's key, and **labels** any that can be compared and copied. Tokens and results are any types of yours.
+- **Kinds** can be any type that's a Map's key, and **labels** any that can be compared and copied. Tokens and results are any types of yours, though `repair` has to be able to copy tokens.
 - **Children** are numbered like the rule's symbols. `token(i)` reads a token, and `value(i)` moves a result out, once. Asking for the wrong one panics. There are also `size` and `is_token(i)`, and `start` and `end` give the tokens that the rule covers.
 - **Precedence** is as in yacc: a rule has the level of its last token. To give it another, list its label in a level's `labels`. A level is `:left`, `:right` or `:nonassociative`.
 - **A budget** is `Budget { max_edits: 100, max_steps: 10_000_000, exhaustive_steps: 100_000 }` unless you change it. At each error, repair spends up to `exhaustive_steps` looking for the fewest edits there. Then it falls back on closing what's open and skipping tokens. It never edits what came before the error, so a smaller repair may exist.
 
 ## How it works
 
-It builds the LR(0) states, and splits them by only those lookaheads that can affect a conflict. After applying precedence, it merges back the states that decide alike. So it parses as a canonical LR(1) parser would, usually with as few states as LALR(1). A contrived grammar can still take exponential time and memory, so run one that you don't trust in `tasks.isolated`, with limits.
+It builds the LR(0) states, and splits them by only those lookaheads that can affect a conflict. After applying precedence, it merges back the states that decide alike. So it parses as a canonical LR(1) parser would, usually with as few states as LALR(1). A contrived grammar can still take exponential time and memory to build, and its parser can take as long over one token, whatever repair's budget. So build and run one that you don't trust in `tasks.isolated`, with limits.
 
 test/scale.stet has a query language of 1,382 rules. On one core it compiles in about 0.1 s, to 3,593 states in 151 KB. It parses about 19 million tokens a second, and repairs a thousand typos in a quarter of a second.
 

@@ -91,7 +91,7 @@ pub fn Site.cheapest_fix(self, max_edits: Size, effort: Int, edit meter: Meter) 
         }
       }
 
-      // Deleting more to dodge a later error would lose a token that that error's fix might keep.
+      // Deleting more to avoid a later error could lose a token that its own fix would keep.
       if node.is_fix { continue }
       for place in node.places {
         if meter.left <= reserve { return search.best?.edits }
@@ -114,9 +114,9 @@ fn Search.visit(edit self, site: Site, take edits: List<Edit>, take place: Place
   meter.spend(edits.size)
   if @seen.has(place) { return }
   if site.recovers(place.branch, place.at, edit meter) {
+    @seen.add(place)
     reach = site.reach(place.branch, place.at, site.horizon_end(), edit meter)
     cost = edits.size + Int(reach < site.horizon_end())
-    @seen.add(place)
 
     // One more insertion here may get further.
     if reach < site.horizon_end() {

@@ -1,0 +1,44 @@
+// Callers have tuned their budgets, so a change mustn't move the point at which one is enough.
+// These answers were recorded before repair had policies.
+
+import lrparse { Budget }
+import ./notation { grammar }
+
+// Repairs a sum under each limit from 0 up, and lists the limits at which the outcome changes.
+fn turning_points(text: Str, budget_of: fn(Size) -> Budget) -> Text {
+  parser = grammar("E=E+T E=T T=T*F T=F F=(E) F=n").compile()
+  var outcomes = List.filled_by(400, limit => {
+    result = parser.repair(text.char_list(), c => c, (kind, _) => kind, budget_of(limit)) catch e {
+      return (limit, "{e.obstacle} at {e.at}")
+    }
+
+    (limit, result.tokens.map(c => "{c}").join(""))
+  })
+
+  outcomes.dedup_by(pair => pair.1)
+  outcomes.map(((limit, outcome)) => "{limit}: {outcome}").join(", ")
+}
+
+fn by_max_steps(text: Str) -> Text { turning_points(text, max_steps => Budget { max_steps }) }
+
+test by_max_steps {
+  "n?n"        => "0: out_of_steps at 1, 38: n, 42: out_of_steps at 1, 43: n, 120: n+n"
+  "(n+*n+n))n" => "0: out_of_steps at 3, 35: out_of_steps at 8, 100: (n+n*n+n), 274: (n+n*n+n)+n, 282: (n+n*n+n), 300: (n+n*n+n)+n"
+  "((+"        => "0: out_of_steps at 2, 22: out_of_steps at 3, 221: ((n+n)), 231: out_of_steps at 3, 235: ((n+n))"
+}
+
+fn by_exhaustive_steps(text: Str) -> Text {
+  turning_points(text, exhaustive_steps => Budget { exhaustive_steps })
+}
+
+test by_exhaustive_steps {
+  "n?n"        => "0: n, 60: n+n"
+  "(n+*n+n))n" => "0: (n+n*n+n), 68: (n+n*n+n)+n"
+}
+
+fn by_max_edits(text: Str) -> Text { turning_points(text, max_edits => Budget { max_edits }) }
+
+test by_max_edits {
+  "n?n" => "0: out_of_edits at 1, 2: n+n"
+  "((+" => "0: out_of_edits at 2, 1: out_of_edits at 3, 4: ((n+n))"
+}

@@ -9,17 +9,27 @@ pub type Budget = mending.Budget
 // the number of tokens if it goes at the end.
 pub type Edit<Kind> = insert(Size, Kind) | delete(Size)
 
-// `tokens` is the input after `edits`, which are in order from left to right.
-pub data Repaired<Kind, Token> { tokens: List<Token>, edits: List<Edit<Kind>> }
+// A syntax error and its fix. `at` is the index of the token where the parser was stuck, or the
+// number of tokens, and `cost` is the sum of the edits' costs.
+pub data FixedError<Kind> { at: Size, edits: List<Edit<Kind>>, cost: Int }
+
+// `tokens` is the input after `edits`, which are in order from left to right. `errors` has the same
+// edits, each under the error that it fixed.
+pub data Repaired<Kind, Token> {
+  tokens: List<Token>,
+  edits: List<Edit<Kind>>,
+  errors: List<FixedError<Kind>>,
+}
 
 // Why repair stopped: `:out_of_edits`, `:out_of_steps`, or `:dead_end` if it found no way to finish
 // the input that it had read.
 pub type Obstacle = meter.Obstacle
 
-// `at` is the index of the token that repair couldn't get past, or the number of tokens.
-pub data NotRepaired { at: Size, obstacle: Obstacle }
+// `at` is the index of the token that repair couldn't get past, or the number of tokens. `errors`
+// are those that it had fixed by then.
+pub data NotRepaired<Kind> { at: Size, obstacle: Obstacle, errors: List<FixedError<Kind>> = [] }
 
-NotRepaired is Shown {
+NotRepaired<Kind> is Shown {
   fn text(self) -> Text {
     why = match @obstacle {
       :out_of_edits => "no fix was found within max_edits"
@@ -42,34 +52,49 @@ pub fn Parser.repair<Kind: Key + Copy + Owned, Label, Token: Copy>(
   kind_of: pure fn(Token) -> Kind,
   invent: fn(take Kind, Int) -> Token,
   budget: Budget = Budget {},
-) -> Repaired<Kind, Token> fails NotRepaired {
+) -> Repaired<Kind, Token> fails NotRepaired<Kind> {
   claim if succeeds { @accepts(result.tokens, kind_of) }
   claim if succeeds { result.edits.size <= budget.max_edits }
   claim if @accepts(tokens, kind_of) {
-    succeeds and result.edits.size == 0 and identical(result.tokens, tokens)
+    succeeds
+      and result.edits.size == 0
+      and result.errors.size == 0
+      and identical(result.tokens, tokens)
   }
 
   // The tokens are the input with exactly these edits. The rest are the caller's own, in order.
   claim if succeeds { is_edited(result.tokens, tokens, result.edits, kind_of) }
 
+  claim if succeeds { result.edits == result.errors.flat_map(error => error.edits) }
+
   // There's one search, and it gets the caller's own budget.
   claim mending.find_edits.calls.size <= 1
   claim before mending.find_edits(_, _, _, given) { given == budget }
 
-  if @accepts(tokens, kind_of) { return Repaired { tokens, edits: [] } }
+  if @accepts(tokens, kind_of) { return Repaired { tokens, edits: [], errors: [] } }
 
   found = mending.find_edits(@tables, @finisher, @encode(tokens, kind_of), budget) catch e {
-    fail NotRepaired { at: e.at, obstacle: e.obstacle }
+    fail NotRepaired {
+      at: e.at,
+      obstacle: e.obstacle,
+      errors: e.mended.map(error => @report(error)),
+    }
   }
 
-  edits = found.map(change => match change.inserted {
+  errors = found.map(error => @report(error))
+  edits = errors.flat_map(error => error.edits)
+  edited = apply_edits(tokens, edits, kind_of, invent)
+  if not @accepts(edited, kind_of) { panic("the edits were found by parsing their result") }
+  Repaired { tokens: edited, edits, errors }
+}
+
+fn Parser.report(self, error: mending.Mended) -> FixedError<Kind> {
+  edits = error.edits.map(change => match change.inserted {
     some(token) => Edit<Kind>.insert(change.at, @alphabet.kind(token))
     none => :delete(change.at)
   })
 
-  edited = apply_edits(tokens, edits, kind_of, invent)
-  if not @accepts(edited, kind_of) { panic("the edits were found by parsing their result") }
-  Repaired { tokens: edited, edits }
+  FixedError { at: error.at, edits, cost: edits.size }
 }
 
 spec fn is_edited<Kind: Equal, Token>(

@@ -17,12 +17,15 @@ pub data Budget {
   exhaustive_steps: Size = 100_000,
 }
 
-pub data GaveUp { at: Size, obstacle: Obstacle }
+// The parser was stuck at `input[at]`, and these edits got it going again.
+pub data Mended { at: Size, edits: List<Edit> }
 
-// Returns edits in the order of their places. `input` ends with the end token.
-pub fn find_edits(tables: Tables, finisher: Finisher, input: [i32], budget: Budget) -> List<Edit>
+pub data GaveUp { at: Size, obstacle: Obstacle, mended: List<Mended> }
+
+// Returns each error with its edits, in the order of their places. `input` ends with the end token.
+pub fn find_edits(tables: Tables, finisher: Finisher, input: [i32], budget: Budget) -> List<Mended>
     fails GaveUp {
-  claim if succeeds { result.size <= budget.max_edits }
+  claim if succeeds { result.sum(error => error.edits.size) <= budget.max_edits }
 
   // All the errors share one meter, which starts with `max_steps`.
   claim Meter.new.calls.size <= 1
@@ -35,17 +38,18 @@ pub fn find_edits(tables: Tables, finisher: Finisher, input: [i32], budget: Budg
       and (steps == budget.exhaustive_steps or 2 * steps >= rest.left - 1)
   }
 
-  var reader = Recognizer(), meter = Meter(budget.max_steps), edits = List<Edit>()
+  var reader = Recognizer(), meter = Meter(budget.max_steps)
+  var mended = List<Mended>(), room = budget.max_edits
   var at = reader.read_from(tables, input, 0)
   while at < input.size {
-    site = Site { tables, stack: reader.stack, input, error_at: at }
-    room = budget.max_edits - edits.size
+    error_at = at
+    site = Site { tables, stack: reader.stack, input, error_at }
 
     // Half of the steps are held back, so that one hard error can't use them all in vain.
     effort = min(budget.exhaustive_steps, meter.left / 2)
     fix = (site.cheapest_fix(room, effort, edit meter)
         else finisher.rough_fix(site, room, edit meter)) catch obstacle {
-      fail GaveUp { at, obstacle }
+      fail GaveUp { at, obstacle, mended }
     }
 
     if fix.size > room { panic("a fix keeps to the budget") }
@@ -59,9 +63,10 @@ pub fn find_edits(tables: Tables, finisher: Finisher, input: [i32], budget: Budg
       }
     }
 
-    edits.extend(fix)
+    room -= fix.size
+    mended.push(Mended { at: error_at, edits: fix })
     at = reader.read_from(tables, input, at)
   }
 
-  edits
+  mended
 }

@@ -7,8 +7,8 @@ test "each failure says what's wrong, and names the limit that it met" {
   expect "{EndlessRule { name: "list" }}" == "list can derive itself without reading a token"
   expect "{ExampleTooLong { max_example_size: 8 }}"
     == "a conflict's shortest example has more than 8 tokens (max_example_size)"
-  expect "{NotRepaired { at: 1, obstacle: :out_of_steps }}"
+  expect "{NotRepaired<Char> { at: 1, obstacle: :out_of_steps }}"
     == "can't repair the syntax error at token 1: the search used up max_steps"
-  expect "{NotRepaired { at: 1, obstacle: :dead_end }}"
+  expect "{NotRepaired<Char> { at: 1, obstacle: :dead_end }}"
     == "can't repair the syntax error at token 1: no way was found to finish the input"
 }

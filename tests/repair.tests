@@ -1,4 +1,4 @@
-import lrparse { Budget, Edit, EndlessRule, NotRepaired, Parser }
+import lrparse { Budget, Edit, EndlessRule, FixedError, NotRepaired, Parser }
 import random
 import ./language
 import ./larger
@@ -83,6 +83,14 @@ test "edits give their places in the original input, and the user makes the new 
   expect result.tokens.map(token => token.offset) == [0, 2, 3, 4, -5, 5, 6]
 }
 
+test "each error is listed with its own edits" {
+  result = grammar(sums).compile().repair("n?n+n+(n".char_list(), c => c, (kind, _) => kind)
+  expect result.errors == [
+    FixedError<Char> { at: 1, edits: [:insert(1, '+'), :delete(1)], cost: 2 },
+    FixedError<Char> { at: 8, edits: [:insert(8, ')')], cost: 1 },
+  ]
+}
+
 test "valid input needs no budget" {
   expect repaired(sums, "(n+n)*n", Budget { max_edits: 0, max_steps: 0 }) == "(n+n)*n"
 }
@@ -103,15 +111,17 @@ test "repair says where it gave up, and why" {
   expect repaired(sums, twice, Budget { max_edits: 1 }) fails NotRepaired {
     at: 8,
     obstacle: :out_of_edits,
+    errors: [FixedError { at: 1, edits: [:insert(1, '+')], cost: 1 }],
   }
 
   expect repaired(sums, twice, Budget { max_steps: 3 }) fails NotRepaired {
     at: 1,
     obstacle: :out_of_steps,
+    errors: [],
   }
 
-  expect repaired("S=aS", "a") fails NotRepaired { at: 0, obstacle: :dead_end }
-  expect "{NotRepaired { at: 8, obstacle: :out_of_edits }}"
+  expect repaired("S=aS", "a") fails NotRepaired { at: 0, obstacle: :dead_end, errors: [] }
+  expect "{NotRepaired<Char> { at: 8, obstacle: :out_of_edits }}"
     == "can't repair the syntax error at token 8: no fix was found within max_edits"
 }
 
@@ -188,12 +198,14 @@ test "an ending that precedence forbids isn't used" {
   expect stuck.repair(['a'], c => c, (kind, _) => kind) fails NotRepaired {
     at: 1,
     obstacle: :out_of_edits,
+    errors: [],
   }
 
   hasty = Budget { exhaustive_steps: 0 }
   expect stuck.repair(['a'], c => c, (kind, _) => kind, hasty) fails NotRepaired {
     at: 1,
     obstacle: :dead_end,
+    errors: [],
   }
 }
 

@@ -15,6 +15,7 @@ import ./engine/mending
 import ./engine/merging
 import ./engine/numbered { Numbered, Production }
 import ./engine/precedence { Rank }
+import ./engine/prices { Cost, Prices }
 import ./engine/recognizer { Recognizer }
 import ./engine/meter
 import ./engine/sentences

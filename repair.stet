@@ -69,11 +69,12 @@ pub fn Parser.repair<Kind: Key + Copy + Owned, Label, Token: Copy>(
 
   // There's one search, and it gets the caller's own budget.
   claim mending.find_edits.calls.size <= 1
-  claim before mending.find_edits(_, _, _, given) { given == budget }
+  claim before mending.find_edits(_, _, _, given, _) { given == budget }
 
   if @accepts(tokens, kind_of) { return Repaired { tokens, edits: [], errors: [] } }
 
-  found = mending.find_edits(@tables, @finisher, @encode(tokens, kind_of), budget) catch e {
+  costs = Prices(1, List<Cost?>.filled(@tables.token_count, 1), [])
+  found = mending.find_edits(@tables, @finisher, @encode(tokens, kind_of), budget, costs) catch e {
     fail NotRepaired {
       at: e.at,
       obstacle: e.obstacle,

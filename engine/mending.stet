@@ -1,6 +1,7 @@
 // Repairs a whole input, one syntax error after another.
 
 import ./finishing { Finisher }
+import ./prices { Prices }
 import ./recognizer { Recognizer }
 import ./meter { Meter, Obstacle }
 import ./search { Edit, Site }
@@ -23,8 +24,13 @@ pub data Mended { at: Size, edits: List<Edit> }
 pub data GaveUp { at: Size, obstacle: Obstacle, mended: List<Mended> }
 
 // Returns each error with its edits, in the order of their places. `input` ends with the end token.
-pub fn find_edits(tables: Tables, finisher: Finisher, input: [i32], budget: Budget) -> List<Mended>
-    fails GaveUp {
+pub fn find_edits(
+  tables: Tables,
+  finisher: Finisher,
+  input: [i32],
+  budget: Budget,
+  prices: Prices,
+) -> List<Mended> fails GaveUp {
   claim if succeeds { result.sum(error => error.edits.size) <= budget.max_edits }
 
   // All the errors share one meter, which starts with `max_steps`.
@@ -43,7 +49,7 @@ pub fn find_edits(tables: Tables, finisher: Finisher, input: [i32], budget: Budg
   var at = reader.read_from(tables, input, 0)
   while at < input.size {
     error_at = at
-    site = Site { tables, stack: reader.stack, input, error_at }
+    site = Site { tables, prices, stack: reader.stack, input, error_at }
 
     // Half of the steps are held back, so that one hard error can't use them all in vain.
     effort = min(budget.exhaustive_steps, meter.left / 2)

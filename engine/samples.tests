@@ -4,6 +4,7 @@ import ./finishing { Finisher }
 import ./merging
 import ./numbered { Numbered, Production }
 import ./precedence { Rank }
+import ./prices { Cost, Prices }
 import ./recognizer { Recognizer }
 import ./search { Site }
 import ./states
@@ -34,12 +35,14 @@ fn is_rule(word: Str) -> Bool {
 pub data Stuck {
   tables: Tables,
   finisher: Finisher,
+  prices: Prices,
   reader: Recognizer,
   input: List<i32>,
   at: Size,
 }
 
-pub fn Stuck.new(grammar: Numbered, text: Str) -> Stuck {
+// Every edit costs 1, except those of the tokens in `costs`.
+pub fn Stuck.new(grammar: Numbered, text: Str, costs: [(u8, Cost?)] = []) -> Stuck {
   automaton = states.build(grammar)
   merged = merging.merge(automaton.resolve(grammar))
   tables = Tables(grammar, automaton, merged)
@@ -47,9 +50,12 @@ pub fn Stuck.new(grammar: Numbered, text: Str) -> Stuck {
   input = text.bytes.map(byte => i32(byte)) + [numbered.end_token]
   var reader = Recognizer()
   at = reader.read_from(tables, input, 0)
-  Stuck { tables, finisher, reader, input, at }
+  var by_token = List<Cost?>.filled(token_count, 1)
+  for (token, cost) in costs { by_token[token] = cost }
+  prices = Prices(1, by_token, text.bytes.map(byte => by_token[byte]))
+  Stuck { tables, finisher, prices, reader, input, at }
 }
 
 pub fn Stuck.site(self) -> Site {
-  Site { tables: @tables, stack: @reader.stack, input: @input, error_at: @at }
+  Site { tables: @tables, prices: @prices, stack: @reader.stack, input: @input, error_at: @at }
 }

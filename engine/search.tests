@@ -36,8 +36,8 @@ test "a node costs a step for each of its edits, even if it has been seen" {
   site = stuck.site()
   (edits, place) =
     (List.filled(7, Edit { at: 0, inserted: none }), Place { branch: site.root(), at: 0 })
-  var search = Search { seen: Set.of([place]) }
-  expect spent((edit meter) => search.visit(site, edits, place, edit meter)) == 7
+  var search = Search { max_edits: 100, seen: Map.of_pairs([(place, 7)]) }
+  expect spent((edit meter) => search.visit(site, edits, 7, place, edit meter)) == 7
 }
 
 test "a hopeless search spends its effort, and at most one more try" {
@@ -46,4 +46,28 @@ test "a hopeless search spends its effort, and at most one more try" {
   var meter = Meter(plenty)
   expect stuck.site().cheapest_fix(1000, effort, edit meter) is none
   expect effort <= plenty - meter.left <= effort + 40
+}
+
+// The tokens that the best fix inserts.
+fn inserted(stuck: Stuck, max_edits: Size) -> Text {
+  var meter = Meter(plenty)
+  edits = stuck.site().cheapest_fix(max_edits, plenty, edit meter) else panic("there's a fix")
+  edits.filter_map(change => change.inserted).map(token => "{Char(u8(token))}").join("")
+}
+
+test "the cheapest fix that fits is chosen, even if it passes a place that a cheaper one did" {
+  stuck = Stuck(sample("S=A3 A=11 A=2"), "", [('2', 5)])
+  expect inserted(stuck, 3) == "113"
+  expect inserted(stuck, 2) == "23"
+}
+
+test "a tie goes by the first edit, however the cost is shared among the edits" {
+  expect inserted(Stuck(sample("S=1 S=23"), "", [('1', 2)]), 9) == "1"
+  expect inserted(Stuck(sample("S=12 S=3"), "", [('3', 2)]), 9) == "12"
+  expect inserted(Stuck(sample("S=12 S=34"), "", [('1', 2), ('4', 2)]), 9) == "12"
+}
+
+test "an edit that has no cost isn't tried" {
+  expect inserted(Stuck(sample("S=2 S=13"), "", [('2', none)]), 9) == "13"
+  expect inserted(Stuck(sample("S=1"), "?1", [('?', none)]), 9) fails :dead_end
 }

@@ -1,0 +1,42 @@
+// What each edit of one input costs. An edit that has no cost is forbidden.
+
+import ./numbered
+
+pub type Cost = Int where 1 <= it <= 1000
+
+// The tokens `start..end`, which all cost the same to insert.
+pub data Run { start: Int, end: Int, cost: Cost }
+
+pub type Prices {
+  pub readonly usual: Cost,
+  // This is indexed by token.
+  pub readonly insertions: List<Cost?>,
+  // The kinds that may be inserted, cheapest first and otherwise in order.
+  pub readonly runs: List<Run>,
+  // This is indexed like the input, since kinds that the rules never mention share one number.
+  deletions: List<Cost?>,
+}
+
+// `deletions` may stop short, and then the rest of the input has the usual cost.
+pub fn Prices.new(
+  usual: Cost,
+  take insertions: List<Cost?>,
+  take deletions: List<Cost?>,
+) -> Prices {
+  var runs = List<Run>()
+  for token in numbered.first_kind..insertions.size {
+    cost = insertions[token] else continue
+    if edit runs.last() is some(run) and run.end == token and run.cost == cost {
+      run.end += 1
+    } else {
+      runs.push(Run { start: token, end: token + 1, cost })
+    }
+  }
+
+  runs.sort_by_int(run => run.cost)
+  Prices { usual, insertions, runs, deletions }
+}
+
+pub fn Prices.deletion(self, at: Size) -> Cost? {
+  if at < @deletions.size { @deletions[at] } else { @usual }
+}

@@ -95,7 +95,9 @@ fn find_conflicts<Kind: Key + Copy + Owned>(
 
       symbols = routes.symbols_to(at)
       conflicts.push(Conflict {
-        example: rules.spell(symbols, max_example_size, _ => {}).map(each => alphabet.kind(each)),
+        example: rules
+          .spell(rules.shortest, symbols, max_example_size, _ => {})
+          .map(each => alphabet.kind(each)),
         symbols: symbols.map(symbol => alphabet.symbol(symbol)),
         next: if token == numbered.end_token { none } else { alphabet.kind(token) },
         choices,

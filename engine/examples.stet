@@ -4,7 +4,7 @@ import ./numbered { Numbered }
 import ./states { Automaton }
 
 // The last step of the shortest way to a state, and how many tokens the whole way takes. Like
-// those of `Shortest`, sizes that don't fit in an Int are all the largest one.
+// the weights of `Lightest`, sizes that don't fit in an Int are all the largest one.
 data Arrival { size: Int, previous: Int, symbol: Int }
 
 // `nearest_first` has every state that some tokens lead to.

@@ -1,13 +1,15 @@
 // Repairs the errors that take too many edits for an exhaustive search, such as a deeply nested
 // input that's cut off, or a long run of junk.
 //
-// This is Röhrich's method. It works out the shortest way to finish the input from where the parser
+// This is Röhrich's method. It works out the cheapest way to finish the input from where the parser
 // is stuck, and then inserts the start of that, and deletes tokens, until the two meet. Without
-// conflicts that always works, since at worst it deletes all the rest and inserts the whole ending.
+// conflicts or forbidden edits that always works, since at worst it deletes all the rest and
+// inserts the whole ending.
 
 import ./cores { Item }
-import ./numbered { Numbered }
+import ./numbered { Lightest, Numbered }
 import ./meter { Meter, Obstacle }
+import ./prices { Prices }
 import ./search { Edit, Site }
 import ./tables { Branch, State }
 
@@ -18,40 +20,109 @@ pub fn Finisher.new(take grammar: Numbered, take kernels: List<List<Item>>) -> F
   Finisher { grammar, kernels }
 }
 
-pub fn Finisher.rough_fix(self, site: Site, max_edits: Size, edit meter: Meter) -> List<Edit>
-    fails Obstacle {
+// Each symbol's cheapest and shortest sentences, of those that may be inserted.
+pub type Fillers { cheapest: Lightest, shortest: Lightest }
+
+// With this added to each token's cost, the shorter of two endings is the lighter, and cost only
+// breaks a tie. That holds up to four million tokens.
+const weight_of_length = 1 << 32
+
+// A token that may not be inserted is only part of an ending if every ending has one. What comes
+// before it is still of use, since the user may have written that token further on.
+const weight_of_forbidden = 1 << 60
+
+// Returns none if every insertion has the usual cost, since the grammar's own shortest sentences
+// will do.
+pub fn Finisher.fillers(self, prices: Prices) -> Fillers? {
+  if prices.insertions.all(cost => cost == prices.usual) { return none }
+  Fillers { cheapest: @lightest(prices, 0), shortest: @lightest(prices, weight_of_length) }
+}
+
+fn Finisher.lightest(self, prices: Prices, extra: Int) -> Lightest {
+  weights = prices.insertions.map(price => price.map(cost => cost + extra) else weight_of_forbidden)
+  Lightest(@grammar.rules, weights, @grammar.symbol_count())
+}
+
+pub fn Finisher.rough_fix(
+  self,
+  site: Site,
+  fillers: Fillers?,
+  max_edits: Size,
+  edit meter: Meter,
+) -> List<Edit> fails Obstacle {
+  allowed = fillers else return @fix_with(@grammar.shortest, site, max_edits, edit meter)
+  @fix_with(allowed.cheapest, site, max_edits, edit meter) catch obstacle {
+    if obstacle == :out_of_steps { fail obstacle }
+
+    // A dearer ending may fit the edits that are left.
+    @fix_with(allowed.shortest, site, max_edits, edit meter)
+  }
+}
+
+// Inserts the start of an ending, and then deletes some tokens.
+data Splice { inserted: Size, deleted: Size, cost: Int }
+
+fn is_better(a: Splice, b: Splice) -> Bool { (a.cost, b.inserted) < (b.cost, a.inserted) }
+
+fn Finisher.fix_with(
+  self,
+  lightest: Lightest,
+  site: Site,
+  max_edits: Size,
+  edit meter: Meter,
+) -> List<Edit> fails Obstacle {
   // This is one more token than could be paid for, so a cut-off ending never looks like a whole
   // one.
-  symbols = @shortest_ending(site, edit meter)
-  ending = @spell(symbols, min(max_edits, meter.left) + 1, edit meter)
+  symbols = @lightest_ending(lightest, site, edit meter)
+  ending = @spell(lightest, symbols, min(max_edits, meter.left) + 1, edit meter)
 
-  // Each branch has read one more token of the ending. Precedence can forbid the next.
+  // Each branch has read one more token of the ending. Precedence or the policy can forbid the
+  // next.
   var branches: List<Branch> = [site.root()]
   for token in ending {
-    if token == numbered.end_token { break }
+    if token == numbered.end_token or site.prices.insertions[token] is none { break }
     branches.push(site.after(branches[branches.size - 1], token, edit meter) else break)
   }
 
-  unread = site.input.size - 1 - site.error_at
-  for cost in 1..=max_edits {
-    if cost > unread + branches.size - 1 { fail :dead_end }
-    for inserted in reverse max(cost - unread, 0)..min(cost + 1, branches.size) {
-      resume_at = site.error_at + cost - inserted
+  var splices = Heap<Splice>(), obstacle = Obstacle.dead_end
+  splices.push(Splice { inserted: 0, deleted: 0, cost: 0 }, is_better)
+  while splices.pop(is_better) is some(Splice { inserted, deleted, cost }) {
+    resume_at = site.error_at + deleted
+    if inserted + deleted > 0 {
       meter.spend(1 + branches[inserted].pushed.size)
-      if not site.recovers(branches[inserted], resume_at, edit meter) { continue }
+      if site.recovers(branches[inserted], resume_at, edit meter) {
+        var edits = ending[..inserted].map(token => Edit { at: site.error_at, inserted: token })
+        for at in site.error_at..resume_at { edits.push(Edit { at, inserted: none }) }
+        return edits
+      }
+    }
 
-      var edits = ending[..inserted].map(token => Edit { at: site.error_at, inserted: token })
-      for at in site.error_at..resume_at { edits.push(Edit { at, inserted: none }) }
-      return edits
+    if inserted + deleted == max_edits {
+      obstacle = :out_of_edits
+      continue
+    }
+
+    if resume_at < site.input.size - 1 and site.prices.deletion(resume_at) is some(price) {
+      splices.push(Splice { inserted, deleted: deleted + 1, cost: cost + price }, is_better)
+    }
+
+    if deleted == 0 and inserted + 1 < branches.size {
+      price = site.prices.insertions[ending[inserted]] else panic("a branch's token is allowed")
+      splices.push(Splice { inserted: inserted + 1, deleted, cost: cost + price }, is_better)
     }
   }
 
-  fail :out_of_edits
+  fail obstacle
 }
 
-fn Finisher.spell(self, symbols: [Int], limit: Size, edit meter: Meter) -> List<Int>
-    fails Obstacle {
-  tokens = @grammar.spell(symbols, limit, size => meter.spend(size))
+fn Finisher.spell(
+  self,
+  lightest: Lightest,
+  symbols: [Int],
+  limit: Size,
+  edit meter: Meter,
+) -> List<Int> fails Obstacle {
+  tokens = @grammar.spell(lightest, symbols, limit, size => meter.spend(size))
   meter.spend(tokens.size)
   tokens
 }
@@ -60,22 +131,24 @@ fn Finisher.spell(self, symbols: [Int], limit: Size, edit meter: Meter) -> List<
 data Place { kept: Int, top: State }
 
 // The best known way to a place, which ends by finishing `item` in the one before.
-data Way { size: Int, previous: Place, item: Item }
+data Way { weight: Int, previous: Place, item: Item }
 
-// Returns the symbols that finish the input in the fewest tokens, whatever precedence says. This is
-// Dijkstra's algorithm, where a move finishes one of the top state's kernel items and reduces it.
-fn Finisher.shortest_ending(self, site: Site, edit meter: Meter) -> List<Int> fails Obstacle {
+// Returns the symbols that finish the input in the lightest tokens, whatever precedence says. This
+// is Dijkstra's algorithm, where a move finishes one of the top state's kernel items and reduces
+// it.
+fn Finisher.lightest_ending(self, lightest: Lightest, site: Site, edit meter: Meter) -> List<Int>
+    fails Obstacle {
   first = Place { kept: site.stack.size - 1, top: site.stack[site.stack.size - 1] }
   accepted = Place { kept: -1, top: 0 }
   var ways = Map<Place, Way>(), frontier = Heap<(Int, Int, State)>()
   frontier.push((0, first.kept, first.top), (a, b) => a < b)
-  while frontier.pop((a, b) => a < b) is some((size, kept, top)) {
+  while frontier.pop((a, b) => a < b) is some((weight, kept, top)) {
     place = Place { kept, top }
     if place == accepted { return @symbols_to(accepted, ways) }
-    if ways.get(place) is some(best) and best.size < size { continue }
+    if ways.get(place) is some(best) and best.weight < weight { continue }
 
     for item in @kernels[top] {
-      further = size.saturating_add(@shortest_rest(item, edit meter) else continue)
+      further = weight.saturating_add(@weight_of_rest(lightest, item, edit meter) else continue)
       next = if item.rule == @grammar.goal_rule() {
         accepted
       } else {
@@ -85,8 +158,8 @@ fn Finisher.shortest_ending(self, site: Site, edit meter: Meter) -> List<Int> fa
         }
       }
 
-      if next == first or (ways.get(next) is some(best) and best.size <= further) { continue }
-      ways[next] = Way { size: further, previous: place, item }
+      if next == first or (ways.get(next) is some(best) and best.weight <= further) { continue }
+      ways[next] = Way { weight: further, previous: place, item }
       frontier.push((further, next.kept, next.top), (a, b) => a < b)
     }
   }
@@ -94,8 +167,9 @@ fn Finisher.shortest_ending(self, site: Site, edit meter: Meter) -> List<Int> fa
   fail :dead_end
 }
 
-// Returns none only for the goal rule of a grammar that has no sentences.
-fn Finisher.shortest_rest(self, item: Item, edit meter: Meter) -> Int? fails Obstacle {
+// Returns none if one of the symbols has no sentence.
+fn Finisher.weight_of_rest(self, lightest: Lightest, item: Item, edit meter: Meter) -> Int?
+    fails Obstacle {
   // The meter pays for each symbol, however long the rule is.
   claim if succeeds {
     old meter.left - meter.left == 1 + cores.rest(@grammar, item).size
@@ -103,12 +177,10 @@ fn Finisher.shortest_rest(self, item: Item, edit meter: Meter) -> Int? fails Obs
 
   symbols = cores.rest(@grammar, item)
   meter.spend(1 + symbols.size)
-  var size = 0
-  for symbol in symbols {
-    size = size.saturating_add(try @grammar.shortest_size(symbol))
-  }
+  var weight = 0
+  for symbol in symbols { weight = weight.saturating_add(try lightest.weights[symbol]) }
 
-  size
+  weight
 }
 
 fn Finisher.symbols_to(self, goal: Place, ways: Map<Place, Way>) -> List<Int> {

@@ -44,6 +44,7 @@ pub fn find_edits(
       and (steps == budget.exhaustive_steps or 2 * steps >= rest.left - 1)
   }
 
+  fillers = finisher.fillers(prices)
   var reader = Recognizer(), meter = Meter(budget.max_steps)
   var mended = List<Mended>(), room = budget.max_edits
   var at = reader.read_from(tables, input, 0)
@@ -54,7 +55,7 @@ pub fn find_edits(
     // Half of the steps are held back, so that one hard error can't use them all in vain.
     effort = min(budget.exhaustive_steps, meter.left / 2)
     fix = (site.cheapest_fix(room, effort, edit meter)
-        else finisher.rough_fix(site, room, edit meter)) catch obstacle {
+        else finisher.rough_fix(site, fillers, room, edit meter)) catch obstacle {
       fail GaveUp { at, obstacle, mended }
     }
 

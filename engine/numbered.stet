@@ -15,17 +15,23 @@ pub const first_kind = 2
 
 pub data Production { name: Int, symbols: List<Int>, level: Int? = none }
 
-// A name's shortest sentence: its size, and the rule that it begins with. Sizes can be exponential
-// in the number of rules, so the largest Int stands for any size that doesn't fit.
-pub data Shortest { size: Int, rule: Int }
+// Each symbol's lightest sentence, when each token has a weight. Both lists are indexed by symbol.
+pub type Lightest {
+  // A symbol that has no sentence has no weight. Weights can be exponential in the number of rules,
+  // so the largest Int stands for any that doesn't fit.
+  pub readonly weights: List<Int?>,
+  // The rule that a name's sentence begins with.
+  rules: List<Int?>,
+}
 
 pub type Numbered {
   // These two are indexed by token and by rule.
   pub readonly ranks: List<Rank?>,
   pub readonly rules: List<Production>,
-  // These two are indexed by symbol. A rule that can never be finished isn't an alternative.
+  // This is indexed by symbol. A rule that can never be finished isn't an alternative.
   pub readonly alternatives: List<List<Int>>,
-  pub readonly shortest: List<Shortest?>,
+  // Here every token weighs 1.
+  pub readonly shortest: Lightest,
 }
 
 pub fn Numbered.new(
@@ -38,10 +44,10 @@ pub fn Numbered.new(
   goal = token_count + name_count
   rules.push(Production { name: goal, symbols: [start, end_token] })
 
-  shortest = shortest_sentences(rules, token_count, goal + 1)
+  shortest = Lightest(rules, List.filled(token_count, 1), goal + 1)
   var alternatives = List.filled(goal + 1, List<Int>())
   for index, rule in rules {
-    if rule.symbols.all(symbol => symbol < token_count or shortest[symbol] is not none) {
+    if rule.symbols.all(symbol => shortest.weights[symbol] is not none) {
       alternatives[rule.name].push(index)
     }
   }
@@ -58,7 +64,7 @@ pub spec fn Numbered.level_of(self, rule: Int) -> Int? {
   if 0 <= rule < @rules.size { @rules[rule].level } else { none }
 }
 
-pub fn Numbered.can_be_empty(self, symbol: Int) -> Bool { @shortest[symbol]?.size == 0 }
+pub fn Numbered.can_be_empty(self, symbol: Int) -> Bool { @shortest.weights[symbol] == 0 }
 
 pub fn Numbered.can_all_be_empty(self, symbols: [Int]) -> Bool {
   symbols.all(symbol => @can_be_empty(symbol))
@@ -73,14 +79,13 @@ pub fn Numbered.leading(self, symbols: [Int]) -> [Int] {
 }
 
 // Returns none for a name that has no sentence.
-pub fn Numbered.shortest_size(self, symbol: Int) -> Int? {
-  if @is_token(symbol) { 1 } else { @shortest[symbol]?.size }
-}
+pub fn Numbered.shortest_size(self, symbol: Int) -> Int? { @shortest.weights[symbol] }
 
-// Returns the fewest tokens that match these symbols, which all have to have a sentence. It stops
+// Returns the lightest tokens that match these symbols, which all have to have a sentence. It stops
 // after `limit` of them. `on_expand` gets the size of each rule that it's about to go through.
 pub fn Numbered.spell<E>(
   self,
+  lightest: Lightest,
   symbols: [Int],
   limit: Size,
   on_expand: fn(Size) fails E,
@@ -93,9 +98,9 @@ pub fn Numbered.spell<E>(
     }
 
     // An empty sentence is skipped whole, since its derivation can be exponentially large.
-    sentence = @shortest[symbol] else panic("only names that have a sentence are spelled")
-    if sentence.size == 0 { continue }
-    parts = @rules[sentence.rule].symbols
+    rule = lightest.rules[symbol] else panic("only names that have a sentence are spelled")
+    if lightest.weights[symbol] == 0 { continue }
+    parts = @rules[rule].symbols
     on_expand(parts.size)
     pending.append(parts.reversed())
   }
@@ -121,31 +126,34 @@ pub fn Numbered.used_rules(self) -> List<Bool> {
 
 // This is Knuth's extension of Dijkstra's algorithm. A name is settled by a rule whose names were
 // all settled earlier, so following the chosen rules always comes to an end.
-fn shortest_sentences(
-  rules: [Production],
-  token_count: Size,
-  symbol_count: Size,
-) -> List<Shortest?> {
+pub fn Lightest.new(rules: [Production], token_weights: [Int], symbol_count: Size) -> Lightest {
+  var weights = token_weights.map(weight => some(weight))
+  weights.grow_to(symbol_count, none)
+
   var mentioned_in = List.filled(symbol_count, List<Int>())
-  var sizes = rules.map(rule => Int(rule.symbols.count(symbol => symbol < token_count)))
-  var unsettled = List<Int>(), ready = Heap<(Int, Int)>()
+  var totals = List.filled(rules.size, 0), unsettled = List.filled(rules.size, 0)
+  var ready = Heap<(Int, Int)>()
   for index, rule in rules {
-    for symbol in rule.symbols { mentioned_in[symbol].push(index) }
-    unsettled.push(rule.symbols.size - sizes[index])
-    if unsettled[index] == 0 { ready.push((sizes[index], index), (a, b) => a < b) }
+    for symbol in rule.symbols {
+      mentioned_in[symbol].push(index)
+      if weights[symbol] is some(weight) { totals[index] += weight } else { unsettled[index] += 1 }
+    }
+
+    if unsettled[index] == 0 { ready.push((totals[index], index), (a, b) => a < b) }
   }
 
-  var shortest = List<Shortest?>.filled(symbol_count, none)
-  while ready.pop((a, b) => a < b) is some((size, rule)) {
+  var chosen = List<Int?>.filled(symbol_count, none)
+  while ready.pop((a, b) => a < b) is some((weight, rule)) {
     name = rules[rule].name
-    if shortest[name] is not none { continue }
-    shortest[name] = Shortest { size, rule }
+    if weights[name] is not none { continue }
+    weights[name] = weight
+    chosen[name] = rule
     for user in mentioned_in[name] {
-      sizes[user] = sizes[user].saturating_add(size)
+      totals[user] = totals[user].saturating_add(weight)
       unsettled[user] -= 1
-      if unsettled[user] == 0 { ready.push((sizes[user], user), (a, b) => a < b) }
+      if unsettled[user] == 0 { ready.push((totals[user], user), (a, b) => a < b) }
     }
   }
 
-  shortest
+  Lightest { weights, rules: chosen }
 }

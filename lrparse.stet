@@ -15,9 +15,10 @@ import ./engine/mending
 import ./engine/merging
 import ./engine/numbered { Numbered, Production }
 import ./engine/precedence { Rank }
-import ./engine/prices { Cost, Prices }
+import ./engine/prices { Prices }
 import ./engine/recognizer { Recognizer }
 import ./engine/meter
 import ./engine/sentences
 import ./engine/states { Automaton }
 import ./engine/tables { Branch, Tables }
+import ./policy as policies

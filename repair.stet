@@ -5,6 +5,12 @@ part of lrparse
 // The limits on one repair: `max_edits`, `max_steps` and `exhaustive_steps`.
 pub type Budget = mending.Budget
 
+// What each edit costs, and which are forbidden. Making one fails with `InvalidCost` unless every
+// cost is from 1 to 1,000.
+pub type Policy<Kind: Key + Copy + Owned> = policies.Policy<Kind>
+pub type InvalidCost = policies.InvalidCost
+pub type Cost = prices.Cost
+
 // Indexes are into the original tokens. An insertion goes before the token at its index, which is
 // the number of tokens if it goes at the end.
 pub type Edit<Kind> = insert(Size, Kind) | delete(Size)
@@ -42,7 +48,8 @@ NotRepaired<Kind> is Shown {
 }
 
 // Returns tokens that parse, and the edits that made them from these. At each syntax error, it
-// looks for the fewest insertions and deletions there that let the parser go on.
+// looks for the cheapest insertions and deletions that the policy allows and that let the parser go
+// on. Each error is fixed in turn, so the total needn't be the cheapest.
 //
 // `invent(kind, at)` makes each inserted token, and so chooses its value. It's only called for the
 // edits that are returned, and it's a panic if it makes a token of another kind.
@@ -52,6 +59,7 @@ pub fn Parser.repair<Kind: Key + Copy + Owned, Label, Token: Copy>(
   kind_of: pure fn(Token) -> Kind,
   invent: fn(take Kind, Int) -> Token,
   budget: Budget = Budget {},
+  policy: Policy<Kind> = Policy.plain(),
 ) -> Repaired<Kind, Token> fails NotRepaired<Kind> {
   claim if succeeds { @accepts(result.tokens, kind_of) }
   claim if succeeds { result.edits.size <= budget.max_edits }
@@ -73,29 +81,58 @@ pub fn Parser.repair<Kind: Key + Copy + Owned, Label, Token: Copy>(
 
   if @accepts(tokens, kind_of) { return Repaired { tokens, edits: [], errors: [] } }
 
-  costs = Prices(1, List<Cost?>.filled(@tables.token_count, 1), [])
+  costs = @price_edits(tokens, kind_of, policy)
   found = mending.find_edits(@tables, @finisher, @encode(tokens, kind_of), budget, costs) catch e {
     fail NotRepaired {
       at: e.at,
       obstacle: e.obstacle,
-      errors: e.mended.map(error => @report(error)),
+      errors: e.mended.map(error => @report(error, tokens, kind_of, policy)),
     }
   }
 
-  errors = found.map(error => @report(error))
+  errors = found.map(error => @report(error, tokens, kind_of, policy))
   edits = errors.flat_map(error => error.edits)
   edited = apply_edits(tokens, edits, kind_of, invent)
   if not @accepts(edited, kind_of) { panic("the edits were found by parsing their result") }
   Repaired { tokens: edited, edits, errors }
 }
 
-fn Parser.report(self, error: mending.Mended) -> FixedError<Kind> {
+fn Parser.price_edits<Kind: Key + Copy + Owned, Label, Token>(
+  self,
+  tokens: [Token],
+  kind_of: pure fn(Token) -> Kind,
+  policy: Policy<Kind>,
+) -> Prices {
+  var insertions = List<Cost?>.filled(@tables.token_count, policy.usual_cost)
+  for kind, token in @alphabet.tokens { insertions[token] = policy.cost_to_insert(kind) }
+
+  if not policy.lists_deletions() { return Prices(policy.usual_cost, insertions, []) }
+  Prices(policy.usual_cost, insertions, tokens.map(token => policy.cost_to_delete(kind_of(token))))
+}
+
+fn Parser.report<Kind: Key + Copy + Owned, Label, Token>(
+  self,
+  error: mending.Mended,
+  tokens: [Token],
+  kind_of: pure fn(Token) -> Kind,
+  policy: Policy<Kind>,
+) -> FixedError<Kind> {
   edits = error.edits.map(change => match change.inserted {
     some(token) => Edit<Kind>.insert(change.at, @alphabet.kind(token))
     none => :delete(change.at)
   })
 
-  FixedError { at: error.at, edits, cost: edits.size }
+  var cost = 0
+  for change in edits {
+    price = match change {
+      :insert(_, kind) => policy.cost_to_insert(kind)
+      :delete(at) => policy.cost_to_delete(kind_of(tokens[at]))
+    }
+
+    cost += price else panic("the search makes no edit that's forbidden")
+  }
+
+  FixedError { at: error.at, edits, cost }
 }
 
 spec fn is_edited<Kind: Equal, Token>(

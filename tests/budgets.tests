@@ -1,14 +1,21 @@
 // Callers have tuned their budgets, so a change mustn't move the point at which one is enough.
 // These answers were recorded before repair had policies.
 
-import lrparse { Budget }
+import lrparse { Budget, Policy }
 import ./notation { grammar }
 
 // Repairs a sum under each limit from 0 up, and lists the limits at which the outcome changes.
 fn turning_points(text: Str, budget_of: fn(Size) -> Budget) -> Text {
   parser = grammar("E=E+T E=T T=T*F T=F F=(E) F=n").compile()
+  policy = each(Policy<Char>.plain(), Policy<Char>())
   var outcomes = List.filled_by(400, limit => {
-    result = parser.repair(text.char_list(), c => c, (kind, _) => kind, budget_of(limit)) catch e {
+    result = parser.repair(
+      text.char_list(),
+      c => c,
+      (kind, _) => kind,
+      budget_of(limit),
+      policy,
+    ) catch e {
       return (limit, "{e.obstacle} at {e.at}")
     }
 

@@ -1,13 +1,47 @@
 // Chooses repairs by the rules in NOTES.md, by listing every fix and parsing its result afresh. It
 // shares nothing with the search.
 
-import lrparse { Budget, Edit, EndlessRule, NotRepaired, Parser, Symbol }
+import lrparse { Budget, Edit, EndlessRule, NotRepaired, Parser, Policy, Symbol }
 import random
 import ./notation { draw, grammar, random_grammar }
 import ./repair { edited, random_input }
 
+// A policy, kept in plain Maps. A cost of 0 forbids an edit.
+pub data Wishes {
+  usual: Int = 1,
+  inserting: Map<Char, Int> = Map(),
+  deleting: Map<Char, Int> = Map(),
+}
+
+pub fn random_wishes(edit rng: random.Rng) -> Wishes {
+  var wishes = Wishes { usual: 1 + rng.below(3) }
+  for kind in "abc?".chars {
+    if rng.chance(0.5) { wishes.inserting[kind] = rng.below(5) }
+    if rng.chance(0.5) { wishes.deleting[kind] = rng.below(5) }
+  }
+
+  wishes
+}
+
+pub fn Wishes.policy(self) -> Policy<Char> {
+  Policy(@usual, priced(@inserting), priced(@deleting), forbidden(@inserting), forbidden(@deleting))
+}
+
+fn priced(costs: Map<Char, Int>) -> List<(Char, Int)> {
+  costs.map((kind, cost) => (kind, cost)).filter(pair => pair.1 > 0)
+}
+
+fn forbidden(costs: Map<Char, Int>) -> List<Char> { costs.keys().filter(kind => costs[kind] == 0) }
+
+pub fn Wishes.cost(self, input: [Char], change: Edit<Char>) -> Int {
+  match change {
+    :insert(_, kind) => @inserting.get(kind) else @usual
+    :delete(at) => @deleting.get(input[at]) else @usual
+  }
+}
+
 // `kinds` are in the order that the rules mention them.
-data Problem { parser: read Parser<Char, Int>, kinds: List<Char>, input: [Char] }
+data Problem { parser: read Parser<Char, Int>, kinds: List<Char>, input: [Char], wishes: Wishes }
 
 // All the edits so far, and the index of the first token after them.
 data Draft { edits: List<Edit<Char>>, resume_at: Int }
@@ -48,10 +82,17 @@ fn Problem.longer(self, draft: Draft) -> List<Draft> {
     }
   }
 
-  insertions + deletions
+  (insertions + deletions).filter(
+    each => each.edits.all(change => @wishes.cost(@input, change) > 0)
+  )
 }
 
 // These inputs are short, so any later error is within 50 tokens.
+fn Problem.rank(self, fix: Draft) -> Int {
+  cost = fix.edits.sum(change => @wishes.cost(@input, change))
+  if @reach(fix) <= @input.size { cost + @wishes.usual } else { cost }
+}
+
 fn Problem.edits(self, max_edits: Int) -> List<Edit<Char>>? {
   var done = Draft { edits: [], resume_at: 0 }
   while @reach(done) <= @input.size {
@@ -61,7 +102,7 @@ fn Problem.edits(self, max_edits: Int) -> List<Edit<Char>>? {
       fixes.append(drafts.filter(draft => @has_worked(draft)))
     }
 
-    done = try fixes.min_by(fix => (fix.edits.size + Int(@reach(fix) <= @input.size), -@reach(fix)))
+    done = try fixes.min_by(fix => (@rank(fix), -@reach(fix)))
   }
 
   done.edits
@@ -90,7 +131,15 @@ test "repair chooses the edits that a list of every fix would" (seed: u32) {
       input = random_input(edit rng)
       budget = Budget { max_edits: 3 }
       found = some(parser.repair(input, c => c, (kind, _) => kind, budget).edits) catch _ { none }
-      expect found == Problem { parser, kinds, input }.edits(budget.max_edits)
+      expect found == Problem { parser, kinds, input, wishes: Wishes {} }.edits(budget.max_edits)
+
+      wishes = random_wishes(edit rng)
+      policy = wishes.policy()
+      chosen = some(parser.repair(input, c => c, (kind, _) => kind, budget, policy).edits) catch _ {
+        none
+      }
+
+      expect chosen == Problem { parser, kinds, input, wishes }.edits(budget.max_edits)
     }
   }
 }

@@ -1,9 +1,10 @@
-import lrparse { EndlessRule, ExampleTooLong, GrammarError, NotRepaired }
+import lrparse { EndlessRule, ExampleTooLong, GrammarError, InvalidCost, NotRepaired }
 
 test "each failure says what's wrong, and names the limit that it met" {
   expect "{GrammarError.undefined("term")}" == "no rule is named term"
   expect "{GrammarError.ranked_twice(0, 2)}"
     == "precedence levels 0 and 2 list the same token or label"
+  expect "{InvalidCost { cost: 0 }}" == "an edit has to cost from 1 to 1,000, and not 0"
   expect "{EndlessRule { name: "list" }}" == "list can derive itself without reading a token"
   expect "{ExampleTooLong { max_example_size: 8 }}"
     == "a conflict's shortest example has more than 8 tokens (max_example_size)"

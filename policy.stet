@@ -1,0 +1,57 @@
+// What the caller wants of a repair: what each edit costs, and which are forbidden.
+
+import ./engine/prices { Cost }
+
+// A kind that a map leaves out has the usual cost, and one that it maps to none is forbidden.
+pub type Policy<Kind: Key + Copy + Owned> {
+  pub readonly usual_cost: Cost,
+  insertions: Map<Kind, Cost?>,
+  deletions: Map<Kind, Cost?>,
+}
+
+pub data InvalidCost { cost: Int }
+
+InvalidCost is Shown {
+  fn text(self) -> Text { "an edit has to cost from 1 to 1,000, and not {@cost}" }
+}
+
+// A kind needn't be one that the rules mention. Forbidding an edit overrides any cost that it has.
+pub fn Policy.new(
+  usual_cost: Int = 1,
+  insert_costs: [(Kind, Int)] = [],
+  delete_costs: [(Kind, Int)] = [],
+  never_insert: [Kind] = [],
+  never_delete: [Kind] = [],
+) -> Policy<Kind> fails InvalidCost {
+  Policy {
+    usual_cost: checked(usual_cost),
+    insertions: by_kind(insert_costs, never_insert),
+    deletions: by_kind(delete_costs, never_delete),
+  }
+}
+
+// The policy that sets nothing.
+pub fn Policy.plain() -> Policy<Kind> {
+  Policy { usual_cost: 1, insertions: Map(), deletions: Map() }
+}
+
+// These two return none if the edit is forbidden.
+pub fn Policy.cost_to_insert(self, kind: Kind) -> Cost? {
+  if @insertions.get(kind) is some(cost) { cost } else { @usual_cost }
+}
+
+pub fn Policy.cost_to_delete(self, kind: Kind) -> Cost? {
+  if @deletions.get(kind) is some(cost) { cost } else { @usual_cost }
+}
+
+internal fn Policy.lists_deletions(self) -> Bool { not @deletions.is_empty() }
+
+fn checked(cost: Int) -> Cost fails InvalidCost { Cost.of(cost) else fail InvalidCost { cost } }
+
+fn by_kind<Kind: Key + Copy + Owned>(costs: [(Kind, Int)], forbidden: [Kind]) -> Map<Kind, Cost?>
+    fails InvalidCost {
+  var listed = Map<Kind, Cost?>()
+  for (kind, cost) in costs { listed[kind] = checked(cost) }
+  for kind in forbidden { listed[kind] = none }
+  listed
+}

@@ -2,10 +2,10 @@
 
 import ./finishing { Finisher }
 import ./prices { Prices }
-import ./recognizer { Recognizer }
 import ./meter { Meter, Obstacle }
 import ./search { Edit, Site }
 import ./tables { Tables }
+import ./tape { Tape }
 
 // The limits on one repair. Reading the valid parts of the input costs nothing.
 pub data Budget {
@@ -45,34 +45,30 @@ pub fn find_edits(
   }
 
   fillers = finisher.fillers(prices)
-  var reader = Recognizer(), meter = Meter(budget.max_steps)
+  var tape = Tape(0), meter = Meter(budget.max_steps)
   var mended = List<Mended>(), room = budget.max_edits
-  var at = reader.read_from(tables, input, 0)
-  while at < input.size {
-    error_at = at
-    site = Site { tables, prices, stack: reader.stack, input, error_at }
+  tape.read_on(tables, input)
+  while tape.at < input.size {
+    error_at = tape.at
+    site = Site { tables, prices, stack: tape.stack(), input, error_at }
 
     // Half of the steps are held back, so that one hard error can't use them all in vain.
     effort = min(budget.exhaustive_steps, meter.left / 2)
     fix = (site.cheapest_fix(room, effort, edit meter)
         else finisher.rough_fix(site, fillers, room, edit meter)) catch obstacle {
-      fail GaveUp { at, obstacle, mended }
+      fail GaveUp { at: error_at, obstacle, mended }
     }
 
     if fix.size > room { panic("a fix keeps to the budget") }
 
     for change in fix {
-      at = reader.read_from(tables, input[..change.at], at)
-      if change.inserted is some(token) {
-        if not reader.read(tables, token) { panic("the search has read this token") }
-      } else {
-        at += 1
-      }
+      tape.read_on(tables, input[..change.at])
+      tape.make_edit(tables, change.inserted)
     }
 
     room -= fix.size
     mended.push(Mended { at: error_at, edits: fix })
-    at = reader.read_from(tables, input, at)
+    tape.read_on(tables, input)
   }
 
   mended

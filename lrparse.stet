@@ -18,6 +18,7 @@ import ./engine/precedence { Rank }
 import ./engine/prices { Prices }
 import ./engine/recognizer { Recognizer }
 import ./engine/meter
+import ./engine/search { Job }
 import ./engine/sentences
 import ./engine/states { Automaton }
 import ./engine/tables { Branch, Tables }

@@ -1,10 +1,13 @@
-// What the caller wants of a repair: what each edit costs, and which are forbidden.
+// What the caller wants of a repair: what each edit costs, which are forbidden, and how far it may
+// look back.
 
 import ./engine/prices { Cost }
 
 // A kind that a map leaves out has the usual cost, and one that it maps to none is forbidden.
 pub type Policy<Kind: Key + Copy + Owned> {
   pub readonly usual_cost: Cost,
+  // How many tokens before the stuck one a fix may begin.
+  pub readonly look_back: Size,
   insertions: Map<Kind, Cost?>,
   deletions: Map<Kind, Cost?>,
 }
@@ -22,9 +25,11 @@ pub fn Policy.new(
   delete_costs: [(Kind, Int)] = [],
   never_insert: [Kind] = [],
   never_delete: [Kind] = [],
+  look_back: Size = 0,
 ) -> Policy<Kind> fails InvalidCost {
   Policy {
     usual_cost: checked(usual_cost),
+    look_back,
     insertions: by_kind(insert_costs, never_insert),
     deletions: by_kind(delete_costs, never_delete),
   }
@@ -32,7 +37,7 @@ pub fn Policy.new(
 
 // The policy that sets nothing.
 pub fn Policy.plain() -> Policy<Kind> {
-  Policy { usual_cost: 1, insertions: Map(), deletions: Map() }
+  Policy { usual_cost: 1, look_back: 0, insertions: Map(), deletions: Map() }
 }
 
 // These two return none if the edit is forbidden.

@@ -5,8 +5,8 @@ part of lrparse
 // The limits on one repair: `max_edits`, `max_steps` and `exhaustive_steps`.
 pub type Budget = mending.Budget
 
-// What each edit costs, and which are forbidden. Making one fails with `InvalidCost` unless every
-// cost is from 1 to 1,000.
+// What each edit costs, which are forbidden, and how far before an error its fix may begin. Making
+// one fails with `InvalidCost` unless every cost is from 1 to 1,000.
 pub type Policy<Kind: Key + Copy + Owned> = policies.Policy<Kind>
 pub type InvalidCost = policies.InvalidCost
 pub type Cost = prices.Cost
@@ -77,12 +77,14 @@ pub fn Parser.repair<Kind: Key + Copy + Owned, Label, Token: Copy>(
 
   // There's one search, and it gets the caller's own budget.
   claim mending.find_edits.calls.size <= 1
-  claim before mending.find_edits(_, _, _, given, _) { given == budget }
+  claim before mending.find_edits(_, _, _, given) { given == budget }
 
   if @accepts(tokens, kind_of) { return Repaired { tokens, edits: [], errors: [] } }
 
   costs = @price_edits(tokens, kind_of, policy)
-  found = mending.find_edits(@tables, @finisher, @encode(tokens, kind_of), budget, costs) catch e {
+  input = @encode(tokens, kind_of)
+  job = Job { tables: @tables, prices: costs, input }
+  found = mending.find_edits(job, @finisher, policy.look_back, budget) catch e {
     fail NotRepaired {
       at: e.at,
       obstacle: e.obstacle,

@@ -10,7 +10,7 @@ import ./cores { Item }
 import ./numbered { Lightest, Numbered }
 import ./meter { Meter, Obstacle }
 import ./prices { Prices }
-import ./search { Edit, Site }
+import ./search { Draft, Edit, Site }
 import ./tables { Branch, State }
 
 // `kernels` has the kernel items of each of the tables' states.
@@ -49,7 +49,7 @@ pub fn Finisher.rough_fix(
   fillers: Fillers?,
   max_edits: Size,
   edit meter: Meter,
-) -> List<Edit> fails Obstacle {
+) -> Draft fails Obstacle {
   allowed = fillers else return @fix_with(@grammar.shortest, site, max_edits, edit meter)
   @fix_with(allowed.cheapest, site, max_edits, edit meter) catch obstacle {
     if obstacle == :out_of_steps { fail obstacle }
@@ -70,7 +70,7 @@ fn Finisher.fix_with(
   site: Site,
   max_edits: Size,
   edit meter: Meter,
-) -> List<Edit> fails Obstacle {
+) -> Draft fails Obstacle {
   // This is one more token than could be paid for, so a cut-off ending never looks like a whole
   // one.
   symbols = @lightest_ending(lightest, site, edit meter)
@@ -93,7 +93,8 @@ fn Finisher.fix_with(
       if site.recovers(branches[inserted], resume_at, edit meter) {
         var edits = ending[..inserted].map(token => Edit { at: site.error_at, inserted: token })
         for at in site.error_at..resume_at { edits.push(Edit { at, inserted: none }) }
-        return edits
+        place = search.Place { branch: branches[inserted], at: resume_at }
+        return Draft { edits, cost, place }
       }
     }
 

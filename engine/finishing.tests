@@ -10,7 +10,15 @@ const plenty = 1_000_000
 // The steps that it takes to fix an input, or to find that it needs more than `max_edits`.
 fn steps_to_fix(stuck: Stuck, max_edits: Size) -> Int {
   var meter = Meter(plenty)
-  _ = stuck.finisher.rough_fix(stuck.site(), none, max_edits, edit meter) catch :out_of_edits { [] }
+  _ = stuck.finisher.rough_fix(
+    stuck.site(),
+    none,
+    max_edits,
+    edit meter,
+  ).edits catch :out_of_edits {
+    []
+  }
+
   plenty - meter.left
 }
 
@@ -56,7 +64,7 @@ test "spelling it costs a step for each symbol of the rules used, and one for ea
 fn rough(stuck: Stuck, max_edits: Size = 100) -> Text {
   var meter = Meter(plenty)
   fillers = stuck.finisher.fillers(stuck.prices)
-  edits = stuck.finisher.rough_fix(stuck.site(), fillers, max_edits, edit meter)
+  edits = stuck.finisher.rough_fix(stuck.site(), fillers, max_edits, edit meter).edits
   edits.map(change => "{Char(u8(change.inserted else 'x'))}").join("")
 }
 

@@ -9,6 +9,8 @@ pub data Run { start: Int, end: Int, cost: Cost }
 
 pub type Prices {
   pub readonly usual: Cost,
+  // No edit costs less than this.
+  pub readonly lowest: Cost,
   // This is indexed by token.
   pub readonly insertions: List<Cost?>,
   // The kinds that may be inserted, cheapest first and otherwise in order.
@@ -34,7 +36,12 @@ pub fn Prices.new(
   }
 
   runs.sort_by_int(run => run.cost)
-  Prices { usual, insertions, runs, deletions }
+  var lowest = min(usual, runs.first()?.cost else usual)
+  for price in deletions {
+    if price is some(cost) { lowest = min(lowest, cost) }
+  }
+
+  Prices { usual, lowest, insertions, runs, deletions }
 }
 
 pub fn Prices.deletion(self, at: Size) -> Cost? {

@@ -10,16 +10,26 @@ pub data Edit { at: Size, inserted: Int? }
 // A fix has worked once the parser has read this many of the user's tokens after it.
 const proof_of_recovery = 3
 
+// A fix has at most this many tokens between one edit and the next.
+const max_gap = proof_of_recovery - 1
+
 // Fixes are compared by how far the parser gets with them, up to this many tokens past the error.
 const horizon = 50
 
-// The parser is stuck with this stack at `input[error_at]`. The input ends with the end token.
+// What all the errors of one repair share. The input ends with the end token.
+pub data Job { tables: read Tables, prices: read Prices, input: [i32] }
+
+// The parser is stuck at `input[error_at]`, and has this stack where a fix would begin.
 pub data Site {
   tables: read Tables,
   prices: read Prices,
   stack: [State],
   input: [i32],
   error_at: Size,
+}
+
+pub fn Job.site(self, stack: [State], error_at: Size) -> Site {
+  Site { tables: @tables, prices: @prices, stack, input: @input, error_at }
 }
 
 pub fn Site.root(self) -> Branch { Branch { kept: @stack.size } }
@@ -60,12 +70,36 @@ fn Site.reach(self, branch: Branch, at: Int, limit: Int, edit meter: Meter) -> I
 // that token doesn't, or throwing away the rest of the input would pass for a cheap fix.
 pub fn Site.recovers(self, branch: Branch, at: Int, edit meter: Meter) -> Bool fails Obstacle {
   end = @input.size - 1
-  goal = if at == end { @input.size } else { min(at + proof_of_recovery, end) }
+  counted_from = max(at, @error_at)
+  goal = if counted_from == end { @input.size } else { min(counted_from + proof_of_recovery, end) }
   @reach(branch, at, goal, edit meter) >= goal
 }
 
 // The parser has this stack, and `input[at]` comes next.
-data Place { branch: Branch, at: Size }
+pub data Place { branch: Branch, at: Size }
+
+// Some edits, their cost, and the place that they lead to.
+pub data Draft { edits: List<Edit>, cost: Int, place: Place }
+
+// `shortfall` is how far before the horizon the parser is stuck again, and is negative if the edits
+// themselves end beyond it. `rank` is their cost, plus the usual cost if it's stuck again.
+pub data Fix { edits: List<Edit>, rank: Int, shortfall: Int }
+
+// Ranks edits after which the parser recovers.
+pub fn Site.judge(self, draft: Draft, edit meter: Meter) -> Fix fails Obstacle {
+  horizon_end = min(@error_at + horizon, @input.size)
+  shortfall = horizon_end - @reach(draft.place.branch, draft.place.at, horizon_end, edit meter)
+  rank = if shortfall > 0 { draft.cost + @prices.usual } else { draft.cost }
+  Fix { edits: draft.edits, rank, shortfall }
+}
+
+// Orders fixes that begin at different tokens, best first.
+pub fn Fix.standing(self) -> (Int, Int, Int) { (@rank, max(@shortfall, 0), -@edits[0].at) }
+
+pub fn Fix.beats(self, rival: Fix?) -> Bool {
+  other = rival else return true
+  @standing() < other.standing()
+}
 
 // Some edits, their cost, and the places where one more could be made.
 data Node { edits: List<Edit>, cost: Int, places: List<Place> }
@@ -74,37 +108,34 @@ data Node { edits: List<Edit>, cost: Int, places: List<Place> }
 // of `prices.runs[run]` in turn. `cost` includes the node's.
 data Move { cost: Int, node: Size, place: Size, change: Edit, run: Size = 0 }
 
-// `rank` is the edits' cost, plus the usual cost if the parser is stuck again before the horizon.
-data Fix { edits: List<Edit>, rank: Int, reach: Int }
-
 // A search that tries the cheapest edits first, and equally cheap ones in the order that breaks
 // ties. So a later way to a place is only of use if it has fewer edits, which `seen` counts.
-type Search {
+pub type Search {
   max_edits: Size,
   seen: Map<Place, Size> = Map(),
   nodes: List<Node> = [],
   moves: Heap<Move> = Heap(),
-  best: Fix? = none,
+  pub readonly best: Fix? = none,
 }
 
-// Returns the best fix that has at most `max_edits` edits. Once it's spent `effort` steps, it
-// returns the best so far, if there is one.
-pub fn Site.cheapest_fix(self, max_edits: Size, effort: Int, edit meter: Meter) -> List<Edit>?
-    fails Obstacle {
-  reserve = meter.left - effort
+pub fn Search.at_error(site: Site, max_edits: Size, edit meter: Meter) -> Search fails Obstacle {
   var search = Search { max_edits }
-  search.visit(self, [], 0, Place { branch: @root(), at: @error_at }, edit meter)
-  while search.next_cost() is not none {
-    if not search.try_move(self, reserve, edit meter) { return search.best?.edits }
-  }
-
-  search.best?.edits else fail search.obstacle()
+  place = Place { branch: site.root(), at: site.error_at }
+  search.visit(site, Draft { edits: [], cost: 0, place }, edit meter)
+  search
 }
 
-fn Site.horizon_end(self) -> Int { min(@error_at + horizon, @input.size) }
+// A search for the fixes whose first edit is at `input[start]`.
+pub fn Search.before_error(site: Site, start: Size, max_edits: Size) -> Search {
+  var search = Search { max_edits }
+  place = Place { branch: site.root(), at: start }
+  _ = search.mark(place, 0)
+  search.add(site, Node { edits: [], cost: 0, places: [place] }, may_delete: true)
+  search
+}
 
 // What the next move costs, or none if no move that's left could beat the best fix.
-fn Search.next_cost(self) -> Int? {
+pub fn Search.next_cost(self) -> Int? {
   cost = try @moves.peek()?.cost
   if @is_too_dear(cost) { none } else { cost }
 }
@@ -112,11 +143,21 @@ fn Search.next_cost(self) -> Int? {
 fn Search.is_too_dear(self, cost: Int) -> Bool { @best is some(best) and best.rank < cost }
 
 // Why a search that has tried every move has found no fix.
-fn Search.obstacle(self) -> Obstacle {
+pub fn Search.obstacle(self) -> Obstacle {
   if @nodes.any(node => node.edits.size + 1 >= @max_edits) { :out_of_edits } else { :dead_end }
 }
 
-// Tries the next move. Returns false if the meter fell to `reserve` first, which ends the search.
+// Tries every move that has this cost. Returns false if the meter fell to `reserve` first, which
+// ends the search.
+pub fn Search.try_all(edit self, cost: Int, site: Site, reserve: Int, edit meter: Meter) -> Bool
+    fails Obstacle {
+  while @next_cost() == cost {
+    if not @try_move(site, reserve, edit meter) { return false }
+  }
+
+  true
+}
+
 fn Search.try_move(edit self, site: Site, reserve: Int, edit meter: Meter) -> Bool fails Obstacle {
   move = @moves.pop((a, b) => comes_first(@nodes, a, b)) else panic("there's a next move")
   place = @nodes[move.node].places[move.place]
@@ -124,7 +165,8 @@ fn Search.try_move(edit self, site: Site, reserve: Int, edit meter: Meter) -> Bo
     if meter.left <= reserve { return false }
     if place.at < site.input.size - 1 {
       edits = @nodes[move.node].edits + [move.change]
-      @visit(site, edits, move.cost, Place { ..place, at: place.at + 1 }, edit meter)
+      next = Place { ..place, at: place.at + 1 }
+      @visit(site, Draft { edits, cost: move.cost, place: next }, edit meter)
     }
 
     return true
@@ -135,7 +177,8 @@ fn Search.try_move(edit self, site: Site, reserve: Int, edit meter: Meter) -> Bo
     if meter.left <= reserve { return false }
     branch = site.after(place.branch, token, edit meter) else continue
     edits = @nodes[move.node].edits + [Edit { at: place.at, inserted: token }]
-    @visit(site, edits, move.cost, Place { branch, at: place.at }, edit meter)
+    next = Place { branch, at: place.at }
+    @visit(site, Draft { edits, cost: move.cost, place: next }, edit meter)
   }
 
   @queue_run(site, move.node, move.place, move.run + 1)
@@ -144,41 +187,37 @@ fn Search.try_move(edit self, site: Site, reserve: Int, edit meter: Meter) -> Bo
 
 // Records edits as a fix if they are one. Otherwise the next edit can come at the place that they
 // lead to, or after any of the few tokens that can be read from there.
-fn Search.visit(
-  edit self,
-  site: Site,
-  take edits: List<Edit>,
-  cost: Int,
-  take place: Place,
-  edit meter: Meter,
-) fails Obstacle {
-  meter.spend(edits.size)
-  if not @mark(place, edits.size) { return }
-  if site.recovers(place.branch, place.at, edit meter) {
-    reach = site.reach(place.branch, place.at, site.horizon_end(), edit meter)
-    is_stuck_again = reach < site.horizon_end()
-    rank = if is_stuck_again { cost + site.prices.usual } else { cost }
+fn Search.visit(edit self, site: Site, take draft: Draft, edit meter: Meter) fails Obstacle {
+  meter.spend(draft.edits.size)
+  if not @mark(draft.place, draft.edits.size) { return }
+  if site.recovers(draft.place.branch, draft.place.at, edit meter) {
+    fix = site.judge(draft, edit meter)
 
     // One more insertion here may get further. Deleting more to avoid a later error could lose a
     // token that its own fix would keep.
-    if is_stuck_again {
-      @add(site, Node { edits, cost, places: [place] }, may_delete: false)
+    if fix.shortfall > 0 {
+      node = Node { edits: draft.edits, cost: draft.cost, places: [draft.place] }
+      @add(site, node, may_delete: false)
     }
 
-    if @best is some(best) and (best.rank, -best.reach) <= (rank, -reach) { return }
-    @best = Fix { edits, rank, reach }
+    if @best is some(best) and (best.rank, best.shortfall) <= (fix.rank, fix.shortfall) { return }
+    @best = fix
     return
   }
 
-  var places = List<Place>()
+  // From the error on, the parser is stuck within `max_gap` tokens. Before it, this may have to
+  // stop where a later way could read on, so it doesn't mark the places that it passes.
+  is_before_error = draft.place.at < site.error_at
+  var place = take draft.place, places = List<Place>()
   loop {
     places.push(place)
+    if is_before_error and places.size > max_gap { break }
     place.branch = site.after(place.branch, site.input[place.at], edit meter) else break
     place.at += 1
-    if not @mark(place, edits.size) { break }
+    if not is_before_error and not @mark(place, draft.edits.size) { break }
   }
 
-  @add(site, Node { edits, cost, places }, may_delete: true)
+  @add(site, Node { edits: draft.edits, cost: draft.cost, places }, may_delete: true)
 }
 
 // Records a way to a place, or returns false if an earlier way makes it useless.

@@ -37,21 +37,32 @@ test "a node costs a step for each of its edits, even if it has been seen" {
   (edits, place) =
     (List.filled(7, Edit { at: 0, inserted: none }), Place { branch: site.root(), at: 0 })
   var search = Search { max_edits: 100, seen: Map.of_pairs([(place, 7)]) }
-  expect spent((edit meter) => search.visit(site, edits, 7, place, edit meter)) == 7
+  expect spent((edit meter) => search.visit(site, Draft { edits, cost: 7, place }, edit meter)) == 7
+}
+
+// Runs a search to its end, or until it has spent `effort` steps.
+fn best_fix(site: Site, max_edits: Size, effort: Int, edit meter: Meter) -> List<Edit>? {
+  reserve = meter.left - effort
+  var search = Search.at_error(site, max_edits, edit meter)
+  while search.next_cost() is some(cost) {
+    if not search.try_all(cost, site, reserve, edit meter) { return search.best?.edits }
+  }
+
+  search.best?.edits else fail search.obstacle()
 }
 
 test "a hopeless search spends its effort, and at most one more try" {
   effort = each(100, 1000, 10_000)
   stuck = Stuck(sample("E=E+T E=T T=(E) T=1"), "?".repeat(200))
   var meter = Meter(plenty)
-  expect stuck.site().cheapest_fix(1000, effort, edit meter) is none
+  expect best_fix(stuck.site(), 1000, effort, edit meter) is none
   expect effort <= plenty - meter.left <= effort + 40
 }
 
 // The tokens that the best fix inserts.
 fn inserted(stuck: Stuck, max_edits: Size) -> Text {
   var meter = Meter(plenty)
-  edits = stuck.site().cheapest_fix(max_edits, plenty, edit meter) else panic("there's a fix")
+  edits = best_fix(stuck.site(), max_edits, plenty, edit meter) else panic("there's a fix")
   edits.filter_map(change => change.inserted).map(token => "{Char(u8(token))}").join("")
 }
 

@@ -11,10 +11,11 @@ pub data Wishes {
   usual: Int = 1,
   inserting: Map<Char, Int> = Map(),
   deleting: Map<Char, Int> = Map(),
+  look_back: Int = 0,
 }
 
 pub fn random_wishes(edit rng: random.Rng) -> Wishes {
-  var wishes = Wishes { usual: 1 + rng.below(3) }
+  var wishes = Wishes { usual: 1 + rng.below(3), look_back: rng.below(6) }
   for kind in "abc?".chars {
     if rng.chance(0.5) { wishes.inserting[kind] = rng.below(5) }
     if rng.chance(0.5) { wishes.deleting[kind] = rng.below(5) }
@@ -24,7 +25,14 @@ pub fn random_wishes(edit rng: random.Rng) -> Wishes {
 }
 
 pub fn Wishes.policy(self) -> Policy<Char> {
-  Policy(@usual, priced(@inserting), priced(@deleting), forbidden(@inserting), forbidden(@deleting))
+  Policy(
+    @usual,
+    priced(@inserting),
+    priced(@deleting),
+    forbidden(@inserting),
+    forbidden(@deleting),
+    @look_back,
+  )
 }
 
 fn priced(costs: Map<Char, Int>) -> List<(Char, Int)> {
@@ -43,8 +51,8 @@ pub fn Wishes.cost(self, input: [Char], change: Edit<Char>) -> Int {
 // `kinds` are in the order that the rules mention them.
 data Problem { parser: read Parser<Char, Int>, kinds: List<Char>, input: [Char], wishes: Wishes }
 
-// All the edits so far, and the index of the first token after them.
-data Draft { edits: List<Edit<Char>>, resume_at: Int }
+// All the edits so far, the index of the first token after them, and that of the error being fixed.
+data Draft { edits: List<Edit<Char>>, resume_at: Int, error_at: Int = 0 }
 
 // The index in the input where the parser gets stuck after these edits, or one past the end if it
 // accepts. It's less than `resume_at` if the parser doesn't get through the edits.
@@ -63,22 +71,31 @@ fn Problem.reach(self, draft: Draft) -> Int {
 
 fn Problem.has_worked(self, draft: Draft) -> Bool {
   reach = @reach(draft)
-  reach >= draft.resume_at + 3 or reach > @input.size or draft.resume_at < reach == @input.size
+  start = max(draft.resume_at, draft.error_at)
+  reach >= start + 3 or reach > @input.size or start < reach == @input.size
 }
 
-// Each way to make one more edit, at most two tokens after the last. Insertions come first.
+// Each way to make one more edit, at most `gap` tokens after the last.
 // A fix that has worked only gets insertions at its end.
-fn Problem.longer(self, draft: Draft) -> List<Draft> {
+fn Problem.longer(self, draft: Draft, gap: Int) -> List<Draft> {
   var insertions = List<Draft>(), deletions = List<Draft>()
   stuck_at = min(@reach(draft), @input.size)
-  for at in draft.resume_at..=min(draft.resume_at + 2, stuck_at) {
+  for at in draft.resume_at..=min(draft.resume_at + gap, stuck_at) {
     for kind in @kinds {
-      insertions.push(Draft { edits: draft.edits + [Edit<Char>.insert(at, kind)], resume_at: at })
+      insertions.push(Draft {
+        ..draft,
+        edits: draft.edits + [Edit<Char>.insert(at, kind)],
+        resume_at: at,
+      })
     }
 
     if @has_worked(draft) { break }
     if at < @input.size {
-      deletions.push(Draft { edits: draft.edits + [Edit<Char>.delete(at)], resume_at: at + 1 })
+      deletions.push(Draft {
+        ..draft,
+        edits: draft.edits + [Edit<Char>.delete(at)],
+        resume_at: at + 1,
+      })
     }
   }
 
@@ -93,16 +110,30 @@ fn Problem.rank(self, fix: Draft) -> Int {
   if @reach(fix) <= @input.size { cost + @wishes.usual } else { cost }
 }
 
+fn Problem.tie_breaker(self, change: Edit<Char>) -> (Int, Int, Int) {
+  match change {
+    :insert(at, kind) => (0, at, @kinds.find(kind) else panic("only these kinds are inserted"))
+    :delete(at) => (1, at, 0)
+  }
+}
+
 fn Problem.edits(self, max_edits: Int) -> List<Edit<Char>>? {
   var done = Draft { edits: [], resume_at: 0 }
   while @reach(done) <= @input.size {
-    var drafts: List<Draft> = [Draft { ..done, resume_at: @reach(done) }], fixes = List<Draft>()
-    for _ in done.edits.size..max_edits {
-      drafts = drafts.flat_map(draft => @longer(draft))
-      fixes.append(drafts.filter(draft => @has_worked(draft)))
+    error_at = @reach(done)
+    var fixes = List<Draft>()
+    for start in reverse max(done.resume_at, error_at - @wishes.look_back)..error_at + 1 {
+      var drafts: List<Draft> = [Draft { edits: done.edits, resume_at: start, error_at }]
+      for count in 0..max_edits - done.edits.size {
+        drafts = drafts.flat_map(draft => @longer(draft, if count == 0 { 0 } else { 2 }))
+        fixes.append(drafts.filter(draft => @has_worked(draft)))
+      }
     }
 
-    done = try fixes.min_by(fix => (@rank(fix), -@reach(fix)))
+    done = try fixes.min_by(fix => {
+      ties = fix.edits[done.edits.size..].map(change => @tie_breaker(change))
+      (@rank(fix), -@reach(fix), error_at - ties[0].1, ties)
+    })
   }
 
   done.edits

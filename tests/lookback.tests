@@ -1,0 +1,103 @@
+import lrparse { Budget, Policy }
+import ./policy { json, report }
+
+fn back(look_back: Size) -> Policy<Char> { Policy(look_back: look_back) }
+
+test "a missing first bracket is put back" {
+  expect report(json, `s:n,s:n}`, Policy.plain()) == "at 1: -1 -2 -3 -4 -5 -6 -7 costs 7"
+  expect report(json, `s:n,s:n}`, back(1)) == `at 1: +{0 costs 1`
+}
+
+test "that's so even if there's no fix at the error" {
+  expect report(json, `s:n,s:n}`, back(1), Budget { max_edits: 1 }) == `at 1: +{0 costs 1`
+  expect report(json, `s:n,s:n}`, Policy(never_delete: [':'], look_back: 1)) == `at 1: +{0 costs 1`
+  expect report(json, `s:n,s:n}`, back(1), Budget { max_edits: 0 }) == "out_of_edits at 1"
+}
+
+test "a fix begins no further back than the policy allows" {
+  rules = "S=axxxb S=cxxxdddd"
+  expect report(rules, "axxxdddd", back(each(4, Size.largest()))) == "at 4: +c0 -0 costs 2"
+  expect report(rules, "axxxdddd", back(3)) == "at 4: +b4 -4 -5 -6 -7 costs 5"
+}
+
+test "nor before the end of the previous fix" {
+  expect report("S=axxxb S=cxxxdddd", "?axxxdddd", back(9))
+    == "at 0: -0 costs 1; at 5: +c1 -1 costs 2"
+  expect report("S=axxxb S=cxxxdddd", "a?xxxdddd", back(9))
+    == "at 1: -1 costs 1; at 5: +b5 -5 -6 -7 -8 costs 5"
+}
+
+test "of equally good fixes, the one that looks back least is chosen" {
+  expect report(json, "[n,]", back(5)) == "at 3: +s3 costs 1"
+  expect report("S=xy S=axyzzz S=xbyzzz", "xyzzz", back(2)) == "at 2: +b1 costs 1"
+}
+
+test "a cheaper fix wins though it looks further back, and so does one that gets further" {
+  policy = Policy<Char>(insert_costs: [('s', 3), ('n', 3)], look_back: 1)
+  expect report(json, "[n,]", policy) == "at 3: -2 costs 1"
+  expect report("S=xayyy S=bxyyyy", "xyyyy?", back(1)) == "at 1: +b0 costs 1; at 5: -5 costs 1"
+}
+
+// Inserting the a lets the xs be read too, but only the ys count.
+test "the three tokens that show a fix has worked are counted from the stuck token" {
+  expect report("S=xxx S=axxxyy", "xxxyy?", back(3)) == "at 3: -3 -4 -5 costs 3"
+  expect report("S=xxx S=axxxyyy", "xxxyyy?", back(3)) == "at 3: +a0 costs 1; at 6: -6 costs 1"
+}
+
+test "a fix's edits are still at most two tokens apart" {
+  expect report("S=xx S=axxbyyy", "xxyyy", back(9)) == "at 2: +a0 +b2 costs 2"
+  expect report("S=xxx S=axxxbyyy", "xxxyyy", back(9)) == "at 3: -3 -4 -5 costs 3"
+}
+
+// With few steps, the search at the error finds nothing, and the one before it finds the dear a.
+test "the fallback's fix is kept unless looking back finds a better one" {
+  rules = "S=xL; S=axM L= L=L(L) L=L[L] M=; M=yM"
+  text = "x{"y".repeat(20)};"
+  budget = Budget { exhaustive_steps: each(500, 5000) }
+  expect report(
+    rules,
+    text,
+    Policy(insert_costs: [('a', 19)], never_insert: ['x'], never_delete: ['x'], look_back: 1),
+    budget,
+  ) == "at 1: +a0 costs 19"
+  expect report(
+    rules,
+    text,
+    Policy(
+      insert_costs: [('a', each(20, 21))],
+      never_insert: ['x'],
+      never_delete: ['x'],
+      look_back: 1,
+    ),
+    budget,
+  ) == report(rules, text, Policy.plain(), budget)
+}
+
+test "looking back is paid for in steps" {
+  xs = "x".repeat(300)
+  rules = "S={xs} S=a{xs}yyy"
+  expect report(rules, "{xs}yyy", back(300)) == "at 300: +a0 costs 1"
+  budget = each(Budget { max_steps: 300 }, Budget { exhaustive_steps: 300 })
+  expect report(rules, "{xs}yyy", back(300), budget) == "at 300: -300 -301 -302 costs 3"
+}
+
+test "a nearby fix is found quickly, however far back repair may look" {
+  list = each("L=LT", "L=TL")
+  text = "{"(x);".repeat(10_000)}x);"
+  expect report("{list} L= T=(x); T=xyyy", text, back(Size.largest()), Budget {
+    max_steps: 100_000,
+  }) == "at 40001: +(40000 costs 1"
+}
+
+test "a long right-recursive list that was closed too soon is opened again, if the steps allow" {
+  rules = "S=(L) L= " + "abcdefghijklmnop".char_list().map(name => "L={name}L").join(" ")
+  text = "({"a".repeat(10_000)})aaa)"
+
+  // Going back over the bracket pays for the whole list, and so does inserting another. Each of the
+  // 16 letters does so twice: to see if it's a fix, and to find where another edit could go.
+  enough = Budget { exhaustive_steps: 341_000 }
+  expect report(rules, text, back(5), enough) == "at 10002: -10001 costs 1"
+
+  too_few = each(Budget { exhaustive_steps: 340_000 }, Budget { max_steps: 1000 })
+  expect report(rules, text, back(5), too_few) == "at 10002: -10002 -10003 -10004 -10005 costs 4"
+}

@@ -1,20 +1,21 @@
 // Chooses repairs by the rules in NOTES.md, by listing every fix and parsing its result afresh. It
 // shares nothing with the search.
 
-import lrparse { Budget, Edit, EndlessRule, NotRepaired, Parser, Policy, Symbol }
+import lrparse { Budget, Edit, EndlessRule, FixedError, NotRepaired, Parser, Policy, Symbol }
 import random
+import ./language
 import ./notation { draw, grammar, random_grammar }
 import ./repair { edited, random_input }
 
 // A policy, kept in plain Maps. A cost of 0 forbids an edit.
-pub data Wishes {
+data Wishes {
   usual: Int = 1,
   inserting: Map<Char, Int> = Map(),
   deleting: Map<Char, Int> = Map(),
   look_back: Int = 0,
 }
 
-pub fn random_wishes(edit rng: random.Rng) -> Wishes {
+fn random_wishes(edit rng: random.Rng) -> Wishes {
   var wishes = Wishes { usual: 1 + rng.below(3), look_back: rng.below(6) }
   for kind in "abc?".chars {
     if rng.chance(0.5) { wishes.inserting[kind] = rng.below(5) }
@@ -24,7 +25,7 @@ pub fn random_wishes(edit rng: random.Rng) -> Wishes {
   wishes
 }
 
-pub fn Wishes.policy(self) -> Policy<Char> {
+fn Wishes.policy(self) -> Policy<Char> {
   Policy(
     @usual,
     priced(@inserting),
@@ -41,7 +42,7 @@ fn priced(costs: Map<Char, Int>) -> List<(Char, Int)> {
 
 fn forbidden(costs: Map<Char, Int>) -> List<Char> { costs.keys().filter(kind => costs[kind] == 0) }
 
-pub fn Wishes.cost(self, input: [Char], change: Edit<Char>) -> Int {
+fn Wishes.cost(self, input: [Char], change: Edit<Char>) -> Int {
   match change {
     :insert(_, kind) => @inserting.get(kind) else @usual
     :delete(at) => @deleting.get(input[at]) else @usual
@@ -172,5 +173,116 @@ test "repair chooses the edits that a list of every fix would" (seed: u32) {
 
       expect chosen == Problem { parser, kinds, input, wishes }.edits(budget.max_edits)
     }
+  }
+}
+
+// The errors that repair fixes, whether or not it gets to the end.
+fn Problem.fixed_errors(self, budget: Budget) -> List<FixedError<Char>> {
+  policy = @wishes.policy()
+  @parser.repair(@input, c => c, (kind, _) => kind, budget, policy).errors catch e { e.errors }
+}
+
+fn start_of(error: FixedError<Char>) -> Int {
+  match error.edits[0] {
+    :insert(at, _) | :delete(at) => at
+  }
+}
+
+fn end_of(error: FixedError<Char>) -> Int {
+  match error.edits[error.edits.size - 1] {
+    :insert(at, _) => at
+    :delete(at) => at + 1
+  }
+}
+
+test "repair keeps to any policy under any budget, and reports each error truly" (seed: u32) {
+  var rng = random.new(seed)
+  for rules in [
+    random_grammar(edit rng),
+    grammar(look_alikes(edit rng)),
+    grammar("S= S=SaSb S=Sc"),
+  ] {
+    parser = rules.compile(:shift_or_first_rule) catch EndlessRule(_) { continue }
+    for _ in 0..5 {
+      (input, wishes) = (random_input(edit rng) + random_input(edit rng), random_wishes(edit rng))
+      problem = Problem { parser, kinds: [], input, wishes }
+      budget = Budget {
+        max_edits: rng.below(20),
+        max_steps: rng.below(3000),
+        exhaustive_steps: rng.below(30).pow(2),
+      }
+
+      var done = Draft { edits: [], resume_at: 0 }
+      for error in problem.fixed_errors(budget) {
+        expect error.at == problem.reach(done)
+        expect max(done.resume_at, error.at - wishes.look_back) <= start_of(error) <= error.at
+        expect error.edits.all(change => wishes.cost(input, change) > 0)
+        expect error.cost == error.edits.sum(change => wishes.cost(input, change))
+        done = Draft {
+          edits: done.edits + error.edits,
+          resume_at: end_of(error),
+          error_at: error.at,
+        }
+
+        expect problem.has_worked(done) and done.edits.size <= budget.max_edits
+      }
+
+      policy = wishes.policy()
+      result = parser.repair(input, c => c, (kind, _) => kind, budget, policy) catch e {
+        expect e.at == problem.reach(done)
+        continue
+      }
+
+      expect result.edits == done.edits and result.tokens == edited(input, result.edits)
+      expect language.derives(rules, [:rule("S")], result.tokens)
+    }
+  }
+}
+
+// How good the fix of the first error is, or none if there isn't one.
+fn Problem.first_standing(self, budget: Budget) -> (Int, Int)? {
+  errors = @fixed_errors(budget)
+  error = try errors.first()
+  fix = Draft { edits: error.edits, resume_at: end_of(error) }
+  (@rank(fix), -@reach(fix))
+}
+
+test "looking back never makes a fix worse, however few the exhaustive steps" (seed: u32) {
+  var rng = random.new(seed)
+  for rules in [random_grammar(edit rng), grammar(look_alikes(edit rng))] {
+    parser = rules.compile(:shift_or_first_rule) catch EndlessRule(_) { continue }
+    for _ in 0..20 {
+      (input, wishes) = (random_input(edit rng), random_wishes(edit rng))
+      budget = Budget { max_edits: rng.below(16), exhaustive_steps: rng.below(30).pow(2) }
+      looking = Problem { parser, kinds: [], input, wishes }
+      plain = Problem { ..looking, wishes: Wishes { ..wishes, look_back: 0 } }
+      without = plain.first_standing(budget) else continue
+      expect looking.first_standing(budget) is some(standing) and standing <= without
+      if looking.first_standing(budget) == without {
+        expect looking.fixed_errors(budget)[0] == plain.fixed_errors(budget)[0]
+      }
+    }
+  }
+}
+
+test "the fallback ends a cut-off sentence as cheaply as is allowed" (seed: u32) {
+  var rng = random.new(seed)
+  for _ in 0..10 {
+    rules = random_grammar(edit rng)
+    if not rules.conflicts().is_empty() { continue }
+    sentences = language.sentences(rules, 6).keys()
+    whole = rng.choice(sentences) else continue
+    (start, wishes) = (whole[..rng.below(whole.size + 1)], random_wishes(edit rng))
+    endings = sentences.filter(each => each.starts_with(start)).map(each => {
+      each[start.size..].char_list().map(kind => wishes.cost([], :insert(0, kind)))
+    })
+
+    // A longer sentence than these may be cheaper still.
+    cheapest =
+      endings.filter(costs => not costs.has(0)).map(costs => costs.sum()).min() else continue
+    budget = Budget { exhaustive_steps: 0 }
+    result =
+      rules.compile().repair(start.char_list(), c => c, (kind, _) => kind, budget, wishes.policy())
+    expect result.errors.sum(error => error.cost) <= cheapest
   }
 }

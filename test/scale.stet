@@ -3,7 +3,9 @@
 // parser is audited.
 
 import random
-import /lrparse { Associativity, Budget, Children, Grammar, Level, Parser, Rule, Symbol }
+import /lrparse {
+  Associativity, Budget, Children, Edit, Grammar, Level, Parser, Policy, Rule, Symbol,
+}
 
 // Each line is a name and its alternatives. A word that begins some line is a name.
 const query_rules = """
@@ -128,7 +130,7 @@ fn parse_all(what: Str, parser: Parser<Text, Int>, text: Str) {
 }
 
 // Makes one typo in each copy of the sample, by dropping, adding or replacing a token.
-fn repair_typos(parser: Parser<Text, Int>, copies: Int) {
+fn repair_typos(parser: Parser<Text, Int>, copies: Int, look_back: Size) {
   sample = tokens_of(sample_query)
   var rng = random.new(1), tokens = List<Text>()
   for _ in 0..copies {
@@ -142,8 +144,14 @@ fn repair_typos(parser: Parser<Text, Int>, copies: Int) {
 
   budget = Budget { max_edits: 3 * copies, max_steps: 200_000 * copies }
   repaired = timed(
-    "repair {copies} typos",
-    () => parser.repair(tokens, word => word, (kind, _) => kind, budget),
+    "repair {copies} typos, looking back {look_back}",
+    () => parser.repair(
+      tokens,
+      word => word,
+      (kind, _) => kind,
+      budget,
+      Policy(look_back: look_back),
+    ),
   )
   Console.print("  {repaired.edits.size} edits")
 }
@@ -189,7 +197,12 @@ fn main() {
   parse_all("ten times as many", parser, "{sample_query} ".repeat(20_000))
   parse_all("deep brackets", parser, "SELECT {"( ".repeat(1_000_000)}id {") ".repeat(1_000_000)};")
 
-  repair_typos(parser, 1000)
+  repair_typos(parser, 1000, 0)
+  repair_typos(parser, 1000, 5)
+  stray = tokens_of("SELECT id FROM id ; ORDER BY id ;")
+  mended = parser.repair(stray, word => word, (kind, _) => kind, policy: Policy(look_back: 1))
+  if mended.edits != [Edit<Text>.delete(4)] { panic("the stray semicolon wasn't deleted") }
+
   cut_off = tokens_of("SELECT {"id ( ".repeat(100_000)}")
   closed = timed("close 100,000 brackets", () => {
     parser.repair(cut_off, word => word, (kind, _) => kind, Budget { max_edits: 200_000 })

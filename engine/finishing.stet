@@ -62,7 +62,9 @@ pub fn Finisher.rough_fix(
 // Inserts the start of an ending, and then deletes some tokens.
 data Splice { inserted: Size, deleted: Size, cost: Int }
 
-fn is_better(a: Splice, b: Splice) -> Bool { (a.cost, b.inserted) < (b.cost, a.inserted) }
+fn is_better(a: Splice, b: Splice) -> Bool {
+  a.cost < b.cost or (a.cost == b.cost and a.inserted > b.inserted)
+}
 
 fn Finisher.fix_with(
   self,
@@ -86,7 +88,7 @@ fn Finisher.fix_with(
 
   var splices = Heap<Splice>(), obstacle = Obstacle.dead_end
   splices.push(Splice { inserted: 0, deleted: 0, cost: 0 }, is_better)
-  while splices.pop(is_better) is some(Splice { inserted, deleted, cost }) {
+  while splices.peek() is some(Splice { inserted, deleted, cost }) {
     resume_at = site.error_at + deleted
     if inserted + deleted > 0 {
       meter.spend(1 + branches[inserted].pushed.size)
@@ -98,16 +100,20 @@ fn Finisher.fix_with(
       }
     }
 
-    if inserted + deleted == max_edits {
-      obstacle = :out_of_edits
-      continue
+    has_room = inserted + deleted < max_edits
+    if not has_room { obstacle = :out_of_edits }
+    if has_room
+        and resume_at < site.input.size - 1
+        and site.prices.deletion(resume_at) is some(price) {
+      splices.replace_first(
+        Splice { inserted, deleted: deleted + 1, cost: cost + price },
+        is_better,
+      )
+    } else {
+      splices.pop(is_better)
     }
 
-    if resume_at < site.input.size - 1 and site.prices.deletion(resume_at) is some(price) {
-      splices.push(Splice { inserted, deleted: deleted + 1, cost: cost + price }, is_better)
-    }
-
-    if deleted == 0 and inserted + 1 < branches.size {
+    if has_room and deleted == 0 and inserted + 1 < branches.size {
       price = site.prices.insertions[ending[inserted]] else panic("a branch's token is allowed")
       splices.push(Splice { inserted: inserted + 1, deleted, cost: cost + price }, is_better)
     }

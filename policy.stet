@@ -27,12 +27,47 @@ pub fn Policy.new(
   never_delete: [Kind] = [],
   look_back: Size = 0,
 ) -> Policy<Kind> fails InvalidCost {
+  claim succeeds
+    == (1 <= usual_cost <= 1000 and are_in_range(insert_costs) and are_in_range(delete_costs))
+  claim if succeeds {
+    result.usual_cost == usual_cost and result.look_back == look_back
+  }
+
+  claim if succeeds {
+    every kind: Kind {
+      is_as_asked(result.cost_to_insert(kind), kind, usual_cost, insert_costs, never_insert)
+        and is_as_asked(result.cost_to_delete(kind), kind, usual_cost, delete_costs, never_delete)
+    }
+  }
+
   Policy {
     usual_cost: checked(usual_cost),
     look_back,
     insertions: by_kind(insert_costs, never_insert),
     deletions: by_kind(delete_costs, never_delete),
   }
+}
+
+spec fn are_in_range<Kind>(costs: [(Kind, Int)]) -> Bool {
+  every pair in costs { 1 <= pair.1 <= 1000 }
+}
+
+// An edit is forbidden exactly if the caller said so. Otherwise it has a cost that they gave it, or
+// the usual one if they gave none.
+spec fn is_as_asked<Kind: Equal>(
+  price: Cost?,
+  kind: Kind,
+  usual: Int,
+  costs: [(Kind, Int)],
+  forbidden: [Kind],
+) -> Bool {
+  cost = price else return forbidden.has(kind)
+  not forbidden.has(kind)
+    and if any pair in costs { pair.0 == kind } {
+      any pair in costs { pair.0 == kind and pair.1 == cost }
+    } else {
+      cost == usual
+    }
 }
 
 // The policy that sets nothing.

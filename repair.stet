@@ -75,9 +75,30 @@ pub fn Parser.repair<Kind: Key + Copy + Owned, Label, Token: Copy>(
 
   claim if succeeds { result.edits == result.errors.flat_map(error => error.edits) }
 
-  // There's one search, and it gets the caller's own budget.
+  // Each error's fix keeps to the policy, and has the cost that it reports, even in a failure.
+  claim if succeeds {
+    every error in result.errors { keeps_to(policy, error, tokens, kind_of) }
+  }
+
+  claim if fails NotRepaired { errors, .. } {
+    every error in errors { keeps_to(policy, error, tokens, kind_of) }
+  }
+
+  // No token that the caller protected is lost, and none that they ruled out is made up.
+  claim if succeeds {
+    every change in result.edits {
+      match change {
+        :insert(_, kind) => policy.cost_to_insert(kind) is not none
+        :delete(at) => at < tokens.size and policy.cost_to_delete(kind_of(tokens[at])) is not none
+      }
+    }
+  }
+
+  // There's one search, and it gets the caller's own budget, and may look back as far as they said.
   claim mending.find_edits.calls.size <= 1
-  claim before mending.find_edits(_, _, _, given) { given == budget }
+  claim before mending.find_edits(_, _, look_back, given) {
+    given == budget and look_back == policy.look_back
+  }
 
   if @accepts(tokens, kind_of) { return Repaired { tokens, edits: [], errors: [] } }
 
@@ -94,6 +115,7 @@ pub fn Parser.repair<Kind: Key + Copy + Owned, Label, Token: Copy>(
 
   errors = found.map(error => @report(error, tokens, kind_of, policy))
   edits = errors.flat_map(error => error.edits)
+  proof counts_agree(found, errors)
   edited = apply_edits(tokens, edits, kind_of, invent)
   if not @accepts(edited, kind_of) { panic("the edits were found by parsing their result") }
   Repaired { tokens: edited, edits, errors }
@@ -119,6 +141,13 @@ fn Parser.report<Kind: Key + Copy + Owned, Label, Token>(
   kind_of: pure fn(Token) -> Kind,
   policy: Policy<Kind>,
 ) -> FixedError<Kind> {
+  claim result.at == error.at and result.edits.size == error.edits.size
+  claim keeps_to(policy, result, tokens, kind_of)
+
+  if error.edits.any(change => change.at < error.at - policy.look_back) {
+    panic("the tape goes back no further than the policy allows")
+  }
+
   edits = error.edits.map(change => match change.inserted {
     some(token) => Edit<Kind>.insert(change.at, @alphabet.kind(token))
     none => :delete(change.at)
@@ -135,6 +164,48 @@ fn Parser.report<Kind: Key + Copy + Owned, Label, Token>(
   }
 
   FixedError { at: error.at, edits, cost }
+}
+
+proof fn counts_agree<Kind>(found: [mending.Mended], errors: [FixedError<Kind>]) {
+  require found.size == errors.size
+  require every at in 0..found.size { found[at].edits.size == errors[at].edits.size }
+
+  claim errors.flat_map(error => error.edits).size == found.sum(error => error.edits.size)
+
+  if found.size > 0 {
+    counts_agree(found[..found.size - 1], errors[..errors.size - 1])
+  }
+}
+
+spec fn keeps_to<Kind: Key + Copy + Owned, Token>(
+  policy: Policy<Kind>,
+  error: FixedError<Kind>,
+  tokens: [Token],
+  kind_of: pure fn(Token) -> Kind,
+) -> Bool {
+  error.cost == error.edits.sum(change => cost_of(policy, change, tokens, kind_of))
+    and every change in error.edits {
+      cost_of(policy, change, tokens, kind_of) > 0 and match change {
+        :insert(at, _) | :delete(at) => at >= error.at - policy.look_back
+      }
+    }
+}
+
+// This is 0 for an edit that's forbidden or impossible.
+spec fn cost_of<Kind: Key + Copy + Owned, Token>(
+  policy: Policy<Kind>,
+  change: Edit<Kind>,
+  tokens: [Token],
+  kind_of: pure fn(Token) -> Kind,
+) -> Int {
+  match change {
+    :insert(_, kind) => policy.cost_to_insert(kind) else 0
+    :delete(at) => if at < tokens.size {
+      policy.cost_to_delete(kind_of(tokens[at])) else 0
+    } else {
+      0
+    }
+  }
 }
 
 spec fn is_edited<Kind: Equal, Token>(

@@ -33,7 +33,7 @@
 - If a policy gives one edit two costs, the last counts, though both have to be in range. An edit that has a cost and is forbidden too is forbidden.
 - At each error, the exhaustive search at the stuck token gets at most half of the steps that are left, and looking back at most half of the rest. Each finishes the fix that it's trying, so it can pass `exhaustive_steps` by that much, but never `max_steps`.
 - Cheaper fixes are tried first, and then nearer ones. So an edit that's much dearer than the others, or a very long look back, can use up `exhaustive_steps` before the best fix is tried.
-- The fallback begins at the stuck token. It takes its cheapest fix that has worked, whether or not another error follows.
+- The fallback begins at the stuck token. If every ending has a token that may not be inserted, it can still insert what comes before that, and skip tokens. It takes its cheapest fix that has worked, whether or not another error follows.
 - If looking back finds no fix either, the reason for failing is the one at the stuck token.
 - Going from one beginning to another costs a step for each token between them, and one for each state that the token changed. So looking back past the end of a long right-recursive list needs more steps. Working out each name's cheapest sentence costs none, and is done once for each call.
 - Closing what's open costs a step for each symbol of the rules that it goes through, so long rules need more `max_steps`.

@@ -5,7 +5,7 @@ Turns a grammar, given as an ordinary value, into a compact LR(1) parser. It has
 Add it with `stet add PATH/TO/THIS/FOLDER local/lrparse`, and then:
 
 ```stet
-import local/lrparse { Children, Grammar, Level, Rule }
+import local/lrparse { Children, Grammar, Level, Policy, Rule }
 
 type Kind = number | plus | times
 type Label = literal | add | multiply
@@ -43,6 +43,13 @@ fn main() {
   Console.print("{fixed.edits}")  // [insert(4, number)]
   Console.print("{parser.parse(fixed.tokens, token => token.kind, evaluate)}")  // 4
 
+  // A policy steers repair. This one never makes up a number, so it looks back and drops the "*".
+  policy = Policy<Kind>(delete_costs: [(:times, 3)], never_insert: [:number], look_back: 1)
+  steered = parser.repair(tokens[..4], token => token.kind, (kind, _) => Token { kind }, policy: policy)
+  for error in steered.errors {
+    Console.print("at {error.at}: {error.edits} costs {error.cost}")  // at 4: [delete(3)] costs 3
+  }
+
   Console.print(sums.explain(sums.conflicts()[0]))
 }
 ```
@@ -67,19 +74,23 @@ demo/main.stet is a whole calculator, with a scanner, a unary minus and a parser
 | `grammar.unused_rules()` | Lists the rules that no sentence can use. |
 | `parser.parse(tokens, kind_of, action)` | Returns your value for the input. It fails with your action's failure, or with a `SyntaxError` that says where it is and which kinds could have come. On a syntax error, no action runs. |
 | `parser.check(tokens, kind_of)`, `parser.accepts(tokens, kind_of)` | The same with no actions, as a failure or as a Bool. |
-| `parser.repair(tokens, kind_of, invent, budget)` | Returns tokens that parse and the edits that made them, or fails with `NotRepaired`. |
+| `parser.repair(tokens, kind_of, invent, budget, policy)` | Returns `tokens` that parse, the `edits` that made them, and the `errors` that those fixed. Or it fails with `NotRepaired`, which has the `errors` fixed so far. |
+| `Policy(usual_cost, insert_costs, delete_costs, never_insert, never_delete, look_back)` | Makes a policy for `repair`. Give just the parts that you want, by label. It fails with `InvalidCost` unless every cost is from 1 to 1,000. `Policy.plain()` sets nothing, and is the default. |
+| `policy.cost_to_insert(kind)`, `policy.cost_to_delete(kind)` | Say what an edit costs, or return none if it's forbidden. |
 | `parser.state_count()`, `parser.table_bytes()` | Say how large the tables are. |
 
 - **Kinds** can be any type that's a Map's key, and **labels** any that can be compared and copied. Tokens and results are any types of yours, though `repair` has to be able to copy tokens.
 - **Children** are numbered like the rule's symbols. `token(i)` reads a token, and `value(i)` moves a result out, once. Asking for the wrong one panics. There are also `size` and `is_token(i)`, and `start` and `end` give the tokens that the rule covers.
 - **Precedence** is as in yacc: a rule has the level of its last token. To give it another, list its label in a level's `labels`. A level is `:left`, `:right` or `:nonassociative`.
-- **A budget** is `Budget { max_edits: 100, max_steps: 10_000_000, exhaustive_steps: 100_000 }` unless you change it. At each error, repair spends up to `exhaustive_steps` looking for the fewest edits there. Then it falls back on closing what's open and skipping tokens. It never edits what came before the error, so a smaller repair may exist.
+- **A budget** is `Budget { max_edits: 100, max_steps: 10_000_000, exhaustive_steps: 100_000 }` unless you change it. At each error, repair spends up to `exhaustive_steps` looking for the cheapest fix there that fits the edits left, and as many again on looking back. If that isn't enough, it falls back on skipping tokens and closing what's open, by the cheapest ending that's allowed. Each error is fixed in turn, so the total needn't be the cheapest.
+- **A policy** can price or forbid inserting or deleting any kind, even one that the rules never mention. Other edits have the `usual_cost`, which is 1 unless you change it. `look_back` is how many tokens before the stuck one a fix may begin, 0 unless you change it. A fix never begins before the end of the previous one, and has to get past its error.
+- **Each of the `errors`** has `at`, the stuck token's index in your input, its `edits`, and their total `cost`.
 
 ## How it works
 
 It builds the LR(0) states, and splits them by only those lookaheads that can affect a conflict. After applying precedence, it merges back the states that decide alike. So it parses as a canonical LR(1) parser would, usually with as few states as LALR(1). A contrived grammar can still take exponential time and memory to build, and its parser can take as long over one token, whatever repair's budget. So build and run one that you don't trust in `tasks.isolated`, with limits.
 
-test/scale.stet has a query language of 1,382 rules. On one core it compiles in about 0.1 s, to 3,593 states in 151 KB. It parses about 19 million tokens a second, and repairs a thousand typos in a quarter of a second.
+test/scale.stet has a query language of 1,382 rules. On one core it compiles in about 0.1 s, to 3,593 states in 151 KB. It parses about 19 million tokens a second, and repairs a thousand typos in a quarter of a second, or about twice that if it looks back five tokens.
 
 ## What's proved
 
@@ -102,18 +113,23 @@ The proofs are about calls that return. Those of generic code are for the types 
 - Reading the levels from your grammar, finding the conflicts and filling in a `Conflict` are only tested.
 
 **Repair**
-- If `accepts` is true, `repair` succeeds whatever its budget, with the same tokens and no edits.
-- What it returns is your input with exactly the edits that it reports. The other tokens are yours, in their order.
-- All the errors in an input share one meter, which starts at `max_steps` and can't be copied or topped up. At each error, the exhaustive search is allowed `exhaustive_steps`, or half of what's left if that's less.
-- When a fix is tried or read on from, the meter is charged for each token and each reduction. Trying a token also pays for the states that it copies, and measuring a rule for its symbols. The searches' other charges, and that the exhaustive one stops at its allowance, are only tested.
+- If `accepts` is true, `repair` succeeds whatever its budget and policy, with the same tokens, no edits and no errors.
+- What it returns is your input with exactly the edits that it reports. The other tokens are yours, in their order. Its errors list those same edits, in order.
+- Making a policy fails exactly when a cost is out of range. It forbids exactly the edits that you listed. Each other edit has a cost that you gave it, or the usual one if you gave none.
+- Each error's cost is the sum of its edits' costs under your policy, in a failure too.
+- All the errors in an input share one meter, which starts at `max_steps` and can't be copied or topped up. At each error, the exhaustive search is allowed `exhaustive_steps`, or half of what's left if that's less. Looking back is allowed the same, of the steps that remain.
+- When a fix is tried or read on from, the meter is charged for each token and each reduction. Trying a token also pays for the states that it copies, and measuring a rule for its symbols. The searches' other charges, including those for going back, and that each stops at its allowance, are only tested.
 
-**Checked on every call:** what `repair` returns is accepted, has at most `max_edits` edits, and has the kind of token that each insertion names. Only states with the same LR(0) items are merged.
+**Checked on every call:** what `repair` returns is accepted, has at most `max_edits` edits, and has the kind of token that each insertion names. No edit that it reports, even in a failure, is forbidden, or further before its error's `at` than `look_back`. Only states with the same LR(0) items are merged.
 
 **Only tested,** by examples and on random grammars of up to eight names and twelve kinds:
 - Conflicts, and how each is settled, are those of a textbook canonical LR(1) parser. So is each state's action on each token that can come there, with and without precedence. A token that can't is rejected at once, unless the same items reduce on it in another context.
 - `parse` gives that parser's trees, error positions and expected kinds, and runs no action if there's a syntax error.
 - Each example leads to its conflict, and is a shortest one.
-- How repair chooses among fixes, which is compared with a list of every fix of up to three edits. If a grammar has sentences and no conflicts, a large enough budget repairs any input.
+- How repair chooses among fixes, which is compared with a list of every fix of up to three edits, under random policies. If a grammar has sentences and no conflicts, and no edit is forbidden, a large enough budget repairs any input.
+- Each error's `at` is where the parser was stuck, a failure lists every error before it, and no fix begins before the previous one ends.
+- Looking back never gives an error a worse-ranked fix unless `max_steps` runs short, and the fallback's ending is the cheapest that's allowed.
+- With no policy, or one that sets nothing, repair's answers change at the same budgets as they did before it had policies.
 - A grammar whose parser could loop forever is refused, and unused rules are found.
 
-**Linear time** is only timed. test/linear.stet fails if a token takes over six times as long in a long or deep input as in a short one, up to a million tokens.
+**Linear time** is only timed. test/linear.stet fails if a token takes over six times as long in a long or deep input as in a short one, up to a million tokens. test/lookback.stet does the same for repairs that look back, with up to 10,000 errors.

@@ -136,7 +136,11 @@ pub fn Lightest.new(rules: [Production], token_weights: [Int], symbol_count: Siz
   for index, rule in rules {
     for symbol in rule.symbols {
       mentioned_in[symbol].push(index)
-      if weights[symbol] is some(weight) { totals[index] += weight } else { unsettled[index] += 1 }
+      if weights[symbol] is some(weight) {
+        totals[index] = totals[index].saturating_add(weight)
+      } else {
+        unsettled[index] += 1
+      }
     }
 
     if unsettled[index] == 0 { ready.push((totals[index], index), (a, b) => a < b) }

@@ -85,6 +85,15 @@ test "the fallback closes what's open by the cheapest ending that's allowed" {
     == "at 3000: +[3000 +]3000{closers} costs 1002"
 }
 
+test "a rule or an ending may have any number of forbidden tokens" {
+  policy = Policy<Char>(never_insert: ['s'])
+  hasty = Budget { exhaustive_steps: 0 }
+  expect report("S=ssssssss S=a", "", policy, hasty) == "at 0: +a0 costs 1"
+  expect report("S=ssssssss", "", policy, hasty) == "dead_end at 0"
+  expect report("S=(Ss S=a", "(".repeat(20) + "s".repeat(20), policy, hasty)
+    == "at 20: +a20 costs 1"
+}
+
 test "valid input needs no edit to be allowed" {
   kinds = `sn{}[]:,`.char_list()
   nothing = Budget { max_edits: 0, max_steps: 0, exhaustive_steps: 0 }

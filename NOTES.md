@@ -1,11 +1,10 @@
 # Notes
 
 ## Open questions
-- What should the fallback do if the cheapest ending gives no fix within the edits left? For now it tries the shortest ending that's allowed, and none in between. With `S=(A A=aaa A=bb A=c`, where `b` costs 2 and `c` costs 9, two edits and no exhaustive steps close `(` with `c`, and not `bb`. The alternative is a knapsack search, which wouldn't be quick.
-- Does looking back share `exhaustive_steps` with the search at the stuck token? For now it has an allowance of its own, since sharing would let it make a fix worse. So one error can take twice `exhaustive_steps`, and with none, repair doesn't look back.
+None.
 
 ## What must always hold
-1. If my grammar has no conflicts, the parser accepts all of its sentences and nothing else, in linear time.
+1. If my grammar has no conflicts, the parser accepts all of its sentences, and nothing that isn't one once its soft keywords are read, in linear time.
 2. Compact tables report the same conflicts, and give the same trees and errors, as full LR(1) tables would.
 3. Precedence groups operators as I declared, and never settles a conflict that I didn't rank.
 4. By the rules as written, each conflict's example really leads to that conflict.
@@ -18,6 +17,9 @@
 11. The errors that repair lists have exactly its edits, in order, each with the sum of their costs.
 12. With no policy, or one that sets nothing, repair gives the edits and failures that it gave before it had policies, under every budget.
 13. For a given policy, repair takes time that's linear in the input.
+14. Input that parsed before I made a keyword soft still parses, to the same tree.
+15. A token is read as another kind only if I listed it, and only where it would have been a syntax error.
+16. A grammar with no soft keywords gives the answers that it gave before there were any.
 
 ## Other rules
 - A name that no rule has is a `GrammarError`. So is a token or a label that the rules use and two levels list. One that the rules don't use is ignored.
@@ -27,15 +29,18 @@
 - Conflicts describe the rules as written. One is reported, and stops the build, even if precedence would turn away every input that leads to it.
 - Precedence never chooses between two reductions. With a shift and several reductions, each rule is compared with the token, and the conflict is settled if all are ranked and at most one rule wins.
 - A conflict whose shortest example has more than `max_example_size` tokens, a million by default, fails with `ExampleTooLong`.
-- A kind that the rules never mention is an ordinary syntax error, and repair deletes it, unless the policy forbids that.
+- A kind that the rules never mention is an ordinary syntax error, unless it's a soft keyword. Repair deletes it, unless the policy forbids that.
+- The list of soft keywords is checked whole, even those that the rules never mention, and by every call that can fail with a `GrammarError`. One may stand for a kind that the rules never mention, which changes nothing.
+- An error that precedence makes, at a nonassociative level, is a syntax error like any other. So a soft keyword stands for its kind there.
+- A fix can change how the soft keywords after it are read. That isn't an edit, and costs nothing.
 - A fix has worked once three more tokens, or the last token, can be read, counting from its end or from the stuck token, whichever is later. One that runs into another error within 50 tokens of the stuck one ranks as dearer by the usual cost, which isn't part of the cost that's reported. Ties go to the fix that gets furthest, and then to the one that looks back least. Then the first edit that differs decides: an insertion beats a deletion, then the earlier place wins, and then the kind that the rules mention first.
 - A fix's edits are at most two tokens apart, even if it looks back. One that has worked is only added to by inserting at its end, so repair never deletes more just to avoid a later error.
 - If a policy gives one edit two costs, the last counts, though both have to be in range. An edit that has a cost and is forbidden too is forbidden.
-- At each error, the exhaustive search at the stuck token gets at most half of the steps that are left, and looking back at most half of the rest. Each finishes the fix that it's trying, so it can pass `exhaustive_steps` by that much, but never `max_steps`.
+- At each error, the exhaustive search at the stuck token gets at most half of the steps that are left, and looking back at most half of the rest. Each has its own allowance of `exhaustive_steps`, so with none, repair doesn't look back. Each finishes the fix that it's trying, so it can pass `exhaustive_steps` by that much, but never `max_steps`.
 - Cheaper fixes are tried first, and then nearer ones. So an edit that's much dearer than the others, or a very long look back, can use up `exhaustive_steps` before the best fix is tried.
-- The fallback begins at the stuck token. If every ending has a token that may not be inserted, it can still insert what comes before that, and skip tokens. It takes its cheapest fix that has worked, whether or not another error follows.
+- The fallback begins at the stuck token. It tries the cheapest ending, and then the shortest if that gives no fix within the edits left, and none in between. If every ending has a token that may not be inserted, it can still insert what comes before that, and skip tokens. It takes its cheapest fix that has worked, whether or not another error follows.
 - If looking back finds no fix either, the reason for failing is the one at the stuck token.
 - Going from one beginning to another costs a step for each token between them, and one for each state that the token changed. So looking back past the end of a long right-recursive list needs more steps. Working out each name's cheapest sentence costs none, and is done once for each call.
 - Closing what's open costs a step for each symbol of the rules that it goes through, so long rules need more `max_steps`.
-- Trying a kind that can end a right-recursive list, here or in another context, costs a step for each of the list's items so far. Other kinds don't.
+- Trying a kind that can end a right-recursive list, here or in another context, costs a step for each of the list's items so far. Other kinds don't. A soft keyword that's read while a fix is tried counts as a try of its own kind, even if it then stands for another.
 - If `invent` returns a token of another kind, `repair` panics, even if the result would parse.

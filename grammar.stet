@@ -28,12 +28,21 @@ pub data Level<Kind, Label> {
   labels: List<Label> = [],
 }
 
+// A keyword that's read as another kind wherever it would be a syntax error and that kind wouldn't.
+// Wherever the keyword itself can come next, it's the keyword.
+pub data SoftKeyword<Kind> { keyword: Kind, stands_for: Kind }
+
+pub fn SoftKeyword.new(take keyword: Kind, take stands_for: Kind) -> SoftKeyword<Kind> {
+  SoftKeyword { keyword, stands_for }
+}
+
 // `start` names the rules that a whole input has to match. `precedence` goes from the loosest
 // level to the tightest. Wherever a rule is given by a number, that's its index in `rules`.
 pub data Grammar<Kind, Label> {
   start: Text,
   rules: List<Rule<Kind, Label>>,
   precedence: List<Level<Kind, Label>> = [],
+  soft_keywords: List<SoftKeyword<Kind>> = [],
 }
 
 pub type GrammarError =
@@ -41,12 +50,18 @@ pub type GrammarError =
   | undefined(Text)
   // The levels at these two indexes list the same token or label.
   | ranked_twice(Int, Int)
+  // The soft keywords at these two indexes are the same keyword.
+  | soft_twice(Int, Int)
+  // The soft keyword at the first index stands for the one at the second, which may be itself.
+  | stands_for_soft(Int, Int)
 
 GrammarError is Shown {
   fn text(self) -> Text {
     match self {
       :undefined(name) => "no rule is named {name}"
       :ranked_twice(a, b) => "precedence levels {a} and {b} list the same token or label"
+      :soft_twice(a, b) => "soft keywords {a} and {b} are the same keyword"
+      :stands_for_soft(a, b) => "soft keyword {a} stands for soft keyword {b}"
     }
   }
 }
@@ -65,9 +80,16 @@ pub fn Grammar.unused_rules<Kind: Key + Copy + Owned, Label: Equal>(self) -> Lis
 }
 
 // The numbers that the engine knows a grammar's symbols by. Tokens come first, and then names.
-type Alphabet<Kind: Key + Copy + Owned> { tokens: Map<Kind, Int>, names: Map<Text, Int> }
+type Alphabet<Kind: Key + Copy + Owned> {
+  tokens: Map<Kind, Int>,
+  names: Map<Text, Int>,
+  // The kind that each soft keyword stands for. Being here doesn't give either one a number.
+  stand_ins: Map<Kind, Kind>,
+}
 
-fn Alphabet.of<Kind: Key + Copy + Owned, Label>(rules: [Rule<Kind, Label>]) -> Alphabet<Kind> {
+fn Alphabet.of<Kind: Key + Copy + Owned, Label>(grammar: Grammar<Kind, Label>) -> Alphabet<Kind>
+    fails GrammarError {
+  rules = grammar.rules
   var tokens = Map<Kind, Int>(), names = Map<Text, Int>()
   for rule in rules {
     for symbol in rule.symbols {
@@ -83,7 +105,24 @@ fn Alphabet.of<Kind: Key + Copy + Owned, Label>(rules: [Rule<Kind, Label>]) -> A
     }
   }
 
-  Alphabet { tokens, names }
+  Alphabet { tokens, names, stand_ins: stand_ins_of(grammar.soft_keywords) }
+}
+
+fn stand_ins_of<Kind: Key + Copy + Owned>(listed: [SoftKeyword<Kind>]) -> Map<Kind, Kind>
+    fails GrammarError {
+  var places = Map<Kind, Int>()
+  for at, soft in listed {
+    if places.get(soft.keyword) is some(first) { fail :soft_twice(first, at) }
+    places[soft.keyword] = at
+  }
+
+  var stand_ins = Map<Kind, Kind>()
+  for at, soft in listed {
+    if places.get(soft.stands_for) is some(other) { fail :stands_for_soft(at, other) }
+    stand_ins[soft.keyword] = soft.stands_for
+  }
+
+  stand_ins
 }
 
 fn Alphabet.token_number(self, kind: Kind) -> Int { @tokens.get(kind) else numbered.unknown_token }
@@ -111,7 +150,7 @@ fn Alphabet.symbol(self, symbol: Int) -> Symbol<Kind> {
 fn number<Kind: Key + Copy + Owned, Label: Equal>(
   grammar: Grammar<Kind, Label>,
 ) -> (Alphabet<Kind>, Numbered) fails GrammarError {
-  alphabet = Alphabet<Kind>.of(grammar.rules)
+  alphabet = Alphabet<Kind>.of(grammar)
   levels = grammar.precedence
   var ranks = List<Rank?>.filled(numbered.first_kind, none)
   for kind, _ in alphabet.tokens {

@@ -4,6 +4,8 @@ test "each failure says what's wrong, and names the limit that it met" {
   expect "{GrammarError.undefined("term")}" == "no rule is named term"
   expect "{GrammarError.ranked_twice(0, 2)}"
     == "precedence levels 0 and 2 list the same token or label"
+  expect "{GrammarError.soft_twice(0, 2)}" == "soft keywords 0 and 2 are the same keyword"
+  expect "{GrammarError.stands_for_soft(1, 0)}" == "soft keyword 1 stands for soft keyword 0"
   expect "{InvalidCost { cost: 0 }}" == "an edit has to cost from 1 to 1,000, and not 0"
   expect "{EndlessRule { name: "list" }}" == "list can derive itself without reading a token"
   expect "{ExampleTooLong { max_example_size: 8 }}"

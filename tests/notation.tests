@@ -1,7 +1,7 @@
 // A short way to write grammars in tests. Every symbol is one character: a capital letter is a
 // name, and anything else is a token.
 
-import lrparse { Associativity, Children, Grammar, Level, Parser, Rule, Symbol }
+import lrparse { Associativity, Children, Grammar, Level, Parser, Rule, SoftKeyword, Symbol }
 import random
 
 // Reads rules such as "S=(S)S S=", whose first name is the start. A rule's label is its index.
@@ -12,6 +12,12 @@ pub fn grammar(rules: Str, take precedence: List<Level<Char, Int>> = []) -> Gram
   }
 
   Grammar { start: rules[..1], rules: list, precedence }
+}
+
+// Gives a grammar soft keywords such as "o=n b=n", in which o and b each stand for n.
+pub fn softened(rules: Grammar<Char, Int>, keywords: Str) -> Grammar<Char, Int> {
+  soft_keywords = keywords.words().map(word => SoftKeyword(Char(word[0]), Char(word[2])))
+  Grammar { ..rules, soft_keywords }
 }
 
 pub fn symbol(letter: Char) -> Symbol<Char> {

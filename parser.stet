@@ -66,9 +66,10 @@ pub fn Parser.table_bytes(self) -> Int { @tables.byte_size() }
 pub data SyntaxError<Kind> {
   // The index of the first token that can't be read, or the number of tokens if they end too soon.
   at: Size,
-  // That token's kind, or none at the end.
+  // That token's own kind, or none at the end.
   found: Kind?,
-  // Exactly the kinds that could be read there, in the order that the rules first mention them.
+  // Exactly the kinds that could be read there as themselves, in the order that the rules first
+  // mention them.
   expected: List<Kind>,
   // Whether the input could have ended there.
   could_end: Bool,
@@ -95,9 +96,8 @@ pub fn Parser.accepts<Kind: Key + Copy + Owned, Label, Token>(
 ) -> Bool {
   claim result == @reads(tokens.map(token => kind_of(token)))
 
-  input = @encode(tokens, kind_of)
-  var reader = Recognizer()
-  reader.read_from(@tables, input, 0) == input.size
+  var input = @encode(tokens, kind_of), reader = Recognizer()
+  reader.read_all(@tables, edit input, @stand_ins(tokens, kind_of)) == input.size
 }
 
 // Whether the textbook LR parser, with these tables, accepts tokens of these kinds.
@@ -116,7 +116,7 @@ pub fn Parser.check<Kind: Key + Copy + Owned, Label, Token>(
   _ = @checked_input(tokens, kind_of)
 }
 
-// Returns the encoded tokens, if they parse.
+// Returns the numbers that the tokens are read as, if they parse.
 fn Parser.checked_input<Kind: Key + Copy + Owned, Label, Token>(
   self,
   tokens: [Token],
@@ -124,9 +124,8 @@ fn Parser.checked_input<Kind: Key + Copy + Owned, Label, Token>(
 ) -> List<i32> fails SyntaxError<Kind> {
   claim succeeds == @accepts(tokens, kind_of)
 
-  input = @encode(tokens, kind_of)
-  var reader = Recognizer()
-  at = reader.read_from(@tables, input, 0)
+  var input = @encode(tokens, kind_of), reader = Recognizer()
+  at = reader.read_all(@tables, edit input, @stand_ins(tokens, kind_of))
   if at == input.size { return input }
 
   var expected = List<Kind>()
@@ -150,4 +149,16 @@ fn Parser.encode<Kind: Key + Copy + Owned, Label, Token>(
   var input = tokens.map(token => i32(@alphabet.token_number(kind_of(token))))
   input.push(numbered.end_token)
   input
+}
+
+// Returns the number of the kind that each token may stand for, or nothing if no keyword is soft.
+fn Parser.stand_ins<Kind: Key + Copy + Owned, Label, Token>(
+  self,
+  tokens: [Token],
+  kind_of: pure fn(Token) -> Kind,
+) -> List<i32?> {
+  if @alphabet.stand_ins.is_empty() { return [] }
+  tokens.map(token => {
+    @alphabet.stand_ins.get(kind_of(token)).map(kind => i32(@alphabet.token_number(kind)))
+  })
 }

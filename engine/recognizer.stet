@@ -52,28 +52,29 @@ pub fn Recognizer.can_read(edit self, tables: Tables, token: Int) -> Bool {
   tables.feed(@stack, edit @scratch, token, (_, _) => {})
 }
 
-// Reads as much as it can of `input[start..]`, and returns the index where it stopped.
-pub fn Recognizer.read_from(edit self, tables: Tables, input: [i32], start: Int) -> Int {
+// The token that `input[at]` is read as, if it comes next. `stand_ins` is indexed like the input,
+// and has what each soft keyword stands for. It may stop short.
+pub inline fn Recognizer.reading_of(
+  edit self,
+  tables: Tables,
+  input: [i32],
+  stand_ins: [i32?],
+  at: Int,
+) -> i32 {
+  some(some(other)) = stand_ins.get(at) else return input[at]
+  if @can_read(tables, input[at]) { input[at] } else { other }
+}
+
+// Reads as much as it can of the input, and returns the index where it stopped. Each token that it
+// has read is replaced by what it was read as.
+pub fn Recognizer.read_all(edit self, tables: Tables, edit input: [i32], stand_ins: [i32?]) -> Int {
   // It gets to the end exactly when the textbook parser would.
-  claim if 0 <= start <= input.size {
-    (result == input.size) == will_accept(tables, old @stack, input[start..])
+  claim (result == input.size) == will_accept(tables, old @stack, input)
+
+  for at in 0..input.size {
+    input[at] = @reading_of(tables, input, stand_ins, at)
+    if not @read(tables, input[at]) { return at }
   }
 
-  var at = start
-  while at < input.size {
-    invariant if 0 <= start <= input.size {
-      start <= at <= input.size
-        and will_accept(tables, old @stack, input[start..])
-          == will_accept(tables, @stack, input[at..])
-    }
-
-    token = input[at]
-    spec rest = Rest { tokens: input[at + 1..] }
-    prove input[at..] == [Int(token)] + rest.tokens
-    if not @read(tables, token) { return at }
-    at += 1
-  }
-
-  proof machine.accepts_at_the_end(tables, @stack)
-  at
+  input.size
 }

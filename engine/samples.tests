@@ -47,9 +47,9 @@ pub fn Stuck.new(grammar: Numbered, text: Str, costs: [(u8, Cost?)] = []) -> Stu
   merged = merging.merge(automaton.resolve(grammar))
   tables = Tables(grammar, automaton, merged)
   finisher = Finisher(grammar, merged.map(state => automaton.cores[state.core].kernel))
-  input = text.bytes.map(byte => i32(byte)) + [numbered.end_token]
+  var input = text.bytes.map(byte => i32(byte)) + [numbered.end_token]
   var reader = Recognizer()
-  at = reader.read_from(tables, input, 0)
+  at = reader.read_all(tables, edit input, [])
   var by_token = List<Cost?>.filled(token_count, 1)
   for (token, cost) in costs { by_token[token] = cost }
   prices = Prices(1, by_token, text.bytes.map(byte => by_token[byte]))

@@ -27,15 +27,17 @@ pub fn Tape.earliest(self) -> Int { @at - @behind.size }
 
 // Reads as much more of the input as it can.
 pub fn Tape.read_on(edit self, tables: Tables, input: [i32]) {
-  if @memory == 0 {
-    @at = @reader.read_from(tables, input, @at)
-    return
-  }
-
   @ahead.clear()
-  while @at < input.size and @reader.read_undoably(tables, input[@at]) is some(before) {
-    if @behind.size == @memory { @behind.pop_front() }
-    @behind.push_back(before)
+  while @at < input.size {
+    token = input[@at]
+    if @memory == 0 {
+      if not @reader.read(tables, token) { return }
+    } else {
+      before = @reader.read_undoably(tables, token) else return
+      if @behind.size == @memory { @behind.pop_front() }
+      @behind.push_back(before)
+    }
+
     @at += 1
   }
 }

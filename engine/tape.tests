@@ -11,8 +11,8 @@ test "wherever it goes, the stack is that of a fresh reading" (memory: u8, stops
   for stop in stops {
     at = earliest + Int(stop) % (stuck.at - earliest + 1)
     _ = tape.seek(at)
-    var fresh = Recognizer()
-    expect fresh.read_from(stuck.tables, stuck.input[..at], 0) == tape.at
+    var fresh = Recognizer(), start = copy stuck.input[..at]
+    expect fresh.read_all(stuck.tables, edit start, []) == tape.at
     expect tape.stack() == fresh.stack and tape.earliest() == earliest
   }
 }

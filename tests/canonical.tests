@@ -77,13 +77,21 @@ pub fn Canonical.tokens(self) -> List<Char> {
 pub fn Canonical.outcome(self, input: [Char]) -> Text {
   var stack: List<(Int, Text)> = [(0, "")]
   for at, token in input + [end] {
-    stack = @after(stack, token) else {
+    stack = @after(stack, token) else @after_standing_in(stack, token) else {
       expected = @tokens().filter(each => each != end and @after(stack, each) is not none)
       return "error at {at}: {expected}{if @after(stack, end) is none { "" } else { " or the end" }}"
     }
   }
 
   stack[1].1
+}
+
+// Reads a soft keyword as the kind that it stands for. The tree still has the keyword.
+fn Canonical.after_standing_in(self, before: [(Int, Text)], token: Char) -> List<(Int, Text)>? {
+  soft = try @grammar.soft_keywords.first_where(each => each.keyword == token)
+  var stack = try @after(before, soft.stands_for)
+  stack[stack.size - 1].1 = "{token}"
+  stack
 }
 
 // Returns the stack of states and trees after a token is shifted.

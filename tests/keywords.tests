@@ -1,9 +1,12 @@
 // Soft keywords. In `queries`, s is SELECT, f is FROM, o is ORDER, b is BY, k is KEY and n is a
 // name.
 
-import lrparse { Grammar }
+import lrparse { EndlessRule, Grammar, SyntaxError }
 import random
-import ./notation { grammar, random_grammar, softened }
+import ./canonical { Canonical }
+import ./larger
+import ./notation { grammar, level, outcome, random_grammar, randomly_softened, softened }
+import ./repair { random_input }
 
 fn queries(keywords: Str = "o=n b=n k=n") -> Grammar<Char, Int> {
   softened(grammar("Q=sCfR Q=sCfRobn C=n C=C,n R=n R=nn"), keywords)
@@ -27,4 +30,91 @@ test "conflicts are those of the rules as written" (seed: u32) {
   var rng = random.new(seed)
   rules = random_grammar(edit rng)
   expect softened(rules, "a=c ?=b").conflicts() == rules.conflicts()
+}
+
+fn parsed(rules: Grammar<Char, Int>, text: Str) -> Text {
+  outcome(rules.compile(), text.char_list())
+}
+
+fn query(text: Str) -> Text { parsed(queries(), text) }
+
+test query {
+  "so,bfk"  => "0(s3(2(o),b)f4(k))"
+  "sn,nfn"  => "0(s3(2(n),n)f4(n))"
+  "snfoobo" => "1(s2(n)f4(o)obo)"
+  "snfnobn" => "1(s2(n)f4(n)obn)"
+  "snfnb"   => "0(s2(n)f5(nb))"
+  "snfno"   => "error at 5: ['b']"
+  "snofn"   => "error at 2: ['f', ',']"
+  "sfn"     => "error at 1: ['n']"
+}
+
+test "no keyword is soft unless it's listed" {
+  expect parsed(queries(""), "so,bfk") == "error at 1: ['n']"
+  expect parsed(queries("o=n"), "so,bfk") == "error at 3: ['n']"
+}
+
+test "a syntax error has the token's own kind" {
+  parser = queries().compile()
+  expect parser.check("snofn".char_list(), c => c) fails SyntaxError { at: 2, found: some('o'), .. }
+  expect parser.check("snkfn".char_list(), c => c) fails SyntaxError { at: 2, found: some('k'), .. }
+}
+
+test "a keyword has the precedence of the kind that it's read as" {
+  levels = [level(:left, "k"), level(:left, "+"), level(:left, "*")]
+  rules = softened(grammar("E=E+E E=E*E E=n E=kE", levels), "k=*")
+  expect parsed(rules, "n+nkn") == "0(2(n)+1(2(n)k2(n)))"
+  expect parsed(rules, "kn+n") == "3(k0(2(n)+2(n)))"
+}
+
+test "a keyword stands for its kind where precedence makes it an error" {
+  rules = grammar("E=E<E E=E+E E=n", [level(:nonassociative, "<"), level(:left, "+")])
+  expect parsed(softened(rules, "<=+"), "n<n<n") == "0(2(n)<1(2(n)<2(n)))"
+}
+
+// The two contexts share the state after the x, which reduces A on a k.
+test "reductions that were made for the keyword in vain are undone" {
+  rules = softened(grammar("S=aAk S=bAc A=x A=xn"), "k=n")
+  expect parsed(rules, "bxkc") == "1(b3(xk)c)"
+  expect parsed(rules, "axk") == "0(a2(x)k)"
+}
+
+// Soft keywords are read as the model reads them, and the first changes no tree of an input that
+// parses without it.
+fn expect_canonical_reading(rules: Grammar<Char, Int>, inputs: [List<Char>]) {
+  parser = rules.compile(:shift_or_first_rule) catch EndlessRule(_) { return }
+  strict =
+    Grammar { ..rules, soft_keywords: rules.soft_keywords[1..] }.compile(:shift_or_first_rule)
+  model = Canonical(rules)
+  for input in inputs {
+    found = outcome(parser, input)
+    expect found == model.outcome(input)
+    expect parser.accepts(input, c => c) == not found.starts_with("error")
+    if strict.accepts(input, c => c) { expect found == outcome(strict, input) }
+  }
+}
+
+test "trees and errors are the canonical parser's, and one more keyword breaks nothing" (
+  seed: u32,
+) {
+  var rng = random.new(seed)
+  for _ in 0..5 {
+    rules = randomly_softened(edit rng, random_grammar(edit rng))
+    expect_canonical_reading(rules, List.filled_by(40, _ => random_input(edit rng)))
+  }
+}
+
+test "so it is for long inputs in larger grammars" (seed: u32) {
+  var rng = random.new(seed)
+  for strict in [larger.deterministic_grammar(edit rng), larger.any_grammar(edit rng)] {
+    rules = randomly_softened(edit rng, strict, "abcdefghijkl")
+    inputs = List.filled_by(8, _ => {
+      larger.sentence(edit rng, rules).tokens.map(kind => {
+        keywords = rules.soft_keywords.filter(soft => soft.stands_for == kind)
+        if rng.chance(0.3) { rng.choice(keywords)?.keyword else kind } else { kind }
+      })
+    })
+
+    expect_canonical_reading(rules, inputs)
+  }
 }

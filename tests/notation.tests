@@ -70,6 +70,22 @@ pub fn random_grammar(edit rng: random.Rng) -> Grammar<Char, Int> {
   result
 }
 
+// Makes about half of these kinds soft, each standing for one of the rest.
+pub fn randomly_softened(
+  edit rng: random.Rng,
+  rules: Grammar<Char, Int>,
+  kinds: Str = "abc?",
+) -> Grammar<Char, Int> {
+  var shuffled = kinds.char_list()
+  rng.shuffle(edit shuffled)
+  count = rng.between(1, kinds.size - 1)
+  soft_keywords = shuffled[..count].map(
+    keyword => SoftKeyword(keyword, shuffled[rng.between(count, kinds.size - 1)])
+  )
+
+  Grammar { ..rules, soft_keywords }
+}
+
 pub fn draw(edit rng: random.Rng, letters: Str, count: Int) -> Text {
   var drawn = ""
   for _ in 0..count { drawn.push(letters[rng.below(letters.size)]) }

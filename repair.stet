@@ -104,7 +104,8 @@ pub fn Parser.repair<Kind: Key + Copy + Owned, Label, Token: Copy>(
 
   costs = @price_edits(tokens, kind_of, policy)
   input = @encode(tokens, kind_of)
-  job = Job { tables: @tables, prices: costs, input }
+  stand_ins = @stand_ins(tokens, kind_of)
+  job = Job { tables: @tables, prices: costs, input, stand_ins }
   found = mending.find_edits(job, @finisher, policy.look_back, budget) catch e {
     fail NotRepaired {
       at: e.at,

@@ -43,7 +43,7 @@ pub fn find_edits(job: Job, finisher: Finisher, look_back: Size, budget: Budget)
   fillers = finisher.fillers(job.prices)
   var tape = Tape(look_back), meter = Meter(budget.max_steps)
   var mended = List<Mended>(), room = budget.max_edits
-  tape.read_on(job.tables, job.input)
+  tape.read_on(job.tables, job.input, job.stand_ins)
   while tape.at < job.input.size {
     at = tape.at
 
@@ -63,13 +63,13 @@ pub fn find_edits(job: Job, finisher: Finisher, look_back: Size, budget: Budget)
 
     _ = tape.seek(fix[0].at)
     for change in fix {
-      tape.read_on(job.tables, job.input[..change.at])
+      tape.read_on(job.tables, job.input[..change.at], job.stand_ins)
       tape.make_edit(job.tables, change.inserted)
     }
 
     room -= fix.size
     mended.push(Mended { at, edits: fix })
-    tape.read_on(job.tables, job.input)
+    tape.read_on(job.tables, job.input, job.stand_ins)
   }
 
   mended

@@ -57,5 +57,12 @@ pub fn Stuck.new(grammar: Numbered, text: Str, costs: [(u8, Cost?)] = []) -> Stu
 }
 
 pub fn Stuck.site(self) -> Site {
-  Site { tables: @tables, prices: @prices, stack: @reader.stack, input: @input, error_at: @at }
+  Site {
+    tables: @tables,
+    prices: @prices,
+    stack: @reader.stack,
+    input: @input,
+    stand_ins: [],
+    error_at: @at,
+  }
 }

@@ -16,8 +16,9 @@ const max_gap = proof_of_recovery - 1
 // Fixes are compared by how far the parser gets with them, up to this many tokens past the error.
 const horizon = 50
 
-// What all the errors of one repair share. The input ends with the end token.
-pub data Job { tables: read Tables, prices: read Prices, input: [i32] }
+// What all the errors of one repair share. The input ends with the end token. `stand_ins` is
+// indexed like it, and has what each soft keyword stands for. It may stop short.
+pub data Job { tables: read Tables, prices: read Prices, input: [i32], stand_ins: [i32?] }
 
 // The parser is stuck at `input[error_at]`, and has this stack where a fix would begin.
 pub data Site {
@@ -25,16 +26,17 @@ pub data Site {
   prices: read Prices,
   stack: [State],
   input: [i32],
+  stand_ins: [i32?],
   error_at: Size,
 }
 
 pub fn Job.site(self, stack: [State], error_at: Size) -> Site {
-  Site { tables: @tables, prices: @prices, stack, input: @input, error_at }
+  Site { tables: @tables, prices: @prices, stack, input: @input, stand_ins: @stand_ins, error_at }
 }
 
 pub fn Site.root(self) -> Branch { Branch { kept: @stack.size } }
 
-// Returns the branch after a token, or none if that can't come next.
+// Returns the branch after a token, or none if that can't come next as itself.
 pub fn Site.after(self, branch: Branch, token: Int, edit meter: Meter) -> Branch? fails Obstacle {
   // The meter pays for the token, each state that's copied and each reduction.
   claim if succeeds {
@@ -48,6 +50,15 @@ pub fn Site.after(self, branch: Branch, token: Int, edit meter: Meter) -> Branch
   next
 }
 
+// The token that `input[at]` is read as, if it comes after this branch.
+inline fn Site.reading_of(self, branch: Branch, at: Int, edit meter: Meter) -> Int fails Obstacle {
+  some(some(other)) = @stand_ins.get(at) else return @input[at]
+  meter.spend(1 + branch.pushed.size)
+  var trial = copy branch
+  is_itself = @tables.feed(@stack, edit trial, @input[at], (_, _) => meter.spend(1))
+  if is_itself { @input[at] } else { other }
+}
+
 // Reads on from `input[at]` until it's stuck or at `limit`, and returns where that is.
 fn Site.reach(self, branch: Branch, at: Int, limit: Int, edit meter: Meter) -> Int fails Obstacle {
   // The meter pays for each token and each reduction. The caller pays for the copy.
@@ -58,7 +69,8 @@ fn Site.reach(self, branch: Branch, at: Int, limit: Int, edit meter: Meter) -> I
   var trial = copy branch, next = at
   while next < min(limit, @input.size) {
     meter.spend(1)
-    if not @tables.feed(@stack, edit trial, @input[next], (_, _) => meter.spend(1)) { break }
+    token = @reading_of(trial, next, edit meter)
+    if not @tables.feed(@stack, edit trial, token, (_, _) => meter.spend(1)) { break }
     next += 1
   }
 
@@ -212,7 +224,8 @@ fn Search.visit(edit self, site: Site, take draft: Draft, edit meter: Meter) fai
   loop {
     places.push(place)
     if is_before_error and places.size > max_gap { break }
-    place.branch = site.after(place.branch, site.input[place.at], edit meter) else break
+    token = site.reading_of(place.branch, place.at, edit meter)
+    place.branch = site.after(place.branch, token, edit meter) else break
     place.at += 1
     if not is_before_error and not @mark(place, draft.edits.size) { break }
   }

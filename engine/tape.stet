@@ -26,10 +26,10 @@ pub fn Tape.stack(self) -> [State] { @reader.stack }
 pub fn Tape.earliest(self) -> Int { @at - @behind.size }
 
 // Reads as much more of the input as it can.
-pub fn Tape.read_on(edit self, tables: Tables, input: [i32]) {
+pub fn Tape.read_on(edit self, tables: Tables, input: [i32], stand_ins: [i32?]) {
   @ahead.clear()
   while @at < input.size {
-    token = input[@at]
+    token = @reader.reading_of(tables, input, stand_ins, @at)
     if @memory == 0 {
       if not @reader.read(tables, token) { return }
     } else {

@@ -5,7 +5,7 @@ const sums = "E=T+E E=T T=(E) T=1"
 test "wherever it goes, the stack is that of a fresh reading" (memory: u8, stops: List<u8>) {
   stuck = Stuck(sample(sums), "1+(1+1+((1)+1))+1?")
   var tape = Tape(memory)
-  tape.read_on(stuck.tables, stuck.input)
+  tape.read_on(stuck.tables, stuck.input, [])
   earliest = max(stuck.at - Int(memory), 0)
   expect tape.at == stuck.at and tape.earliest() == earliest
   for stop in stops {
@@ -20,16 +20,16 @@ test "wherever it goes, the stack is that of a fresh reading" (memory: u8, stops
 test "it can go back to the end of an edit, and no further" {
   stuck = Stuck(sample(sums), "1+?1+1?")
   var tape = Tape(100)
-  tape.read_on(stuck.tables, stuck.input)
+  tape.read_on(stuck.tables, stuck.input, [])
   tape.make_edit(stuck.tables, none)
-  tape.read_on(stuck.tables, stuck.input)
+  tape.read_on(stuck.tables, stuck.input, [])
   expect tape.at == 6 and tape.earliest() == 3
 }
 
 test "going over a token moves only the states that it changed" {
   stuck = Stuck(sample(sums), "{"(".repeat(each(1, 1000))}1+1)?")
   var tape = Tape(1)
-  tape.read_on(stuck.tables, stuck.input)
+  tape.read_on(stuck.tables, stuck.input, [])
 
   // The bracket replaced "T + 1" with "E )".
   expect tape.seek(stuck.at - 1) == 1 + 3 + 2

@@ -1,10 +1,13 @@
 // Chooses repairs by the rules in NOTES.md, by listing every fix and parsing its result afresh. It
 // shares nothing with the search.
 
-import lrparse { Budget, Edit, EndlessRule, FixedError, NotRepaired, Parser, Policy, Symbol }
+import lrparse {
+  Budget, Edit, EndlessRule, FixedError, Grammar, NotRepaired, Parser, Policy, Symbol,
+}
 import random
+import ./canonical { Canonical }
 import ./language
-import ./notation { draw, grammar, random_grammar }
+import ./notation { draw, grammar, random_grammar, randomly_softened }
 import ./repair { edited, random_input }
 
 // A policy, kept in plain Maps. A cost of 0 forbids an edit.
@@ -49,8 +52,14 @@ fn Wishes.cost(self, input: [Char], change: Edit<Char>) -> Int {
   }
 }
 
-// `kinds` are in the order that the rules mention them.
-data Problem { parser: read Parser<Char, Int>, kinds: List<Char>, input: [Char], wishes: Wishes }
+// `kinds` are in the order that the rules mention them, and `soft` has the soft keywords.
+data Problem {
+  parser: read Parser<Char, Int>,
+  kinds: List<Char>,
+  input: [Char],
+  wishes: Wishes,
+  soft: List<Char> = [],
+}
 
 // All the edits so far, the index of the first token after them, and that of the error being fixed.
 data Draft { edits: List<Edit<Char>>, resume_at: Int, error_at: Int = 0 }
@@ -76,13 +85,23 @@ fn Problem.has_worked(self, draft: Draft) -> Bool {
   reach >= start + 3 or reach > @input.size or start < reach == @input.size
 }
 
+// A syntax error lists just the kinds that would be read as themselves, and no rule has a !.
+fn Problem.can_come_as_itself(self, draft: Draft, at: Int, kind: Char) -> Bool {
+  if not @soft.has(kind) { return true }
+  @parser.check(edited(@input[..at], draft.edits) + ['!'], c => c) catch error {
+    return error.expected.has(kind)
+  }
+
+  panic("a ! can't be read")
+}
+
 // Each way to make one more edit, at most `gap` tokens after the last.
 // A fix that has worked only gets insertions at its end.
 fn Problem.longer(self, draft: Draft, gap: Int) -> List<Draft> {
   var insertions = List<Draft>(), deletions = List<Draft>()
   stuck_at = min(@reach(draft), @input.size)
   for at in draft.resume_at..=min(draft.resume_at + gap, stuck_at) {
-    for kind in @kinds {
+    for kind in @kinds.filter(each => @can_come_as_itself(draft, at, each)) {
       insertions.push(Draft {
         ..draft,
         edits: draft.edits + [Edit<Char>.insert(at, kind)],
@@ -150,10 +169,20 @@ fn look_alikes(edit rng: random.Rng) -> Text {
   rules
 }
 
+// Each grammar as it is, and again with soft keywords.
+fn with_soft_copies(
+  edit rng: random.Rng,
+  strict: [Grammar<Char, Int>],
+) -> List<Grammar<Char, Int>> {
+  strict.flat_map(rules => [rules, randomly_softened(edit rng, rules)])
+}
+
 test "repair chooses the edits that a list of every fix would" (seed: u32) {
   var rng = random.new(seed)
-  for rules in [random_grammar(edit rng), grammar(look_alikes(edit rng))] {
+  strict = [random_grammar(edit rng), grammar(look_alikes(edit rng))]
+  for rules in with_soft_copies(edit rng, strict) {
     parser = rules.compile(:shift_or_first_rule) catch EndlessRule(_) { continue }
+    soft = rules.soft_keywords.map(each => each.keyword)
     var kinds = List<Char>()
     for symbol in rules.rules.flat_map(rule => rule.symbols) {
       if symbol is :token(kind) { kinds.push_unique(kind) }
@@ -163,7 +192,8 @@ test "repair chooses the edits that a list of every fix would" (seed: u32) {
       input = random_input(edit rng)
       budget = Budget { max_edits: 3 }
       found = some(parser.repair(input, c => c, (kind, _) => kind, budget).edits) catch _ { none }
-      expect found == Problem { parser, kinds, input, wishes: Wishes {} }.edits(budget.max_edits)
+      expect found
+        == Problem { parser, kinds, input, wishes: Wishes {}, soft }.edits(budget.max_edits)
 
       wishes = random_wishes(edit rng)
       policy = wishes.policy()
@@ -171,7 +201,7 @@ test "repair chooses the edits that a list of every fix would" (seed: u32) {
         none
       }
 
-      expect chosen == Problem { parser, kinds, input, wishes }.edits(budget.max_edits)
+      expect chosen == Problem { parser, kinds, input, wishes, soft }.edits(budget.max_edits)
     }
   }
 }
@@ -197,12 +227,10 @@ fn end_of(error: FixedError<Char>) -> Int {
 
 test "repair keeps to any policy under any budget, and reports each error truly" (seed: u32) {
   var rng = random.new(seed)
-  for rules in [
-    random_grammar(edit rng),
-    grammar(look_alikes(edit rng)),
-    grammar("S= S=SaSb S=Sc"),
-  ] {
+  strict = [random_grammar(edit rng), grammar(look_alikes(edit rng)), grammar("S= S=SaSb S=Sc")]
+  for rules in with_soft_copies(edit rng, strict) {
     parser = rules.compile(:shift_or_first_rule) catch EndlessRule(_) { continue }
+    model = Canonical(rules)
     for _ in 0..5 {
       (input, wishes) = (random_input(edit rng) + random_input(edit rng), random_wishes(edit rng))
       problem = Problem { parser, kinds: [], input, wishes }
@@ -234,7 +262,11 @@ test "repair keeps to any policy under any budget, and reports each error truly"
       }
 
       expect result.edits == done.edits and result.tokens == edited(input, result.edits)
-      expect language.derives(rules, [:rule("S")], result.tokens)
+      if rules.soft_keywords.is_empty() {
+        expect language.derives(rules, [:rule("S")], result.tokens)
+      } else {
+        expect not model.outcome(result.tokens).starts_with("error")
+      }
     }
   }
 }
@@ -249,7 +281,8 @@ fn Problem.first_standing(self, budget: Budget) -> (Int, Int)? {
 
 test "looking back never makes a fix worse, however few the exhaustive steps" (seed: u32) {
   var rng = random.new(seed)
-  for rules in [random_grammar(edit rng), grammar(look_alikes(edit rng))] {
+  strict = [random_grammar(edit rng), grammar(look_alikes(edit rng))]
+  for rules in with_soft_copies(edit rng, strict) {
     parser = rules.compile(:shift_or_first_rule) catch EndlessRule(_) { continue }
     for _ in 0..20 {
       (input, wishes) = (random_input(edit rng), random_wishes(edit rng))

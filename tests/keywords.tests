@@ -1,7 +1,9 @@
 // Soft keywords. In `queries`, s is SELECT, f is FROM, o is ORDER, b is BY, k is KEY and n is a
 // name.
 
-import lrparse { EndlessRule, Grammar, SyntaxError }
+import lrparse {
+  Budget, EndlessRule, FixedError, Grammar, NotRepaired, Policy, Repaired, SyntaxError,
+}
 import random
 import ./canonical { Canonical }
 import ./larger
@@ -117,4 +119,48 @@ test "so it is for long inputs in larger grammars" (seed: u32) {
 
     expect_canonical_reading(rules, inputs)
   }
+}
+
+fn repaired(
+  text: Str,
+  policy: Policy<Char> = Policy.plain(),
+  budget: Budget = Budget {},
+) -> Repaired<Char, Char> {
+  queries().compile().repair(text.char_list(), c => c, (kind, _) => kind, budget, policy)
+}
+
+test "repair leaves keywords that stand for names alone" {
+  result = repaired("sofb", budget: Budget { max_edits: 0, max_steps: 0, exhaustive_steps: 0 })
+  expect result.tokens == "sofb".char_list() and result.errors == []
+}
+
+test "repair reads keywords before and after an error, and gives them back" {
+  result = repaired("sobfn")
+  expect result.errors == [FixedError<Char> { at: 2, edits: [:insert(2, ',')], cost: 1 }]
+  expect result.tokens == "so,bfn".char_list()
+}
+
+test "repair doesn't insert a keyword as a cheap name" {
+  budget = Budget { exhaustive_steps: each(0, 100_000) }
+  expect repaired("snfnob", Policy(insert_costs: [('n', 5)]), budget).errors
+    == [FixedError<Char> { at: 6, edits: [:insert(6, 'n')], cost: 5 }]
+  expect repaired("snfnob", Policy(never_insert: ['n']), budget) fails NotRepaired { at: 6, .. }
+}
+
+test "deleting a keyword is priced or forbidden by its own kind" {
+  expect repaired(
+    "snfnnk",
+    each(Policy<Char>(delete_costs: [('n', 4)]), Policy<Char>(never_delete: ['n'])),
+  ).errors == [FixedError<Char> { at: 5, edits: [:delete(5)], cost: 1 }]
+  expect repaired(
+    "snfnnk",
+    each(Policy<Char>(delete_costs: [('k', 4)]), Policy<Char>(never_delete: ['k'])),
+  ).errors == [FixedError<Char> { at: 5, edits: [:insert(5, 'o'), :insert(5, 'b')], cost: 2 }]
+}
+
+// The o was read as the keyword, and is a name once another ORDER BY is put before it.
+test "looking back can change how a keyword is read" {
+  policy = Policy<Char>(insert_costs: [('n', 9)], never_delete: ['o'], look_back: 1)
+  expect repaired("snfno", policy).errors
+    == [FixedError<Char> { at: 5, edits: [:insert(4, 'o'), :insert(4, 'b')], cost: 2 }]
 }

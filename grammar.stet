@@ -110,14 +110,40 @@ fn Alphabet.of<Kind: Key + Copy + Owned, Label>(grammar: Grammar<Kind, Label>) -
 
 fn stand_ins_of<Kind: Key + Copy + Owned>(listed: [SoftKeyword<Kind>]) -> Map<Kind, Kind>
     fails GrammarError {
+  // A kind stands for another exactly if it's listed so.
+  claim if succeeds {
+    (every soft in listed { result.get(soft.keyword) == soft.stands_for })
+      and every keyword, other in result {
+        any soft in listed { soft.keyword == keyword and soft.stands_for == other }
+      }
+  }
+
+  claim succeeds == every i, a in listed {
+    every j, b in listed {
+      a.stands_for != b.keyword and (i == j or a.keyword != b.keyword)
+    }
+  }
+
   var places = Map<Kind, Int>()
   for at, soft in listed {
+    invariant every i in 0..at { places.get(listed[i].keyword) == i }
+    invariant every keyword, i in places { 0 <= i < at and listed[i].keyword == keyword }
+
     if places.get(soft.keyword) is some(first) { fail :soft_twice(first, at) }
     places[soft.keyword] = at
   }
 
   var stand_ins = Map<Kind, Kind>()
   for at, soft in listed {
+    invariant every i in 0..at {
+      not places.has(listed[i].stands_for)
+        and stand_ins.get(listed[i].keyword) == listed[i].stands_for
+    }
+
+    invariant every keyword, other in stand_ins {
+      places.get(keyword) is some(i) and 0 <= i < at and listed[i].stands_for == other
+    }
+
     if places.get(soft.stands_for) is some(other) { fail :stands_for_soft(at, other) }
     stand_ins[soft.keyword] = soft.stands_for
   }

@@ -2,7 +2,7 @@
 
 pub module
 
-part grammar, conflicts, parser, actions, repair, audits, proofs/numbering
+part grammar, conflicts, parser, actions, repair, audits, proofs/numbering, proofs/keywords
 
 import ./engine/audit { Audit }
 import ./engine/cores { Core }

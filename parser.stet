@@ -94,15 +94,42 @@ pub fn Parser.accepts<Kind: Key + Copy + Owned, Label, Token>(
   tokens: [Token],
   kind_of: pure fn(Token) -> Kind,
 ) -> Bool {
-  claim result == @reads(tokens.map(token => kind_of(token)))
+  spec kinds = tokens.map(token => kind_of(token))
+
+  claim result == @reads(@as_read(kinds))
+
+  // Soft keywords never turn away what the rules alone accept.
+  claim if @reads(kinds) { result }
 
   var input = @encode(tokens, kind_of), reader = Recognizer()
-  reader.read_all(@tables, edit input, @stand_ins(tokens, kind_of)) == input.size
+  stand_ins = @stand_ins(tokens, kind_of)
+  proof readings_agree(self, kinds, stand_ins)
+  proof sentences_are_read_as_written(self, kinds)
+  reader.read_all(@tables, edit input, stand_ins) == input.size
 }
 
 // Whether the textbook LR parser, with these tables, accepts tokens of these kinds.
 spec fn Parser.reads(self, kinds: [Kind]) -> Bool {
   machine.will_accept(@tables, [0], @alphabet.numbers(kinds) + [numbered.end_token])
+}
+
+// The kinds that tokens are read as. A soft keyword is replaced just where it would be a syntax
+// error.
+spec fn Parser.as_read(self, kinds: [Kind]) -> [Kind] {
+  claim result.size == kinds.size
+
+  last = kinds.last() else return []
+  before = @as_read(kinds[..kinds.size - 1])
+  if @alphabet.stand_ins.get(last) is some(other) and not @can_begin_with(before + [last]) {
+    before + [other]
+  } else {
+    before + [last]
+  }
+}
+
+// Whether the textbook parser shifts all of these.
+spec fn Parser.can_begin_with(self, kinds: [Kind]) -> Bool {
+  machine.will_accept(@tables, [0], @alphabet.numbers(kinds))
 }
 
 // Like `accepts`, but says what's wrong.
@@ -122,10 +149,17 @@ fn Parser.checked_input<Kind: Key + Copy + Owned, Label, Token>(
   tokens: [Token],
   kind_of: pure fn(Token) -> Kind,
 ) -> List<i32> fails SyntaxError<Kind> {
+  spec kinds = tokens.map(token => kind_of(token))
+
   claim succeeds == @accepts(tokens, kind_of)
+  claim if succeeds {
+    result == @alphabet.numbers(@as_read(kinds)) + [numbered.end_token]
+  }
 
   var input = @encode(tokens, kind_of), reader = Recognizer()
-  at = reader.read_all(@tables, edit input, @stand_ins(tokens, kind_of))
+  stand_ins = @stand_ins(tokens, kind_of)
+  proof readings_agree(self, kinds, stand_ins)
+  at = reader.read_all(@tables, edit input, stand_ins)
   if at == input.size { return input }
 
   var expected = List<Kind>()
@@ -157,6 +191,8 @@ fn Parser.stand_ins<Kind: Key + Copy + Owned, Label, Token>(
   tokens: [Token],
   kind_of: pure fn(Token) -> Kind,
 ) -> List<i32?> {
+  claim @alphabet.are_stand_ins(result, tokens.map(token => kind_of(token)))
+
   if @alphabet.stand_ins.is_empty() { return [] }
   tokens.map(token => {
     @alphabet.stand_ins.get(kind_of(token)).map(kind => i32(@alphabet.token_number(kind)))

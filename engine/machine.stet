@@ -92,3 +92,76 @@ pub proof fn one_move_before_any(tables: Tables, stack: [Int], token: Int) {
     }
   }
 }
+
+// What the first `count` tokens of the input are read as. One that has a stand-in is replaced by
+// it, unless the parser can shift it after those before.
+pub spec fn readings(tables: Tables, input: [Int], stand_ins: [i32?], count: Int) -> [Int] {
+  decreases count
+
+  claim if 0 <= count <= input.size { result.size == count }
+
+  if count <= 0 or count > input.size { return [] }
+  before = readings(tables, input, stand_ins, count - 1)
+  as_itself = before + [input[count - 1]]
+  if stand_ins.get(count - 1) is some(some(other)) and not will_accept(tables, [0], as_itself) {
+    before + [Int(other)]
+  } else {
+    as_itself
+  }
+}
+
+// How a token is read doesn't depend on those after it.
+pub proof fn readings_only_grow(
+  tables: Tables,
+  input: [Int],
+  stand_ins: [i32?],
+  some_count: Int,
+  count: Int,
+) {
+  require 0 <= some_count <= count <= input.size
+  decreases count
+
+  claim readings(tables, input, stand_ins, count)[..some_count]
+    == readings(tables, input, stand_ins, some_count)
+
+  if some_count < count {
+    readings_only_grow(tables, input, stand_ins, some_count, count - 1)
+  }
+}
+
+// Input that's accepted has no syntax error partway through.
+pub proof fn shifts_the_start(tables: Tables, stack: [Int], start: [Int], rest: [Int]) {
+  claim if will_accept(tables, stack, start + rest) { will_accept(tables, stack, start) }
+
+  prove every moves: Moves {
+    if accepts_within(tables, stack, start + rest, moves) {
+      accepts_within(tables, stack, start, moves)
+    }
+  } by {
+    shifts_the_start_within(tables, stack, start, rest, moves)
+  }
+}
+
+proof fn shifts_the_start_within(
+  tables: Tables,
+  stack: [Int],
+  start: [Int],
+  rest: [Int],
+  moves: Moves,
+) {
+  require accepts_within(tables, stack, start + rest, moves)
+  decreases moves.count
+
+  claim accepts_within(tables, stack, start, moves)
+
+  if start.size > 0 {
+    action = tables.action(stack[stack.size - 1], start[0])
+    fewer = Moves { count: moves.count - 1 }
+    if action > 0 {
+      prove (start + rest)[1..] == start[1..] + rest
+      shifts_the_start_within(tables, stack + [action], start[1..], rest, fewer)
+    } else {
+      shifts_the_start_within(tables, reduced(tables, stack, -1 - action), start, rest, fewer)
+    }
+  }
+}

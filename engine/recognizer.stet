@@ -1,6 +1,6 @@
 // Runs the tables over tokens, and builds nothing.
 
-import ./machine { Rest, will_accept }
+import ./machine { Rest, readings, will_accept }
 import ./tables { Branch, State, Tables }
 
 // The parser's stack between two tokens.
@@ -61,20 +61,69 @@ pub inline fn Recognizer.reading_of(
   stand_ins: [i32?],
   at: Int,
 ) -> i32 {
+  claim @stack == old @stack
+  claim 0 <= at < input.size
+    and result
+      == if stand_ins.get(at) is some(some(other))
+          and not will_accept(tables, @stack, [Int(input[at])]) {
+            other
+          } else {
+            input[at]
+          }
+
   some(some(other)) = stand_ins.get(at) else return input[at]
-  if @can_read(tables, input[at]) { input[at] } else { other }
+  is_itself = @can_read(tables, input[at])
+  spec nothing = Rest { tokens: [] }
+  proof machine.accepts_at_the_end(tables, @scratch.stack(@stack))
+  prove is_itself == will_accept(tables, @stack, [Int(input[at])] + nothing.tokens)
+  if is_itself { input[at] } else { other }
 }
 
 // Reads as much as it can of the input, and returns the index where it stopped. Each token that it
 // has read is replaced by what it was read as.
 pub fn Recognizer.read_all(edit self, tables: Tables, edit input: [i32], stand_ins: [i32?]) -> Int {
+  proved require @stack == [0]
+
+  spec as_read = readings(tables, old input, stand_ins, input.size)
+
   // It gets to the end exactly when the textbook parser would.
-  claim (result == input.size) == will_accept(tables, old @stack, input)
+  claim (result == input.size) == will_accept(tables, [0], as_read)
+  claim if result == input.size { input == as_read }
 
   for at in 0..input.size {
-    input[at] = @reading_of(tables, input, stand_ins, at)
-    if not @read(tables, input[at]) { return at }
+    invariant input[..at] == readings(tables, old input, stand_ins, at)
+      and input[at..] == (old input)[at..]
+    invariant every rest: Rest {
+      will_accept(tables, [0], readings(tables, old input, stand_ins, at) + rest.tokens)
+        == will_accept(tables, @stack, rest.tokens)
+    }
+
+    spec done = readings(tables, old input, stand_ins, at)
+    spec own = Rest { tokens: [Int(input[at])] }
+    prove input[at] == (old input)[at]
+    prove will_accept(tables, [0], done + own.tokens) == will_accept(tables, @stack, own.tokens)
+    token = @reading_of(tables, input, stand_ins, at)
+    spec next = readings(tables, old input, stand_ins, at + 1)
+    prove next == done + [Int(token)]
+    prove every rest: Rest {
+      will_accept(tables, [0], next + rest.tokens)
+        == will_accept(tables, @stack, [Int(token)] + rest.tokens)
+    } by {
+      longer = Rest { tokens: [Int(token)] + rest.tokens }
+      prove next + rest.tokens == done + longer.tokens
+    }
+
+    input[at] = token
+    if not @read(tables, token) {
+      proof machine.readings_only_grow(tables, old input, stand_ins, at + 1, input.size)
+      spec unread = Rest { tokens: as_read[at + 1..] }
+      prove as_read == next + unread.tokens
+      return at
+    }
   }
 
+  proof machine.accepts_at_the_end(tables, @stack)
+  spec nothing = Rest { tokens: [] }
+  prove as_read + nothing.tokens == as_read
   input.size
 }

@@ -1,6 +1,6 @@
 # lrparse
 
-Turns a grammar, given as an ordinary value, into a compact LR(1) parser. It has typed actions, precedence, repair of broken input, and an example for every conflict. You bring the tokens.
+Turns a grammar, given as an ordinary value, into a compact LR(1) parser. It has typed actions, precedence, soft keywords, repair of broken input, and an example for every conflict. You bring the tokens.
 
 Add it with `stet add PATH/TO/THIS/FOLDER local/lrparse`, and then:
 
@@ -64,6 +64,37 @@ The last line prints:
 
 demo/main.stet is a whole calculator, with a scanner, a unary minus and a parser that's built at compile time. Build it with `stet build demo/main.stet -o tmp/demo`, and try `tmp/demo "2 * (3 +"`.
 
+## Soft keywords
+
+A new keyword needn't break input that has it as a name. List it with the kind that it may stand for:
+
+```stet
+import local/lrparse { Grammar, Rule, SoftKeyword }
+
+type Kind = select | order | by | id
+
+const queries = Grammar<Kind, Int> {
+  start: "query",
+  rules: [
+    Rule("query", [:token(:select), :token(:id)], 0),
+    Rule("query", [:token(:select), :token(:id), :token(:order), :token(:by), :token(:id)], 1),
+  ],
+  soft_keywords: [SoftKeyword(:order, stands_for: :id), SoftKeyword(:by, stands_for: :id)],
+}
+
+fn main() {
+  // The first `order` and the last `by` are names.
+  tokens: List<Kind> = [:select, :order, :order, :by, :by]
+  Console.print("{queries.compile().accepts(tokens, kind => kind)}")  // true
+}
+```
+
+- Where a soft keyword would be a syntax error and its kind wouldn't, it's read as that kind, with that kind's precedence. Wherever the keyword itself can come next, it's the keyword, even if that leads to an error later. The rules needn't mention it.
+- Actions get your own tokens. A `SyntaxError` has the token's own kind as `found`, and expects a soft keyword only where it would be read as itself.
+- Repair reads your tokens in the same way. Deleting a soft keyword is priced or forbidden by its own kind, and one is inserted only where it's read as itself.
+- Conflicts and their examples are those of the rules as written.
+- It's a `GrammarError` to list a keyword twice (`:soft_twice`), or to have one stand for any soft keyword (`:stands_for_soft`).
+
 ## Calls
 
 | Call | What it does |
@@ -97,9 +128,15 @@ test/scale.stet has a query language of 1,382 rules. On one core it compiles in 
 The proofs are about calls that return. Those of generic code are for the types and closures that this package's demo and scripts use.
 
 **The language**
-- `accepts` is true exactly when a textbook LR parser with the same tables would accept, and `check` succeeds exactly then. `parse` fails on any other input.
-- A parser that passes the package's audit (audits.stet) accepts only its grammar's sentences, of any length. One that passes the second half too accepts all of them.
+- `accepts` is true exactly when a textbook LR parser with the same tables would accept the kinds that the tokens are read as, and `check` succeeds exactly then. `parse` fails on any other input.
+- A parser that passes the package's audit (audits.stet) accepts only input that's read as one of its grammar's sentences, of any length. One that passes the second half too accepts all of them.
 - That `compile` gives a parser that passes is only tested: the first half on random grammars and on those in test/scale.stet, and the second on those of them that have no conflicts. An audit takes longer than a build, so `compile` doesn't run one.
+
+**Soft keywords**
+- `accepts`, `check` and `parse` read a token as another kind exactly where it's one of the parser's soft keywords, and the textbook parser couldn't shift it.
+- Input that the tables accept with no soft keywords is still accepted, and each token is read as itself.
+- The list is refused exactly if it has a keyword twice, or one that stands for a soft keyword. Otherwise the table that's made from it has just the pairs that you listed.
+- That `compile` gives the parser that table, that one more soft keyword changes no tree of input that parsed, and how repair's search reads and inserts them, are only tested.
 
 **Compaction**
 - Merging maps each state to one that makes all of its decisions, and whose edges lead to the states that its own targets map to.
@@ -124,9 +161,9 @@ The proofs are about calls that return. Those of generic code are for the types 
 
 **Only tested,** by examples and on random grammars of up to eight names and twelve kinds:
 - Conflicts, and how each is settled, are those of a textbook canonical LR(1) parser. So is each state's action on each token that can come there, with and without precedence. A token that can't is rejected at once, unless the same items reduce on it in another context.
-- `parse` gives that parser's trees, error positions and expected kinds, and runs no action if there's a syntax error.
+- `parse` gives that parser's trees, error positions and expected kinds, with and without soft keywords, and runs no action if there's a syntax error.
 - Each example leads to its conflict, and is a shortest one.
-- How repair chooses among fixes, which is compared with a list of every fix of up to three edits, under random policies. If a grammar has sentences and no conflicts, and no edit is forbidden, a large enough budget repairs any input.
+- How repair chooses among fixes, which is compared with a list of every fix of up to three edits, under random policies and soft keywords. If a grammar has sentences and no conflicts, and no edit is forbidden, a large enough budget repairs any input.
 - Each error's `at` is where the parser was stuck, a failure lists every error before it, and no fix begins before the previous one ends.
 - Looking back never gives an error a worse-ranked fix unless `max_steps` runs short, and the fallback's ending is the cheapest that's allowed.
 - With no policy, or one that sets nothing, repair's answers change at the same budgets as they did before it had policies.

@@ -169,4 +169,4 @@ The proofs are about calls that return. Those of generic code are for the types 
 - With no policy, or one that sets nothing, repair's answers change at the same budgets as they did before it had policies.
 - A grammar whose parser could loop forever is refused, and unused rules are found.
 
-**Linear time** is only timed. test/linear.stet fails if a token takes over six times as long in a long or deep input as in a short one, up to a million tokens. test/lookback.stet does the same for repairs that look back, with up to 10,000 errors.
+**Linear time** is only timed. test/linear.stet fails if a token takes over six times as long in a long or deep input as in a short one, up to a million tokens. test/lookback.stet does the same for repairs that look back, with up to 10,000 errors, and test/keywords.stet for a right-recursive list of a million soft keywords.

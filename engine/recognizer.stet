@@ -1,34 +1,56 @@
 // Runs the tables over tokens, and builds nothing.
 
 import ./machine { Rest, readings, will_accept }
+import ./refusals { Refusals }
 import ./tables { Branch, State, Tables }
 
 // The parser's stack between two tokens.
-pub type Recognizer { pub readonly stack: List<State>, scratch: Branch }
+pub type Recognizer { pub readonly stack: List<State>, scratch: Branch, refusals: Refusals }
 
-pub fn Recognizer.new() -> Recognizer { Recognizer { stack: [0], scratch: Branch { kept: 1 } } }
+pub fn Recognizer.new() -> Recognizer {
+  Recognizer { stack: [0], scratch: Branch { kept: 1 }, refusals: Refusals() }
+}
+
+pub spec fn Recognizer.remembers_truly(self, tables: Tables) -> Bool {
+  @refusals.are_true(tables, @stack)
+}
 
 // Reads a token, or returns false and leaves the stack as it was.
 pub fn Recognizer.read(edit self, tables: Tables, token: Int) -> Bool {
   claim result or @stack == old @stack
+  claim if (old self).remembers_truly(tables) { @remembers_truly(tables) }
   claim every rest: Rest {
     will_accept(tables, old @stack, [token] + rest.tokens)
       == (result and will_accept(tables, @stack, rest.tokens))
   }
 
   if not @can_read(tables, token) { return false }
+  @refusals.forget_above(@scratch.kept)
   @stack.truncate(@scratch.kept)
   for state in @scratch.pushed { @stack.push(state) }
+  proof refusals.forgetting_keeps_true(
+    tables,
+    old @refusals,
+    @refusals,
+    old @stack,
+    @stack,
+    @scratch.kept,
+  )
   true
 }
 
 // Like `read`, but returns the stack that it had before, as a branch of the new one.
 pub fn Recognizer.read_undoably(edit self, tables: Tables, token: Int) -> Branch? {
-  if @can_read(tables, token) { switch(edit @stack, @scratch) } else { none }
+  if not @can_read(tables, token) { return none }
+  @refusals.forget_above(@scratch.kept)
+  switch(edit @stack, @scratch)
 }
 
 // Makes a branch the stack, and returns the branch that leads back.
-pub fn Recognizer.switch_to(edit self, branch: Branch) -> Branch { switch(edit @stack, branch) }
+pub fn Recognizer.switch_to(edit self, branch: Branch) -> Branch {
+  @refusals.forget_above(branch.kept)
+  switch(edit @stack, branch)
+}
 
 fn switch(edit stack: List<State>, branch: Branch) -> Branch {
   claim if 0 <= branch.kept <= (old stack).size {
@@ -41,6 +63,7 @@ fn switch(edit stack: List<State>, branch: Branch) -> Branch {
 }
 
 pub fn Recognizer.can_read(edit self, tables: Tables, token: Int) -> Bool {
+  claim identical(@refusals, old @refusals)
   claim @stack == old @stack and 0 <= @scratch.kept <= @stack.size
   claim every rest: Rest {
     will_accept(tables, @stack, [token] + rest.tokens)
@@ -62,27 +85,30 @@ pub inline fn Recognizer.reading_of(
   at: Int,
 ) -> i32 {
   claim @stack == old @stack
-  claim 0 <= at < input.size
-    and result
-      == if stand_ins.get(at) is some(some(other))
-          and not will_accept(tables, @stack, [Int(input[at])]) {
-            other
-          } else {
-            input[at]
-          }
+  claim if (old self).remembers_truly(tables) {
+    @remembers_truly(tables)
+      and 0 <= at < input.size
+      and result
+        == if stand_ins.get(at) is some(some(other))
+            and not will_accept(tables, @stack, [Int(input[at])]) {
+              other
+            } else {
+              input[at]
+            }
+  }
 
   some(some(other)) = stand_ins.get(at) else return input[at]
-  is_itself = @can_read(tables, input[at])
-  spec nothing = Rest { tokens: [] }
-  proof machine.accepts_at_the_end(tables, @scratch.stack(@stack))
-  prove is_itself == will_accept(tables, @stack, [Int(input[at])] + nothing.tokens)
+  @scratch.kept = @stack.size
+  @scratch.pushed.clear()
+  prove @scratch.stack(@stack) == @stack
+  is_itself = @refusals.can_shift(tables, @stack, edit @scratch, input[at], () => {})
   if is_itself { input[at] } else { other }
 }
 
 // Reads as much as it can of the input, and returns the index where it stopped. Each token that it
 // has read is replaced by what it was read as.
 pub fn Recognizer.read_all(edit self, tables: Tables, edit input: [i32], stand_ins: [i32?]) -> Int {
-  proved require @stack == [0]
+  proved require @stack == [0] and @remembers_truly(tables)
 
   spec as_read = readings(tables, old input, stand_ins, input.size)
 
@@ -93,6 +119,7 @@ pub fn Recognizer.read_all(edit self, tables: Tables, edit input: [i32], stand_i
   for at in 0..input.size {
     invariant input[..at] == readings(tables, old input, stand_ins, at)
       and input[at..] == (old input)[at..]
+    invariant @remembers_truly(tables)
     invariant every rest: Rest {
       will_accept(tables, [0], readings(tables, old input, stand_ins, at) + rest.tokens)
         == will_accept(tables, @stack, rest.tokens)

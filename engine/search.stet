@@ -2,6 +2,7 @@
 
 import ./meter { Meter, Obstacle }
 import ./prices { Prices }
+import ./refusals { Refusals }
 import ./tables { Branch, State, Tables }
 
 // Puts a token before `input[at]`, or deletes `input[at]` if `inserted` is none.
@@ -51,11 +52,17 @@ pub fn Site.after(self, branch: Branch, token: Int, edit meter: Meter) -> Branch
 }
 
 // The token that `input[at]` is read as, if it comes after this branch.
-inline fn Site.reading_of(self, branch: Branch, at: Int, edit meter: Meter) -> Int fails Obstacle {
+inline fn Site.reading_of(
+  self,
+  branch: Branch,
+  at: Int,
+  edit refusals: Refusals,
+  edit meter: Meter,
+) -> Int fails Obstacle {
   some(some(other)) = @stand_ins.get(at) else return @input[at]
   meter.spend(1 + branch.pushed.size)
   var trial = copy branch
-  is_itself = @tables.feed(@stack, edit trial, @input[at], (_, _) => meter.spend(1))
+  is_itself = refusals.can_shift(@tables, @stack, edit trial, @input[at], () => meter.spend(1))
   if is_itself { @input[at] } else { other }
 }
 
@@ -66,10 +73,11 @@ fn Site.reach(self, branch: Branch, at: Int, limit: Int, edit meter: Meter) -> I
     old meter.left - meter.left >= result - at + Tables.apply.calls.size
   }
 
-  var trial = copy branch, next = at
+  // The tape's notes aren't used, or what this costs would depend on where looking back has been.
+  var trial = copy branch, next = at, refusals = Refusals()
   while next < min(limit, @input.size) {
     meter.spend(1)
-    token = @reading_of(trial, next, edit meter)
+    token = @reading_of(trial, next, edit refusals, edit meter)
     if not @tables.feed(@stack, edit trial, token, (_, _) => meter.spend(1)) { break }
     next += 1
   }
@@ -220,11 +228,11 @@ fn Search.visit(edit self, site: Site, take draft: Draft, edit meter: Meter) fai
   // From the error on, the parser is stuck within `max_gap` tokens. Before it, this may have to
   // stop where a later way could read on, so it doesn't mark the places that it passes.
   is_before_error = draft.place.at < site.error_at
-  var place = take draft.place, places = List<Place>()
+  var place = take draft.place, places = List<Place>(), refusals = Refusals()
   loop {
     places.push(place)
     if is_before_error and places.size > max_gap { break }
-    token = site.reading_of(place.branch, place.at, edit meter)
+    token = site.reading_of(place.branch, place.at, edit refusals, edit meter)
     place.branch = site.after(place.branch, token, edit meter) else break
     place.at += 1
     if not is_before_error and not @mark(place, draft.edits.size) { break }

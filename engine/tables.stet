@@ -278,7 +278,7 @@ pub spec fn Branch.stack(self, base: [State]) -> [Int] {
   if 0 <= @kept <= base.size { base[..@kept] + @pushed } else { [] }
 }
 
-fn Branch.top(self, base: [State]) -> State { @pushed.last() else base[@kept - 1] }
+pub fn Branch.top(self, base: [State]) -> State { @pushed.last() else base[@kept - 1] }
 
 // Makes the reductions that come before a token and then shifts it, or returns false if the token
 // can't come next. `on_reduce` gets each reduction's rule and its size. Shifting the end token
@@ -356,7 +356,7 @@ pub inline fn Tables.goto(self, state: State, rule: Int) -> State {
 }
 
 // Reduces a rule, and returns the new top state.
-inline fn Tables.apply(self, base: [State], edit branch: Branch, rule: Int) -> State {
+pub inline fn Tables.apply(self, base: [State], edit branch: Branch, rule: Int) -> State {
   claim if 0 <= old branch.kept <= base.size {
     0 <= branch.kept <= base.size
       and branch.stack(base) == machine.reduced(self, (old branch).stack(base), rule)

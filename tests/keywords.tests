@@ -7,7 +7,7 @@ import lrparse {
 import random
 import ./canonical { Canonical }
 import ./larger
-import ./notation { grammar, level, outcome, random_grammar, randomly_softened, softened }
+import ./notation { draw, grammar, level, outcome, random_grammar, randomly_softened, softened }
 import ./repair { random_input }
 
 fn queries(keywords: Str = "o=n b=n k=n") -> Grammar<Char, Int> {
@@ -163,4 +163,27 @@ test "looking back can change how a keyword is read" {
   policy = Policy<Char>(insert_costs: [('n', 9)], never_delete: ['o'], look_back: 1)
   expect repaired("snfno", policy).errors
     == [FixedError<Char> { at: 5, edits: [:insert(4, 'o'), :insert(4, 'b')], cost: 2 }]
+}
+
+// Whether a k can end a list depends on the bracket before it, which may be many blocks down.
+const lists = "S=L L=IL L= I=n I=(Lk I=[L]"
+
+test "keywords are read rightly as a deep stack grows and shrinks" (seed: u32) {
+  var rng = random.new(seed)
+  rules = softened(grammar(lists), "k=n")
+  (parser, model) = (rules.compile(), Canonical(rules))
+  var input = List<Char>()
+  for _ in 0..4 {
+    (open, close) = if rng.chance(0.5) { ("(", "k") } else { ("[", "]") }
+    inner = "{"n".repeat(rng.below(40))}{draw(edit rng, if open == "(" { "n" } else { "nk" }, 4)}"
+    input.extend("{open}{inner}{close}{draw(edit rng, "nk", rng.below(3))}".char_list())
+  }
+
+  expect outcome(parser, input) == model.outcome(input)
+
+  // Repair panics if its tape reads a keyword otherwise than its search or a fresh parser does.
+  broken = input + "]".char_list() + input
+  policy = Policy<Char>(delete_costs: [(']', 2)], look_back: rng.below(80))
+  result = parser.repair(broken, c => c, (kind, _) => kind, policy: policy)
+  expect result.errors[0].at == input.size
 }

@@ -35,3 +35,21 @@ test "going over a token moves only the states that it changed" {
   expect tape.seek(stuck.at - 1) == 1 + 3 + 2
   expect tape.seek(stuck.at) == 1 + 3 + 2
 }
+
+// A 2 closes a round bracket. In an angle bracket, it unwinds the list in vain and stands for a 1.
+test "a keyword that was refused is tried again once the stack under it has changed" {
+  (ones, rules) = ("1".repeat(40), sample("S=L L=IL L= I=1 I=(L2 I=<L>"))
+  (is_edited, text) = each((false, "<{ones}2>({ones}2"), (true, "<{ones}2"))
+  stuck = Stuck(rules, text)
+  stand_ins = stuck.input.map(token => if token == '2' { some(i32('1')) } else { none })
+  var tape = Tape(100)
+  tape.read_on(stuck.tables, stuck.input, stand_ins)
+  if is_edited {
+    _ = tape.seek(0)
+    tape.make_edit(stuck.tables, '(')
+    tape.make_edit(stuck.tables, none)
+    tape.read_on(stuck.tables, stuck.input, stand_ins)
+  }
+
+  expect tape.at == stuck.input.size
+}

@@ -140,10 +140,6 @@ fn stand_ins_of<Kind: Key + Copy + Owned>(listed: [SoftKeyword<Kind>]) -> Map<Ki
         and stand_ins.get(listed[i].keyword) == listed[i].stands_for
     }
 
-    invariant every keyword, other in stand_ins {
-      places.get(keyword) is some(i) and 0 <= i < at and listed[i].stands_for == other
-    }
-
     if places.get(soft.stands_for) is some(other) { fail :stands_for_soft(at, other) }
     stand_ins[soft.keyword] = soft.stands_for
   }

@@ -158,7 +158,6 @@ proof fn shifts_the_start_within(
     action = tables.action(stack[stack.size - 1], start[0])
     fewer = Moves { count: moves.count - 1 }
     if action > 0 {
-      prove (start + rest)[1..] == start[1..] + rest
       shifts_the_start_within(tables, stack + [action], start[1..], rest, fewer)
     } else {
       shifts_the_start_within(tables, reduced(tables, stack, -1 - action), start, rest, fewer)

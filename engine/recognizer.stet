@@ -28,14 +28,6 @@ pub fn Recognizer.read(edit self, tables: Tables, token: Int) -> Bool {
   @refusals.forget_above(@scratch.kept)
   @stack.truncate(@scratch.kept)
   for state in @scratch.pushed { @stack.push(state) }
-  proof refusals.forgetting_keeps_true(
-    tables,
-    old @refusals,
-    @refusals,
-    old @stack,
-    @stack,
-    @scratch.kept,
-  )
   true
 }
 
@@ -100,7 +92,6 @@ pub inline fn Recognizer.reading_of(
   some(some(other)) = stand_ins.get(at) else return input[at]
   @scratch.kept = @stack.size
   @scratch.pushed.clear()
-  prove @scratch.stack(@stack) == @stack
   is_itself = @refusals.can_shift(tables, @stack, edit @scratch, input[at], () => {})
   if is_itself { input[at] } else { other }
 }

@@ -73,7 +73,6 @@ pub fn Refusals.can_shift<E>(
     action = tables.look_up(state, token)
     spec stack = branch.stack(base)
     proof if is_sane { machine.one_move(tables, stack, [token]) }
-    proof machine.accepts_at_the_end(tables, stack + [Int(action)])
     if action > 0 { return true }
     if action == 0 { break }
 
@@ -96,24 +95,4 @@ pub fn Refusals.can_shift<E>(
   }
 
   false
-}
-
-pub proof fn forgetting_keeps_true(
-  tables: Tables,
-  before: Refusals,
-  after: Refusals,
-  base: [State],
-  changed: [State],
-  kept: Int,
-) {
-  require 0 <= kept <= base.size, kept <= changed.size, changed[..kept] == base[..kept]
-  require identical(after.blocks, before.blocks[..min(before.blocks.size, kept / block_size)])
-
-  claim if before.are_true(tables, base) { after.are_true(tables, changed) }
-
-  prove every block in after.blocks {
-    every note in block {
-      if note.branch.kept <= kept { note.branch.stack(changed) == note.branch.stack(base) }
-    }
-  }
 }

@@ -26,7 +26,6 @@ proof fn readings_agree<Kind: Key + Copy + Owned, Label>(
     == parser.alphabet.numbers(parser.as_read(kinds)) + [numbered.end_token]
 
   first_readings_agree(parser, kinds, stand_ins, kinds.size)
-  prove kinds[..kinds.size] == kinds
 }
 
 proof fn first_readings_agree<Kind: Key + Copy + Owned, Label>(
@@ -43,13 +42,7 @@ proof fn first_readings_agree<Kind: Key + Copy + Owned, Label>(
   claim machine.readings(parser.tables, input, stand_ins, count)
     == parser.alphabet.numbers(parser.as_read(kinds[..count]))
 
-  if count > 0 {
-    first_readings_agree(parser, kinds, stand_ins, count - 1)
-    prove kinds[..count][..count - 1] == kinds[..count - 1]
-    before = parser.as_read(kinds[..count - 1])
-    prove parser.alphabet.numbers(before + [kinds[count - 1]])
-      == parser.alphabet.numbers(before) + [input[count - 1]]
-  }
+  if count > 0 { first_readings_agree(parser, kinds, stand_ins, count - 1) }
 }
 
 // If the rules alone accept an input, none of its tokens is read as another kind.
@@ -74,9 +67,6 @@ proof fn beginnings_are_read_as_written<Kind: Key + Copy + Owned, Label>(
 
   if kinds.last() is some(last) {
     before = kinds[..kinds.size - 1]
-    prove before + [last] == kinds
-    prove parser.alphabet.numbers(kinds)
-      == parser.alphabet.numbers(before) + [parser.alphabet.token_number(last)]
     machine.shifts_the_start(parser.tables, [0], parser.alphabet.numbers(before), [
       parser.alphabet.token_number(last),
     ])

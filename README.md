@@ -133,10 +133,10 @@ The proofs are about calls that return. Those of generic code are for the types 
 - That `compile` gives a parser that passes is only tested: the first half on random grammars and on those in test/scale.stet, and the second on those of them that have no conflicts. An audit takes longer than a build, so `compile` doesn't run one.
 
 **Soft keywords**
-- `accepts`, `check` and `parse` read a token as another kind exactly where it's one of the parser's soft keywords, and the textbook parser couldn't shift it.
+- `accepts` and `check`, and the check that `parse` begins with, read a token as another kind exactly where it's one of the parser's soft keywords and the textbook parser couldn't shift it. What they remember of earlier tries, to stay linear, changes no answer.
 - Input that the tables accept with no soft keywords is still accepted, and each token is read as itself.
 - The list is refused exactly if it has a keyword twice, or one that stands for a soft keyword. Otherwise the table that's made from it has just the pairs that you listed.
-- That `compile` gives the parser that table, that one more soft keyword changes no tree of input that parsed, and how repair's search reads and inserts them, are only tested.
+- That `compile` gives the parser that table, that the actions get your own tokens, that one more soft keyword changes no tree of input that parsed, and how repair's search reads and inserts them, are only tested.
 
 **Compaction**
 - Merging maps each state to one that makes all of its decisions, and whose edges lead to the states that its own targets map to.

@@ -43,6 +43,6 @@ Time should be linear in n, by rule 13, which has no exception. For an n of 2,00
 
 ### For the owner to decide
 README.md or NOTES.md names each of these gaps, and each could hurt a user.
-- **A dear deletion makes repair throw away good tokens.** Take the JSON grammar of test/lookback.stet, the default budget, and `[ num ? { str : num , str : num } , num ]`. If deleting `?` costs 7, it's replaced by a comma. If it costs 20, repair deletes the whole record too, at cost 29, though the comma would make it 21. The result doesn't say that the search was cut short.
+- **A dear deletion makes repair throw away good tokens.** Take the JSON grammar of test/lookback.stet, the default budget, and `[ num ? { str : num , str : num } , num ]`. If deleting `?` costs 7, it's replaced by a comma. If it costs 20, repair deletes the whole record too, at cost 29, though the comma would make it 21. It does so even with 20 million `exhaustive_steps`, but finds the comma with `max_edits: 2`. The result doesn't say that the search was cut short.
 - **So does a long right-recursive list, under the default budget.** In bug 2's grammar, take 100,000 of `id = num ;`, then `( id ) { id = num ; }`, then 20 more statements. Repair deletes `( id )`, where with left recursion it inserts `IF`. With 100 of `= num ;`, each after 3,000 good statements, it fails with `:out_of_steps` after fixing 81, where with left recursion it fixes them all.
 - **A contrived grammar is slow, whatever the budget.** With `a0 = a1 a1`, and so on down to an empty `a30`, repairing the empty input takes 30 s on a budget of no steps. Sixteen kinds of dangling else, in 33 rules, take 8 s to compile, where twelve take 0.2 s. README.md warns of both.

@@ -125,28 +125,28 @@ test/scale.stet has a query language of 1,382 rules. On one core it compiles in 
 
 ## What's proved
 
-The proofs are about calls that return. Those of generic code are for the types and closures that this package's demo and scripts use.
+The proofs are about calls that return, so they don't rule out a panic or say how long a call takes. Those of generic code are for the types and closures that this package's demo and scripts use.
 
 **The language**
-- `accepts` is true exactly when a textbook LR parser with the same tables would accept the kinds that the tokens are read as, and `check` succeeds exactly then. `parse` fails on any other input.
-- A parser that passes the package's audit (audits.stet) accepts only input that's read as one of its grammar's sentences, of any length. One that passes the second half too accepts all of them.
-- That `compile` gives a parser that passes is only tested: the first half on random grammars and on those in test/scale.stet, and the second on those of them that have no conflicts. An audit takes longer than a build, so `compile` doesn't run one.
+- `accepts` is true, and `check` succeeds, exactly when a textbook LR parser with the same tables would accept the input, once its soft keywords are read. `parse` fails on any other input.
+- That `compile` builds the right tables for your grammar is only tested, by two audits (audits.stet) that are themselves proved. A parser that passes the first accepts only input that's read as a sentence of its grammar. One that passes the second accepts every sentence, of any length.
+- The tests run the first audit on random grammars and on those in test/scale.stet, and the second on the ones that have no conflicts. `compile` runs neither, since an audit takes longer than a build, and other packages can't call them.
 
 **Soft keywords**
-- `accepts` and `check`, and the check that `parse` begins with, read a token as another kind exactly where it's one of the parser's soft keywords and the textbook parser couldn't shift it. What they remember of earlier tries, to stay linear, changes no answer.
+- A token is read as another kind exactly where it's one of the parser's soft keywords and would be a syntax error as itself. That's proved of `accepts`, `check` and the check that `parse` begins with.
 - Input that the tables accept with no soft keywords is still accepted, and each token is read as itself.
-- The list is refused exactly if it has a keyword twice, or one that stands for a soft keyword. Otherwise the table that's made from it has just the pairs that you listed.
-- That `compile` gives the parser that table, that the actions get your own tokens, that one more soft keyword changes no tree of input that parsed, and how repair's search reads and inserts them, are only tested.
+- Checking a list of soft keywords fails exactly if it has a keyword twice, or one that stands for a soft keyword. Otherwise it keeps just the pairs that you listed.
+- The rest is only tested: that `compile` checks your list and gives those pairs to the parser, that actions get your own tokens, that one more soft keyword changes no tree of input that parsed, and how repair's search reads and inserts soft keywords.
 
 **Compaction**
-- Merging maps each state to one that makes all of its decisions, and whose edges lead to the states that its own targets map to.
+- Merging states changes no decision that a state makes, and each move still leads to the same state, or to the one that it was merged into.
 - Packing the tables changes no action or goto that a state has. Where it has no action, the tables reject.
-- That states are split wherever LR(1) needs it, and that these steps together change no conflict and no parse, are only tested.
+- The rest is only tested: that states are split wherever LR(1) needs it, that each has the right actions before it's packed, that these steps together change no conflict and no parse, and that the tables come out small.
 
 **Precedence**
 - A conflict is settled exactly when it has a shift, everything in it is ranked and at most one rule wins. The tighter of a token and a rule wins, and associativity breaks a tie.
 - Unless it's asked for yacc's defaults, `compile` fails if it finds a conflict that isn't settled. It never fails with `Conflicts` if all are settled, or if it's asked for those defaults.
-- Each decision gets into its state's row of the tables, given that the state lists each contested token once.
+- What precedence decides is written into the tables, provided that no state lists a token twice among its conflicts.
 - Reading the levels from your grammar, finding the conflicts and filling in a `Conflict` are only tested.
 
 **Repair**
@@ -154,8 +154,9 @@ The proofs are about calls that return. Those of generic code are for the types 
 - What it returns is your input with exactly the edits that it reports. The other tokens are yours, in their order. Its errors list those same edits, in order.
 - Making a policy fails exactly when a cost is out of range. It forbids exactly the edits that you listed. Each other edit has a cost that you gave it, or the usual one if you gave none.
 - Each error's cost is the sum of its edits' costs under your policy, in a failure too.
-- All the errors in an input share one meter, which starts at `max_steps` and can't be copied or topped up. At each error, the exhaustive search is allowed `exhaustive_steps`, or half of what's left if that's less. Looking back is allowed the same, of the steps that remain.
-- When a fix is tried or read on from, the meter is charged for each token and each reduction. Trying a token also pays for the states that it copies, and measuring a rule for its symbols. The searches' other charges, including those for going back, and that each stops at its allowance, are only tested.
+- All the errors in an input share one `max_steps`, and no more steps than that are ever counted. At each error, the exhaustive search is allowed `exhaustive_steps`, or half of what's left if that's less. Looking back is allowed the same, of the steps that remain.
+- While a fix is tried, each token that's read counts as a step, and so does each reduction that it makes. So does each state that's copied to try a token, and each symbol of a rule that the fallback measures. The other steps, such as those for going back or for deciding how to read a soft keyword, are only tested, as is that each search stops at its allowance.
+- It isn't proved that repair ever finds a fix for broken input, or that its steps count all of its work. So `max_steps` isn't a limit on time.
 
 **Checked on every call:** what `repair` returns is accepted, has at most `max_edits` edits, and has the kind of token that each insertion names. No edit that it reports, even in a failure, is forbidden, or further before its error's `at` than `look_back`. Only states with the same LR(0) items are merged.
 
@@ -169,4 +170,4 @@ The proofs are about calls that return. Those of generic code are for the types 
 - With no policy, or one that sets nothing, repair's answers change at the same budgets as they did before it had policies.
 - A grammar whose parser could loop forever is refused, and unused rules are found.
 
-**Linear time** is only timed. test/linear.stet fails if a token takes over six times as long in a long or deep input as in a short one, up to a million tokens. test/lookback.stet does the same for repairs that look back, with up to 10,000 errors, and test/keywords.stet for a right-recursive list of a million soft keywords.
+**Linear time** is only timed. test/linear.stet fails if a token takes over six times as long in a long or deep input as in a short one, up to a million tokens. test/lookback.stet does the same for repairs that look back, with up to 10,000 errors, and test/keywords.stet for a right-recursive list of a million soft keywords. Repair is meant to be linear too, but with many errors in a long right-recursive list it can take quadratic time (REVIEWS.md). Until that's fixed, write long lists left recursively.

@@ -1,0 +1,77 @@
+// Repairs awkward inputs at two lengths, and checks that the time grows only with the length.
+
+import /lrparse { Budget, FixedError, Grammar, Parser, Policy, Rule, Symbol }
+
+// The long input is 16 times the short one, so quadratic work would take 16 times as long for each
+// token.
+const max_slowdown = 5
+
+// An i is a name, an n is a number, an f is IF, and a capital letter is one of the grammar's names.
+const statements = `S=i=n; S={L} S=f(i){L}`
+const right = "L= L=SL {statements}"
+
+fn grammar(text: Str) -> Grammar<Char, Int> {
+  rules = text.words().map(rule => Rule<Char, Int>(rule[..1], rule[2..].char_list().map(symbol), 0))
+  Grammar { start: text[..1], rules }
+}
+
+fn symbol(letter: Char) -> Symbol<Char> {
+  if letter is 'A'..='Z' { :rule("{letter}") } else { :token(letter) }
+}
+
+// The input has `head` over and over, and then `middle`, and then `tail` as often as `head`.
+data Trial {
+  parser: Parser<Char, Int>,
+  head: Text,
+  middle: Text = "",
+  tail: Text = "",
+  policy: Policy<Char> = Policy.plain(),
+  exhaustive_steps: Size = 100_000,
+}
+
+fn Trial.errors(self, count: Int) -> List<FixedError<Char>> {
+  text = @head.repeat(count) + @middle + @tail.repeat(count)
+  budget = Budget {
+    max_edits: Size.largest(),
+    max_steps: Size.largest(),
+    exhaustive_steps: @exhaustive_steps,
+  }
+
+  @parser.repair(text.bytes, byte => Char(byte), (kind, _) => u8(Int(kind)), budget, @policy).errors
+}
+
+fn Trial.time(self, count: Int, runs: Int) -> Duration {
+  start = Clock.monotonic()
+  for _ in 0..runs { _ = @errors(count) }
+  Clock.monotonic() - start
+}
+
+data TooSlow { input: Text }
+
+// A busy machine can slow any one run, so the two are timed side by side up to five times.
+fn Trial.expect_linear(self, count: Int) {
+  input = "{@head}... {@middle} {@tail}..."
+  for _ in 0..5 {
+    usual = @time(count / 16, 16)
+    taken = @time(count, 1)
+    Console.print("{input}: {taken.ms()} ms, against {usual.ms()} ms")
+    if taken <= usual * max_slowdown { return }
+  }
+
+  fail TooSlow { input }
+}
+
+fn typos_in_a_right_recursive_list() {
+  trial = Trial { parser: grammar(right).compile(), head: "i=n;".repeat(20) + "=n;" }
+  trial.expect_linear(32_000)
+  expected = List.filled_by(32_000, index => {
+    at = (index + 1) * trial.head.size - 3
+    FixedError<Char> { at, edits: [:insert(at, 'i')], cost: 1 }
+  })
+
+  if trial.errors(32_000) != expected { panic("the names weren't put back") }
+}
+
+fn main() {
+  typos_in_a_right_recursive_list()
+}

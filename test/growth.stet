@@ -1,6 +1,6 @@
 // Repairs awkward inputs at two lengths, and checks that the time grows only with the length.
 
-import /lrparse { Budget, FixedError, Grammar, Parser, Policy, Rule, Symbol }
+import /lrparse { Budget, FixedError, Grammar, Parser, Policy, Rule, SoftKeyword, Symbol }
 
 // The long input is 16 times the short one, so quadratic work would take 16 times as long for each
 // token.
@@ -19,9 +19,10 @@ fn symbol(letter: Char) -> Symbol<Char> {
   if letter is 'A'..='Z' { :rule("{letter}") } else { :token(letter) }
 }
 
-// The input has `head` over and over, and then `middle`, and then `tail` as often as `head`.
+// After `start`, the input has `head` over and over, then `middle`, and then `tail` as often.
 data Trial {
   parser: Parser<Char, Int>,
+  start: Text = "",
   head: Text,
   middle: Text = "",
   tail: Text = "",
@@ -30,7 +31,7 @@ data Trial {
 }
 
 fn Trial.errors(self, count: Int) -> List<FixedError<Char>> {
-  text = @head.repeat(count) + @middle + @tail.repeat(count)
+  text = @start + @head.repeat(count) + @middle + @tail.repeat(count)
   budget = Budget {
     max_edits: Size.largest(),
     max_steps: Size.largest(),
@@ -50,7 +51,7 @@ data TooSlow { input: Text }
 
 // A busy machine can slow any one run, so the two are timed side by side up to five times.
 fn Trial.expect_linear(self, count: Int) {
-  input = "{@head}... {@middle} {@tail}..."
+  input = "{@start} {@head.last_bytes(24)}... {@middle} {@tail}..."
   for _ in 0..5 {
     usual = @time(count / 16, 16)
     taken = @time(count, 1)
@@ -72,6 +73,28 @@ fn typos_in_a_right_recursive_list() {
   if trial.errors(32_000) != expected { panic("the names weren't put back") }
 }
 
+// Steps can't show the work of reading the input, or of going back over it. In each of these, the
+// input's own token unwinds the whole list: to be refused, to stand for a name, or to be taken
+// back.
+fn tokens_that_end_a_list() {
+  for list in ["L= L=LS", "L= L=SL", "L=S L=SL"] {
+    rules = grammar("{list} {statements} S=[L] S=(Lk")
+    parser = Grammar { ..rules, soft_keywords: [SoftKeyword('k', stands_for: 'i')] }.compile()
+    Trial { parser, head: "i=n;i=n;]" }.expect_linear(16_000)
+    Trial { parser, head: "i=n;k=;" }.expect_linear(16_000)
+
+    policy = Policy<Char>(never_insert: ['['], look_back: 1)
+    parser_of_one = grammar("P=[L] {list} {statements}").compile()
+    Trial {
+      parser: parser_of_one,
+      start: "[",
+      head: "i=n;".repeat(20) + "]",
+      policy,
+    }.expect_linear(8_000)
+  }
+}
+
 fn main() {
   typos_in_a_right_recursive_list()
+  tokens_that_end_a_list()
 }

@@ -1,6 +1,8 @@
 // Repairs in long lists. An i is a name, an n is a number, and an f is IF.
 
-import lrparse { Policy }
+import lrparse { Budget, Edit, Parser, Policy }
+import random
+import ./notation { draw, grammar, softened }
 import ./policy { report }
 
 const statements = `S=i=n; S={L} S=f(i){L}`
@@ -22,4 +24,37 @@ test "the default budget is enough for 100 typos in a long list" {
   })
 
   expect report(each(left, right), unit.repeat(100), Policy.plain()) == expected.join("; ")
+}
+
+// The edits that repair makes after this many good statements, indexed from the end of those.
+fn edits_after(
+  parser: Parser<Char, Int>,
+  count: Int,
+  text: Str,
+  budget: Budget,
+  policy: Policy<Char>,
+) -> List<Edit<Char>> {
+  start = "\{{good(count)}"
+  tokens = (start + text).char_list()
+  errors = parser.repair(tokens, c => c, (kind, _) => kind, budget, policy).errors catch e {
+    e.errors
+  }
+
+  errors.flat_map(error => error.edits).map(change => match change {
+    :insert(at, kind) => Edit<Char>.insert(at - start.size, kind)
+    :delete(at) => :delete(at - start.size)
+  })
+}
+
+// A list can be ended by what follows it, or by an item of its own, and a soft keyword can try to.
+test "the length of a list changes no fix, however few the exhaustive steps" (seed: u32) {
+  var rng = random.new(seed)
+  for list in ["L= L=LS", "L= L=SL", "L=S L=SL", "L=. L=SL", "L= L=SM M=L"] {
+    parser = softened(grammar("P=L. P=L {list} {statements}"), ".=i").compile(:shift_or_first_rule)
+    text = draw(edit rng, `i=n;{}f().?`, rng.below(6)) + good(rng.below(3)) + "}"
+    budget = Budget { exhaustive_steps: rng.below(60).pow(2) }
+    policy = Policy<Char>(look_back: rng.below(6))
+    expect edits_after(parser, 1000, text, budget, policy)
+      == edits_after(parser, 30, text, budget, policy)
+  }
 }

@@ -40,7 +40,7 @@ None.
 - Cheaper fixes are tried first, and then nearer ones. So an edit that's much dearer than the others, or a very long look back, can use up `exhaustive_steps` before the best fix is tried.
 - The fallback begins at the stuck token. It tries the cheapest ending, and then the shortest if that gives no fix within the edits left, and none in between. If every ending has a token that may not be inserted, it can still insert what comes before that, and skip tokens. It takes its cheapest fix that has worked, whether or not another error follows.
 - If looking back finds no fix either, the reason for failing is the one at the stuck token.
-- Going from one beginning to another costs a step for each token between them, and one for each state that the token changed. So looking back past the end of a long right-recursive list needs more steps. Working out each name's cheapest sentence costs none, and is done once for each call.
+- Looking back costs a step for each beginning, and then whatever is tried there. Working out each name's cheapest sentence costs none, and is done once for each call.
 - Closing what's open costs a step for each symbol of the rules that it goes through, so long rules need more `max_steps`.
-- Trying a kind that can end a right-recursive list, here or in another context, costs a step for each of the list's items so far. Other kinds don't. A soft keyword that's read while a fix is tried counts as a try of its own kind, even if it then stands for another.
+- Trying a token costs a step for each reduction, until eight of them have gone down into what was read before the fix. The rest are free, so the length of a right-recursive list makes no difference. A soft keyword that's read while a fix is tried counts as a try of its own kind, even if it then stands for another.
 - If `invent` returns a token of another kind, `repair` panics, even if the result would parse.

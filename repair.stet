@@ -96,7 +96,7 @@ pub fn Parser.repair<Kind: Key + Copy + Owned, Label, Token: Copy>(
 
   // There's one search, and it gets the caller's own budget, and may look back as far as they said.
   claim mending.find_edits.calls.size <= 1
-  claim before mending.find_edits(_, _, look_back, given) {
+  claim before mending.find_edits(_, _, _, look_back, given) {
     given == budget and look_back == policy.look_back
   }
 
@@ -105,8 +105,8 @@ pub fn Parser.repair<Kind: Key + Copy + Owned, Label, Token: Copy>(
   costs = @price_edits(tokens, kind_of, policy)
   input = @encode(tokens, kind_of)
   stand_ins = @stand_ins(tokens, kind_of)
-  job = Job { tables: @tables, prices: costs, input, stand_ins }
-  found = mending.find_edits(job, @finisher, policy.look_back, budget) catch e {
+  job = Job { prices: costs, input, stand_ins }
+  found = mending.find_edits(@tables, job, @finisher, policy.look_back, budget) catch e {
     fail NotRepaired {
       at: e.at,
       obstacle: e.obstacle,

@@ -11,7 +11,8 @@ import ./numbered { Lightest, Numbered }
 import ./meter { Meter, Obstacle }
 import ./prices { Prices }
 import ./search { Draft, Edit, Site }
-import ./tables { Branch, State }
+import ./stacks { Branch, Stack, Stacks }
+import ./tables { State }
 
 // `kernels` has the kernel items of each of the tables' states.
 pub type Finisher { grammar: Numbered, kernels: List<List<Item>> }
@@ -48,14 +49,15 @@ pub fn Finisher.rough_fix(
   site: Site,
   fillers: Fillers?,
   max_edits: Size,
+  edit tree: Stacks,
   edit meter: Meter,
 ) -> Draft fails Obstacle {
-  allowed = fillers else return @fix_with(@grammar.shortest, site, max_edits, edit meter)
-  @fix_with(allowed.cheapest, site, max_edits, edit meter) catch obstacle {
+  allowed = fillers else return @fix_with(@grammar.shortest, site, max_edits, edit tree, edit meter)
+  @fix_with(allowed.cheapest, site, max_edits, edit tree, edit meter) catch obstacle {
     if obstacle == :out_of_steps { fail obstacle }
 
     // A dearer ending may fit the edits that are left.
-    @fix_with(allowed.shortest, site, max_edits, edit meter)
+    @fix_with(allowed.shortest, site, max_edits, edit tree, edit meter)
   }
 }
 
@@ -71,11 +73,12 @@ fn Finisher.fix_with(
   lightest: Lightest,
   site: Site,
   max_edits: Size,
+  edit tree: Stacks,
   edit meter: Meter,
 ) -> Draft fails Obstacle {
   // This is one more token than could be paid for, so a cut-off ending never looks like a whole
   // one.
-  symbols = @lightest_ending(lightest, site, edit meter)
+  symbols = @lightest_ending(lightest, site, tree, edit meter)
   ending = @spell(lightest, symbols, min(max_edits, meter.left) + 1, edit meter)
 
   // Each branch has read one more token of the ending. Precedence or the policy can forbid the
@@ -83,7 +86,9 @@ fn Finisher.fix_with(
   var branches: List<Branch> = [site.root()]
   for token in ending {
     if token == numbered.end_token or site.prices.insertions[token] is none { break }
-    branches.push(site.after(branches[branches.size - 1], token, edit meter) else break)
+    branches.push(
+      search.after(branches[branches.size - 1], token, edit tree, edit meter) else break
+    )
   }
 
   var splices = Heap<Splice>(), obstacle = Obstacle.dead_end
@@ -92,7 +97,7 @@ fn Finisher.fix_with(
     resume_at = site.error_at + deleted
     if inserted + deleted > 0 {
       meter.spend(1 + branches[inserted].pushed.size)
-      if site.recovers(branches[inserted], resume_at, edit meter) {
+      if site.recovers(branches[inserted], resume_at, edit tree, edit meter) {
         var edits = ending[..inserted].map(token => Edit { at: site.error_at, inserted: token })
         for at in site.error_at..resume_at { edits.push(Edit { at, inserted: none }) }
         place = search.Place { branch: branches[inserted], at: resume_at }
@@ -134,8 +139,8 @@ fn Finisher.spell(
   tokens
 }
 
-// The first `kept` states of the site's stack, and then `top`.
-data Place { kept: Int, top: State }
+// Some of the site's stack, and then `top`.
+data Place { kept: Stack, top: State }
 
 // The best known way to a place, which ends by finishing `item` in the one before.
 data Way { weight: Int, previous: Place, item: Item }
@@ -143,10 +148,15 @@ data Way { weight: Int, previous: Place, item: Item }
 // Returns the symbols that finish the input in the lightest tokens, whatever precedence says. This
 // is Dijkstra's algorithm, where a move finishes one of the top state's kernel items and reduces
 // it.
-fn Finisher.lightest_ending(self, lightest: Lightest, site: Site, edit meter: Meter) -> List<Int>
-    fails Obstacle {
-  first = Place { kept: site.stack.size - 1, top: site.stack[site.stack.size - 1] }
-  accepted = Place { kept: -1, top: 0 }
+fn Finisher.lightest_ending(
+  self,
+  lightest: Lightest,
+  site: Site,
+  tree: Stacks,
+  edit meter: Meter,
+) -> List<Int> fails Obstacle {
+  first = Place { kept: tree.below(site.stack, 1), top: tree.top(site.stack) }
+  accepted = Place { kept: -2, top: 0 }
   var ways = Map<Place, Way>(), frontier = Heap<(Int, Int, State)>()
   frontier.push((0, first.kept, first.top), (a, b) => a < b)
   while frontier.pop((a, b) => a < b) is some((weight, kept, top)) {
@@ -159,10 +169,8 @@ fn Finisher.lightest_ending(self, lightest: Lightest, site: Site, edit meter: Me
       next = if item.rule == @grammar.goal_rule() {
         accepted
       } else {
-        Place {
-          kept: kept + 1 - item.dot,
-          top: site.tables.goto(site.stack[kept - item.dot], item.rule),
-        }
+        below = tree.below(kept, item.dot - 1)
+        Place { kept: below, top: tree.tables.goto(tree.top(below), item.rule) }
       }
 
       if next == first or (ways.get(next) is some(best) and best.weight <= further) { continue }

@@ -9,11 +9,12 @@ const plenty = 1_000_000
 
 // The steps that it takes to fix an input, or to find that it needs more than `max_edits`.
 fn steps_to_fix(stuck: Stuck, max_edits: Size) -> Int {
-  var meter = Meter(plenty)
+  var tree = stuck.tree(), meter = Meter(plenty)
   _ = stuck.finisher.rough_fix(
     stuck.site(),
     none,
     max_edits,
+    edit tree,
     edit meter,
   ).edits catch :out_of_edits {
     []
@@ -46,8 +47,12 @@ test "each place to resume costs a step, one for each state copied, and one to r
 test "finding an ending costs a step for each item and each symbol that it has left" {
   stuck = Stuck(sample("S=(S) S=1"), "(((")
   var meter = Meter(plenty)
-  symbols =
-    stuck.finisher.lightest_ending(stuck.finisher.grammar.shortest, stuck.site(), edit meter)
+  symbols = stuck.finisher.lightest_ending(
+    stuck.finisher.grammar.shortest,
+    stuck.site(),
+    stuck.tree(),
+    edit meter,
+  )
   expect symbols == ['S', ')', ')', ')', numbered.end_token]
   expect plenty - meter.left == 4 + symbols.size
 }
@@ -62,9 +67,9 @@ test "spelling it costs a step for each symbol of the rules used, and one for ea
 
 // The tokens that the quick fix inserts, and an x for each that it deletes.
 fn rough(stuck: Stuck, max_edits: Size = 100) -> Text {
-  var meter = Meter(plenty)
+  var tree = stuck.tree(), meter = Meter(plenty)
   fillers = stuck.finisher.fillers(stuck.prices)
-  edits = stuck.finisher.rough_fix(stuck.site(), fillers, max_edits, edit meter).edits
+  edits = stuck.finisher.rough_fix(stuck.site(), fillers, max_edits, edit tree, edit meter).edits
   edits.map(change => "{Char(u8(change.inserted else 'x'))}").join("")
 }
 

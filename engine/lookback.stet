@@ -5,6 +5,7 @@
 
 import ./meter { Meter }
 import ./search { Fix, Job, Search }
+import ./stacks { Stacks }
 import ./tape { Tape }
 
 pub type Lookback {
@@ -19,7 +20,7 @@ pub type Lookback {
   turns: Heap<(Int, Int)>,
 }
 
-// The tape is at the error, here and after each call.
+// The tape is at the error.
 pub fn Lookback.new(job: Job, tape: Tape, max_edits: Size, effort: Int) -> Lookback {
   var turns = Heap<(Int, Int)>()
   if tape.earliest() < tape.at { turns.push((job.prices.lowest, 1), (a, b) => a < b) }
@@ -32,7 +33,8 @@ pub fn Lookback.try_below(
   limit: Int,
   rival: Fix?,
   job: Job,
-  edit tape: Tape,
+  tape: Tape,
+  edit tree: Stacks,
   edit meter: Meter,
 ) {
   while @effort > 0 and @turns.peek() is some((cost, distance)) and cost < limit {
@@ -41,12 +43,9 @@ pub fn Lookback.try_below(
 
     @turns.pop((a, b) => a < b)
     reserve = meter.left - @effort
-    is_finished = @take_turn(cost, distance, reserve, job, edit tape, edit meter)
+    is_finished = @take_turn(cost, distance, reserve, job, tape, edit tree, edit meter)
     @effort = if is_finished { meter.left - reserve } else { 0 }
   }
-
-  // This is no more work than it took to go back.
-  _ = tape.seek(@error_at)
 }
 
 // Whether a fix that costs this much and begins there would win, if no error followed it.
@@ -63,18 +62,20 @@ fn Lookback.take_turn(
   distance: Int,
   reserve: Int,
   job: Job,
-  edit tape: Tape,
+  tape: Tape,
+  edit tree: Stacks,
   edit meter: Meter,
 ) -> Bool {
-  meter.spend(tape.seek(@error_at - distance)) catch _ { return false }
-  site = job.site(tape.stack(), @error_at)
+  start = @error_at - distance
+  site = job.site(tape.stack_at(start), @error_at)
   if distance > @searches.size {
-    @searches.push(Search.before_error(site, tape.at, @max_edits))
-    if tape.earliest() < tape.at { @turns.push((cost, distance + 1), (a, b) => a < b) }
+    meter.spend(1) catch _ { return false }
+    @searches.push(Search.before_error(site, start, @max_edits))
+    if tape.earliest() < start { @turns.push((cost, distance + 1), (a, b) => a < b) }
   }
 
   edit search = @searches[distance - 1]
-  is_finished = search.try_all(cost, site, reserve, edit meter) catch _ { false }
+  is_finished = search.try_all(cost, site, reserve, edit tree, edit meter) catch _ { false }
   if search.best is some(fix) and fix.beats(@best) { @best = fix }
   if search.next_cost() is some(next) { @turns.push((next, distance), (a, b) => a < b) }
   is_finished

@@ -4,6 +4,8 @@ import ./finishing { Fillers, Finisher }
 import ./lookback { Lookback }
 import ./meter { Meter, Obstacle }
 import ./search { Edit, Fix, Job, Search, Site }
+import ./stacks { Stacks }
+import ./tables { Tables }
 import ./tape { Tape }
 
 // The limits on one repair. Reading the valid parts of the input costs nothing.
@@ -25,8 +27,13 @@ pub data GaveUp { at: Size, obstacle: Obstacle, mended: List<Mended> }
 
 // Returns each error with its edits, in the order of their places. A fix may begin up to
 // `look_back` tokens before its error.
-pub fn find_edits(job: Job, finisher: Finisher, look_back: Size, budget: Budget) -> List<Mended>
-    fails GaveUp {
+pub fn find_edits(
+  tables: Tables,
+  job: Job,
+  finisher: Finisher,
+  look_back: Size,
+  budget: Budget,
+) -> List<Mended> fails GaveUp {
   claim if succeeds { result.sum(error => error.edits.size) <= budget.max_edits }
 
   // All the errors share one meter, which starts with `max_steps`.
@@ -35,15 +42,15 @@ pub fn find_edits(job: Job, finisher: Finisher, look_back: Size, budget: Budget)
 
   // The exhaustive search gets all of its steps, unless that would leave less than half. So does
   // looking back, of the steps that remain.
-  claim before search_exhaustively(_, _, _, effort, rest) {
+  claim before search_exhaustively(_, _, _, effort, _, rest) {
     is_share(effort.at_error, budget.exhaustive_steps, rest.left)
       and is_share(effort.before_error, budget.exhaustive_steps, rest.left - effort.at_error)
   }
 
   fillers = finisher.fillers(job.prices)
-  var tape = Tape(look_back), meter = Meter(budget.max_steps)
+  var tree = Stacks(tables), tape = Tape(look_back), meter = Meter(budget.max_steps)
   var mended = List<Mended>(), room = budget.max_edits
-  tape.read_on(job.tables, job.input, job.stand_ins)
+  tape.read_on(edit tree, job.input, job.stand_ins)
   while tape.at < job.input.size {
     at = tape.at
 
@@ -51,25 +58,25 @@ pub fn find_edits(job: Job, finisher: Finisher, look_back: Size, budget: Budget)
     at_error = min(budget.exhaustive_steps, meter.left / 2)
     before_error = min(budget.exhaustive_steps, (meter.left - at_error) / 2)
     effort = Effort { at_error, before_error }
-    fix = match search_exhaustively(job, edit tape, room, effort, edit meter) {
+    fix = match search_exhaustively(job, tape, room, effort, edit tree, edit meter) {
       :found(best) => best.edits
       :cut_short(rival) =>
-        fall_back(job.site(tape.stack(), at), finisher, fillers, rival, room, edit meter)
+        fall_back(job.site(tape.stack, at), finisher, fillers, rival, room, edit tree, edit meter)
     } catch obstacle {
       fail GaveUp { at, obstacle, mended }
     }
 
     if fix.size > room { panic("a fix keeps to the budget") }
 
-    _ = tape.seek(fix[0].at)
+    tape.go_back(fix[0].at)
     for change in fix {
-      tape.read_on(job.tables, job.input[..change.at], job.stand_ins)
-      tape.make_edit(job.tables, change.inserted)
+      tape.read_on(edit tree, job.input[..change.at], job.stand_ins)
+      tape.make_edit(edit tree, change.inserted)
     }
 
     room -= fix.size
     mended.push(Mended { at, edits: fix })
-    tape.read_on(job.tables, job.input, job.stand_ins)
+    tape.read_on(edit tree, job.input, job.stand_ins)
   }
 
   mended
@@ -88,26 +95,27 @@ data Effort { at_error: Int, before_error: Int }
 type Finding = found(Fix) | cut_short(Fix?)
 
 // The two searches keep pace by cost, so that neither tries what the other has already beaten. The
-// tape is at the error, and is left there.
+// tape is at the error.
 fn search_exhaustively(
   job: Job,
-  edit tape: Tape,
+  tape: Tape,
   max_edits: Size,
   effort: Effort,
+  edit tree: Stacks,
   edit meter: Meter,
 ) -> Finding fails Obstacle {
   var reserve = meter.left - effort.at_error, is_finished = true
-  var here = Search.at_error(job.site(tape.stack(), tape.at), max_edits, edit meter)
+  var here = Search.at_error(job.site(tape.stack, tape.at), max_edits, edit tree, edit meter)
   var earlier = Lookback(job, tape, max_edits, effort.before_error)
   while is_finished and here.next_cost() is some(cost) {
     left = meter.left
-    earlier.try_below(cost, here.best, job, edit tape, edit meter)
+    earlier.try_below(cost, here.best, job, tape, edit tree, edit meter)
     reserve -= left - meter.left
     if earlier.best is some(fix) and fix.rank < cost { break }
-    is_finished = here.try_all(cost, job.site(tape.stack(), tape.at), reserve, edit meter)
+    is_finished = here.try_all(cost, job.site(tape.stack, tape.at), reserve, edit tree, edit meter)
   }
 
-  earlier.try_below(Int.max_value(), here.best, job, edit tape, edit meter)
+  earlier.try_below(Int.max_value(), here.best, job, tape, edit tree, edit meter)
   if here.best is none and not is_finished { return :cut_short(earlier.best) }
   if earlier.best is some(fix) and fix.beats(here.best) { return :found(fix) }
   :found(here.best else fail here.obstacle())
@@ -120,14 +128,19 @@ fn fall_back(
   fillers: Fillers?,
   rival: Fix?,
   max_edits: Size,
+  edit tree: Stacks,
   edit meter: Meter,
 ) -> List<Edit> fails Obstacle {
-  found = rival else return finisher.rough_fix(site, fillers, max_edits, edit meter).edits
+  found =
+    rival else return finisher.rough_fix(site, fillers, max_edits, edit tree, edit meter).edits
 
   // Each edit costs at least 1, so a longer fix would lose. Without this limit, every error could
   // skip to the end of the input in vain.
   most = min(max_edits, found.rank)
-  draft = finisher.rough_fix(site, fillers, most, edit meter) catch _ { return found.edits }
-  rough = site.judge(draft, edit meter) catch _ { return found.edits }
+  draft = finisher.rough_fix(site, fillers, most, edit tree, edit meter) catch _ {
+    return found.edits
+  }
+
+  rough = site.judge(draft, edit tree, edit meter) catch _ { return found.edits }
   if rough.beats(found) { rough.edits } else { found.edits }
 }

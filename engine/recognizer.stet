@@ -31,29 +31,6 @@ pub fn Recognizer.read(edit self, tables: Tables, token: Int) -> Bool {
   true
 }
 
-// Like `read`, but returns the stack that it had before, as a branch of the new one.
-pub fn Recognizer.read_undoably(edit self, tables: Tables, token: Int) -> Branch? {
-  if not @can_read(tables, token) { return none }
-  @refusals.forget_above(@scratch.kept)
-  switch(edit @stack, @scratch)
-}
-
-// Makes a branch the stack, and returns the branch that leads back.
-pub fn Recognizer.switch_to(edit self, branch: Branch) -> Branch {
-  @refusals.forget_above(branch.kept)
-  switch(edit @stack, branch)
-}
-
-fn switch(edit stack: List<State>, branch: Branch) -> Branch {
-  claim if 0 <= branch.kept <= (old stack).size {
-    stack == branch.stack(old stack) and result.stack(stack) == old stack
-  }
-
-  replaced = stack.split_off(branch.kept)
-  stack.extend(branch.pushed)
-  Branch { kept: branch.kept, pushed: replaced }
-}
-
 pub fn Recognizer.can_read(edit self, tables: Tables, token: Int) -> Bool {
   claim identical(@refusals, old @refusals)
   claim @stack == old @stack and 0 <= @scratch.kept <= @stack.size

@@ -7,8 +7,9 @@ import ./precedence { Rank }
 import ./prices { Cost, Prices }
 import ./recognizer { Recognizer }
 import ./search { Site }
+import ./stacks { Stacks }
 import ./states
-import ./tables { Tables }
+import ./tables { State, Tables }
 
 const token_count = 65
 
@@ -36,7 +37,7 @@ pub data Stuck {
   tables: Tables,
   finisher: Finisher,
   prices: Prices,
-  reader: Recognizer,
+  stack: List<State>,
   input: List<i32>,
   at: Size,
 }
@@ -53,16 +54,16 @@ pub fn Stuck.new(grammar: Numbered, text: Str, costs: [(u8, Cost?)] = []) -> Stu
   var by_token = List<Cost?>.filled(token_count, 1)
   for (token, cost) in costs { by_token[token] = cost }
   prices = Prices(1, by_token, text.bytes.map(byte => by_token[byte]))
-  Stuck { tables, finisher, prices, reader, input, at }
+  Stuck { tables, finisher, prices, stack: reader.stack, input, at }
+}
+
+// A tree that has the parser's stack, for use with `site`.
+pub fn Stuck.tree(self) -> Stacks {
+  var tree = Stacks(@tables)
+  _ = tree.add(stacks.Branch { base: stacks.bottom, pushed: @stack[1..] })
+  tree
 }
 
 pub fn Stuck.site(self) -> Site {
-  Site {
-    tables: @tables,
-    prices: @prices,
-    stack: @reader.stack,
-    input: @input,
-    stand_ins: [],
-    error_at: @at,
-  }
+  Site { prices: @prices, stack: @stack.size - 1, input: @input, stand_ins: [], error_at: @at }
 }

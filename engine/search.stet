@@ -2,8 +2,7 @@
 
 import ./meter { Meter, Obstacle }
 import ./prices { Prices }
-import ./refusals { Refusals }
-import ./tables { Branch, State, Tables }
+import ./stacks { Branch, Stack, Stacks }
 
 // Puts a token before `input[at]`, or deletes `input[at]` if `inserted` is none.
 pub data Edit { at: Size, inserted: Int? }
@@ -19,35 +18,33 @@ const horizon = 50
 
 // What all the errors of one repair share. The input ends with the end token. `stand_ins` is
 // indexed like it, and has what each soft keyword stands for. It may stop short.
-pub data Job { tables: read Tables, prices: read Prices, input: [i32], stand_ins: [i32?] }
+pub data Job { prices: read Prices, input: [i32], stand_ins: [i32?] }
 
 // The parser is stuck at `input[error_at]`, and has this stack where a fix would begin.
-pub data Site {
-  tables: read Tables,
-  prices: read Prices,
-  stack: [State],
-  input: [i32],
-  stand_ins: [i32?],
-  error_at: Size,
+pub data Site { prices: read Prices, stack: Stack, input: [i32], stand_ins: [i32?], error_at: Size }
+
+pub fn Job.site(self, stack: Stack, error_at: Size) -> Site {
+  Site { prices: @prices, stack, input: @input, stand_ins: @stand_ins, error_at }
 }
 
-pub fn Job.site(self, stack: [State], error_at: Size) -> Site {
-  Site { tables: @tables, prices: @prices, stack, input: @input, stand_ins: @stand_ins, error_at }
-}
-
-pub fn Site.root(self) -> Branch { Branch { kept: @stack.size } }
+pub fn Site.root(self) -> Branch { Branch { base: @stack } }
 
 // Returns the branch after a token, or none if that can't come next as itself.
-pub fn Site.after(self, branch: Branch, token: Int, edit meter: Meter) -> Branch? fails Obstacle {
-  // The meter pays for the token, each state that's copied and each reduction.
-  claim if succeeds {
-    old meter.left - meter.left == 1 + branch.pushed.size + Tables.apply.calls.size
+pub fn after(branch: Branch, token: Int, edit tree: Stacks, edit meter: Meter) -> Branch?
+    fails Obstacle {
+  // The meter pays for the token, each state that's copied and each reduction, except far down.
+  claim if succeeds { old meter.left - meter.left >= 1 + branch.pushed.size }
+  claim if succeeds and Stacks.unwind_far never called {
+    old meter.left - meter.left == 1 + branch.pushed.size + Stacks.reduce.calls.size
   }
 
   meter.spend(1 + branch.pushed.size)
+
+  // Most tokens are turned away at once, and needn't wait for a copy.
+  if tree.tables.look_up(tree.top_of(branch), token) == 0 { return none }
   var next = copy branch
-  if not @tables.feed(@stack, edit next, token, (_, _) => meter.spend(1)) { return none }
-  @tables.settle(@stack, edit next, () => meter.spend(1))
+  if not tree.feed(edit next, token, () => meter.spend(1)) { return none }
+  tree.settle(edit next, () => meter.spend(1))
   next
 }
 
@@ -56,29 +53,36 @@ inline fn Site.reading_of(
   self,
   branch: Branch,
   at: Int,
-  edit refusals: Refusals,
+  edit tree: Stacks,
   edit meter: Meter,
 ) -> Int fails Obstacle {
   some(some(other)) = @stand_ins.get(at) else return @input[at]
   meter.spend(1 + branch.pushed.size)
   var trial = copy branch
-  is_itself = refusals.can_shift(@tables, @stack, edit trial, @input[at], () => meter.spend(1))
-  if is_itself { @input[at] } else { other }
+  if tree.feed(edit trial, @input[at], () => meter.spend(1)) { @input[at] } else { other }
 }
 
 // Reads on from `input[at]` until it's stuck or at `limit`, and returns where that is.
-fn Site.reach(self, branch: Branch, at: Int, limit: Int, edit meter: Meter) -> Int fails Obstacle {
-  // The meter pays for each token and each reduction. The caller pays for the copy.
-  claim if succeeds {
-    old meter.left - meter.left >= result - at + Tables.apply.calls.size
+fn Site.reach(
+  self,
+  branch: Branch,
+  at: Int,
+  limit: Int,
+  edit tree: Stacks,
+  edit meter: Meter,
+) -> Int fails Obstacle {
+  // The meter pays for each token and each reduction, except far down. The caller pays for the
+  // copy.
+  claim if succeeds { old meter.left - meter.left >= result - at }
+  claim if succeeds and Stacks.unwind_far never called {
+    old meter.left - meter.left >= result - at + Stacks.reduce.calls.size
   }
 
-  // The tape's notes aren't used, or what this costs would depend on where looking back has been.
-  var trial = copy branch, next = at, refusals = Refusals()
+  var trial = copy branch, next = at
   while next < min(limit, @input.size) {
     meter.spend(1)
-    token = @reading_of(trial, next, edit refusals, edit meter)
-    if not @tables.feed(@stack, edit trial, token, (_, _) => meter.spend(1)) { break }
+    token = @reading_of(trial, next, edit tree, edit meter)
+    if not tree.feed(edit trial, token, () => meter.spend(1)) { break }
     next += 1
   }
 
@@ -88,11 +92,12 @@ fn Site.reach(self, branch: Branch, at: Int, limit: Int, edit meter: Meter) -> I
 // Whether the parser has recovered, if it goes on from `input[at]` with this branch. Reading the
 // user's last token counts, and whatever is missing after it is then an error of its own. Deleting
 // that token doesn't, or throwing away the rest of the input would pass for a cheap fix.
-pub fn Site.recovers(self, branch: Branch, at: Int, edit meter: Meter) -> Bool fails Obstacle {
+pub fn Site.recovers(self, branch: Branch, at: Int, edit tree: Stacks, edit meter: Meter) -> Bool
+    fails Obstacle {
   end = @input.size - 1
   counted_from = max(at, @error_at)
   goal = if counted_from == end { @input.size } else { min(counted_from + proof_of_recovery, end) }
-  @reach(branch, at, goal, edit meter) >= goal
+  @reach(branch, at, goal, edit tree, edit meter) >= goal
 }
 
 // The parser has this stack, and `input[at]` comes next.
@@ -106,9 +111,10 @@ pub data Draft { edits: List<Edit>, cost: Int, place: Place }
 pub data Fix { edits: List<Edit>, rank: Int, shortfall: Int }
 
 // Ranks edits after which the parser recovers.
-pub fn Site.judge(self, draft: Draft, edit meter: Meter) -> Fix fails Obstacle {
+pub fn Site.judge(self, draft: Draft, edit tree: Stacks, edit meter: Meter) -> Fix fails Obstacle {
   horizon_end = min(@error_at + horizon, @input.size)
-  shortfall = horizon_end - @reach(draft.place.branch, draft.place.at, horizon_end, edit meter)
+  shortfall =
+    horizon_end - @reach(draft.place.branch, draft.place.at, horizon_end, edit tree, edit meter)
   rank = if shortfall > 0 { draft.cost + @prices.usual } else { draft.cost }
   Fix { edits: draft.edits, rank, shortfall }
 }
@@ -138,10 +144,11 @@ pub type Search {
   pub readonly best: Fix? = none,
 }
 
-pub fn Search.at_error(site: Site, max_edits: Size, edit meter: Meter) -> Search fails Obstacle {
+pub fn Search.at_error(site: Site, max_edits: Size, edit tree: Stacks, edit meter: Meter) -> Search
+    fails Obstacle {
   var search = Search { max_edits }
   place = Place { branch: site.root(), at: site.error_at }
-  search.visit(site, Draft { edits: [], cost: 0, place }, edit meter)
+  search.visit(site, Draft { edits: [], cost: 0, place }, edit tree, edit meter)
   search
 }
 
@@ -169,16 +176,28 @@ pub fn Search.obstacle(self) -> Obstacle {
 
 // Tries every move that has this cost. Returns false if the meter fell to `reserve` first, which
 // ends the search.
-pub fn Search.try_all(edit self, cost: Int, site: Site, reserve: Int, edit meter: Meter) -> Bool
-    fails Obstacle {
+pub fn Search.try_all(
+  edit self,
+  cost: Int,
+  site: Site,
+  reserve: Int,
+  edit tree: Stacks,
+  edit meter: Meter,
+) -> Bool fails Obstacle {
   while @next_cost() == cost {
-    if not @try_move(site, reserve, edit meter) { return false }
+    if not @try_move(site, reserve, edit tree, edit meter) { return false }
   }
 
   true
 }
 
-fn Search.try_move(edit self, site: Site, reserve: Int, edit meter: Meter) -> Bool fails Obstacle {
+fn Search.try_move(
+  edit self,
+  site: Site,
+  reserve: Int,
+  edit tree: Stacks,
+  edit meter: Meter,
+) -> Bool fails Obstacle {
   move = @moves.pop((a, b) => comes_first(@nodes, a, b)) else panic("there's a next move")
   place = @nodes[move.node].places[move.place]
   if move.change.inserted is none {
@@ -186,7 +205,7 @@ fn Search.try_move(edit self, site: Site, reserve: Int, edit meter: Meter) -> Bo
     if place.at < site.input.size - 1 {
       edits = @nodes[move.node].edits + [move.change]
       next = Place { ..place, at: place.at + 1 }
-      @visit(site, Draft { edits, cost: move.cost, place: next }, edit meter)
+      @visit(site, Draft { edits, cost: move.cost, place: next }, edit tree, edit meter)
     }
 
     return true
@@ -195,10 +214,10 @@ fn Search.try_move(edit self, site: Site, reserve: Int, edit meter: Meter) -> Bo
   run = site.prices.runs[move.run]
   for token in run.start..run.end {
     if meter.left <= reserve { return false }
-    branch = site.after(place.branch, token, edit meter) else continue
+    branch = after(place.branch, token, edit tree, edit meter) else continue
     edits = @nodes[move.node].edits + [Edit { at: place.at, inserted: token }]
     next = Place { branch, at: place.at }
-    @visit(site, Draft { edits, cost: move.cost, place: next }, edit meter)
+    @visit(site, Draft { edits, cost: move.cost, place: next }, edit tree, edit meter)
   }
 
   @queue_run(site, move.node, move.place, move.run + 1)
@@ -207,11 +226,12 @@ fn Search.try_move(edit self, site: Site, reserve: Int, edit meter: Meter) -> Bo
 
 // Records edits as a fix if they are one. Otherwise the next edit can come at the place that they
 // lead to, or after any of the few tokens that can be read from there.
-fn Search.visit(edit self, site: Site, take draft: Draft, edit meter: Meter) fails Obstacle {
+fn Search.visit(edit self, site: Site, take draft: Draft, edit tree: Stacks, edit meter: Meter)
+    fails Obstacle {
   meter.spend(draft.edits.size)
   if not @mark(draft.place, draft.edits.size) { return }
-  if site.recovers(draft.place.branch, draft.place.at, edit meter) {
-    fix = site.judge(draft, edit meter)
+  if site.recovers(draft.place.branch, draft.place.at, edit tree, edit meter) {
+    fix = site.judge(draft, edit tree, edit meter)
 
     // One more insertion here may get further. Deleting more to avoid a later error could lose a
     // token that its own fix would keep.
@@ -228,12 +248,12 @@ fn Search.visit(edit self, site: Site, take draft: Draft, edit meter: Meter) fai
   // From the error on, the parser is stuck within `max_gap` tokens. Before it, this may have to
   // stop where a later way could read on, so it doesn't mark the places that it passes.
   is_before_error = draft.place.at < site.error_at
-  var place = take draft.place, places = List<Place>(), refusals = Refusals()
+  var place = take draft.place, places = List<Place>()
   loop {
     places.push(place)
     if is_before_error and places.size > max_gap { break }
-    token = site.reading_of(place.branch, place.at, edit refusals, edit meter)
-    place.branch = site.after(place.branch, token, edit meter) else break
+    token = site.reading_of(place.branch, place.at, edit tree, edit meter)
+    place.branch = after(place.branch, token, edit tree, edit meter) else break
     place.at += 1
     if not is_before_error and not @mark(place, draft.edits.size) { break }
   }

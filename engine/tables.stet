@@ -324,14 +324,10 @@ pub fn Tables.feed<E>(
   }
 }
 
-// Makes the reductions that would come before any token that can be read. Stacks that differ only
-// in which keyword or operator was just read are usually equal afterward.
-pub fn Tables.settle<E>(self, base: [State], edit branch: Branch, on_reduce: fn() fails E) fails E {
-  var state = branch.top(base)
-  while @actions.is_row_empty(state) and @default_actions[state] != reject {
-    on_reduce()
-    state = @apply(base, edit branch, -1 - Int(@default_actions[state]))
-  }
+// The reduction that a state makes before any token that can be read. If it has other things to do,
+// this rejects.
+pub fn Tables.forced(self, state: State) -> i32 {
+  if @actions.is_row_empty(state) { @default_actions[state] } else { reject }
 }
 
 pub inline fn Tables.look_up(self, state: State, token: Int) -> i32 {

@@ -1,39 +1,41 @@
-// A recognizer that can go back over the last tokens that it read, and forward again.
-//
-// It keeps only the states that each token replaced, so neither way copies the whole stack.
+// Reads the input for repair, and remembers the stacks that it had at the last few tokens.
 
-import ./recognizer { Recognizer }
-import ./tables { Branch, State, Tables }
+import ./stacks { Branch, Stack, Stacks }
 
 pub type Tape {
-  // The index of the input's next token.
+  // The index of the input's next token, and the stack before it.
   pub readonly at: Size,
-  reader: Recognizer,
+  pub readonly stack: Stack,
   memory: Size,
-  // The last of each is the stack one token away, as a branch of the current one.
-  behind: Deque<Branch>,
-  ahead: List<Branch>,
+  // The last is the stack one token back.
+  behind: Deque<Stack>,
 }
 
 // `memory` is how many tokens it may go back.
 pub fn Tape.new(memory: Size) -> Tape {
-  Tape { at: 0, reader: Recognizer(), memory, behind: Deque(), ahead: [] }
+  Tape { at: 0, stack: stacks.bottom, memory, behind: Deque() }
 }
-
-pub fn Tape.stack(self) -> [State] { @reader.stack }
 
 // The first index that it can go back to.
 pub fn Tape.earliest(self) -> Int { @at - @behind.size }
 
-// Reads as much more of the input as it can.
-pub fn Tape.read_on(edit self, tables: Tables, input: [i32], stand_ins: [i32?]) {
-  @ahead.clear()
+// The stack that it had before `input[index]`.
+pub fn Tape.stack_at(self, index: Int) -> Stack {
+  if index == @at { @stack } else { @behind[index - @earliest()] }
+}
+
+// Reads as much more of the input as it can. `stand_ins` is indexed like the input, and has what
+// each soft keyword stands for. It may stop short.
+pub fn Tape.read_on(edit self, edit tree: Stacks, input: [i32], stand_ins: [i32?]) {
+  var scratch = Branch { base: @stack }
   while @at < input.size {
-    token = @reader.reading_of(tables, input, stand_ins, @at)
-    if @memory == 0 {
-      if not @reader.read(tables, token) { return }
-    } else {
-      before = @reader.read_undoably(tables, token) else return
+    before = @stack
+    if not @read(edit tree, edit scratch, input[@at]) {
+      some(some(other)) = stand_ins.get(@at) else return
+      if not @read(edit tree, edit scratch, other) { return }
+    }
+
+    if @memory > 0 {
       if @behind.size == @memory { @behind.pop_front() }
       @behind.push_back(before)
     }
@@ -42,34 +44,29 @@ pub fn Tape.read_on(edit self, tables: Tables, input: [i32], stand_ins: [i32?]) 
   }
 }
 
-// Goes to an index that it remembers, and returns how many tokens and states that moved.
-pub fn Tape.seek(edit self, to: Size) -> Size {
-  var moved = 0
+// Puts a token on the stack, or returns false and leaves the stack as it was.
+inline fn Tape.read(edit self, edit tree: Stacks, edit scratch: Branch, token: Int) -> Bool {
+  scratch.base = @stack
+  scratch.pushed.clear()
+  if not tree.feed(edit scratch, token, () => {}) { return false }
+  @stack = tree.add(scratch)
+  true
+}
+
+// Goes back to where a fix begins.
+pub fn Tape.go_back(edit self, to: Size) {
   while @at > to {
-    before = @behind.pop_back() else panic("it goes back no further than `earliest`")
-    after = @reader.switch_to(before)
-    moved += 1 + before.pushed.size + after.pushed.size
-    @ahead.push(after)
+    @stack = @behind.pop_back() else panic("it goes back no further than `earliest`")
     @at -= 1
   }
-
-  while @at < to {
-    after = @ahead.pop() else panic("it goes forward no further than it has read")
-    before = @reader.switch_to(after)
-    moved += 1 + before.pushed.size + after.pushed.size
-    @behind.push_back(before)
-    @at += 1
-  }
-
-  moved
 }
 
 // Inserts a token here, or deletes one if given none. There's no going back over an edit.
-pub fn Tape.make_edit(edit self, tables: Tables, inserted: Int?) {
-  @behind = Deque()
-  @ahead.clear()
+pub fn Tape.make_edit(edit self, edit tree: Stacks, inserted: Int?) {
+  @behind.clear()
   if inserted is some(token) {
-    if not @reader.read(tables, token) { panic("the search has read this token") }
+    var scratch = Branch { base: @stack }
+    if not @read(edit tree, edit scratch, token) { panic("the search has read this token") }
   } else {
     @at += 1
   }

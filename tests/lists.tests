@@ -1,6 +1,6 @@
 // Repairs in long lists. An i is a name, an n is a number, and an f is IF.
 
-import lrparse { Budget, Edit, Parser, Policy }
+import lrparse { Budget, Parser, Policy }
 import random
 import ./notation { draw, grammar, softened }
 import ./policy { report }
@@ -33,7 +33,7 @@ fn edits_after(
   text: Str,
   budget: Budget,
   policy: Policy<Char>,
-) -> List<Edit<Char>> {
+) -> List<(Int, Char?)> {
   start = "\{{good(count)}"
   tokens = (start + text).char_list()
   errors = parser.repair(tokens, c => c, (kind, _) => kind, budget, policy).errors catch e {
@@ -41,8 +41,8 @@ fn edits_after(
   }
 
   errors.flat_map(error => error.edits).map(change => match change {
-    :insert(at, kind) => Edit<Char>.insert(at - start.size, kind)
-    :delete(at) => :delete(at - start.size)
+    :insert(at, kind) => (at - start.size, some(kind))
+    :delete(at) => (at - start.size, none)
   })
 }
 

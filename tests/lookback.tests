@@ -89,15 +89,9 @@ test "a nearby fix is found quickly, however far back repair may look" {
   }) == "at 40001: +(40000 costs 1"
 }
 
-test "a long right-recursive list that was closed too soon is opened again, if the steps allow" {
+test "a long right-recursive list that was closed too soon is opened again, in a few steps" {
   rules = "S=(L) L= " + "abcdefghijklmnop".char_list().map(name => "L={name}L").join(" ")
   text = "({"a".repeat(10_000)})aaa)"
-
-  // Going back over the bracket pays for the whole list, and so does inserting another. Each of the
-  // 16 letters does so twice: to see if it's a fix, and to find where another edit could go.
-  enough = Budget { exhaustive_steps: 341_000 }
-  expect report(rules, text, back(5), enough) == "at 10002: -10001 costs 1"
-
-  too_few = each(Budget { exhaustive_steps: 340_000 }, Budget { max_steps: 1000 })
-  expect report(rules, text, back(5), too_few) == "at 10002: -10002 -10003 -10004 -10005 costs 4"
+  budget = each(Budget { exhaustive_steps: 1000 }, Budget { max_steps: 4000 })
+  expect report(rules, text, back(5), budget) == "at 10002: -10001 costs 1"
 }

@@ -151,6 +151,7 @@ The proofs are about calls that return, so they don't rule out a panic or say ho
 
 **Repair**
 - If `accepts` is true, `repair` succeeds whatever its budget and policy, with the same tokens, no edits and no errors.
+- Between errors, repair reads on to the end of the input exactly when the textbook parser would, from the stack that repair has then. That's so with soft keywords, and whether or not it may look back. That going back gives it the right stack is only tested.
 - What it returns is your input with exactly the edits that it reports. The other tokens are yours, in their order. Its errors list those same edits, in order.
 - Making a policy fails exactly when a cost is out of range. It forbids exactly the edits that you listed. Each other edit has a cost that you gave it, or the usual one if you gave none.
 - Each error's cost is the sum of its edits' costs under your policy, in a failure too.

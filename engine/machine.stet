@@ -93,17 +93,24 @@ pub proof fn one_move_before_any(tables: Tables, stack: [Int], token: Int) {
   }
 }
 
-// What the first `count` tokens of the input are read as. One that has a stand-in is replaced by
-// it, unless the parser can shift it after those before.
-pub spec fn readings(tables: Tables, input: [Int], stand_ins: [i32?], count: Int) -> [Int] {
-  decreases count
+// What `input[start..end]` is read as, by a parser that has this stack before it. A token that has
+// a stand-in is replaced by it, unless the parser can shift it after those before.
+pub spec fn readings(
+  tables: Tables,
+  stack: [Int],
+  input: [Int],
+  stand_ins: [i32?],
+  start: Int,
+  end: Int,
+) -> [Int] {
+  decreases end
 
-  claim if 0 <= count <= input.size { result.size == count }
+  claim if 0 <= start <= end <= input.size { result.size == end - start }
 
-  if count <= 0 or count > input.size { return [] }
-  before = readings(tables, input, stand_ins, count - 1)
-  as_itself = before + [input[count - 1]]
-  if stand_ins.get(count - 1) is some(some(other)) and not will_accept(tables, [0], as_itself) {
+  if not 0 <= start < end <= input.size { return [] }
+  before = readings(tables, stack, input, stand_ins, start, end - 1)
+  as_itself = before + [input[end - 1]]
+  if stand_ins.get(end - 1) is some(some(other)) and not will_accept(tables, stack, as_itself) {
     before + [Int(other)]
   } else {
     as_itself
@@ -113,19 +120,21 @@ pub spec fn readings(tables: Tables, input: [Int], stand_ins: [i32?], count: Int
 // How a token is read doesn't depend on those after it.
 pub proof fn readings_only_grow(
   tables: Tables,
+  stack: [Int],
   input: [Int],
   stand_ins: [i32?],
-  some_count: Int,
-  count: Int,
+  start: Int,
+  middle: Int,
+  end: Int,
 ) {
-  require 0 <= some_count <= count <= input.size
-  decreases count
+  require 0 <= start <= middle <= end <= input.size
+  decreases end
 
-  claim readings(tables, input, stand_ins, count)[..some_count]
-    == readings(tables, input, stand_ins, some_count)
+  claim readings(tables, stack, input, stand_ins, start, end)[..middle - start]
+    == readings(tables, stack, input, stand_ins, start, middle)
 
-  if some_count < count {
-    readings_only_grow(tables, input, stand_ins, some_count, count - 1)
+  if middle < end {
+    readings_only_grow(tables, stack, input, stand_ins, start, middle, end - 1)
   }
 }
 

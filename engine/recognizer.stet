@@ -78,27 +78,27 @@ pub inline fn Recognizer.reading_of(
 pub fn Recognizer.read_all(edit self, tables: Tables, edit input: [i32], stand_ins: [i32?]) -> Int {
   proved require @stack == [0] and @remembers_truly(tables)
 
-  spec as_read = readings(tables, old input, stand_ins, input.size)
+  spec as_read = readings(tables, [0], old input, stand_ins, 0, input.size)
 
   // It gets to the end exactly when the textbook parser would.
   claim (result == input.size) == will_accept(tables, [0], as_read)
   claim if result == input.size { input == as_read }
 
   for at in 0..input.size {
-    invariant input[..at] == readings(tables, old input, stand_ins, at)
+    invariant input[..at] == readings(tables, [0], old input, stand_ins, 0, at)
       and input[at..] == (old input)[at..]
     invariant @remembers_truly(tables)
     invariant every rest: Rest {
-      will_accept(tables, [0], readings(tables, old input, stand_ins, at) + rest.tokens)
+      will_accept(tables, [0], readings(tables, [0], old input, stand_ins, 0, at) + rest.tokens)
         == will_accept(tables, @stack, rest.tokens)
     }
 
-    spec done = readings(tables, old input, stand_ins, at)
+    spec done = readings(tables, [0], old input, stand_ins, 0, at)
     spec own = Rest { tokens: [Int(input[at])] }
     prove input[at] == (old input)[at]
     prove will_accept(tables, [0], done + own.tokens) == will_accept(tables, @stack, own.tokens)
     token = @reading_of(tables, input, stand_ins, at)
-    spec next = readings(tables, old input, stand_ins, at + 1)
+    spec next = readings(tables, [0], old input, stand_ins, 0, at + 1)
     prove next == done + [Int(token)]
     prove every rest: Rest {
       will_accept(tables, [0], next + rest.tokens)
@@ -110,7 +110,7 @@ pub fn Recognizer.read_all(edit self, tables: Tables, edit input: [i32], stand_i
 
     input[at] = token
     if not @read(tables, token) {
-      proof machine.readings_only_grow(tables, old input, stand_ins, at + 1, input.size)
+      proof machine.readings_only_grow(tables, [0], old input, stand_ins, 0, at + 1, input.size)
       spec unread = Rest { tokens: as_read[at + 1..] }
       prove as_read == next + unread.tokens
       return at

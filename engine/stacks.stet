@@ -6,6 +6,7 @@
 // that goes far down leaves shortcuts to where it came out, and a later one takes the first that it
 // meets. However many tries there are, each kind of token goes through each state about once.
 
+import ./machine { Rest, will_accept }
 import ./tables { State, Tables }
 
 // A stack is known by the index of its top node.
@@ -26,42 +27,136 @@ pub data Branch { base: Stack, pushed: List<State> = [] }
 // A token has been reduced as far as `state`, on top of `base`. No token stands for them all.
 data Descent { base: Stack, state: State, token: Int? }
 
+// The states of each stack in the tree, from the bottom up.
+spec data Contents { stacks: List<List<Int>> }
+
 pub type Stacks {
   pub readonly tables: read Tables,
   nodes: List<Node>,
   // What each descent comes to, once there's nothing more to reduce.
   shortcuts: Map<Descent, Branch>,
+  contents: ProofOnly<Contents>,
 }
+  claim are_linked(@nodes, @contents.stacks)
+  // A shortcut never changes what the parser accepts.
+  claim every descent, end in @shortcuts { is_true(@tables, @contents.stacks, descent, end) }
+
+spec fn are_linked(nodes: [Node], all: [List<Int>]) -> Bool {
+  all.size == nodes.size and every at, node in nodes {
+    -1 <= node.below < at and all[at] == states_in(all, node.below) + [Int(node.state)]
+  }
+}
+
+spec fn states_in(all: [List<Int>], stack: Int) -> [Int] {
+  if 0 <= stack < all.size { all[stack] } else { [] }
+}
+
+spec fn is_true(tables: Tables, all: [List<Int>], descent: Descent, end: Branch) -> Bool {
+  token = descent.token else return true
+  descent.base < all.size
+    and end.base < all.size
+    and are_alike(
+      tables,
+      states_in(all, descent.base) + [Int(descent.state)],
+      states_in(all, end.base) + end.pushed,
+      token,
+    )
+}
+
+// Whether the textbook parser accepts the same inputs that begin with this token from both stacks.
+spec fn are_alike(tables: Tables, one: [Int], other: [Int], token: Int) -> Bool {
+  every rest: Rest {
+    will_accept(tables, one, [token] + rest.tokens)
+      == will_accept(tables, other, [token] + rest.tokens)
+  }
+}
+
+pub spec fn Stacks.states(self, stack: Int) -> [Int] { states_in(@contents.stacks, stack) }
+pub spec fn Stacks.states_of(self, branch: Branch) -> [Int] { @states(branch.base) + branch.pushed }
 
 pub fn Stacks.new(tables: Tables) -> Stacks {
-  Stacks { tables, nodes: [Node { state: 0, below: -1 }], shortcuts: Map() }
+  claim result.states(bottom) == [0]
+
+  Stacks {
+    tables,
+    nodes: [Node { state: 0, below: -1 }],
+    shortcuts: Map(),
+    contents: proof_only(Contents { stacks: [[0]] }),
+  }
 }
 
-pub fn Stacks.top(self, stack: Stack) -> State { @nodes[stack].state }
+pub fn Stacks.top(self, stack: Stack) -> State {
+  claim @states(stack).last() == result
+
+  @nodes[stack].state
+}
 
 // The stack that's left once this many states are popped.
 pub fn Stacks.below(self, stack: Stack, count: Int) -> Stack {
+  claim if count >= 0 {
+    result <= stack
+      and count <= @states(stack).size
+      and @states(result) == @states(stack)[..@states(stack).size - count]
+  }
+
   var rest = stack
-  for _ in 0..count { rest = @nodes[rest].below }
+  for popped in 0..count {
+    invariant rest <= stack
+      and popped <= @states(stack).size
+      and @states(rest) == @states(stack)[..@states(stack).size - popped]
+
+    rest = @nodes[rest].below
+  }
+
   rest
 }
 
 // Makes a branch a stack of its own.
 pub fn Stacks.add(edit self, branch: Branch) -> Stack {
+  require -1 <= branch.base < @nodes.size
+
+  claim @states(result) == (old self).states_of(branch)
+  claim identical(@tables, old @tables)
+
   var stack = branch.base
-  for state in branch.pushed {
-    @nodes.push(Node { state, below: stack })
-    stack = @nodes.size - 1
+  for count, state in branch.pushed {
+    invariant identical(@tables, old @tables)
+    invariant -1 <= stack < @nodes.size
+      and @states(stack) == (old self).states(branch.base) + branch.pushed[..count]
+
+    stack = @push(stack, state)
   }
 
   stack
+}
+
+inline fn Stacks.push(edit self, below: Stack, state: State) -> Stack {
+  proved require -1 <= below < @nodes.size
+
+  claim 0 <= result < @nodes.size and @states(result) == (old self).states(below) + [Int(state)]
+  claim identical(@tables, old @tables)
+
+  @contents = proof_only(Contents { stacks: @contents.stacks + [@states(below) + [Int(state)]] })
+  @nodes.push(Node { state, below })
+  @nodes.size - 1
 }
 
 // Makes the reductions that come before a token and then shifts it, or returns false if the token
 // can't come next.
 pub fn Stacks.feed<E>(edit self, edit branch: Branch, token: Int, on_reduce: fn() fails E) -> Bool
     fails E {
+  claim identical(@tables, old @tables) and @contents == old @contents
+
+  // It does what the textbook parser would, whatever comes after the token.
+  claim if succeeds {
+    every rest: Rest {
+      will_accept(@tables, @states_of(old branch), [token] + rest.tokens)
+        == (result and will_accept(@tables, @states_of(branch), rest.tokens))
+    }
+  }
+
   action = @unwind(edit branch, token, on_reduce)
+  proof machine.one_move_before_any(@tables, @states_of(branch), token)
   if action > 0 { branch.pushed.push(action) }
   action > 0
 }
@@ -81,23 +176,59 @@ inline fn Stacks.unwind<E>(
   token: Int?,
   on_reduce: fn() fails E,
 ) -> i32 fails E {
+  require branch.base < @nodes.size
+
+  claim identical(@tables, old @tables) and @contents == old @contents
+  claim if succeeds and token is some(next) {
+    @leads_to(old branch, branch, next) and @ends_with(branch, next, result)
+  }
+
   var state = @top_of(branch), depth = 0
   loop {
+    invariant @states_of(branch).last() == state
+    invariant if token is some(next) { @leads_to(old branch, branch, next) }
+
     action = @action(state, token)
     if action >= 0 { return action }
 
     on_reduce()
     base = branch.base
+    proof if token is some(next) {
+      machine.one_move_before_any(@tables, @states_of(branch), next)
+    }
+
     state = @reduce(edit branch, -1 - Int(action))
     if branch.base != base { depth += 1 }
     if depth == stride { return @unwind_far(edit branch, token) }
   }
 }
 
+spec fn Stacks.leads_to(self, start: Branch, end: Branch, token: Int) -> Bool {
+  end.base < @nodes.size and are_alike(@tables, @states_of(start), @states_of(end), token)
+}
+
+spec fn Stacks.ends_with(self, branch: Branch, token: Int, action: Int) -> Bool {
+  action >= 0
+    and @states_of(branch).last() is some(state)
+    and @tables.action(state, token) == action
+}
+
 // Does the rest of `unwind`, by any shortcut that it meets.
 fn Stacks.unwind_far(edit self, edit branch: Branch, token: Int?) -> i32 {
+  require branch.base < @nodes.size
+
+  claim identical(@tables, old @tables) and @contents == old @contents
+  claim if token is some(next) {
+    @leads_to(old branch, branch, next) and @ends_with(branch, next, result)
+  }
+
   var passed = List<Descent>(), depth = 0
   loop {
+    invariant if token is some(next) { @leads_to(old branch, branch, next) }
+    invariant every descent in passed {
+      descent.token == token and is_true(@tables, @contents.stacks, descent, branch)
+    }
+
     if branch.pushed is [state] {
       descent = Descent { base: branch.base, state, token }
       if @shortcuts.get(descent) is some(end) {
@@ -111,8 +242,17 @@ fn Stacks.unwind_far(edit self, edit branch: Branch, token: Int?) -> i32 {
 
     action = @action(@top_of(branch), token)
     if action >= 0 {
-      for descent in passed { @shortcuts[descent] = branch }
+      for descent in passed {
+        invariant every each, end in @shortcuts { is_true(@tables, @contents.stacks, each, end) }
+
+        @shortcuts[descent] = branch
+      }
+
       return action
+    }
+
+    proof if token is some(next) {
+      machine.one_move_before_any(@tables, @states_of(branch), next)
     }
 
     _ = @reduce(edit branch, -1 - Int(action))
@@ -123,10 +263,18 @@ inline fn Stacks.action(self, state: State, token: Int?) -> i32 {
   if token is some(next) { @tables.look_up(state, next) } else { @tables.forced(state) }
 }
 
-pub fn Stacks.top_of(self, branch: Branch) -> State { branch.pushed.last() else @top(branch.base) }
+pub fn Stacks.top_of(self, branch: Branch) -> State {
+  claim @states_of(branch).last() == result
+
+  branch.pushed.last() else @top(branch.base)
+}
 
 // Reduces a rule, and returns the new top state.
 inline fn Stacks.reduce(self, edit branch: Branch, rule: Int) -> State {
+  claim branch.base <= old branch.base
+    and @states_of(branch) == machine.reduced(@tables, @states_of(old branch), rule)
+    and @states_of(branch).last() == result
+
   size = @tables.size_of(rule)
   from_pushed = min(size, branch.pushed.size)
   branch.pushed.truncate(branch.pushed.size - from_pushed)

@@ -1,5 +1,6 @@
 // Reads the input for repair, and remembers the stacks that it had at the last few tokens.
 
+import ./machine { Rest, readings, will_accept }
 import ./stacks { Branch, Stack, Stacks }
 
 pub type Tape {
@@ -27,12 +28,55 @@ pub fn Tape.stack_at(self, index: Int) -> Stack {
 // Reads as much more of the input as it can. `stand_ins` is indexed like the input, and has what
 // each soft keyword stands for. It may stop short.
 pub fn Tape.read_on(edit self, edit tree: Stacks, input: [i32], stand_ins: [i32?]) {
+  spec tables = old tree.tables
+  spec first = (old tree).states(old @stack)
+  spec as_read = readings(tables, first, input, stand_ins, old @at, input.size)
+
+  // It gets to the end exactly when the textbook parser would, from the stack that it has.
+  claim if old @at <= input.size { (@at == input.size) == will_accept(tables, first, as_read) }
+
   var scratch = Branch { base: @stack }
   while @at < input.size {
+    invariant identical(tree.tables, tables)
+      and old @at <= @at
+      and (old @at > input.size or @at <= input.size)
+    invariant every rest: Rest {
+      will_accept(
+        tables,
+        first,
+        readings(tables, first, input, stand_ins, old @at, @at) + rest.tokens,
+      ) == will_accept(tables, tree.states(@stack), rest.tokens)
+    }
+
+    spec done = readings(tables, first, input, stand_ins, old @at, @at)
+    spec next = readings(tables, first, input, stand_ins, old @at, @at + 1)
+    spec states = tree.states(@stack)
+    spec token = readings(tables, states, input, stand_ins, @at, @at + 1)[0]
+    spec own = Rest { tokens: [Int(input[@at])] }
+    prove will_accept(tables, first, done + own.tokens) == will_accept(tables, states, own.tokens)
+    prove next == done + [token]
+    prove every rest: Rest {
+      will_accept(tables, first, next + rest.tokens)
+        == will_accept(tables, states, [token] + rest.tokens)
+    } by {
+      longer = Rest { tokens: [token] + rest.tokens }
+      prove next + rest.tokens == done + longer.tokens
+    }
+
     before = @stack
-    if not @read(edit tree, edit scratch, input[@at]) {
-      some(some(other)) = stand_ins.get(@at) else return
-      if not @read(edit tree, edit scratch, other) { return }
+    @stack = stack_after(edit tree, edit scratch, before, input, stand_ins, @at) else {
+      proof machine.readings_only_grow(
+        tables,
+        first,
+        input,
+        stand_ins,
+        old @at,
+        @at + 1,
+        input.size,
+      )
+      spec unread = Rest { tokens: as_read[next.size..] }
+      prove as_read == next + unread.tokens
+      return
     }
 
     if @memory > 0 {
@@ -42,15 +86,56 @@ pub fn Tape.read_on(edit self, edit tree: Stacks, input: [i32], stand_ins: [i32?
 
     @at += 1
   }
+
+  proof machine.accepts_at_the_end(tables, tree.states(@stack))
+  spec nothing = Rest { tokens: [] }
+  prove as_read + nothing.tokens == as_read
 }
 
-// Puts a token on the stack, or returns false and leaves the stack as it was.
-inline fn Tape.read(edit self, edit tree: Stacks, edit scratch: Branch, token: Int) -> Bool {
-  scratch.base = @stack
+// Returns the stack after `input[at]`, which is read as itself if it can be.
+inline fn stack_after(
+  edit tree: Stacks,
+  edit scratch: Branch,
+  stack: Stack,
+  input: [i32],
+  stand_ins: [i32?],
+  at: Size,
+) -> Stack? {
+  proved require at < input.size
+
+  spec before = (old tree).states(stack)
+  spec token = readings(old tree.tables, before, input, stand_ins, at, at + 1)[0]
+
+  claim identical(tree.tables, old tree.tables)
+  claim every rest: Rest {
+    will_accept(tree.tables, before, [token] + rest.tokens)
+      == (result is some(after) and will_accept(tree.tables, tree.states(after), rest.tokens))
+  }
+
+  spec nothing = Rest { tokens: [] }
+  prove [Int(input[at])] + nothing.tokens == [Int(input[at])]
+  if shift(edit tree, edit scratch, stack, input[at]) is some(after) {
+    proof machine.accepts_at_the_end(tree.tables, tree.states(after))
+    return after
+  }
+
+  some(some(other)) = stand_ins.get(at) else return none
+  shift(edit tree, edit scratch, stack, other)
+}
+
+// Returns the stack after a token, or none if that can't come next as itself.
+inline fn shift(edit tree: Stacks, edit scratch: Branch, stack: Stack, token: Int) -> Stack? {
+  claim identical(tree.tables, old tree.tables)
+  claim if result is none { tree.states(stack) == (old tree).states(stack) }
+  claim every rest: Rest {
+    will_accept(tree.tables, (old tree).states(stack), [token] + rest.tokens)
+      == (result is some(after) and will_accept(tree.tables, tree.states(after), rest.tokens))
+  }
+
+  scratch.base = stack
   scratch.pushed.clear()
-  if not tree.feed(edit scratch, token, () => {}) { return false }
-  @stack = tree.add(scratch)
-  true
+  if not tree.feed(edit scratch, token, () => {}) { return none }
+  tree.add(scratch)
 }
 
 // Goes back to where a fix begins.
@@ -66,7 +151,8 @@ pub fn Tape.make_edit(edit self, edit tree: Stacks, inserted: Int?) {
   @behind.clear()
   if inserted is some(token) {
     var scratch = Branch { base: @stack }
-    if not @read(edit tree, edit scratch, token) { panic("the search has read this token") }
+    @stack =
+      shift(edit tree, edit scratch, @stack, token) else panic("the search has read this token")
   } else {
     @at += 1
   }

@@ -22,7 +22,7 @@ proof fn readings_agree<Kind: Key + Copy + Owned, Label>(
 
   spec input = parser.alphabet.numbers(kinds) + [numbered.end_token]
 
-  claim machine.readings(parser.tables, input, stand_ins, input.size)
+  claim machine.readings(parser.tables, [0], input, stand_ins, 0, input.size)
     == parser.alphabet.numbers(parser.as_read(kinds)) + [numbered.end_token]
 
   first_readings_agree(parser, kinds, stand_ins, kinds.size)
@@ -39,7 +39,7 @@ proof fn first_readings_agree<Kind: Key + Copy + Owned, Label>(
 
   spec input = parser.alphabet.numbers(kinds) + [numbered.end_token]
 
-  claim machine.readings(parser.tables, input, stand_ins, count)
+  claim machine.readings(parser.tables, [0], input, stand_ins, 0, count)
     == parser.alphabet.numbers(parser.as_read(kinds[..count]))
 
   if count > 0 { first_readings_agree(parser, kinds, stand_ins, count - 1) }

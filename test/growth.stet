@@ -1,6 +1,6 @@
 // Repairs awkward inputs at two lengths, and checks that the time grows only with the length.
 
-import /lrparse { Budget, FixedError, Grammar, Parser, Policy, Rule, SoftKeyword, Symbol }
+import /lrparse { Budget, Edit, FixedError, Grammar, Parser, Policy, Rule, SoftKeyword, Symbol }
 
 // The long input is 16 times the short one, so quadratic work would take 16 times as long for each
 // token.
@@ -8,6 +8,7 @@ const max_slowdown = 5
 
 // An i is a name, an n is a number, an f is IF, and a capital letter is one of the grammar's names.
 const statements = `S=i=n; S={L} S=f(i){L}`
+const left = "L= L=LS {statements}"
 const right = "L= L=SL {statements}"
 
 fn grammar(text: Str) -> Grammar<Char, Int> {
@@ -94,7 +95,29 @@ fn tokens_that_end_a_list() {
   }
 }
 
+fn stray_tokens_in_open_blocks() {
+  trial = Trial { parser: grammar(left).compile(), head: `{i=n;?i=n;`, exhaustive_steps: 0 }
+  trial.expect_linear(32_000)
+  var expected = List.filled_by(32_000, index => {
+    FixedError<Char> { at: 10 * index + 5, edits: [:delete(10 * index + 5)], cost: 1 }
+  })
+
+  closers = List.filled(32_000, Edit<Char>.insert(320_000, '}'))
+  expected.push(FixedError { at: 320_000, edits: closers, cost: 32_000 })
+  if trial.errors(32_000) != expected { panic("the blocks weren't cleaned and closed") }
+}
+
+fn open_blocks_and_then_junk() {
+  trial = Trial { parser: grammar(left).compile(), head: `{`, middle: "i=n;", tail: "?" }
+  trial.expect_linear(32_000)
+  if trial.errors(32_000).map(error => error.cost) != [64_000] {
+    panic("the junk wasn't swapped for closers")
+  }
+}
+
 fn main() {
   typos_in_a_right_recursive_list()
   tokens_that_end_a_list()
+  stray_tokens_in_open_blocks()
+  open_blocks_and_then_junk()
 }

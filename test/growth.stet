@@ -1,5 +1,6 @@
 // Repairs awkward inputs at two lengths, and checks that the time grows only with the length.
 
+import random
 import /lrparse { Budget, Edit, FixedError, Grammar, Parser, Policy, Rule, SoftKeyword, Symbol }
 
 // The long input is 16 times the short one, so quadratic work would take 16 times as long for each
@@ -44,7 +45,10 @@ fn Trial.errors(self, count: Int) -> List<FixedError<Char>> {
 
 fn Trial.time(self, count: Int, runs: Int) -> Duration {
   start = Clock.monotonic()
-  for _ in 0..runs { _ = @errors(count) }
+  for _ in 0..runs {
+    _ = @errors(count) catch e { e.errors }
+  }
+
   Clock.monotonic() - start
 }
 
@@ -115,9 +119,41 @@ fn open_blocks_and_then_junk() {
   }
 }
 
+fn draw(edit rng: random.Rng, count: Int) -> Text {
+  pieces = `{ { f(i){ } i=n; i=n; ? ? = i= ; ( n`.words().list()
+  List.filled_by(count, _ => pieces[rng.below(pieces.size)]).join("")
+}
+
+// Any few pieces over and over make a long list, a deep nest, a run of junk, or all three.
+fn drawn_inputs() {
+  parsers = [grammar(left).compile(), grammar(right).compile()]
+  policies = [
+    Policy<Char>.plain(),
+    Policy<Char>(insert_costs: [('}', 2)], delete_costs: [('?', 5), ('{', 3)]),
+    Policy<Char>(never_insert: ['n'], look_back: 2),
+    Policy<Char>(never_insert: ['n', 'f'], never_delete: [';'], look_back: Size.largest()),
+    Policy<Char>(usual_cost: 2, delete_costs: [('i', 1)], never_insert: ['}'], look_back: 4),
+  ]
+
+  var rng = random.new(1)
+  for index in 0..100 {
+    trial = Trial {
+      parser: parsers[index % 2],
+      head: draw(edit rng, rng.between(1, 4)),
+      middle: draw(edit rng, rng.below(3)),
+      tail: draw(edit rng, rng.below(3)),
+      policy: policies[index % 5],
+      exhaustive_steps: 100 * rng.below(2),
+    }
+
+    trial.expect_linear(3200)
+  }
+}
+
 fn main() {
   typos_in_a_right_recursive_list()
   tokens_that_end_a_list()
   stray_tokens_in_open_blocks()
   open_blocks_and_then_junk()
+  drawn_inputs()
 }

@@ -58,3 +58,13 @@ test "the length of a list changes no fix, however few the exhaustive steps" (se
       == edits_after(parser, 30, text, budget, policy)
   }
 }
+
+// The typo is fixed near where it is, so the blocks and statements before it are never reached.
+test "nor does depth or length change what the fallback costs" {
+  parser = grammar(each(left, right)).compile()
+  before = each(`{`, `{i=n;`, "i=n;").repeat(each(20, 5000))
+  tokens = (before + each("?", "=n;", "i=???", `f({`) + good(3)).char_list()
+  budget = Budget { max_edits: 10, max_steps: 500, exhaustive_steps: 0 }
+  errors = parser.repair(tokens, c => c, (kind, _) => kind, budget).errors catch e { e.errors }
+  expect not errors.is_empty()
+}

@@ -15,8 +15,8 @@ None.
 9. No fix begins further before its error than I allowed, or before the end of the previous fix.
 10. Unless steps run short, looking back never gives an error a worse-ranked fix.
 11. The errors that repair lists have exactly its edits, in order, each with the sum of their costs.
-12. With no policy, or one that sets nothing, repair gives the edits and failures that it gave before it had policies, under every budget.
-13. For a given policy, repair takes time that's linear in the input.
+12. A policy that sets nothing gives the same edits and failures as no policy, under every budget.
+13. For a given policy, repair takes time that's linear in the input, however my lists recurse and however deeply the input nests.
 14. Input that parsed before I made a keyword soft still parses, to the same tree.
 15. A token is read as another kind only if I listed it, and only where it would have been a syntax error.
 16. A grammar with no soft keywords gives the answers that it gave before there were any.
@@ -40,7 +40,7 @@ None.
 - Cheaper fixes are tried first, and then nearer ones. So an edit that's much dearer than the others, or a very long look back, can use up `exhaustive_steps` before the best fix is tried.
 - The fallback begins at the stuck token. It tries the cheapest ending, and then the shortest if that gives no fix within the edits left, and none in between. If every ending has a token that may not be inserted, it can still insert what comes before that, and skip tokens. It takes its cheapest fix that has worked, whether or not another error follows.
 - If looking back finds no fix either, the reason for failing is the one at the stuck token.
-- Looking back costs a step for each beginning, and then whatever is tried there. Working out each name's cheapest sentence costs none, and is done once for each call.
-- Closing what's open costs a step for each symbol of the rules that it goes through, so long rules need more `max_steps`.
+- Looking back costs a step for each beginning, and then whatever is tried there.
+- Finding an ending costs no steps, however deep the input is. Spelling as much of it as is tried costs a step for each symbol.
 - Trying a token costs a step for each reduction, until eight of them have gone down into what was read before the fix. The rest are free, so the length of a right-recursive list makes no difference. A soft keyword that's read while a fix is tried counts as a try of its own kind, even if it then stands for another.
 - If `invent` returns a token of another kind, `repair` panics, even if the result would parse.

@@ -95,9 +95,7 @@ fn find_conflicts<Kind: Key + Copy + Owned>(
 
       symbols = routes.symbols_to(at)
       conflicts.push(Conflict {
-        example: rules
-          .spell(rules.shortest, symbols, max_example_size, _ => {})
-          .map(each => alphabet.kind(each)),
+        example: rules.spell(symbols, max_example_size).map(each => alphabet.kind(each)),
         symbols: symbols.map(symbol => alphabet.symbol(symbol)),
         next: if token == numbered.end_token { none } else { alphabet.kind(token) },
         choices,

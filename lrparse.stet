@@ -6,9 +6,9 @@ part grammar, conflicts, parser, actions, repair, audits, proofs/numbering, proo
 
 import ./engine/audit { Audit }
 import ./engine/cores { Core }
+import ./engine/endings { Finisher }
 import ./engine/evidence { Evidence }
 import ./engine/examples { Routes }
-import ./engine/finishing { Finisher }
 import ./engine/loops
 import ./engine/machine { Rest }
 import ./engine/mending

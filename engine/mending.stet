@@ -1,6 +1,7 @@
 // Repairs a whole input, one syntax error after another.
 
-import ./finishing { Fillers, Finisher }
+import ./endings { Endings, Finisher }
+import ./finishing
 import ./lookback { Lookback }
 import ./meter { Meter, Obstacle }
 import ./search { Edit, Fix, Job, Search, Site }
@@ -47,7 +48,7 @@ pub fn find_edits(
       and is_share(effort.before_error, budget.exhaustive_steps, rest.left - effort.at_error)
   }
 
-  fillers = finisher.fillers(job.prices)
+  var choices = finishing.endings_for(finisher, job.prices)
   var tree = Stacks(tables), tape = Tape(look_back), meter = Meter(budget.max_steps)
   var mended = List<Mended>(), room = budget.max_edits
   tape.read_on(edit tree, job.input, job.stand_ins)
@@ -61,7 +62,7 @@ pub fn find_edits(
     fix = match search_exhaustively(job, tape, room, effort, edit tree, edit meter) {
       :found(best) => best.edits
       :cut_short(rival) =>
-        fall_back(job.site(tape.stack, at), finisher, fillers, rival, room, edit tree, edit meter)
+        fall_back(job.site(tape.stack, at), edit choices, rival, room, edit tree, edit meter)
     } catch obstacle {
       fail GaveUp { at, obstacle, mended }
     }
@@ -124,20 +125,19 @@ fn search_exhaustively(
 // Returns the quick fix, unless `rival` beats it.
 fn fall_back(
   site: Site,
-  finisher: Finisher,
-  fillers: Fillers?,
+  edit choices: [Endings],
   rival: Fix?,
   max_edits: Size,
   edit tree: Stacks,
   edit meter: Meter,
 ) -> List<Edit> fails Obstacle {
-  found =
-    rival else return finisher.rough_fix(site, fillers, max_edits, edit tree, edit meter).edits
+  found = rival
+    else return finishing.rough_fix(site, edit choices, max_edits, edit tree, edit meter).edits
 
   // Each edit costs at least 1, so a longer fix would lose. Without this limit, every error could
   // skip to the end of the input in vain.
   most = min(max_edits, found.rank)
-  draft = finisher.rough_fix(site, fillers, most, edit tree, edit meter) catch _ {
+  draft = finishing.rough_fix(site, edit choices, most, edit tree, edit meter) catch _ {
     return found.edits
   }
 

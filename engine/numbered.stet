@@ -21,7 +21,7 @@ pub type Lightest {
   // so the largest Int stands for any that doesn't fit.
   pub readonly weights: List<Int?>,
   // The rule that a name's sentence begins with.
-  rules: List<Int?>,
+  pub readonly rules: List<Int?>,
 }
 
 pub type Numbered {
@@ -81,15 +81,9 @@ pub fn Numbered.leading(self, symbols: [Int]) -> [Int] {
 // Returns none for a name that has no sentence.
 pub fn Numbered.shortest_size(self, symbol: Int) -> Int? { @shortest.weights[symbol] }
 
-// Returns the lightest tokens that match these symbols, which all have to have a sentence. It stops
-// after `limit` of them. `on_expand` gets the size of each rule that it's about to go through.
-pub fn Numbered.spell<E>(
-  self,
-  lightest: Lightest,
-  symbols: [Int],
-  limit: Size,
-  on_expand: fn(Size) fails E,
-) -> List<Int> fails E {
+// Returns the fewest tokens that match these symbols, which all have to have a sentence. It stops
+// after `limit` of them.
+pub fn Numbered.spell(self, symbols: [Int], limit: Size) -> List<Int> {
   var tokens = List<Int>(), pending = symbols.reversed()
   while tokens.size < limit and pending.pop() is some(symbol) {
     if @is_token(symbol) {
@@ -98,11 +92,9 @@ pub fn Numbered.spell<E>(
     }
 
     // An empty sentence is skipped whole, since its derivation can be exponentially large.
-    rule = lightest.rules[symbol] else panic("only names that have a sentence are spelled")
-    if lightest.weights[symbol] == 0 { continue }
-    parts = @rules[rule].symbols
-    on_expand(parts.size)
-    pending.append(parts.reversed())
+    rule = @shortest.rules[symbol] else panic("only names that have a sentence are spelled")
+    if @can_be_empty(symbol) { continue }
+    pending.append(@rules[rule].symbols.reversed())
   }
 
   tokens

@@ -1,0 +1,30 @@
+import ./samples { Stuck, sample }
+
+const plenty = 1_000_000
+
+// The ending of an input, and the steps that it took to spell.
+fn spelled(stuck: Stuck) -> (Text, Int) {
+  var endings = Endings(stuck.finisher, stuck.finisher.grammar.shortest), meter = Meter(plenty)
+  var ending = endings.of(stuck.site().stack, stuck.tree()) else return ("none", 0)
+  var text = ""
+  loop {
+    token = endings.next_token(edit ending, edit meter)
+    if token == numbered.end_token { return (text, plenty - meter.left) }
+    text.push_char(Char(u8(token)))
+  }
+}
+
+test "spelling an ending costs a step for each symbol, and finding it costs none" {
+  expect spelled(Stuck(sample("S=(S) S=1"), "(((")) == ("1)))", 1 + 5)
+  expect spelled(Stuck(sample("S=1AA A=23"), "")) == ("12323", 3 + 6)
+  expect spelled(Stuck(sample("S=(L) L=1L L="), "({"1".repeat(each(1, 1000))}")) == (")", 2)
+}
+
+test "a stack that has grown by a state has only a few more places to measure" {
+  stuck = Stuck(sample("S=(S{"1".repeat(300)} S=2"), "(".repeat(100))
+  var endings = Endings(stuck.finisher, stuck.finisher.grammar.shortest)
+  _ = endings.of(stuck.site().stack - 1, stuck.tree())
+  known = endings.ways.size
+  _ = endings.of(stuck.site().stack, stuck.tree())
+  expect endings.ways.size == known + 2 and endings.moves.size == 3
+}

@@ -41,6 +41,6 @@ None.
 - The fallback begins at the stuck token. It tries the cheapest ending, and then the shortest if that gives no fix within the edits left, and none in between. If every ending has a token that may not be inserted, it can still insert what comes before that, and skip tokens. It takes its cheapest fix that has worked, whether or not another error follows.
 - If looking back finds no fix either, the reason for failing is the one at the stuck token.
 - Looking back costs a step for each beginning, and then whatever is tried there.
-- Finding an ending costs no steps, however deep the input is. Spelling as much of it as is tried costs a step for each symbol.
+- Finding an ending costs no steps, however deep the input is. Spelling as much of it as is tried costs a step for each symbol, and each token that the fallback skips costs three.
 - Trying a token costs a step for each reduction, until eight of them have gone down into what was read before the fix. The rest are free, so the length of a right-recursive list makes no difference. A soft keyword that's read while a fix is tried counts as a try of its own kind, even if it then stands for another.
 - If `invent` returns a token of another kind, `repair` panics, even if the result would parse.

@@ -10,7 +10,7 @@ import ./endings { Ending, Endings, Finisher }
 import ./numbered { Lightest }
 import ./meter { Meter, Obstacle }
 import ./prices { Prices }
-import ./search { Draft, Edit, Place, Site }
+import ./search { Draft, Edit, Place, Preview, Site }
 import ./stacks { Branch, Stacks }
 
 // With this added to each token's cost, the shorter of two endings is the lighter, and cost only
@@ -74,6 +74,7 @@ pub type Splicer {
   stops: List<Stop> = [],
   splices: Heap<Splice> = Heap(),
   most_deleted: Size = 0,
+  previews: Set<Preview> = Set(),
 }
 
 pub fn Splicer.new(site: Site, edit choice: Endings, max_edits: Size, tree: Stacks) -> Splicer {
@@ -113,6 +114,10 @@ pub fn Splicer.try_next(
         and site.prices.deletion(resume_at) is some(price) {
       @splices.push(Splice { stop, deleted: deleted + 1, cost: cost + price }, is_better)
     }
+
+    // Deleting more only to resume at the same few tokens can't help. Without this, every token of
+    // a long run of junk would be tried at every stop of a long ending.
+    if not @previews.add(site.preview(resume_at, edit meter)) { return none }
   }
 
   if 0 < @stops[stop].edits + deleted <= @max_edits {

@@ -32,12 +32,14 @@ test "a long chain of names is paid for, though it's spelled as one token" {
   expect steps_to_fix(Stuck(grammar, ""), 1) > 500
 }
 
-test "each place to resume costs a step, one for each state copied, and one to read there" {
-  short = steps_to_fix(Stuck(sample("S=123"), "?".repeat(100)), 50)
-  long = steps_to_fix(Stuck(sample("S=123"), "?".repeat(100)), 60)
+test "a place to resume costs three steps, and is only tried if it's unlike those before" {
+  junk = Stuck(sample("S=123"), "?".repeat(100))
+  expect steps_to_fix(junk, 60) - steps_to_fix(junk, 50) == 10 * 3
 
-  // Each edit more is tried after none, one, two or all of 123, which push 0, 1, 2 and 1 states.
-  expect long - short == 10 * (4 + (0 + 1 + 2 + 1) + 4)
+  // It's tried after none, one, two or all of 123, which push 0, 1, 2 and 1 states. A try costs a
+  // step, one for each state copied, and one to read there.
+  unlike = Stuck(sample("S=123"), "{"?".repeat(20)}!{"?".repeat(80)}")
+  expect steps_to_fix(unlike, 50) - steps_to_fix(junk, 50) == 3 * (4 + (0 + 1 + 2 + 1) + 4)
 }
 
 // The tokens that the quick fix inserts, and an x for each that it deletes.

@@ -1,6 +1,7 @@
 // Searches for the cheapest edits that get the parser past one syntax error.
 
 import ./meter { Meter, Obstacle }
+import ./numbered
 import ./prices { Prices }
 import ./stacks { Branch, Stack, Stacks }
 
@@ -98,6 +99,20 @@ pub fn Site.recovers(self, branch: Branch, at: Int, edit tree: Stacks, edit mete
   counted_from = max(at, @error_at)
   goal = if counted_from == end { @input.size } else { min(counted_from + proof_of_recovery, end) }
   @reach(branch, at, goal, edit tree, edit meter) >= goal
+}
+
+// The tokens that show whether a fix has worked, with what they may stand for. From the error on,
+// `recovers` gives a branch the same answer wherever these are the same.
+pub type Preview = [(i32, i32?); proof_of_recovery]
+
+pub fn Site.preview(self, at: Int, edit meter: Meter) -> Preview fails Obstacle {
+  meter.spend(proof_of_recovery)
+  var tokens: Preview = [(i32(numbered.end_token), none); proof_of_recovery]
+  for index in at..min(at + proof_of_recovery, @input.size) {
+    tokens[index - at] = (@input[index], @stand_ins.get(index) else none)
+  }
+
+  tokens
 }
 
 // The parser has this stack, and `input[at]` comes next.

@@ -30,9 +30,9 @@ fn turning_points(text: Str, budget_of: fn(Size) -> Budget) -> Text {
 fn by_max_steps(text: Str) -> Text { turning_points(text, max_steps => Budget { max_steps }) }
 
 test by_max_steps {
-  "n?n"        => "0: out_of_steps at 1, 19: n, 24: out_of_steps at 1, 27: n, 120: n+n"
-  "(n+*n+n))n" => "0: out_of_steps at 3, 35: out_of_steps at 8, 51: (n+n*n+n), 53: out_of_steps at 8, 60: (n+n*n+n), 74: out_of_steps at 8, 81: (n+n*n+n), 274: (n+n*n+n)+n, 282: (n+n*n+n), 300: (n+n*n+n)+n"
-  "((+"        => "0: out_of_steps at 2, 21: out_of_steps at 3, 122: ((n+n)), 124: out_of_steps at 3, 130: ((n+n)), 137: out_of_steps at 3, 144: ((n+n)), 151: out_of_steps at 3, 158: ((n+n))"
+  "n?n"        => "0: out_of_steps at 1, 36: n, 120: n+n"
+  "(n+*n+n))n" => "0: out_of_steps at 3, 35: out_of_steps at 8, 69: (n+n*n+n), 71: out_of_steps at 8, 90: (n+n*n+n), 92: out_of_steps at 8, 98: (n+n*n+n), 274: (n+n*n+n)+n, 282: (n+n*n+n), 300: (n+n*n+n)+n"
+  "((+"        => "0: out_of_steps at 2, 22: out_of_steps at 3, 135: ((n+n)), 137: out_of_steps at 3, 149: ((n+n)), 151: out_of_steps at 3, 161: ((n+n))"
 }
 
 fn by_exhaustive_steps(text: Str) -> Text {

@@ -156,6 +156,34 @@ fn repair_typos(parser: Parser<Text, Int>, copies: Int, look_back: Size) {
   Console.print("  {repaired.edits.size} edits")
 }
 
+// As in MySQL, only a left join needs its ON. The first ON that comes goes to the inner join.
+fn finish_joins() {
+  var grammar = query_grammar()
+  grammar.rules.retain(rule => rule.name != "source")
+  joins = read_grammar("""
+    source : relation | source JOIN source | source JOIN source ON expr
+    source : source LEFT JOIN source ON expr
+    relation :
+    expr :
+    """)
+
+  grammar.rules.extend(joins.rules[..4])
+  grammar.precedence.extend([level(:left, "JOIN LEFT"), level(:left, "ON")])
+  parser = grammar.compile()
+  for depth in [0, 1, 10_000] {
+    tokens = tokens_of("{"SELECT * FROM ( ".repeat(depth)}SELECT * FROM id LEFT JOIN id JOIN id")
+    budget = Budget { max_edits: max(100, 4 * depth) }
+    errors = timed(
+      "finish joins in {depth} brackets",
+      () => parser.repair(tokens, word => word, (kind, _) => kind, budget).errors,
+    )
+
+    if errors.map(error => (error.at, error.cost)) != [(9 + 4 * depth, 5 + 3 * depth)] {
+      panic("the joins weren't finished by a shortest ending")
+    }
+  }
+}
+
 fn awkward_grammars() {
   var chain = ""
   for n in 0..20_000 { chain.add("n{n} : n{n + 1} | t{n % 50} u{n / 50}\n") }
@@ -209,5 +237,6 @@ fn main() {
   })
 
   if closed.edits.size != 100_002 { panic("the ending isn't the shortest") }
+  finish_joins()
   awkward_grammars()
 }

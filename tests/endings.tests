@@ -1,7 +1,9 @@
 // Closing what's open, in grammars whose conflicts were settled.
 
-import lrparse { Budget, Edit, FixedError }
-import ./notation { grammar, level }
+import lrparse { Budget, Edit, EndlessRule, FixedError, Grammar, Policy }
+import random
+import ./notation { draw, grammar, inputs_up_to, level, random_grammar, randomly_softened }
+import ./repair { edited, random_input }
 
 const hasty = Budget { exhaustive_steps: 0 }
 
@@ -12,4 +14,57 @@ test "a left join gets its ON, though the join inside it takes the first" {
   edits = "oioi".char_list().map(kind => Edit<Char>.insert(9, kind))
   expect parser.repair("s*filjiji".char_list(), c => c, (kind, _) => kind, hasty).errors
     == [FixedError { at: 9, edits, cost: 4 }]
+}
+
+// Rules that end in a name, and others that go on from there, as a dangling else does.
+fn dangling_grammar(edit rng: random.Rng) -> Grammar<Char, Int> {
+  var rules = "S={draw(edit rng, "abc", 1)} A={draw(edit rng, "abcS", rng.below(2))} "
+  for _ in 0..rng.between(1, 3) {
+    start = "{draw(edit rng, "SSA", 1)}={draw(edit rng, "abcS", rng.between(1, 2))}{draw(edit rng, "SA", 1)}"
+    rules.add("{start}{draw(edit rng, "abcA", rng.below(2))} {start}{draw(edit rng, "abcA", 2)} ")
+  }
+
+  Grammar { ..grammar(rules), precedence: random_grammar(edit rng).precedence }
+}
+
+test "however conflicts are settled, the fallback finds the cheapest ending there is" (seed: u32) {
+  var rng = random.new(seed)
+  endings = inputs_up_to(5)
+  for rules in [random_grammar(edit rng), dangling_grammar(edit rng), dangling_grammar(edit rng)] {
+    parser = rules.compile(:shift_or_first_rule) catch EndlessRule(_) { continue }
+    costs = "abc".char_list().map(kind => (kind, rng.between(1, 3)))
+    policy = if rng.chance(0.5) { Policy<Char>.plain() } else { Policy(insert_costs: costs) }
+    for _ in 0..4 {
+      var start = draw(edit rng, "abc", 8).char_list()
+      parser.check(start, c => c) catch e { start.truncate(e.at) }
+
+      // A longer ending than these may be cheaper still.
+      cheapest = endings
+          .filter(ending => parser.accepts(start + ending, c => c))
+          .map(ending => ending.sum(kind => Int(policy.cost_to_insert(kind) else 0)))
+          .min()
+        else continue
+      result = parser.repair(start, c => c, (kind, _) => kind, hasty, policy)
+      expect result.errors.sum(error => error.cost) <= cheapest
+    }
+  }
+}
+
+test "with nothing forbidden, a dead end is one that no tokens get out of" (seed: u32) {
+  var rng = random.new(seed)
+  endings = inputs_up_to(5)
+  strict = dangling_grammar(edit rng)
+  for rules in [strict, randomly_softened(edit rng, strict), random_grammar(edit rng)] {
+    parser = rules.compile(:shift_or_first_rule) catch EndlessRule(_) { continue }
+    for _ in 0..4 {
+      input = random_input(edit rng)
+      budget = Budget { max_edits: rng.below(30), exhaustive_steps: rng.below(3) * 100 }
+      _ = parser.repair(input, c => c, (kind, _) => kind, budget) catch e {
+        if e.obstacle != :dead_end { continue }
+        start = edited(input[..e.at], e.errors.flat_map(error => error.edits))
+        expect not endings.any(ending => parser.accepts(start + ending, c => c))
+        continue
+      }
+    }
+  }
 }

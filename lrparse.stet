@@ -6,7 +6,6 @@ part grammar, conflicts, parser, actions, repair, audits, proofs/numbering, proo
 
 import ./engine/audit { Audit }
 import ./engine/cores { Core }
-import ./engine/endings { Finisher }
 import ./engine/evidence { Evidence }
 import ./engine/examples { Routes }
 import ./engine/loops
@@ -14,6 +13,7 @@ import ./engine/machine { Rest }
 import ./engine/mending
 import ./engine/merging
 import ./engine/numbered { Numbered, Production }
+import ./engine/phrases { Finisher }
 import ./engine/precedence { Rank }
 import ./engine/prices { Prices }
 import ./engine/recognizer { Recognizer }

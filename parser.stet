@@ -54,11 +54,7 @@ pub fn Grammar.compile<Kind: Key + Copy + Owned, Label: Equal + Copy>(
   if loops.find(rules) is some(name) { fail EndlessRule { name: alphabet.name(name) } }
   merged = merging.merge(automaton.resolve(rules))
   tables = Tables(rules, automaton, merged)
-  finisher = Finisher {
-    grammar: rules,
-    kernels: merged.map(state => automaton.cores[state.core].kernel),
-  }
-
+  finisher = Finisher(rules, automaton, merged)
   Parser { alphabet, labels: @rules.map(rule => rule.label), tables, finisher }
 }
 

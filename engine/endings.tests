@@ -1,3 +1,5 @@
+import ./numbered { Numbered, Production }
+import ./precedence { Rank }
 import ./samples { Stuck, sample }
 
 const plenty = 1_000_000
@@ -14,10 +16,18 @@ fn spelled(stuck: Stuck) -> (Text, Int) {
   }
 }
 
-test "spelling an ending costs a step for each symbol, and finding it costs none" {
-  expect spelled(Stuck(sample("S=(S) S=1"), "(((")) == ("1)))", 1 + 5)
-  expect spelled(Stuck(sample("S=1AA A=23"), "")) == ("12323", 3 + 6)
-  expect spelled(Stuck(sample("S=(L) L=1L L="), "({"1".repeat(each(1, 1000))}")) == (")", 2)
+test "spelling an ending costs two steps for each token, and finding it costs none" {
+  expect spelled(Stuck(sample("S=(S) S=1"), "(((")) == ("1)))", 2 * 5)
+  expect spelled(Stuck(sample("S=1AA A=23"), "")) == ("12323", 2 * 6)
+  expect spelled(Stuck(sample("S=(L) L=1L L="), "({"1".repeat(each(1, 1000))}")) == (")", 2 * 2)
+}
+
+test "so a long chain of names costs no more than the one token that it's spelled as" {
+  var rules =
+    List<Production>.filled_by(500, at => Production { name: 65 + at, symbols: [66 + at] })
+  rules.push(Production { name: 565, symbols: ['1'] })
+  grammar = Numbered.new(List<Rank?>.filled(65, none), 501, rules, 65)
+  expect spelled(Stuck(grammar, "")) == ("1", 2 * 2)
 }
 
 test "a stack that has grown by a state has only a few more places to measure" {
@@ -26,5 +36,5 @@ test "a stack that has grown by a state has only a few more places to measure" {
   _ = endings.of(stuck.site().stack - 1, stuck.tree())
   known = endings.ways.size
   _ = endings.of(stuck.site().stack, stuck.tree())
-  expect endings.ways.size == known + 2 and endings.moves.size == 3
+  expect endings.ways.size == known + 2
 }

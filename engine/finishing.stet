@@ -2,13 +2,14 @@
 // input that's cut off, or a long run of junk.
 //
 // This is Röhrich's method. It works out the cheapest way to finish the input from where the parser
-// is stuck, and then inserts the start of that, and deletes tokens, until the two meet. Without
-// conflicts or forbidden edits that always works, since at worst it deletes all the rest and
+// is stuck, and then inserts the start of that, and deletes tokens, until the two meet. If there's
+// an ending and no edit is forbidden, that always works, since at worst it deletes all the rest and
 // inserts the whole ending.
 
-import ./endings { Ending, Endings, Finisher }
+import ./endings { Ending, Endings }
 import ./numbered { Lightest }
 import ./meter { Meter, Obstacle }
+import ./phrases { Finisher }
 import ./prices { Prices }
 import ./search { Draft, Edit, Place, Preview, Site }
 import ./stacks { Branch, Stacks }
@@ -138,7 +139,7 @@ pub fn Splicer.try_next(
   none
 }
 
-// Inserts one more token of the ending, unless precedence or the policy forbids it.
+// Inserts one more token of the ending, unless the policy forbids it.
 fn Splicer.add_stop(edit self, site: Site, choice: Endings, edit tree: Stacks, edit meter: Meter)
     fails Obstacle {
   var ending = @ending.take() else return
@@ -146,7 +147,8 @@ fn Splicer.add_stop(edit self, site: Site, choice: Endings, edit tree: Stacks, e
   if token == numbered.end_token { return }
   price = site.prices.insertions[token] else return
   last = @stops[@stops.size - 1]
-  branch = search.after(last.branch, token, edit tree, edit meter) else return
+  branch = search.after(last.branch, token, edit tree, edit meter)
+    else panic("the parser accepts an ending")
   @stops.push(Stop { edits: last.edits + 1, cost: last.cost + price, branch })
   @inserted.push(token)
   @ending = ending

@@ -1,7 +1,5 @@
 // What the quick fix is charged.
 
-import ./numbered { Numbered, Production }
-import ./precedence { Rank }
 import ./prices { Cost }
 import ./samples { Stuck, sample }
 
@@ -22,14 +20,6 @@ fn steps_to_fix(stuck: Stuck, max_edits: Size) -> Int {
   }
 
   plenty - meter.left
-}
-
-test "a long chain of names is paid for, though it's spelled as one token" {
-  var rules =
-    List<Production>.filled_by(500, at => Production { name: 65 + at, symbols: [66 + at] })
-  rules.push(Production { name: 565, symbols: [2] })
-  grammar = Numbered.new(List<Rank?>.filled(65, none), 501, rules, 65)
-  expect steps_to_fix(Stuck(grammar, ""), 1) > 500
 }
 
 test "a place to resume costs three steps, and is only tried if it's unlike those before" {

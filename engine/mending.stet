@@ -1,9 +1,10 @@
 // Repairs a whole input, one syntax error after another.
 
-import ./endings { Endings, Finisher }
+import ./endings { Endings }
 import ./finishing
 import ./lookback { Lookback }
 import ./meter { Meter, Obstacle }
+import ./phrases { Finisher }
 import ./search { Edit, Fix, Job, Search, Site }
 import ./stacks { Stacks }
 import ./tables { Tables }

@@ -1,8 +1,8 @@
 // Numbered grammars and stuck parsers for the engine's tests.
 
-import ./endings { Finisher }
 import ./merging
 import ./numbered { Numbered, Production }
+import ./phrases { Finisher }
 import ./precedence { Rank }
 import ./prices { Cost, Prices }
 import ./recognizer { Recognizer }
@@ -47,7 +47,7 @@ pub fn Stuck.new(grammar: Numbered, text: Str, costs: [(u8, Cost?)] = []) -> Stu
   automaton = states.build(grammar)
   merged = merging.merge(automaton.resolve(grammar))
   tables = Tables(grammar, automaton, merged)
-  finisher = Finisher { grammar, kernels: merged.map(state => automaton.cores[state.core].kernel) }
+  finisher = Finisher(grammar, automaton, merged)
   var input = text.bytes.map(byte => i32(byte)) + [numbered.end_token]
   var reader = Recognizer()
   at = reader.read_all(tables, edit input, [])

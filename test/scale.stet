@@ -4,7 +4,7 @@
 
 import random
 import /lrparse {
-  Associativity, Budget, Children, Edit, Grammar, Level, Parser, Policy, Rule, Symbol,
+  Associativity, Budget, Children, Edit, FixedError, Grammar, Level, Parser, Policy, Rule, Symbol,
 }
 
 // Each line is a name and its alternatives. A word that begins some line is a name.
@@ -156,6 +156,15 @@ fn repair_typos(parser: Parser<Text, Int>, copies: Int, look_back: Size) {
   Console.print("  {repaired.edits.size} edits")
 }
 
+fn replace_first_word(parser: Parser<Text, Int>) {
+  tokens = tokens_of("END id , id FROM id WHERE id = number ;")
+  policy = Policy<Text>(delete_costs: tokens.map(word => (word, 3)))
+  errors = parser.repair(tokens, word => word, (kind, _) => kind, policy: policy).errors
+  if errors != [FixedError<Text> { at: 0, edits: [:insert(0, "SELECT"), :delete(0)], cost: 4 }] {
+    panic("dear deletions lost more than the first word")
+  }
+}
+
 // As in MySQL, only a left join needs its ON. The first ON that comes goes to the inner join.
 fn finish_joins() {
   var grammar = query_grammar()
@@ -230,6 +239,8 @@ fn main() {
   stray = tokens_of("SELECT id FROM id ; ORDER BY id ;")
   mended = parser.repair(stray, word => word, (kind, _) => kind, policy: Policy(look_back: 1))
   if mended.edits != [Edit<Text>.delete(4)] { panic("the stray semicolon wasn't deleted") }
+
+  replace_first_word(parser)
 
   cut_off = tokens_of("SELECT {"id ( ".repeat(100_000)}")
   closed = timed("close 100,000 brackets", () => {

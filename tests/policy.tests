@@ -71,6 +71,12 @@ test "kinds that the rules never mention have costs of their own" {
   expect report(json, "[n?!#]", policy) == "at 2: -2 -3 -4 costs 10"
 }
 
+test "junk that's dear to delete doesn't take a good record with it" {
+  cost = each(20, 1000)
+  expect report(json, `[n?{s:n,s:n},n]`, Policy(delete_costs: [('?', cost)]))
+    == "at 2: +,2 -2 costs {cost + 1}"
+}
+
 test "repair fails if the only fix is forbidden, and lists what it had fixed" {
   policy = Policy<Char>(never_delete: ['?'])
   expect report(json, "[nn,n,n?]", policy) == "at 2: +,2 costs 1; dead_end at 7"

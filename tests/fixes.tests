@@ -274,9 +274,54 @@ test "repair keeps to any policy under any budget, and reports each error truly"
 // How good the fix of the first error is, or none if there isn't one.
 fn Problem.first_standing(self, budget: Budget) -> (Int, Int)? {
   errors = @fixed_errors(budget)
-  error = try errors.first()
+  @standing(try errors.first())
+}
+
+fn Problem.standing(self, error: FixedError<Char>) -> (Int, Int) {
   fix = Draft { edits: error.edits, resume_at: end_of(error) }
   (@rank(fix), -@reach(fix))
+}
+
+// Forbids the same edits and looks back as far, but gives every other edit this cost.
+fn Wishes.levelled(self, cost: Int) -> Wishes {
+  Wishes {
+    usual: cost,
+    inserting: @inserting.filter((_, each) => each == 0),
+    deleting: @deleting.filter((_, each) => each == 0),
+    look_back: @look_back,
+  }
+}
+
+// Makes some of the edits far dearer than the rest.
+fn steep_wishes(edit rng: random.Rng) -> Wishes {
+  var wishes = random_wishes(edit rng)
+  for _, edit cost in wishes.inserting {
+    cost *= if rng.chance(0.3) { 200 } else { 1 }
+  }
+
+  for _, edit cost in wishes.deleting {
+    cost *= if rng.chance(0.5) { 200 } else { 1 }
+  }
+
+  wishes
+}
+
+test "prices never make a fix worse than equal ones would, however few the exhaustive steps" (
+  seed: u32,
+) {
+  var rng = random.new(seed)
+  strict = [random_grammar(edit rng), grammar(look_alikes(edit rng)), grammar("S= S=SaSb S=Sc")]
+  for rules in with_soft_copies(edit rng, strict) {
+    parser = rules.compile(:shift_or_first_rule) catch EndlessRule(_) { continue }
+    for _ in 0..10 {
+      (input, wishes) = (random_input(edit rng) + random_input(edit rng), steep_wishes(edit rng))
+      budget = Budget { max_edits: rng.below(24), exhaustive_steps: rng.below(30).pow(2) }
+      priced = Problem { parser, kinds: [], input, wishes }
+      errors = Problem { ..priced, wishes: wishes.levelled(rng.between(1, 3)) }.fixed_errors(budget)
+      error = errors.first() else continue
+      expect priced.first_standing(budget) is some(standing) and standing <= priced.standing(error)
+    }
+  }
 }
 
 test "looking back never makes a fix worse, however few the exhaustive steps" (seed: u32) {
@@ -285,7 +330,8 @@ test "looking back never makes a fix worse, however few the exhaustive steps" (s
   for rules in with_soft_copies(edit rng, strict) {
     parser = rules.compile(:shift_or_first_rule) catch EndlessRule(_) { continue }
     for _ in 0..20 {
-      (input, wishes) = (random_input(edit rng), random_wishes(edit rng))
+      input = random_input(edit rng)
+      wishes = if rng.chance(0.5) { random_wishes(edit rng) } else { steep_wishes(edit rng) }
       budget = Budget { max_edits: rng.below(16), exhaustive_steps: rng.below(30).pow(2) }
       looking = Problem { parser, kinds: [], input, wishes }
       plain = Problem { ..looking, wishes: Wishes { ..wishes, look_back: 0 } }

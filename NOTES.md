@@ -21,6 +21,7 @@ None.
 15. A token is read as another kind only if I listed it, and only where it would have been a syntax error.
 16. A grammar with no soft keywords gives the answers that it gave before there were any.
 17. If I forbid nothing, repair never calls input a dead end when more tokens could finish what it has read.
+18. Unless steps run short, pricing edits never gives an error a fix that ranks worse, at my prices, than the one that equal prices would give it.
 
 ## Other rules
 - A name that no rule has is a `GrammarError`. So is a token or a label that the rules use and two levels list. One that the rules don't use is ignored.
@@ -38,8 +39,8 @@ None.
 - A fix's edits are at most two tokens apart, even if it looks back. One that has worked is only added to by inserting at its end, so repair never deletes more just to avoid a later error.
 - If a policy gives one edit two costs, the last counts, though both have to be in range. An edit that has a cost and is forbidden too is forbidden.
 - At each error, the exhaustive search at the stuck token gets at most half of the steps that are left, and looking back at most half of the rest. Each has its own allowance of `exhaustive_steps`, so with none, repair doesn't look back. Each finishes the fix that it's trying, so it can pass `exhaustive_steps` by that much, but never `max_steps`.
-- Cheaper fixes are tried first, and then nearer ones. So an edit that's much dearer than the others, or a very long look back, can use up `exhaustive_steps` before the best fix is tried.
-- The fallback begins at the stuck token. It tries the cheapest ending, and then the shortest if that gives no fix within the edits left, and none in between. Both are endings that the parser accepts, however its conflicts were settled. If there's none, it's a dead end. If every ending has a token that may not be inserted, it can still insert what comes before that, and skip tokens. It takes its cheapest fix that has worked, whether or not another error follows.
+- Cheaper fixes are tried first, and then nearer ones. So an edit that's much dearer than the others, or a very long look back, can use up `exhaustive_steps` before the best fix is tried. If either search is cut short and the prices differ, both are run again at equal prices, with the same allowances of the steps that remain. The fix that ranks best at my prices wins, and a tie goes to the one that was found at them.
+- The fallback begins at the stuck token. It tries the cheapest ending and the shortest, and none in between. Both are endings that the parser accepts, however its conflicts were settled. If there's none, it's a dead end. If every ending has a token that may not be inserted, it can still insert what comes before that, and skip tokens. Each ending gives its cheapest fix that has worked, whether or not another error follows, and the best-ranked of those is taken.
 - If looking back finds no fix either, the reason for failing is the one at the stuck token.
 - Looking back costs a step for each beginning, and then whatever is tried there.
 - Finding an ending costs no steps, however deep the input is. Spelling as much of it as is tried costs about two steps for each token, and each token that the fallback skips costs three.

@@ -1,18 +1,17 @@
-// Repairs the errors that take too many edits for an exhaustive search, such as a deeply nested
-// input that's cut off, or a long run of junk.
+// Chooses a fix when the exhaustive search is cut short, as it is by a deeply nested input that's
+// cut off, by a long run of junk, or by many edits that are cheaper than the one that's needed.
 //
-// This is Röhrich's method. It works out the cheapest way to finish the input from where the parser
-// is stuck, and then inserts the start of that, and deletes tokens, until the two meet. If there's
-// an ending and no edit is forbidden, that always works, since at worst it deletes all the rest and
-// inserts the whole ending.
+// It takes the best of what each search found, and of what each ending gives where a search found
+// nothing. None of those depends on the others, so having more of them can't make the fix worse.
 
-import ./endings { Ending, Endings }
-import ./numbered { Lightest }
+import ./endings { Endings }
 import ./meter { Meter, Obstacle }
+import ./numbered { Lightest }
 import ./phrases { Finisher }
 import ./prices { Prices }
-import ./search { Draft, Edit, Place, Preview, Site }
-import ./stacks { Branch, Stacks }
+import ./search { Edit, Fix, Site }
+import ./splices { Splicer }
+import ./stacks { Stacks }
 
 // With this added to each token's cost, the shorter of two endings is the lighter, and cost only
 // breaks a tie. That holds up to four million tokens.
@@ -22,134 +21,104 @@ const weight_of_length = 1 << 32
 // before it is still of use, since the user may have written that token further on.
 const weight_of_forbidden = 1 << 60
 
-// Returns the cheapest endings of those that may be inserted, and then the shortest if they can
-// differ. A dearer ending may fit the edits that are left.
-pub fn endings_for(finisher: Finisher, prices: Prices) -> List<Endings> {
+// The endings that are lightest in one sense, for the pricing with this index. The caller's own
+// prices come first.
+pub type Route { pricing: Size, endings: Endings }
+
+// Each pricing has its cheapest endings of those that may be inserted, and then its shortest if
+// they can differ. A dearer ending may fit the edits that are left.
+pub fn routes_for(finisher: Finisher, pricings: [Prices]) -> List<Route> {
   from finisher
 
-  if prices.insertions.all(cost => cost == prices.usual) {
-    return [Endings(finisher, finisher.grammar.shortest)]
+  var routes = List<Route>()
+  for pricing, prices in pricings {
+    routes.push(Route { pricing, endings: Endings(finisher, lightest(finisher, prices, 0)) })
+    if not prices.are_level(prices.insertions) {
+      shortest = lightest(finisher, prices, weight_of_length)
+      routes.push(Route { pricing, endings: Endings(finisher, shortest) })
+    }
   }
 
-  [0, weight_of_length].map(extra => {
-    weights =
-      prices.insertions.map(price => price.map(cost => cost + extra) else weight_of_forbidden)
-    Endings(finisher, Lightest(finisher.grammar.rules, weights, finisher.grammar.symbol_count()))
-  })
+  routes
 }
 
-pub fn rough_fix(
-  site: Site,
-  edit choices: [Endings],
+fn lightest(finisher: Finisher, prices: Prices, extra: Int) -> Lightest {
+  if prices.insertions.all(cost => cost == prices.usual) { return finisher.grammar.shortest }
+  weights = prices.insertions.map(price => price.map(cost => cost + extra) else weight_of_forbidden)
+  Lightest(finisher.grammar.rules, weights, finisher.grammar.symbol_count())
+}
+
+// What the exhaustive searches found under one pricing, at the error and before it. There's an
+// obstacle if the first ended with no fix, and not for want of steps.
+pub data Finding { site: Site, here: Fix?, earlier: Fix?, is_cut_short: Bool, obstacle: Obstacle? }
+
+// A route that's being tried. Each unit of its splicer's costs is at least `scale` of the caller's.
+data Runner { route: Size, scale: Int, splicer: Splicer }
+
+// The least that its fix could cost the caller. One that has no more to try comes first.
+fn Runner.bound(self) -> Int { (@splicer.next_cost() else 0).saturating_mul(@scale) }
+
+// A fix at the caller's prices. A tie goes to the earlier pricing, and then to the earlier route.
+data Entry { fix: Fix, pricing: Size, route: Size? = none }
+
+fn best_of(entries: [Entry]) -> Fix? {
+  entries.min_by(entry => (entry.fix.standing(), entry.pricing, entry.route else -1))?.fix
+}
+
+// The routes keep pace by cost, and stop once they can't win. Otherwise one of them could skip to
+// the end of the input in vain, at every error.
+pub fn best_fix(
+  findings: [Finding],
+  edit routes: [Route],
   max_edits: Size,
   edit tree: Stacks,
   edit meter: Meter,
-) -> Draft fails Obstacle {
-  var obstacle = Obstacle.dead_end
-  for edit choice in choices {
-    var splicer = Splicer(site, edit choice, max_edits, tree)
-    while splicer.next_cost() is not none {
-      if splicer.try_next(site, choice, edit tree, edit meter) is some(draft) { return draft }
-    }
-
-    obstacle = splicer.obstacle()
-  }
-
-  fail obstacle
-}
-
-// The start of an ending: how many tokens it has, what they cost, and where they lead.
-data Stop { edits: Size, cost: Int, branch: Branch }
-
-// Inserts an ending as far as one of its stops, and then deletes some tokens.
-data Splice { stop: Size, deleted: Size, cost: Int }
-
-fn is_better(a: Splice, b: Splice) -> Bool { (a.cost, a.deleted) < (b.cost, b.deleted) }
-
-// Tries the splices of one ending, cheapest first. It spells no more of the ending than it tries.
-pub type Splicer {
-  max_edits: Size,
-  // What's left of the ending, or none if no more can be inserted.
-  ending: Ending? = none,
-  inserted: List<Int> = [],
-  stops: List<Stop> = [],
-  splices: Heap<Splice> = Heap(),
-  most_deleted: Size = 0,
-  previews: Set<Preview> = Set(),
-}
-
-pub fn Splicer.new(site: Site, edit choice: Endings, max_edits: Size, tree: Stacks) -> Splicer {
-  var splicer = Splicer { max_edits }
-  splicer.ending = choice.of(site.stack, tree) else return splicer
-  splicer.stops.push(Stop { edits: 0, cost: 0, branch: site.root() })
-  splicer.splices.push(Splice { stop: 0, deleted: 0, cost: 0 }, is_better)
-  splicer
-}
-
-// What the next splice costs, or none if they've all been tried.
-pub fn Splicer.next_cost(self) -> Int? { @splices.peek()?.cost }
-
-// Why a splicer that has tried them all has found no fix.
-pub fn Splicer.obstacle(self) -> Obstacle {
-  if @stops.any(stop => stop.edits + @most_deleted >= @max_edits) {
-    :out_of_edits
-  } else {
-    :dead_end
-  }
-}
-
-// Returns the next splice's edits, if they're a fix.
-pub fn Splicer.try_next(
-  edit self,
-  site: Site,
-  choice: Endings,
-  edit tree: Stacks,
-  edit meter: Meter,
-) -> Draft? fails Obstacle {
-  Splice { stop, deleted, cost } = @splices.pop(is_better) else panic("there's a next splice")
-  resume_at = site.error_at + deleted
-  if stop == 0 {
-    @most_deleted = deleted
-    if deleted < @max_edits
-        and resume_at < site.input.size - 1
-        and site.prices.deletion(resume_at) is some(price) {
-      @splices.push(Splice { stop, deleted: deleted + 1, cost: cost + price }, is_better)
-    }
-
-    // Deleting more only to resume at the same few tokens can't help. Without this, every token of
-    // a long run of junk would be tried at every stop of a long ending.
-    if not @previews.add(site.preview(resume_at, edit meter)) { return none }
-  }
-
-  if 0 < @stops[stop].edits + deleted <= @max_edits {
-    meter.spend(1 + @stops[stop].branch.pushed.size)
-    if site.recovers(@stops[stop].branch, resume_at, edit tree, edit meter) {
-      var edits = @inserted[..stop].map(token => Edit { at: site.error_at, inserted: token })
-      for at in site.error_at..resume_at { edits.push(Edit { at, inserted: none }) }
-      return Draft { edits, cost, place: Place { branch: @stops[stop].branch, at: resume_at } }
+) -> List<Edit> fails Obstacle {
+  own = findings[0].site
+  var entries = List<Entry>(), runners = List<Runner>()
+  for pricing, finding in findings {
+    for found in [finding.here, finding.earlier] {
+      fix = found else continue
+      entries.push(Entry { fix: own.rank(fix.edits, fix.shortfall), pricing })
     }
   }
 
-  if stop + 1 == @stops.size { @add_stop(site, choice, edit tree, edit meter) }
-  if stop + 1 < @stops.size and @stops[stop].edits + deleted < @max_edits {
-    more = @stops[stop + 1].cost - @stops[stop].cost
-    @splices.push(Splice { stop: stop + 1, deleted, cost: cost + more }, is_better)
+  for index, edit route in routes {
+    finding = findings.get(route.pricing) else continue
+    if finding.here is not none or finding.obstacle is not none { continue }
+    scale = if route.pricing == 0 { 1 } else { Int(own.prices.lowest) }
+    splicer = Splicer(finding.site, edit route.endings, max_edits, tree)
+    runners.push(Runner { route: index, scale, splicer })
   }
 
-  none
-}
+  var best = best_of(entries), obstacle = Obstacle.dead_end
+  while runners.find_min_by(runner => runner.bound()) is some(next) {
+    edit runner = runners[next]
+    if best is some(leader) and leader.rank < runner.bound() { break }
+    if runner.splicer.next_cost() is none {
+      if runner.splicer.obstacle() == :out_of_edits { obstacle = :out_of_edits }
+      _ = runners.remove(next)
+      continue
+    }
 
-// Inserts one more token of the ending, unless the policy forbids it.
-fn Splicer.add_stop(edit self, site: Site, choice: Endings, edit tree: Stacks, edit meter: Meter)
-    fails Obstacle {
-  var ending = @ending.take() else return
-  token = choice.next_token(edit ending, edit meter)
-  if token == numbered.end_token { return }
-  price = site.prices.insertions[token] else return
-  last = @stops[@stops.size - 1]
-  branch = search.after(last.branch, token, edit tree, edit meter)
-    else panic("the parser accepts an ending")
-  @stops.push(Stop { edits: last.edits + 1, cost: last.cost + price, branch })
-  @inserted.push(token)
-  @ending = ending
+    index = runner.route
+    route = routes[index]
+    found = runner.splicer.try_next(
+      findings[route.pricing].site,
+      route.endings,
+      edit tree,
+      edit meter,
+    ) catch e {
+      return best?.edits else fail e
+    }
+
+    draft = found else continue
+    _ = runners.remove(next)
+    if best is none and runners.is_empty() { return draft.edits }
+    fix = own.judge(draft, edit tree, edit meter) catch _ { return best?.edits else draft.edits }
+    entries.push(Entry { fix, pricing: route.pricing, route: index })
+    best = best_of(entries)
+  }
+
+  best?.edits else fail findings[0].obstacle else obstacle
 }

@@ -5,20 +5,24 @@ import ./samples { Stuck, sample }
 
 const plenty = 1_000_000
 
-// The steps that it takes to fix an input, or to find that it needs more than `max_edits`.
-fn steps_to_fix(stuck: Stuck, max_edits: Size) -> Int {
-  var choices = endings_for(stuck.finisher, stuck.prices)
-  var tree = stuck.tree(), meter = Meter(plenty)
-  _ = rough_fix(
-    stuck.site(),
-    edit choices,
-    max_edits,
-    edit tree,
-    edit meter,
-  ).edits catch :out_of_edits {
-    []
+// What's chosen if the exhaustive search has found nothing.
+fn quick_fix(stuck: Stuck, max_edits: Size, edit meter: Meter) -> List<Edit> {
+  var routes = routes_for(stuck.finisher, [stuck.prices]), tree = stuck.tree()
+  finding = Finding {
+    site: stuck.site(),
+    here: none,
+    earlier: none,
+    is_cut_short: true,
+    obstacle: none,
   }
 
+  best_fix([finding], edit routes, max_edits, edit tree, edit meter)
+}
+
+// The steps that it takes to fix an input, or to find that it needs more than `max_edits`.
+fn steps_to_fix(stuck: Stuck, max_edits: Size) -> Int {
+  var meter = Meter(plenty)
+  _ = quick_fix(stuck, max_edits, edit meter) catch :out_of_edits { [] }
   plenty - meter.left
 }
 
@@ -34,9 +38,8 @@ test "a place to resume costs three steps, and is only tried if it's unlike thos
 
 // The tokens that the quick fix inserts, and an x for each that it deletes.
 fn rough(stuck: Stuck, max_edits: Size = 100) -> Text {
-  var tree = stuck.tree(), meter = Meter(plenty)
-  var choices = endings_for(stuck.finisher, stuck.prices)
-  edits = rough_fix(stuck.site(), edit choices, max_edits, edit tree, edit meter).edits
+  var meter = Meter(plenty)
+  edits = quick_fix(stuck, max_edits, edit meter)
   edits.map(change => "{Char(u8(change.inserted else 'x'))}").join("")
 }
 

@@ -10,6 +10,8 @@ import ./tape { Tape }
 
 pub type Lookback {
   pub readonly best: Fix?,
+  // Whether its effort ran out while a better fix could still have been found.
+  pub readonly is_cut_short: Bool = false,
   error_at: Size,
   max_edits: Size,
   // How many more steps it may spend.
@@ -37,14 +39,15 @@ pub fn Lookback.try_below(
   edit tree: Stacks,
   edit meter: Meter,
 ) {
-  while @effort > 0 and @turns.peek() is some((cost, distance)) and cost < limit {
+  while not @is_cut_short and @turns.peek() is some((cost, distance)) and cost < limit {
     start = @error_at - distance
     if not could_beat(rival, cost, start) or not could_beat(@best, cost, start) { break }
 
     @turns.pop((a, b) => a < b)
     reserve = meter.left - @effort
-    is_finished = @take_turn(cost, distance, reserve, job, tape, edit tree, edit meter)
-    @effort = if is_finished { meter.left - reserve } else { 0 }
+    is_finished =
+      @effort > 0 and @take_turn(cost, distance, reserve, job, tape, edit tree, edit meter)
+    (@effort, @is_cut_short) = (meter.left - reserve, not is_finished)
   }
 }
 

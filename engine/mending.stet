@@ -1,11 +1,11 @@
 // Repairs a whole input, one syntax error after another.
 
-import ./endings { Endings }
-import ./finishing
+import ./finishing { Finding, Route }
 import ./lookback { Lookback }
 import ./meter { Meter, Obstacle }
 import ./phrases { Finisher }
-import ./search { Edit, Fix, Job, Search, Site }
+import ./prices { Prices }
+import ./search { Edit, Job, Search }
 import ./stacks { Stacks }
 import ./tables { Tables }
 import ./tape { Tape }
@@ -44,27 +44,29 @@ pub fn find_edits(
 
   // The exhaustive search gets all of its steps, unless that would leave less than half. So does
   // looking back, of the steps that remain.
-  claim before search_exhaustively(_, _, _, effort, _, rest) {
+  claim before search_exhaustively(_, _, _, effort, _, _, rest) {
     is_share(effort.at_error, budget.exhaustive_steps, rest.left)
       and is_share(effort.before_error, budget.exhaustive_steps, rest.left - effort.at_error)
   }
 
-  var choices = finishing.endings_for(finisher, job.prices)
+  var pricings: List<Prices> = [job.prices]
+  if job.prices.levelled() is some(level) { pricings.push(level) }
+  var routes = finishing.routes_for(finisher, pricings)
   var tree = Stacks(tables), tape = Tape(look_back), meter = Meter(budget.max_steps)
   var mended = List<Mended>(), room = budget.max_edits
   tape.read_on(edit tree, job.input, job.stand_ins)
   while tape.at < job.input.size {
     at = tape.at
-
-    // Half of the steps are held back, so that one hard error can't use them all in vain.
-    at_error = min(budget.exhaustive_steps, meter.left / 2)
-    before_error = min(budget.exhaustive_steps, (meter.left - at_error) / 2)
-    effort = Effort { at_error, before_error }
-    fix = match search_exhaustively(job, tape, room, effort, edit tree, edit meter) {
-      :found(best) => best.edits
-      :cut_short(rival) =>
-        fall_back(job.site(tape.stack, at), edit choices, rival, room, edit tree, edit meter)
-    } catch obstacle {
+    limits = Budget { ..budget, max_edits: room }
+    fix = fix_error(
+      job,
+      pricings,
+      edit routes,
+      tape,
+      limits,
+      edit tree,
+      edit meter,
+    ) catch obstacle {
       fail GaveUp { at, obstacle, mended }
     }
 
@@ -84,6 +86,40 @@ pub fn find_edits(
   mended
 }
 
+// A search that isn't cut short finds the best fix. One that is may have spent its steps on cheap
+// edits that lead nowhere, so then the error is also fixed as it would be at equal prices.
+fn fix_error(
+  job: Job,
+  pricings: [Prices],
+  edit routes: [Route],
+  tape: Tape,
+  budget: Budget,
+  edit tree: Stacks,
+  edit meter: Meter,
+) -> List<Edit> fails Obstacle {
+  effort = Effort(budget, meter)
+  var findings: List<Finding> = [
+    search_exhaustively(job, tape, budget.max_edits, effort, :at_the_best, edit tree, edit meter),
+  ]
+  if findings[0].is_cut_short and pricings.get(1) is some(level) {
+    _ = {
+      findings.push(
+        search_exhaustively(
+          Job { ..job, prices: level },
+          tape,
+          budget.max_edits,
+          Effort(budget, meter),
+          :separately,
+          edit tree,
+          edit meter,
+        )
+      )
+    } catch :out_of_steps {}
+  }
+
+  finishing.best_fix(findings, edit routes, budget.max_edits, edit tree, edit meter)
+}
+
 spec fn is_share(steps: Int, wanted: Int, left: Int) -> Bool {
   steps <= wanted and 2 * steps <= left and (steps == wanted or 2 * steps >= left - 1)
 }
@@ -92,9 +128,15 @@ spec fn is_share(steps: Int, wanted: Int, left: Int) -> Bool {
 // apart, so that looking back never costs the first search a fix.
 data Effort { at_error: Int, before_error: Int }
 
-// `cut_short` means that the search at the error spent its effort and found nothing. It has the
-// best fix that looking back found.
-type Finding = found(Fix) | cut_short(Fix?)
+// Half of the steps are held back, so that one hard error can't use them all in vain.
+fn Effort.new(budget: Budget, meter: Meter) -> Effort {
+  at_error = min(budget.exhaustive_steps, meter.left / 2)
+  Effort { at_error, before_error: min(budget.exhaustive_steps, (meter.left - at_error) / 2) }
+}
+
+// Whether the search at the error stops once looking back has beaten it. At prices that aren't the
+// caller's it mustn't, since its fix could still be the better one at theirs.
+type Stopping = at_the_best | separately
 
 // The two searches keep pace by cost, so that neither tries what the other has already beaten. The
 // tape is at the error.
@@ -103,45 +145,28 @@ fn search_exhaustively(
   tape: Tape,
   max_edits: Size,
   effort: Effort,
+  stopping: Stopping,
   edit tree: Stacks,
   edit meter: Meter,
 ) -> Finding fails Obstacle {
   var reserve = meter.left - effort.at_error, is_finished = true
-  var here = Search.at_error(job.site(tape.stack, tape.at), max_edits, edit tree, edit meter)
+  site = job.site(tape.stack, tape.at)
+  var here = Search.at_error(site, max_edits, edit tree, edit meter)
   var earlier = Lookback(job, tape, max_edits, effort.before_error)
   while is_finished and here.next_cost() is some(cost) {
     left = meter.left
     earlier.try_below(cost, here.best, job, tape, edit tree, edit meter)
     reserve -= left - meter.left
-    if earlier.best is some(fix) and fix.rank < cost { break }
-    is_finished = here.try_all(cost, job.site(tape.stack, tape.at), reserve, edit tree, edit meter)
+    if stopping == :at_the_best and earlier.best is some(fix) and fix.rank < cost { break }
+    is_finished = here.try_all(cost, site, reserve, edit tree, edit meter)
   }
 
   earlier.try_below(Int.max_value(), here.best, job, tape, edit tree, edit meter)
-  if here.best is none and not is_finished { return :cut_short(earlier.best) }
-  if earlier.best is some(fix) and fix.beats(here.best) { return :found(fix) }
-  :found(here.best else fail here.obstacle())
-}
-
-// Returns the quick fix, unless `rival` beats it.
-fn fall_back(
-  site: Site,
-  edit choices: [Endings],
-  rival: Fix?,
-  max_edits: Size,
-  edit tree: Stacks,
-  edit meter: Meter,
-) -> List<Edit> fails Obstacle {
-  found = rival
-    else return finishing.rough_fix(site, edit choices, max_edits, edit tree, edit meter).edits
-
-  // Each edit costs at least 1, so a longer fix would lose. Without this limit, every error could
-  // skip to the end of the input in vain.
-  most = min(max_edits, found.rank)
-  draft = finishing.rough_fix(site, edit choices, most, edit tree, edit meter) catch _ {
-    return found.edits
+  Finding {
+    site,
+    here: here.best,
+    earlier: earlier.best,
+    is_cut_short: not is_finished or earlier.is_cut_short,
+    obstacle: if is_finished and here.best is none { here.obstacle() } else { none },
   }
-
-  rough = site.judge(draft, edit tree, edit meter) catch _ { return found.edits }
-  if rough.beats(found) { rough.edits } else { found.edits }
 }

@@ -47,3 +47,16 @@ pub fn Prices.new(
 pub fn Prices.deletion(self, at: Size) -> Cost? {
   if at < @deletions.size { @deletions[at] } else { @usual }
 }
+
+// Whether all of these that are allowed have the usual cost.
+pub fn Prices.are_level(self, costs: [Cost?]) -> Bool {
+  costs.all(cost => cost is none or cost == @usual)
+}
+
+// Returns prices that forbid the same edits and make the rest cost 1, or none if that's no change.
+pub fn Prices.levelled(self) -> Prices? {
+  if @are_level(@insertions) and @are_level(@deletions) { return none }
+  Prices(1, @insertions.map(at_one), @deletions.map(at_one))
+}
+
+fn at_one(price: Cost?) -> Cost? { price.map(_ => 1) }

@@ -130,8 +130,22 @@ pub fn Site.judge(self, draft: Draft, edit tree: Stacks, edit meter: Meter) -> F
   horizon_end = min(@error_at + horizon, @input.size)
   shortfall =
     horizon_end - @reach(draft.place.branch, draft.place.at, horizon_end, edit tree, edit meter)
-  rank = if shortfall > 0 { draft.cost + @prices.usual } else { draft.cost }
-  Fix { edits: draft.edits, rank, shortfall }
+  @rank(draft.edits, shortfall)
+}
+
+// Ranks edits at this site's prices, whichever they were found at.
+pub fn Site.rank(self, edits: [Edit], shortfall: Int) -> Fix {
+  cost = edits.sum(change => {
+    price = if change.inserted is some(token) {
+      @prices.insertions[token]
+    } else {
+      @prices.deletion(change.at)
+    }
+
+    Int(price else panic("every pricing forbids the same edits"))
+  })
+
+  Fix { edits, rank: if shortfall > 0 { cost + @prices.usual } else { cost }, shortfall }
 }
 
 // Orders fixes that begin at different tokens, best first.

@@ -1,4 +1,5 @@
-import lrparse { Budget, Policy }
+import lrparse { Budget, NotRepaired, Policy }
+import ./notation { grammar, level }
 import ./policy { json, report }
 
 fn back(look_back: Size) -> Policy<Char> { Policy(look_back: look_back) }
@@ -94,4 +95,19 @@ test "a long right-recursive list that was closed too soon is opened again, in a
   text = "({"a".repeat(10_000)})aaa)"
   budget = each(Budget { exhaustive_steps: 1000 }, Budget { max_steps: 4000 })
   expect report(rules, text, back(5), budget) == "at 10002: -10001 costs 1"
+}
+
+test "a dangling operator is dropped, however many brackets are open" {
+  levels = [level(:left, "+-"), level(:left, "*"), level(:right, "", [4])]
+  parser = grammar("E=n E=E+E E=E-E E=E*E E=-E E=(E)", levels).compile()
+  depth = each(5, 6, 8, 30)
+  tokens = "{"(".repeat(depth)}n*".char_list()
+  policy = Policy<Char>(never_insert: ['n'], look_back: 1)
+  result = parser.repair(tokens, c => c, (kind, _) => kind, policy: policy)
+  expect result.tokens == "{"(".repeat(depth)}n{")".repeat(depth)}".char_list()
+  expect result.errors.map(error => (error.at, error.cost)) == [(depth + 2, depth + 1)]
+
+  expect parser.repair(tokens, c => c, (kind, _) => kind, policy: Policy(never_insert: [
+    'n',
+  ])) fails NotRepaired { obstacle: :dead_end, .. }
 }

@@ -7,7 +7,7 @@ import lrparse {
 import random
 import ./canonical { Canonical }
 import ./language
-import ./notation { draw, grammar, random_grammar, randomly_softened }
+import ./notation { draw, grammar, inputs_up_to, random_grammar, randomly_softened }
 import ./repair { edited, random_input }
 
 // A policy, kept in plain Maps. A cost of 0 forbids an edit.
@@ -363,5 +363,47 @@ test "the fallback ends a cut-off sentence as cheaply as is allowed" (seed: u32)
     result =
       rules.compile().repair(start.char_list(), c => c, (kind, _) => kind, budget, wishes.policy())
     expect result.errors.sum(error => error.cost) <= cheapest
+  }
+}
+
+// Each way to drop some of the tokens that may be looked back over, with at most two kept in a row.
+fn Problem.drops(self, error_at: Int) -> List<List<Edit<Char>>> {
+  var drops: List<List<Int>> = [[]]
+  for at in max(error_at - @wishes.look_back, 0)..error_at {
+    drops = drops.filter(each => at - (each.last() else at) <= 2) + drops.map(each => each + [at])
+  }
+
+  drops.map(each => each.map(at => Edit<Char>.delete(at)))
+}
+
+test "an error is fixed if dropping tokens and closing what's open fits the policy" (seed: u32) {
+  var rng = random.new(seed)
+  endings = inputs_up_to(3)
+  strict = [random_grammar(edit rng), grammar("S=c S=Scc S=aSb"), grammar("S= S=SaSb S=SaSc")]
+  for rules in with_soft_copies(edit rng, strict) {
+    parser = rules.compile(:shift_or_first_rule) catch EndlessRule(_) { continue }
+    for _ in 0..4 {
+      var wishes = steep_wishes(edit rng), input = draw(edit rng, "aaabcc", 9).char_list()
+      wishes.inserting[Char("abc"[rng.below(3)])] = 0
+      wishes.look_back = rng.below(7)
+      parser.check(input, c => c) catch e { input.truncate(e.at + rng.below(2)) }
+      problem = Problem { parser, kinds: [], input, wishes }
+      error_at = problem.reach(Draft { edits: [], resume_at: 0 })
+      if error_at > input.size { continue }
+
+      rest = List.filled_by(input.size - error_at, count => Edit<Char>.delete(error_at + count))
+      fixes = problem.drops(error_at).flat_map(drop => endings.map(ending => {
+        drop + rest + ending.map(kind => Edit<Char>.insert(input.size, kind))
+      }))
+
+      max_edits = fixes
+          .filter(edits => edits.all(change => wishes.cost(input, change) > 0))
+          .filter(edits => parser.accepts(edited(input, edits), c => c))
+          .map(edits => edits.size)
+          .min()
+        else continue
+      budget = Budget { max_edits, exhaustive_steps: rng.below(2) * 30 }
+      expect not problem.fixed_errors(budget).is_empty()
+    }
   }
 }

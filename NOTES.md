@@ -38,10 +38,11 @@ None.
 - A fix has worked once three more tokens, or the last token, can be read, counting from its end or from the stuck token, whichever is later. One that runs into another error within 50 tokens of the stuck one ranks as dearer by the usual cost, which isn't part of the cost that's reported. Ties go to the fix that gets furthest, and then to the one that looks back least. Then the first edit that differs decides: an insertion beats a deletion, then the earlier place wins, and then the kind that the rules mention first.
 - A fix's edits are at most two tokens apart, even if it looks back. One that has worked is only added to by inserting at its end, so repair never deletes more just to avoid a later error.
 - If a policy gives one edit two costs, the last counts, though both have to be in range. An edit that has a cost and is forbidden too is forbidden.
-- At each error, the exhaustive search at the stuck token gets at most half of the steps that are left, and looking back at most half of the rest. Each has its own allowance of `exhaustive_steps`, so with none, repair doesn't look back. Each finishes the fix that it's trying, so it can pass `exhaustive_steps` by that much, but never `max_steps`.
+- At each error, the exhaustive search at the stuck token gets at most half of the steps that are left, and looking back at most half of the rest. Each has its own allowance of `exhaustive_steps`, so with none, only the fallback looks back. Each finishes the fix that it's trying, so it can pass `exhaustive_steps` by that much, but never `max_steps`.
 - Cheaper fixes are tried first, and then nearer ones. So an edit that's much dearer than the others, or a very long look back, can use up `exhaustive_steps` before the best fix is tried. If either search is cut short and the prices differ, both are run again at equal prices, with the same allowances of the steps that remain. The fix that ranks best at my prices wins, and a tie goes to the one that was found at them.
 - The fallback begins at the stuck token. It tries the cheapest ending and the shortest, and none in between. Both are endings that the parser accepts, however its conflicts were settled. If there's none, it's a dead end. If every ending has a token that may not be inserted, it can still insert what comes before that, and skip tokens. Each ending gives its cheapest fix that has worked, whether or not another error follows, and the best-ranked of those is taken.
-- If looking back finds no fix either, the reason for failing is the one at the stuck token.
+- If no search found a fix, the fallback can first drop tokens that it may look back over: any of the last eight, or all from some token up to the stuck one. It does so where nothing works from the stuck token, or where that saves over 100 times the usual cost. What it then inserts goes at the stuck token.
+- If looking back finds no fix either, the reason for failing is the one at the stuck token, unless the steps run out while tokens are being dropped.
 - Looking back costs a step for each beginning, and then whatever is tried there.
 - Finding an ending costs no steps, however deep the input is. Spelling as much of it as is tried costs about two steps for each token, and each token that the fallback skips costs three.
 - Trying a token costs a step for each reduction, until eight of them have gone down into what was read before the fix. The rest are free, so the length of a right-recursive list makes no difference. A soft keyword that's read while a fix is tried counts as a try of its own kind, even if it then stands for another.

@@ -4,14 +4,16 @@
 // It takes the best of what each search found, and of what each ending gives where a search found
 // nothing. None of those depends on the others, so having more of them can't make the fix worse.
 
+import ./drops { Drops }
 import ./endings { Endings }
 import ./meter { Meter, Obstacle }
 import ./numbered { Lightest }
 import ./phrases { Finisher }
 import ./prices { Prices }
-import ./search { Edit, Fix, Site }
+import ./search { Draft, Edit, Fix, Site }
 import ./splices { Splicer }
 import ./stacks { Stacks }
+import ./tape { Tape }
 
 // With this added to each token's cost, the shorter of two endings is the lighter, and cost only
 // breaks a tie. That holds up to four million tokens.
@@ -52,11 +54,54 @@ fn lightest(finisher: Finisher, prices: Prices, extra: Int) -> Lightest {
 // obstacle if the first ended with no fix, and not for want of steps.
 pub data Finding { site: Site, here: Fix?, earlier: Fix?, is_cut_short: Bool, obstacle: Obstacle? }
 
-// A route that's being tried. Each unit of its splicer's costs is at least `scale` of the caller's.
-data Runner { route: Size, scale: Int, splicer: Splicer }
+// Dropping tokens is for where nothing works from the stuck one. Finding that out can take the
+// whole stack or the rest of the input, so a drop is also taken if it saves more than this many
+// usual costs.
+const head_start = 100
 
-// The least that its fix could cost the caller. One that has no more to try comes first.
-fn Runner.bound(self) -> Int { (@splicer.next_cost() else 0).saturating_mul(@scale) }
+// A route that's being tried, from the stuck token and from before it.
+data Runner {
+  route: Size,
+  // An edit that costs its splicers 1 costs the caller at least this much.
+  scale: Int,
+  here: Splicer,
+  // This is true until `earlier` has been started, if it's to be.
+  may_drop: Bool,
+  earlier: Splicer? = none,
+}
+
+// The least that a fix that it has yet to find could cost the caller, or none if it has finished.
+fn Runner.bound(self) -> Int? {
+  if @may_drop { return 0 }
+  (here, earlier) = (@here.next_cost(), @earlier?.next_cost())
+  if here is some(one) and earlier is some(other) { return min(one, other) * @scale }
+  (try (here else earlier)) * @scale
+}
+
+fn Runner.try_next(
+  edit self,
+  site: Site,
+  tape: Tape,
+  edit choice: Endings,
+  edit tree: Stacks,
+  edit meter: Meter,
+) -> Draft? fails Obstacle {
+  lead = (@here.next_cost() else Int.max_value()) - head_start * site.prices.usual
+  if @may_drop and lead > 0 {
+    drops = Drops.before_error(site, tape, edit tree, edit meter)
+    @earlier = Splicer(site, tape, drops, @here.max_edits, edit choice, edit tree, edit meter)
+    @may_drop = false
+    return none
+  }
+
+  if edit @earlier is some(splicer) and splicer.next_cost() is some(cost) and cost < lead {
+    return splicer.try_next(site, tape, edit choice, edit tree, edit meter)
+  }
+
+  draft = try @here.try_next(site, tape, edit choice, edit tree, edit meter)
+  (@may_drop, @earlier) = (false, none)
+  draft
+}
 
 // A fix at the caller's prices. A tie goes to the earlier pricing, and then to the earlier route.
 data Entry { fix: Fix, pricing: Size, route: Size? = none }
@@ -70,6 +115,7 @@ fn best_of(entries: [Entry]) -> Fix? {
 pub fn best_fix(
   findings: [Finding],
   edit routes: [Route],
+  tape: Tape,
   max_edits: Size,
   edit tree: Stacks,
   edit meter: Meter,
@@ -83,42 +129,59 @@ pub fn best_fix(
     }
   }
 
-  for index, edit route in routes {
-    finding = findings.get(route.pricing) else continue
-    if finding.here is not none or finding.obstacle is not none { continue }
-    scale = if route.pricing == 0 { 1 } else { Int(own.prices.lowest) }
-    splicer = Splicer(finding.site, edit route.endings, max_edits, tree)
-    runners.push(Runner { route: index, scale, splicer })
-  }
-
-  var best = best_of(entries), obstacle = Obstacle.dead_end
-  while runners.find_min_by(runner => runner.bound()) is some(next) {
-    edit runner = runners[next]
-    if best is some(leader) and leader.rank < runner.bound() { break }
-    if runner.splicer.next_cost() is none {
-      if runner.splicer.obstacle() == :out_of_edits { obstacle = :out_of_edits }
-      _ = runners.remove(next)
-      continue
+  var best = best_of(entries)
+  _ = {
+    for index, edit route in routes {
+      finding = findings.get(route.pricing) else continue
+      if finding.here is not none or not finding.is_cut_short { continue }
+      drops = Drops.at_error(finding.site)
+      runners.push(Runner {
+        route: index,
+        scale: if route.pricing == 0 { 1 } else { own.prices.lowest },
+        here: Splicer(
+          finding.site,
+          tape,
+          drops,
+          max_edits,
+          edit route.endings,
+          edit tree,
+          edit meter,
+        ),
+        may_drop: finding.earlier is none and tape.earliest() < tape.at,
+      })
     }
 
-    index = runner.route
-    route = routes[index]
-    found = runner.splicer.try_next(
-      findings[route.pricing].site,
-      route.endings,
-      edit tree,
-      edit meter,
-    ) catch e {
-      return best?.edits else fail e
+    while next_runner(runners, best) is some(next) {
+      index = runners[next].route
+      pricing = routes[index].pricing
+      draft = runners[next].try_next(
+        findings[pricing].site,
+        tape,
+        edit routes[index].endings,
+        edit tree,
+        edit meter,
+      ) else continue
+      if best is none and next_runner(runners, none) is none { return draft.edits }
+      fix = own.judge(draft, edit tree, edit meter) catch _ { return best?.edits else draft.edits }
+      entries.push(Entry { fix, pricing, route: index })
+      best = best_of(entries)
     }
-
-    draft = found else continue
-    _ = runners.remove(next)
-    if best is none and runners.is_empty() { return draft.edits }
-    fix = own.judge(draft, edit tree, edit meter) catch _ { return best?.edits else draft.edits }
-    entries.push(Entry { fix, pricing: route.pricing, route: index })
-    best = best_of(entries)
+  } catch e {
+    return best?.edits else fail e
   }
 
-  best?.edits else fail findings[0].obstacle else obstacle
+  if best is some(fix) { return fix.edits }
+  if findings[0].obstacle is some(obstacle) { fail obstacle }
+  fail if runners.any(runner => runner.here.is_out_of_edits()) {
+    Obstacle.out_of_edits
+  } else {
+    :dead_end
+  }
+}
+
+// The runner whose fix could be the cheapest, unless none could match the best.
+fn next_runner(runners: [Runner], best: Fix?) -> Size? {
+  next = try runners.find_min_by(runner => runner.bound() else Int.max_value())
+  bound = try runners[next].bound()
+  if best is some(fix) and fix.rank < bound { none } else { next }
 }

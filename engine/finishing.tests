@@ -16,7 +16,7 @@ fn quick_fix(stuck: Stuck, max_edits: Size, edit meter: Meter) -> List<Edit> {
     obstacle: none,
   }
 
-  best_fix([finding], edit routes, max_edits, edit tree, edit meter)
+  best_fix([finding], edit routes, Tape(0), max_edits, edit tree, edit meter)
 }
 
 // The steps that it takes to fix an input, or to find that it needs more than `max_edits`.

@@ -117,7 +117,7 @@ fn fix_error(
     } catch :out_of_steps {}
   }
 
-  finishing.best_fix(findings, edit routes, budget.max_edits, edit tree, edit meter)
+  finishing.best_fix(findings, edit routes, tape, budget.max_edits, edit tree, edit meter)
 }
 
 spec fn is_share(steps: Int, wanted: Int, left: Int) -> Bool {

@@ -12,7 +12,7 @@ pub data Edit { at: Size, inserted: Int? }
 const proof_of_recovery = 3
 
 // A fix has at most this many tokens between one edit and the next.
-const max_gap = proof_of_recovery - 1
+pub const max_gap = proof_of_recovery - 1
 
 // Fixes are compared by how far the parser gets with them, up to this many tokens past the error.
 const horizon = 50
@@ -61,6 +61,18 @@ inline fn Site.reading_of(
   meter.spend(1 + branch.pushed.size)
   var trial = copy branch
   if tree.feed(edit trial, @input[at], () => meter.spend(1)) { @input[at] } else { other }
+}
+
+// Returns the branch after `input[at]`, or none if that can't be read there.
+pub fn Site.after_reading(
+  self,
+  branch: Branch,
+  at: Int,
+  edit tree: Stacks,
+  edit meter: Meter,
+) -> Branch? fails Obstacle {
+  token = @reading_of(branch, at, edit tree, edit meter)
+  after(branch, token, edit tree, edit meter)
 }
 
 // Reads on from `input[at]` until it's stuck or at `limit`, and returns where that is.
@@ -281,8 +293,7 @@ fn Search.visit(edit self, site: Site, take draft: Draft, edit tree: Stacks, edi
   loop {
     places.push(place)
     if is_before_error and places.size > max_gap { break }
-    token = site.reading_of(place.branch, place.at, edit tree, edit meter)
-    place.branch = after(place.branch, token, edit tree, edit meter) else break
+    place.branch = site.after_reading(place.branch, place.at, edit tree, edit meter) else break
     place.at += 1
     if not is_before_error and not @mark(place, draft.edits.size) { break }
   }

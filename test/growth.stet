@@ -119,6 +119,18 @@ fn open_blocks_and_then_junk() {
   }
 }
 
+// Nothing works from the stuck token, but only the whole stack or the rest of the input could show
+// it.
+fn dangling_tokens() {
+  rules = grammar(`L= L=LS S=E; S={L} E=n E=E*n E=(E) E=E*(E)`)
+  for look_back in [1, Size.largest()] {
+    policy = Policy<Char>(never_insert: ['n'], look_back: look_back)
+    trial = Trial { parser: rules.compile(), head: "(n*", policy }
+    trial.expect_linear(32_000)
+    Trial { ..trial, head: `{(n*;`, tail: "}", exhaustive_steps: 0 }.expect_linear(8_000)
+  }
+}
+
 fn draw(edit rng: random.Rng, count: Int) -> Text {
   pieces = `{ { f(i){ } i=n; i=n; ? ? = i= ; ( n`.words().list()
   List.filled_by(count, _ => pieces[rng.below(pieces.size)]).join("")
@@ -155,5 +167,6 @@ fn main() {
   tokens_that_end_a_list()
   stray_tokens_in_open_blocks()
   open_blocks_and_then_junk()
+  dangling_tokens()
   drawn_inputs()
 }

@@ -376,6 +376,17 @@ fn Problem.drops(self, error_at: Int) -> List<List<Edit<Char>>> {
   drops.map(each => each.map(at => Edit<Char>.delete(at)))
 }
 
+fn Problem.inserts_as_written(self, edits: [Edit<Char>]) -> Bool {
+  for count, change in edits {
+    :insert(at, kind) = change else continue
+    if not @can_come_as_itself(Draft { edits: edits[..count], resume_at: at }, at, kind) {
+      return false
+    }
+  }
+
+  true
+}
+
 test "an error is fixed if dropping tokens and closing what's open fits the policy" (seed: u32) {
   var rng = random.new(seed)
   endings = inputs_up_to(3)
@@ -387,7 +398,8 @@ test "an error is fixed if dropping tokens and closing what's open fits the poli
       wishes.inserting[Char("abc"[rng.below(3)])] = 0
       wishes.look_back = rng.below(7)
       parser.check(input, c => c) catch e { input.truncate(e.at + rng.below(2)) }
-      problem = Problem { parser, kinds: [], input, wishes }
+      soft = rules.soft_keywords.map(each => each.keyword)
+      problem = Problem { parser, kinds: [], input, wishes, soft }
       error_at = problem.reach(Draft { edits: [], resume_at: 0 })
       if error_at > input.size { continue }
 
@@ -398,7 +410,10 @@ test "an error is fixed if dropping tokens and closing what's open fits the poli
 
       max_edits = fixes
           .filter(edits => edits.all(change => wishes.cost(input, change) > 0))
-          .filter(edits => parser.accepts(edited(input, edits), c => c))
+          .filter(
+            edits => parser.accepts(edited(input, edits), c => c)
+              and problem.inserts_as_written(edits)
+          )
           .map(edits => edits.size)
           .min()
         else continue

@@ -111,3 +111,31 @@ test "a dangling operator is dropped, however many brackets are open" {
     'n',
   ])) fails NotRepaired { obstacle: :dead_end, .. }
 }
+
+const sums = "L=LE; L= E=E*T E=T T=n T=(E) T=[E]"
+const hasty = Budget { max_edits: 1000, exhaustive_steps: 0 }
+
+test "so it is in the middle of the input, and with no exhaustive search" {
+  policy = Policy<Char>(never_insert: ['n'], never_delete: [';'], look_back: 1)
+  expect report(sums, "((n*;n;n;", policy, hasty) == "at 4: -3 +)4 +)4 costs 3"
+}
+
+test "a token can be kept between those that are dropped" {
+  policy = Policy<Char>(never_insert: ['n', ']'], never_delete: ['n'], look_back: 3)
+  expect report(sums, "(([n*", policy, hasty) == "at 5: -2 -4 +)5 +)5 +;5 costs 5"
+}
+
+test "a long run is dropped too, if it can be looked back over" {
+  text = "n*{"(".repeat(20)}"
+  dropped = List.filled_by(21, at => "-{at + 1}").join(" ")
+  expect report(sums, text, Policy(never_insert: ['n'], look_back: 21), hasty)
+    == "at 22: {dropped} +;22 costs 22"
+  expect report(sums, text, Policy(never_insert: ['n'], look_back: 20), hasty) == "dead_end at 22"
+}
+
+test "the fallback drops nothing if a fix from the stuck token is nearly as cheap" {
+  expect report(sums, "n;(((", back(3), hasty) == "at 5: +n5 +)5 +)5 +)5 +;5 costs 5"
+
+  policy = Policy<Char>(insert_costs: [('n', 200)], look_back: 3)
+  expect report(sums, "n;(((", policy, hasty) == "at 5: -2 -3 -4 costs 3"
+}

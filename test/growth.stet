@@ -21,19 +21,21 @@ fn symbol(letter: Char) -> Symbol<Char> {
   if letter is 'A'..='Z' { :rule("{letter}") } else { :token(letter) }
 }
 
-// After `start`, the input has `head` over and over, then `middle`, and then `tail` as often.
+// After `start`, the input has `head` over and over, then `middle`, then `tail` as often, and then
+// as many tokens of `junk`.
 data Trial {
   parser: Parser<Char, Int>,
   start: Text = "",
   head: Text,
   middle: Text = "",
   tail: Text = "",
+  junk: Text = "",
   policy: Policy<Char> = Policy.plain(),
   exhaustive_steps: Size = 100_000,
 }
 
 fn Trial.errors(self, count: Int) -> List<FixedError<Char>> {
-  text = @start + @head.repeat(count) + @middle + @tail.repeat(count)
+  text = @start + @head.repeat(count) + @middle + @tail.repeat(count) + @junk.first_bytes(count)
   budget = Budget {
     max_edits: Size.largest(),
     max_steps: Size.largest(),
@@ -119,6 +121,19 @@ fn open_blocks_and_then_junk() {
   }
 }
 
+// Each of these letters needs a semicolon after it, so no three can be read, and few threes are
+// alike.
+fn open_blocks_and_then_varied_junk() {
+  letters = "ABCDEFGHIJKLMNOPQRSTUVWXYZ0123456789abcdeghj"
+  var rules = grammar(left), rng = random.new(1)
+  for letter in letters.chars {
+    rules.rules.push(Rule("S", [:token(letter), :token(';')], 0))
+  }
+
+  junk = List.filled_by(16_000, _ => letters[rng.below(letters.size)]).utf8_lossy()
+  Trial { parser: rules.compile(), head: `{`, junk }.expect_linear(16_000)
+}
+
 // Nothing works from the stuck token, but only the whole stack or the rest of the input could show
 // it.
 fn dangling_tokens() {
@@ -167,6 +182,7 @@ fn main() {
   tokens_that_end_a_list()
   stray_tokens_in_open_blocks()
   open_blocks_and_then_junk()
+  open_blocks_and_then_varied_junk()
   dangling_tokens()
   drawn_inputs()
 }

@@ -13,6 +13,7 @@ import ./prices { Prices }
 import ./search { Draft, Edit, Fix, Site }
 import ./splices { Splicer }
 import ./stacks { Stacks }
+import ./stops { Stops }
 import ./tape { Tape }
 
 // With this added to each token's cost, the shorter of two endings is the lighter, and cost only
@@ -89,7 +90,8 @@ fn Runner.try_next(
   lead = (@here.next_cost() else Int.max_value()) - head_start * site.prices.usual
   if @may_drop and lead > 0 {
     drops = Drops.before_error(site, tape, edit tree, edit meter)
-    @earlier = Splicer(site, tape, drops, @here.max_edits, edit choice, edit tree, edit meter)
+    @earlier =
+      Splicer(Stops(drops, @here.stops.max_edits), site, tape, edit choice, edit tree, edit meter)
     @may_drop = false
     return none
   }
@@ -134,19 +136,11 @@ pub fn best_fix(
     for index, edit route in routes {
       finding = findings.get(route.pricing) else continue
       if finding.here is not none or not finding.is_cut_short { continue }
-      drops = Drops.at_error(finding.site)
+      stops = Stops(Drops.at_error(finding.site), max_edits)
       runners.push(Runner {
         route: index,
         scale: if route.pricing == 0 { 1 } else { own.prices.lowest },
-        here: Splicer(
-          finding.site,
-          tape,
-          drops,
-          max_edits,
-          edit route.endings,
-          edit tree,
-          edit meter,
-        ),
+        here: Splicer(stops, finding.site, tape, edit route.endings, edit tree, edit meter),
         may_drop: finding.earlier is none and tape.earliest() < tape.at,
       })
     }

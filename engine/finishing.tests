@@ -30,10 +30,11 @@ test "a place to resume costs three steps, and is only tried if it's unlike thos
   junk = Stuck(sample("S=123"), "?".repeat(100))
   expect steps_to_fix(junk, 60) - steps_to_fix(junk, 50) == 10 * 3
 
-  // It's tried after none, one, two or all of 123, which push 0, 1, 2 and 1 states. A try costs a
-  // step, one for each state copied, and one to read there.
+  // The ! is tried after none, one, two or all of 123, which push 0, 1, 2 and 1 states. A try costs
+  // a step, one for each state copied, and one to read there. Nothing that begins with a ? is tried
+  // again.
   unlike = Stuck(sample("S=123"), "{"?".repeat(20)}!{"?".repeat(80)}")
-  expect steps_to_fix(unlike, 50) - steps_to_fix(junk, 50) == 3 * (4 + (0 + 1 + 2 + 1) + 4)
+  expect steps_to_fix(unlike, 50) - steps_to_fix(junk, 50) == 4 + (0 + 1 + 2 + 1) + 4
 }
 
 // The tokens that the quick fix inserts, and an x for each that it deletes.

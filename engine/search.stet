@@ -1,7 +1,6 @@
 // Searches for the cheapest edits that get the parser past one syntax error.
 
 import ./meter { Meter, Obstacle }
-import ./numbered
 import ./prices { Prices }
 import ./stacks { Branch, Stack, Stacks }
 
@@ -76,7 +75,7 @@ pub fn Site.after_reading(
 }
 
 // Reads on from `input[at]` until it's stuck or at `limit`, and returns where that is.
-fn Site.reach(
+pub fn Site.reach(
   self,
   branch: Branch,
   at: Int,
@@ -102,29 +101,20 @@ fn Site.reach(
   next
 }
 
-// Whether the parser has recovered, if it goes on from `input[at]` with this branch. Reading the
-// user's last token counts, and whatever is missing after it is then an error of its own. Deleting
-// that token doesn't, or throwing away the rest of the input would pass for a cheap fix.
-pub fn Site.recovers(self, branch: Branch, at: Int, edit tree: Stacks, edit meter: Meter) -> Bool
-    fails Obstacle {
+// How far the parser has to read from `input[at]` to have recovered. Reading the user's last token
+// counts, and whatever is missing after it is then an error of its own. Deleting that token
+// doesn't, or throwing away the rest of the input would pass for a cheap fix.
+pub fn Site.goal(self, at: Int) -> Int {
   end = @input.size - 1
   counted_from = max(at, @error_at)
-  goal = if counted_from == end { @input.size } else { min(counted_from + proof_of_recovery, end) }
-  @reach(branch, at, goal, edit tree, edit meter) >= goal
+  if counted_from == end { @input.size } else { min(counted_from + proof_of_recovery, end) }
 }
 
-// The tokens that show whether a fix has worked, with what they may stand for. From the error on,
-// `recovers` gives a branch the same answer wherever these are the same.
-pub type Preview = [(i32, i32?); proof_of_recovery]
-
-pub fn Site.preview(self, at: Int, edit meter: Meter) -> Preview fails Obstacle {
-  meter.spend(proof_of_recovery)
-  var tokens: Preview = [(i32(numbered.end_token), none); proof_of_recovery]
-  for index in at..min(at + proof_of_recovery, @input.size) {
-    tokens[index - at] = (@input[index], @stand_ins.get(index) else none)
-  }
-
-  tokens
+// Whether the parser has recovered, if it goes on from `input[at]` with this branch.
+fn Site.recovers(self, branch: Branch, at: Int, edit tree: Stacks, edit meter: Meter) -> Bool
+    fails Obstacle {
+  goal = @goal(at)
+  @reach(branch, at, goal, edit tree, edit meter) >= goal
 }
 
 // The parser has this stack, and `input[at]` comes next.

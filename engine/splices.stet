@@ -1,72 +1,83 @@
 // Fixes an error by inserting the start of an ending, and deleting tokens, until the two meet.
 //
 // This is Röhrich's method. If there's an ending and no edit is forbidden, it always works, since
-// at worst it deletes all the rest and inserts the whole ending. It can first drop tokens before
-// the error, and then each drop has an ending of its own.
+// at worst it deletes all the rest and inserts the whole ending.
+//
+// Trying every place to resume at every stop of the ending would be quadratic when both are long.
+// But whether a fix works depends only on the few tokens after it. So each run of those is tried
+// just where it first comes, and only at the stops where all but its last token could be read.
 
-import ./drops { Drop, Drops }
-import ./endings { Ending, Endings }
+import ./endings { Endings }
 import ./meter { Meter, Obstacle }
-import ./numbered
-import ./search { Draft, Edit, Place, Preview, Site }
-import ./stacks { Branch, Stacks }
+import ./search { Draft, Edit, Place, Site }
+import ./stacks { Stacks }
+import ./stops { Stops }
 import ./tape { Tape }
 
-// A drop and the start of its ending: how many edits they take, what those cost, and where they
-// lead. `ending` is the rest, until its next token has been tried.
-data Stop { way: Way, edits: Size, cost: Int, branch: Branch, ending: Ending? }
+// The run at position `shorter`, and one more token. Reading a whole one shows that a fix works.
+data Run { shorter: Size, token: i32, stand_in: i32?, is_whole: Bool }
 
-// A stop comes straight after a drop, or from inserting a token at the stop with this index.
-type Way = dropping(Drop) | inserting(Size, Int)
+// A run of `size` tokens first comes after deleting this many, at this cost.
+data Trial {
+  size: Size = 0,
+  deleted: Size = 0,
+  cost: Int = 0,
+  // How many of the shorter run's stops it has been tried at, and those where it could be read.
+  tried: Size = 0,
+  stops: List<Size> = [],
+  // The longer runs that have been tried at all of those.
+  waiting: List<Size> = [],
+}
 
-fn is_cheaper(a: Stop, b: Stop) -> Bool { a.cost < b.cost }
+// The position of the run of no tokens, which can be read at every stop. Its turn is used to look
+// for new runs, after deleting one more token than last time.
+const empty_run = 0
 
-// Inserts an ending as far as one of its stops, and then deletes some tokens.
-data Splice { stop: Size, deleted: Size, cost: Int }
+// It's the turn of the run at this position, and a fix would cost this much.
+data Turn { cost: Int, deleted: Size, run: Size }
 
-fn is_better(a: Splice, b: Splice) -> Bool { (a.cost, a.deleted) < (b.cost, b.deleted) }
+fn comes_first(a: Turn, b: Turn) -> Bool { (a.cost, a.deleted) < (b.cost, b.deleted) }
 
-// Tries splices, cheapest first. It spells no more of an ending than it tries.
+// Tries splices, cheapest first.
 pub type Splicer {
-  pub readonly max_edits: Size,
-  drops: Drops,
-  // These are in order of cost, and none that's waiting is cheaper than the last.
-  stops: List<Stop> = [],
-  waiting: Heap<Stop> = Heap(),
-  // The drops' endings soon run together, and only the first to get somewhere goes on.
-  reached: Set<Branch> = Set(),
-  splices: Heap<Splice> = Heap(),
+  pub readonly stops: Stops,
+  runs: Map<Run, Trial> = Map(),
+  turns: Heap<Turn> = Heap(),
   most_deleted: Size = 0,
-  previews: Set<Preview> = Set(),
 }
 
 pub fn Splicer.new(
+  take stops: Stops,
   site: Site,
   tape: Tape,
-  take drops: Drops,
-  max_edits: Size,
   edit choice: Endings,
   edit tree: Stacks,
   edit meter: Meter,
 ) -> Splicer fails Obstacle {
-  var splicer = Splicer { max_edits, drops }
-  splicer.add_stop(site, tape, edit choice, edit tree, edit meter)
-  if splicer.stops.first() is some(first) {
-    splicer.splices.push(Splice { stop: 0, deleted: 0, cost: first.cost }, is_better)
+  var splicer = Splicer { stops }
+  if splicer.stops.list_more(site, tape, edit choice, edit tree, edit meter) {
+    splicer.runs[Run { shorter: empty_run, token: -1, stand_in: none, is_whole: false }] = Trial {
+      stops: [0],
+    }
+
+    splicer.turns.push(
+      Turn { cost: splicer.stops.listed[0].cost, deleted: 0, run: empty_run },
+      comes_first,
+    )
   }
 
   splicer
 }
 
-// What the next splice costs, or none if they've all been tried.
-pub fn Splicer.next_cost(self) -> Int? { @splices.peek()?.cost }
+// The least that a fix can still cost, or none if there's no more to try.
+pub fn Splicer.next_cost(self) -> Int? { @turns.peek()?.cost }
 
-// Whether a splicer that has tried them all got as far as `max_edits`.
+// Whether a splicer that has tried everything got as far as `max_edits`.
 pub fn Splicer.is_out_of_edits(self) -> Bool {
-  @stops.any(stop => stop.edits + @most_deleted >= @max_edits)
+  @stops.listed.any(stop => stop.edits + @most_deleted >= @stops.max_edits)
 }
 
-// Returns the next splice's edits if they're a fix, and then has no more to try.
+// Takes the next turn. If that finds a fix, it returns it and has no more to try.
 pub fn Splicer.try_next(
   edit self,
   site: Site,
@@ -75,107 +86,79 @@ pub fn Splicer.try_next(
   edit tree: Stacks,
   edit meter: Meter,
 ) -> Draft? fails Obstacle {
-  Splice { stop, deleted, cost } = @splices.pop(is_better) else panic("there's a next splice")
-  resume_at = site.error_at + deleted
-  edit_count = @stops[stop].edits + deleted
-  if stop == 0 {
-    @most_deleted = deleted
-    if edit_count < @max_edits
-        and resume_at < site.input.size - 1
-        and site.prices.deletion(resume_at) is some(price) {
-      @splices.push(Splice { stop, deleted: deleted + 1, cost: cost + price }, is_better)
+  turn = @turns.pop(comes_first) else panic("there's a next turn")
+  if turn.run == empty_run {
+    @find_runs(turn, site, edit meter)
+    return none
+  }
+
+  Run { shorter, is_whole, .. } = @runs.key_at(turn.run)
+  Trial { size, tried, .. } = @runs.value_at(turn.run)
+  stop = @runs.value_at(shorter).stops[tried]
+  (branch, at) = (@stops.listed[stop].branch, site.error_at + turn.deleted)
+  meter.spend(1 + branch.pushed.size)
+  if site.reach(branch, at, at + size, edit tree, edit meter) == at + size {
+    if is_whole {
+      @turns.clear()
+      var edits = @stops.edits_to(stop, site)
+      for index in site.error_at..at { edits.push(Edit { at: index, inserted: none }) }
+      return Draft { edits, cost: turn.cost, place: Place { branch, at } }
     }
 
-    // Deleting more only to resume at the same few tokens can't help. Without this, every token of
-    // a long run of junk would be tried at every stop of a long ending.
-    if not @previews.add(site.preview(resume_at, edit meter)) { return none }
+    @pass(turn.run, stop)
   }
 
-  if edit_count > 0 {
-    meter.spend(1 + @stops[stop].branch.pushed.size)
-    if site.recovers(@stops[stop].branch, resume_at, edit tree, edit meter) {
-      @splices.clear()
-      var edits = @edits_to(site, stop)
-      for at in site.error_at..resume_at { edits.push(Edit { at, inserted: none }) }
-      return Draft { edits, cost, place: Place { branch: @stops[stop].branch, at: resume_at } }
-    }
+  if stop + 1 == @stops.listed.size
+      and @stops.list_more(site, tape, edit choice, edit tree, edit meter) {
+    @pass(empty_run, stop + 1)
   }
 
-  if stop + 1 == @stops.size {
-    @insert_more(site, stop, choice, edit tree, edit meter)
-    @add_stop(site, tape, edit choice, edit tree, edit meter)
-  }
-
-  if @stops.get(stop + 1) is some(next) and next.edits + deleted <= @max_edits {
-    more = next.cost - @stops[stop].cost
-    @splices.push(Splice { stop: stop + 1, deleted, cost: cost + more }, is_better)
-  }
-
+  @runs.value_at(turn.run).tried += 1
+  @queue(turn.run)
   none
 }
 
-// Queues the stop that's one token further along an ending, if that may be inserted.
-fn Splicer.insert_more(
-  edit self,
-  site: Site,
-  stop: Size,
-  choice: Endings,
-  edit tree: Stacks,
-  edit meter: Meter,
-) fails Obstacle {
-  var ending = @stops[stop].ending.take() else return
-  last = @stops[stop]
-  if last.edits == @max_edits { return }
-  token = choice.next_token(edit ending, edit meter)
-  if token == numbered.end_token { return }
-  price = site.prices.insertions[token] else return
-  branch = search.after(last.branch, token, edit tree, edit meter)
-    else panic("the parser accepts an ending")
-  way = Way.inserting(stop, token)
-  @waiting.push(
-    Stop { way, edits: last.edits + 1, cost: last.cost + price, branch, ending },
-    is_cheaper,
-  )
-}
+// Adds the new runs that begin after a turn's deletions, and queues one more deletion.
+fn Splicer.find_runs(edit self, turn: Turn, site: Site, edit meter: Meter) fails Obstacle {
+  (at, first) = (site.error_at + turn.deleted, @stops.listed[0])
+  (goal, cost) = (site.goal(at), turn.cost - first.cost)
+  @most_deleted = turn.deleted
+  if first.edits + turn.deleted < @stops.max_edits
+      and at < site.input.size - 1
+      and site.prices.deletion(at) is some(price) {
+    @turns.push(Turn { ..turn, cost: turn.cost + price, deleted: turn.deleted + 1 }, comes_first)
+  }
 
-// Adds the cheapest stop that's left, if there is one.
-fn Splicer.add_stop(
-  edit self,
-  site: Site,
-  tape: Tape,
-  edit choice: Endings,
-  edit tree: Stacks,
-  edit meter: Meter,
-) fails Obstacle {
-  loop {
-    stop = if @drops.next_cost() is some(cost)
-        and cost < (@waiting.peek()?.cost else Int.max_value()) {
-      meter.spend(1)
-      drop = @drops.next(site, tape)
-      (edits, branch) = (drop.edit_count(site), Branch { base: drop.stack })
-      if edits > @max_edits { continue }
-      ending = choice.of(drop.stack, tree) else continue
-      Stop { way: :dropping(drop), edits, cost, branch, ending }
-    } else {
-      @waiting.pop(is_cheaper) else return
-    }
-
-    if @reached.add(stop.branch) {
-      @stops.push(stop)
-      return
-    }
+  var shorter: Size = empty_run
+  for index in at..goal {
+    meter.spend(1)
+    (stand_in, count) = (site.stand_ins.get(index) else none, @runs.size)
+    run = Run { shorter, token: site.input[index], stand_in, is_whole: index + 1 == goal }
+    shorter =
+      @runs.position_or_insert(run, Trial { size: index + 1 - at, deleted: turn.deleted, cost })
+    if shorter == count { @queue(shorter) }
   }
 }
 
-fn Splicer.edits_to(self, site: Site, stop: Size) -> List<Edit> {
-  var inserted = List<Edit>(), index = stop
-  loop {
-    match @stops[index].way {
-      :dropping(drop) => return drop.edits(site) + inserted.reversed()
-      :inserting(previous, token) => {
-        inserted.push(Edit { at: site.error_at, inserted: token })
-        index = previous
-      }
-    }
+// Records that a run can be read at a stop.
+fn Splicer.pass(edit self, run: Size, stop: Size) {
+  edit trial = @runs.value_at(run)
+  trial.stops.push(stop)
+  waiting = replace(edit trial.waiting, [])
+  for longer in waiting { @queue(longer) }
+}
+
+// Gives a run its next turn, or has it wait until the shorter run has another stop.
+fn Splicer.queue(edit self, run: Size) {
+  Trial { deleted, cost, tried, .. } = @runs.value_at(run)
+  edit shorter = @runs.value_at(@runs.key_at(run).shorter)
+  index = shorter.stops.get(tried) else {
+    shorter.waiting.push(run)
+    return
+  }
+
+  stop = @stops.listed[index]
+  if stop.edits + deleted <= @stops.max_edits {
+    @turns.push(Turn { cost: stop.cost + cost, deleted, run }, comes_first)
   }
 }

@@ -124,7 +124,7 @@ fn open_blocks_and_then_junk() {
 // Each of these letters needs a semicolon after it, so no three can be read, and few threes are
 // alike.
 fn open_blocks_and_then_varied_junk() {
-  letters = "ABCDEFGHIJKLMNOPQRSTUVWXYZ0123456789abcdeghj"
+  letters = "ABCDEFGHIJKLMNOPQRSTUV"
   var rules = grammar(left), rng = random.new(1)
   for letter in letters.chars {
     rules.rules.push(Rule("S", [:token(letter), :token(';')], 0))

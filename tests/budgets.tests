@@ -30,7 +30,7 @@ fn turning_points(text: Str, budget_of: fn(Size) -> Budget) -> Text {
 fn by_max_steps(text: Str) -> Text { turning_points(text, max_steps => Budget { max_steps }) }
 
 test by_max_steps {
-  "n?n"        => "0: out_of_steps at 1, 38: n, 42: out_of_steps at 1, 43: n, 120: n+n"
+  "n?n"        => "0: out_of_steps at 1, 35: n, 120: n+n"
   "(n+*n+n))n" => "0: out_of_steps at 3, 35: out_of_steps at 8, 100: (n+n*n+n), 274: (n+n*n+n)+n, 282: (n+n*n+n), 300: (n+n*n+n)+n"
   "((+"        => "0: out_of_steps at 2, 22: out_of_steps at 3, 163: ((n+n))"
 }

@@ -1,0 +1,96 @@
+// Lists where the start of an ending can take the parser, cheapest first. Each drop has an ending
+// of its own, and no more of one is spelled than is asked for.
+
+import ./drops { Drop, Drops }
+import ./endings { Ending, Endings }
+import ./meter { Meter, Obstacle }
+import ./numbered
+import ./search { Edit, Site }
+import ./stacks { Branch, Stacks }
+import ./tape { Tape }
+
+// A drop and the start of its ending: how many edits they take, what those cost, and where they
+// lead. `ending` is the rest, until its next token has been tried.
+pub type Stop {
+  pub readonly edits: Size,
+  pub readonly cost: Int,
+  pub readonly branch: Branch,
+  way: Way,
+  ending: Ending?,
+}
+
+// A stop comes straight after a drop, or from inserting a token at the stop with this index.
+type Way = dropping(Drop) | inserting(Size, Int)
+
+fn is_cheaper(a: Stop, b: Stop) -> Bool { a.cost < b.cost }
+
+pub type Stops {
+  pub readonly max_edits: Size,
+  pub readonly listed: List<Stop> = [],
+  drops: Drops,
+  waiting: Heap<Stop> = Heap(),
+  // The drops' endings soon run together, and only the first to get somewhere goes on.
+  reached: Set<Branch> = Set(),
+}
+
+pub fn Stops.new(take drops: Drops, max_edits: Size) -> Stops { Stops { max_edits, drops } }
+
+// Lists the next stop, or returns false if there are no more.
+pub fn Stops.list_more(
+  edit self,
+  site: Site,
+  tape: Tape,
+  edit choice: Endings,
+  edit tree: Stacks,
+  edit meter: Meter,
+) -> Bool fails Obstacle {
+  @insert_more(site, choice, edit tree, edit meter)
+  loop {
+    stop = if @drops.next_cost() is some(cost)
+        and cost < (@waiting.peek()?.cost else Int.max_value()) {
+      meter.spend(1)
+      drop = @drops.next(site, tape)
+      (edits, branch) = (drop.edit_count(site), Branch { base: drop.stack })
+      if edits > @max_edits { continue }
+      ending = choice.of(drop.stack, tree) else continue
+      Stop { edits, cost, branch, way: :dropping(drop), ending }
+    } else {
+      @waiting.pop(is_cheaper) else return false
+    }
+
+    // The drop of no tokens is the only one in its list.
+    if @listed.first()?.edits == 0 or @reached.add(stop.branch) {
+      @listed.push(stop)
+      return true
+    }
+  }
+}
+
+// Queues the stop that's one token on from the last one listed, if that may be inserted.
+fn Stops.insert_more(edit self, site: Site, choice: Endings, edit tree: Stacks, edit meter: Meter)
+    fails Obstacle {
+  edit last = @listed.last() else return
+  var ending = last.ending.take() else return
+  if last.edits == @max_edits { return }
+  token = choice.next_token(edit ending, edit meter)
+  if token == numbered.end_token { return }
+  price = site.prices.insertions[token] else return
+  branch = search.after(last.branch, token, edit tree, edit meter)
+    else panic("the parser accepts an ending")
+  (edits, cost) = (last.edits + 1, last.cost + price)
+  way = Way.inserting(@listed.size - 1, token)
+  @waiting.push(Stop { edits, cost, branch, way, ending }, is_cheaper)
+}
+
+pub fn Stops.edits_to(self, stop: Size, site: Site) -> List<Edit> {
+  var inserted = List<Edit>(), index = stop
+  loop {
+    match @listed[index].way {
+      :dropping(drop) => return drop.edits(site) + inserted.reversed()
+      :inserting(previous, token) => {
+        inserted.push(Edit { at: site.error_at, inserted: token })
+        index = previous
+      }
+    }
+  }
+}

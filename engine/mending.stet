@@ -18,7 +18,8 @@ pub data Budget {
   max_steps: Size = 10_000_000,
   // How many of those steps may go on trying every combination of edits at one error. After that,
   // it only tries closing what's open and skipping tokens, which is quick but may take more edits.
-  // Looking back may take as many again.
+  // Looking back may take as many again. If either is cut short, both may be repeated at equal
+  // prices.
   exhaustive_steps: Size = 100_000,
 }
 
@@ -101,20 +102,15 @@ fn fix_error(
   var findings: List<Finding> = [
     search_exhaustively(job, tape, budget.max_edits, effort, :at_the_best, edit tree, edit meter),
   ]
-  if findings[0].is_cut_short and pricings.get(1) is some(level) {
-    _ = {
-      findings.push(
-        search_exhaustively(
-          Job { ..job, prices: level },
-          tape,
-          budget.max_edits,
-          Effort(budget, meter),
-          :separately,
-          edit tree,
-          edit meter,
-        )
-      )
-    } catch :out_of_steps {}
+  if findings[0].is_cut_short and pricings.get(1) is some(prices) {
+    (level, share) = (Job { ..job, prices }, Effort(budget, meter))
+    second = some(
+      search_exhaustively(level, tape, budget.max_edits, share, :separately, edit tree, edit meter)
+    ) catch :out_of_steps {
+      none
+    }
+
+    if second is some(finding) { findings.push(finding) }
   }
 
   finishing.best_fix(findings, edit routes, tape, budget.max_edits, edit tree, edit meter)

@@ -69,7 +69,7 @@ pub inline fn Recognizer.reading_of(
   some(some(other)) = stand_ins.get(at) else return input[at]
   @scratch.kept = @stack.size
   @scratch.pushed.clear()
-  is_itself = @refusals.can_shift(tables, @stack, edit @scratch, input[at], () => {})
+  is_itself = @refusals.can_shift(tables, @stack, edit @scratch, input[at])
   if is_itself { input[at] } else { other }
 }
 

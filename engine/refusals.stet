@@ -38,21 +38,19 @@ spec fn is_true(note: Refusal, tables: Tables, base: [State]) -> Bool {
 // Call this when the stack changes, with the number of states that it kept.
 pub inline fn Refusals.forget_above(edit self, kept: Size) { @blocks.truncate(kept / block_size) }
 
-// Says whether a token can come after a branch, which it uses up. `on_reduce` is called for each
-// reduction.
-pub fn Refusals.can_shift<E>(
+// Says whether a token can come after a branch, which it uses up.
+pub fn Refusals.can_shift(
   edit self,
   tables: Tables,
   base: [State],
   edit branch: Branch,
   token: Int,
-  on_reduce: fn() fails E,
-) -> Bool fails E {
+) -> Bool {
   spec is_sane = 0 <= old branch.kept <= base.size and (old self).are_true(tables, base)
   spec can_come = will_accept(tables, (old branch).stack(base), [token])
 
   // The notes never change the answer.
-  claim if succeeds and is_sane { result == can_come and @are_true(tables, base) }
+  claim if is_sane { result == can_come and @are_true(tables, base) }
 
   var state = branch.top(base), passed = List<Refusal>()
   loop {
@@ -76,7 +74,6 @@ pub fn Refusals.can_shift<E>(
     if action > 0 { return true }
     if action == 0 { break }
 
-    on_reduce()
     above = branch.kept / block_size
     state = tables.apply(base, edit branch, -1 - Int(action))
     if branch.kept / block_size < above {

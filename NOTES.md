@@ -1,7 +1,7 @@
 # Notes
 
 ## Open questions
-None.
+- Which tokens must the fallback be able to drop? The ticket says those that it may look back over. Trying every choice of them is exponential in `look_back`, so it tries any of the last eight, with at most two kept in a row, and otherwise only an unbroken run up to the stuck token.
 
 ## What must always hold
 1. If my grammar has no conflicts, the parser accepts all of its sentences, and nothing that isn't one once its soft keywords are read, in linear time.
@@ -45,5 +45,5 @@ None.
 - If looking back finds no fix either, the reason for failing is the one at the stuck token, unless the steps run out while tokens are being dropped.
 - Looking back costs a step for each beginning, and then whatever is tried there.
 - Finding an ending costs no steps, however deep the input is. Spelling as much of it as is tried costs about two steps for each token, and each token that the fallback skips costs three.
-- Trying a token costs a step for each reduction, until eight of them have gone down into what was read before the fix. The rest are free, so the length of a right-recursive list makes no difference. A soft keyword that's read while a fix is tried counts as a try of its own kind, even if it then stands for another.
+- Trying a token costs a step for each reduction, until eight of them have gone down into what was read before the fix. The rest are free, so a long right-recursive list costs no more than one of eight items. A soft keyword that's read while a fix is tried counts as a try of its own kind, even if it then stands for another.
 - If `invent` returns a token of another kind, `repair` panics, even if the result would parse.

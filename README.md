@@ -113,7 +113,7 @@ fn main() {
 - **Kinds** can be any type that's a Map's key, and **labels** any that can be compared and copied. Tokens and results are any types of yours, though `repair` has to be able to copy tokens.
 - **Children** are numbered like the rule's symbols. `token(i)` reads a token, and `value(i)` moves a result out, once. Asking for the wrong one panics. There are also `size` and `is_token(i)`, and `start` and `end` give the tokens that the rule covers.
 - **Precedence** is as in yacc: a rule has the level of its last token. To give it another, list its label in a level's `labels`. A level is `:left`, `:right` or `:nonassociative`.
-- **A budget** is `Budget { max_edits: 100, max_steps: 10_000_000, exhaustive_steps: 100_000 }` unless you change it. At each error, repair spends up to `exhaustive_steps` looking for the cheapest fix there that fits the edits left, and as many again on looking back. If that isn't enough, it falls back on skipping tokens and closing what's open, by the cheapest ending that's allowed. Each error is fixed in turn, so the total needn't be the cheapest.
+- **A budget** is `Budget { max_edits: 100, max_steps: 10_000_000, exhaustive_steps: 100_000 }` unless you change it. At each error, repair spends up to `exhaustive_steps` looking for the cheapest fix there that fits the edits left, and as many again on looking back. If that isn't enough, it falls back on skipping tokens and closing what's open, by the cheapest ending that's allowed and that the parser accepts. Where nothing works from the stuck token, the fallback first drops tokens that it may look back over. If a search is cut short and your prices differ, the error is also fixed as it would be at equal prices, which can take as many steps again, and the better fix at your prices is kept. Each error is fixed in turn, so the total needn't be the cheapest.
 - **A policy** can price or forbid inserting or deleting any kind, even one that the rules never mention. Other edits have the `usual_cost`, which is 1 unless you change it. `look_back` is how many tokens before the stuck one a fix may begin, 0 unless you change it. A fix never begins before the end of the previous one, and has to get past its error.
 - **Each of the `errors`** has `at`, the stuck token's index in your input, its `edits`, and their total `cost`.
 
@@ -151,13 +151,13 @@ The proofs are about calls that return, so they don't rule out a panic or say ho
 
 **Repair**
 - If `accepts` is true, `repair` succeeds whatever its budget and policy, with the same tokens, no edits and no errors.
-- Between errors, repair reads on to the end of the input exactly when the textbook parser would, from the stack that repair has then. That's so with soft keywords, and whether or not it may look back. That going back gives it the right stack is only tested.
+- Between errors, repair reads on to the end of the input exactly when the textbook parser would, from the stack that repair has then. That's so with soft keywords, and whether or not it may look back. That going back and making a fix's edits leave it with the right stack is only tested.
 - What it returns is your input with exactly the edits that it reports. The other tokens are yours, in their order. Its errors list those same edits, in order.
 - Making a policy fails exactly when a cost is out of range. It forbids exactly the edits that you listed. Each other edit has a cost that you gave it, or the usual one if you gave none.
 - Each error's cost is the sum of its edits' costs under your policy, in a failure too.
-- All the errors in an input share one `max_steps`, and no more steps than that are ever counted. At each error, the exhaustive search is allowed `exhaustive_steps`, or half of what's left if that's less. Looking back is allowed the same, of the steps that remain.
-- While a fix is tried, each token that's read counts as a step, and so does each reduction that it makes. So does each state that's copied to try a token, and each symbol of a rule that the fallback measures. The other steps, such as those for going back or for deciding how to read a soft keyword, are only tested, as is that each search stops at its allowance.
-- It isn't proved that repair ever finds a fix for broken input, or that its steps count all of its work. So `max_steps` isn't a limit on time.
+- All the errors in an input share one `max_steps`, and no more steps than that are ever counted. At each error, the exhaustive search is allowed `exhaustive_steps`, or half of what's left if that's less. Looking back is allowed the same, of the steps that remain, and so is each of them again at equal prices.
+- While a fix is tried, each token that's read counts as a step, and so does each state that's copied to try one. So does each reduction, unless a token goes far down the stack. The other steps, such as those for spelling an ending or for deciding how to read a soft keyword, are only tested, as is that each search stops at its allowance.
+- It isn't proved that repair ever finds a fix for broken input. Its steps don't count reading the input, going far down the stack or finding an ending, so `max_steps` isn't a limit on time.
 
 **Checked on every call:** what `repair` returns is accepted, has at most `max_edits` edits, and has the kind of token that each insertion names. No edit that it reports, even in a failure, is forbidden, or further before its error's `at` than `look_back`. Only states with the same LR(0) items are merged.
 
@@ -167,8 +167,15 @@ The proofs are about calls that return, so they don't rule out a panic or say ho
 - Each example leads to its conflict, and is a shortest one.
 - How repair chooses among fixes, which is compared with a list of every fix of up to three edits, under random policies and soft keywords. If a grammar has sentences and no conflicts, and no edit is forbidden, a large enough budget repairs any input.
 - Each error's `at` is where the parser was stuck, a failure lists every error before it, and no fix begins before the previous one ends.
-- Looking back never gives an error a worse-ranked fix unless `max_steps` runs short, and the fallback's ending is the cheapest that's allowed.
-- With no policy, or one that sets nothing, repair's answers change at the same budgets as they did before it had policies.
+- Unless `max_steps` runs short, looking back never gives an error a worse-ranked fix, and your prices never give it one that ranks worse, at those prices, than equal ones would.
+- The fallback's ending is the cheapest that's allowed, however the conflicts were settled. If no edit is forbidden, a dead end is reported only where no tokens could finish what has been read. Both are compared with a list of every short ending.
+- An error is fixed if dropping tokens that may be looked back over, and closing what's open, fits the policy and the budget. That's any of the last eight tokens with at most two kept in a row, or all of them from some token on.
+- Making a long list before an error longer changes no fix, and a policy that sets nothing changes no answer.
 - A grammar whose parser could loop forever is refused, and unused rules are found.
 
-**Linear time** is only timed. test/linear.stet fails if a token takes over six times as long in a long or deep input as in a short one, up to a million tokens. test/lookback.stet does the same for repairs that look back, with up to 10,000 errors, and test/keywords.stet for a right-recursive list of a million soft keywords. Repair is meant to be linear too, but with many errors in a long right-recursive list it can take quadratic time (REVIEWS.md). Until that's fixed, write long lists left recursively.
+**Linear time** is only timed. test/linear.stet fails if a token takes over six times as long in a long or deep input as in a short one, up to a million tokens. test/lookback.stet does the same for repairs that look back, with up to 10,000 errors, and test/keywords.stet for a right-recursive list of a million soft keywords. test/growth.stet fails if a token takes over five times as long to repair in an input that's 16 times as long. It has left- and right-recursive lists, blocks that are left open, runs of junk, dangling operators and 100 drawn inputs, under several policies.
+
+So for a given grammar, policy and `exhaustive_steps`, repair's time grows with the length of the input, however its lists recurse and however deeply it nests. These limits are left:
+- **Varied junk after deep nesting.** To skip a run of junk, the fallback may try each different run of up to three kinds in it after each closer that it could insert. The grammar limits how many such runs there are, but until the junk begins to repeat them, the time can grow with the depth times the junk's length. In the query language, 32,000 open brackets and as much junk of 400 kinds take about a second. Junk whose first two tokens can often be read takes longer. Steps count this work.
+- **Steep prices.** Ruling out a cheaper fix can take as many tries as the cheapest edit fits into the fix's cost, which is up to 1,000 for each of its edits.
+- **The exhaustive search** can take all of `exhaustive_steps` at every error, or four times that with prices and looking back. With no limit on those steps, it's exponential in the edits that a fix needs.

@@ -1,5 +1,7 @@
 # Reviews
 
+Bugs 1 to 5 below have since been fixed, as have the dear deletion, the long right-recursive list and README.md's own policy under "For the owner to decide". The reviews are left as they were written.
+
 ## 2027-01-06, of 48a854c
 
 There are two bugs, both in the time that `repair` takes. Each needs a right-recursive list, thousands of errors and a budget above the default. I found no wrong tree, syntax error or conflict, and no panic.

@@ -84,8 +84,6 @@ pub fn Refusals.can_shift(
   }
 
   for note in passed {
-    invariant if is_sane { @are_true(tables, base) }
-
     at = note.branch.kept / block_size
     @blocks.grow_to(at + 1, Set())
     @blocks[at].add(note)

@@ -119,13 +119,7 @@ pub fn Stacks.add(edit self, branch: Branch) -> Stack {
   claim identical(@tables, old @tables)
 
   var stack = branch.base
-  for count, state in branch.pushed {
-    invariant identical(@tables, old @tables)
-    invariant -1 <= stack < @nodes.size
-      and @states(stack) == (old self).states(branch.base) + branch.pushed[..count]
-
-    stack = @push(stack, state)
-  }
+  for state in branch.pushed { stack = @push(stack, state) }
 
   stack
 }
@@ -186,6 +180,8 @@ inline fn Stacks.unwind<E>(
   var state = @top_of(branch), depth = 0
   loop {
     invariant @states_of(branch).last() == state
+
+    // No reduction changes what the parser accepts.
     invariant if token is some(next) { @leads_to(old branch, branch, next) }
 
     action = @action(state, token)

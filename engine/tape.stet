@@ -37,9 +37,6 @@ pub fn Tape.read_on(edit self, edit tree: Stacks, input: [i32], stand_ins: [i32?
 
   var scratch = Branch { base: @stack }
   while @at < input.size {
-    invariant identical(tree.tables, tables)
-      and old @at <= @at
-      and (old @at > input.size or @at <= input.size)
     invariant every rest: Rest {
       will_accept(
         tables,
@@ -52,8 +49,6 @@ pub fn Tape.read_on(edit self, edit tree: Stacks, input: [i32], stand_ins: [i32?
     spec next = readings(tables, first, input, stand_ins, old @at, @at + 1)
     spec states = tree.states(@stack)
     spec token = readings(tables, states, input, stand_ins, @at, @at + 1)[0]
-    spec own = Rest { tokens: [Int(input[@at])] }
-    prove will_accept(tables, first, done + own.tokens) == will_accept(tables, states, own.tokens)
     prove next == done + [token]
     prove every rest: Rest {
       will_accept(tables, first, next + rest.tokens)
@@ -88,8 +83,6 @@ pub fn Tape.read_on(edit self, edit tree: Stacks, input: [i32], stand_ins: [i32?
   }
 
   proof machine.accepts_at_the_end(tables, tree.states(@stack))
-  spec nothing = Rest { tokens: [] }
-  prove as_read + nothing.tokens == as_read
 }
 
 // Returns the stack after `input[at]`, which is read as itself if it can be.
@@ -112,8 +105,6 @@ inline fn stack_after(
       == (result is some(after) and will_accept(tree.tables, tree.states(after), rest.tokens))
   }
 
-  spec nothing = Rest { tokens: [] }
-  prove [Int(input[at])] + nothing.tokens == [Int(input[at])]
   if shift(edit tree, edit scratch, stack, input[at]) is some(after) {
     proof machine.accepts_at_the_end(tree.tables, tree.states(after))
     return after

@@ -2,8 +2,8 @@
 // unless it means to. These answers were recorded from the code, and the policy that sets nothing
 // has them too.
 
-import lrparse { Budget, Policy }
-import ./notation { grammar }
+import lrparse { Budget, Edit, Policy }
+import ./notation { grammar, softened }
 
 // Repairs a sum under each limit from 0 up, and lists the limits at which the outcome changes.
 fn turning_points(text: Str, budget_of: fn(Size) -> Budget) -> Text {
@@ -49,4 +49,25 @@ fn by_max_edits(text: Str) -> Text { turning_points(text, max_edits => Budget { 
 test by_max_edits {
   "n?n" => "0: out_of_edits at 1, 2: n+n"
   "((+" => "0: out_of_edits at 2, 1: out_of_edits at 3, 4: ((n+n))"
+}
+
+// The least `max_steps` with which the fallback deletes just the ?. A k stands for an i here, but
+// only once it has unwound the list in vain.
+fn steps_to_skip_junk(text: Str) -> Int? {
+  parser = softened(grammar("S=aLk S=bLc L= L=iL"), "k=i").compile()
+  deletion = Edit<Char>.delete(try text.find('?'))
+  for max_steps in 0..100 {
+    budget = Budget { max_steps, exhaustive_steps: 0 }
+    result = parser.repair(text.char_list(), c => c, (kind, _) => kind, budget) catch _ { continue }
+    if result.errors.size == 1 and result.edits == [deletion] { return max_steps }
+  }
+
+  none
+}
+
+test "trying a soft keyword as itself costs steps, even if it then stands for another kind" {
+  expect steps_to_skip_junk("biii?ic") == 33
+  expect steps_to_skip_junk("biii?kc") == 43
+  expect steps_to_skip_junk("biiiii?ic") == 37
+  expect steps_to_skip_junk("biiiii?kc") == 51
 }

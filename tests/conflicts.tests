@@ -196,3 +196,15 @@ test "precedence never lets a choice between reductions compile" {
   expect grammar("S=Aa S=Ba S=xab A=x B=x", [level(:left, "a"), level(:left, "x")])
     .compile() fails Conflicts { .. }
 }
+
+// The first a is always reduced before the second, so no input gets as far as the b.
+test "a conflict stops the build even if precedence turns away every input that leads to it" {
+  rules = grammar("S=Oa S=aaX O=a X=Y X=Z Y=b Z=b", [level(:left, "a")])
+  some([conflict]) = refused_for(rules) else panic("it's refused for one conflict")
+  expect conflict.example == "aab".char_list() and conflict.next is none
+  expect conflict.choices == [:reduce(5), :reduce(6)]
+
+  parser = rules.compile(:shift_or_first_rule)
+  expect outcome(parser, "aa".char_list()) == "0(2(a)a)"
+  expect outcome(parser, "aab".char_list()) == "error at 2: [] or the end"
+}

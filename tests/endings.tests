@@ -1,6 +1,6 @@
 // Closing what's open, in grammars whose conflicts were settled.
 
-import lrparse { Budget, Edit, EndlessRule, FixedError, Grammar, Policy }
+import lrparse { Budget, Edit, EndlessRule, FixedError, Grammar, NotRepaired, Policy }
 import random
 import ./notation { draw, grammar, inputs_up_to, level, random_grammar, randomly_softened }
 import ./repair { edited, random_input }
@@ -14,6 +14,16 @@ test "a left join gets its ON, though the join inside it takes the first" {
   edits = "oioi".char_list().map(kind => Edit<Char>.insert(9, kind))
   expect parser.repair("s*filjiji".char_list(), c => c, (kind, _) => kind, hasty).errors
     == [FixedError { at: 9, edits, cost: 4 }]
+}
+
+// Each a goes to the run, so S never gets its last one.
+test "input that no tokens could finish is a dead end at its first error" {
+  parser = grammar("S=Ra R=aR R=a", [level(:right, "a")]).compile()
+  expect parser.repair("a?aaa".char_list(), c => c, (kind, _) => kind, hasty) fails NotRepaired {
+    at: 1,
+    obstacle: :dead_end,
+    errors: [],
+  }
 }
 
 // Rules that end in a name, and others that go on from there, as a dangling else does.

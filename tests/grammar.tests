@@ -14,6 +14,12 @@ test "a token or a label can't be on two levels" {
   expect labels.unused_rules() fails :ranked_twice(0, 1)
 }
 
+test "what the rules don't use may be on two levels" {
+  unused = each(level(:left, "b"), level(:left, "", [7]))
+  expect grammar("S=a", [unused, unused]).compile().accepts(['a'], c => c)
+  expect grammar("S=a", [level(:left, "a"), level(:left, "a")]).compile() fails :ranked_twice(0, 1)
+}
+
 test "rules that can't be reached or finished are unused" {
   expect grammar("S=aS S=").unused_rules() == []
   expect grammar("S=a T=b").unused_rules() == [1]

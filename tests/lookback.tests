@@ -139,3 +139,18 @@ test "the fallback drops nothing if a fix from the stuck token is nearly as chea
   policy = Policy<Char>(insert_costs: [('n', 200)], look_back: 3)
   expect report(sums, "n;(((", policy, hasty) == "at 5: -2 -3 -4 costs 3"
 }
+
+test "the fallback chooses what to drop among the last eight tokens, and no more" {
+  policy = Policy<Char>(never_insert: ['n', ']'], never_delete: ['n'], look_back: 20)
+  budget = Budget { exhaustive_steps: 0 }
+  expect report(sums, "[n*(((((", policy, budget) == "at 8: -0 -2 -3 -4 -5 -6 -7 +;8 costs 8"
+  expect report(sums, "[n*((((((", policy, budget) == "dead_end at 9"
+}
+
+test "a drop wins only if it saves over 100 times the usual cost" {
+  budget = Budget { exhaustive_steps: 0 }
+  expect report(sums, "n;(((", Policy(insert_costs: [('n', 99)], look_back: 3), budget)
+    == "at 5: +n5 +)5 +)5 +)5 +;5 costs 103"
+  expect report(sums, "n;(((", Policy(insert_costs: [('n', 100)], look_back: 3), budget)
+    == "at 5: -2 -3 -4 costs 3"
+}

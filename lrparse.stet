@@ -10,15 +10,15 @@ import ./engine/evidence { Evidence }
 import ./engine/examples { Routes }
 import ./engine/loops
 import ./engine/machine { Rest }
-import ./engine/mending
 import ./engine/merging
 import ./engine/numbered { Numbered, Production }
-import ./engine/phrases { Finisher }
 import ./engine/precedence { Rank }
-import ./engine/prices { Prices }
 import ./engine/recognizer { Recognizer }
-import ./engine/meter
-import ./engine/search { Job }
+import ./engine/repair/fallback/phrases { Finisher }
+import ./engine/repair/mending
+import ./engine/repair/meter
+import ./engine/repair/prices { Prices }
+import ./engine/repair/search { Job }
 import ./engine/sentences
 import ./engine/states { Automaton }
 import ./engine/tables { Branch, Tables }

@@ -1,7 +1,7 @@
 // What the caller wants of a repair: what each edit costs, which are forbidden, and how far it may
 // look back.
 
-import ./engine/prices { Cost }
+import ./engine/repair/prices { Cost }
 
 // A kind that a map leaves out has the usual cost, and one that it maps to none is forbidden.
 pub type Policy<Kind: Key + Copy + Owned> {

@@ -2,12 +2,12 @@
 
 import ./merging
 import ./numbered { Numbered, Production }
-import ./phrases { Finisher }
 import ./precedence { Rank }
-import ./prices { Cost, Prices }
 import ./recognizer { Recognizer }
-import ./search { Site }
-import ./stacks { Stacks }
+import ./repair/fallback/phrases { Finisher }
+import ./repair/prices { Cost, Prices }
+import ./repair/search { Site }
+import ./repair/stacks { Stacks }
 import ./states
 import ./tables { State, Tables }
 

@@ -7,12 +7,12 @@
 // But whether a fix works depends only on the few tokens after it. So each run of those is tried
 // just where it first comes, and only at the stops where all but its last token could be read.
 
+import ../meter { Meter, Obstacle }
+import ../search { Draft, Edit, Place, Site }
+import ../stacks { Stacks }
+import ../tape { Tape }
 import ./endings { Endings }
-import ./meter { Meter, Obstacle }
-import ./search { Draft, Edit, Place, Site }
-import ./stacks { Stacks }
 import ./stops { Stops }
-import ./tape { Tape }
 
 // The run at position `shorter`, and one more token. Reading a whole one shows that a fix works.
 data Run { shorter: Size, token: i32, stand_in: i32?, is_whole: Bool }

@@ -1,6 +1,6 @@
-import ./numbered { Numbered, Production }
-import ./precedence { Rank }
-import ./samples { Stuck, sample }
+import ../../numbered { Numbered, Production }
+import ../../precedence { Rank }
+import ../../samples { Stuck, sample }
 
 const plenty = 1_000_000
 

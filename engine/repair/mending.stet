@@ -1,13 +1,13 @@
 // Repairs a whole input, one syntax error after another.
 
+import ../tables { Tables }
+import ./fallback/phrases { Finisher }
 import ./finishing { Finding, Route }
 import ./lookback { Lookback }
 import ./meter { Meter, Obstacle }
-import ./phrases { Finisher }
 import ./prices { Prices }
 import ./search { Edit, Job, Search }
 import ./stacks { Stacks }
-import ./tables { Tables }
 import ./tape { Tape }
 
 // The limits on one repair. Reading the valid parts of the input costs nothing.

@@ -6,8 +6,8 @@
 // that goes far down leaves shortcuts to where it came out, and a later one takes the first that it
 // meets. However many tries there are, each kind of token goes through each state about once.
 
-import ./machine { Rest, will_accept }
-import ./tables { State, Tables }
+import ../machine { Rest, will_accept }
+import ../tables { State, Tables }
 
 // A stack is known by the index of its top node.
 pub type Stack = Int

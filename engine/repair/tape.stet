@@ -1,6 +1,6 @@
 // Reads the input for repair, and remembers the stacks that it had at the last few tokens.
 
-import ./machine { Rest, readings, will_accept }
+import ../machine { Rest, readings, will_accept }
 import ./stacks { Branch, Stack, Stacks }
 
 pub type Tape {

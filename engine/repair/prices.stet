@@ -1,6 +1,6 @@
 // What each edit of one input costs. An edit that has no cost is forbidden.
 
-import ./numbered
+import ../numbered
 
 pub type Cost = Int where 1 <= it <= 1000
 

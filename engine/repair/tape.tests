@@ -1,5 +1,5 @@
-import ./recognizer { Recognizer }
-import ./samples { Stuck, sample }
+import ../recognizer { Recognizer }
+import ../samples { Stuck, sample }
 
 const sums = "E=T+E E=T T=(E) T=1"
 

@@ -1,5 +1,5 @@
 import random
-import ./samples { Stuck, sample }
+import ../samples { Stuck, sample }
 
 // A 2 ends a list in round brackets, and a 3 is a last item, which is reduced whatever follows.
 const lists = "S=L L=IL L= L=3 I=1 I=(L2 I=<L>"

@@ -1,9 +1,9 @@
 // Lists the ways to drop tokens before an error, cheapest first.
 
-import ./meter { Meter, Obstacle }
-import ./search { Edit, Site }
-import ./stacks { Branch, Stack, Stacks }
-import ./tape { Tape }
+import ../meter { Meter, Obstacle }
+import ../search { Edit, Site }
+import ../stacks { Branch, Stack, Stacks }
+import ../tape { Tape }
 
 // A drop that begins further back than this keeps nothing. The ways to keep some tokens and drop
 // others double with each one.

@@ -4,16 +4,16 @@
 // It takes the best of what each search found, and of what each ending gives where a search found
 // nothing. None of those depends on the others, so having more of them can't make the fix worse.
 
-import ./drops { Drops }
-import ./endings { Endings }
+import ../numbered { Lightest }
+import ./fallback/drops { Drops }
+import ./fallback/endings { Endings }
+import ./fallback/phrases { Finisher }
+import ./fallback/splices { Splicer }
+import ./fallback/stops { Stops }
 import ./meter { Meter, Obstacle }
-import ./numbered { Lightest }
-import ./phrases { Finisher }
 import ./prices { Prices }
 import ./search { Draft, Edit, Fix, Site }
-import ./splices { Splicer }
 import ./stacks { Stacks }
-import ./stops { Stops }
 import ./tape { Tape }
 
 // With this added to each token's cost, the shorter of two endings is the lighter, and cost only

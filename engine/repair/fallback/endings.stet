@@ -5,11 +5,11 @@
 // measure the states that were pushed since the last one. That costs no steps, any more than
 // reading them did.
 
-import ./meter { Meter, Obstacle }
-import ./numbered { Lightest }
+import ../../numbered { Lightest }
+import ../../tables { State }
+import ../meter { Meter, Obstacle }
+import ../stacks { Stack, Stacks }
 import ./phrases { Ban, Finisher, Phrase, Phrasebook }
-import ./stacks { Stack, Stacks }
-import ./tables { State }
 
 // A stack with one more state on it, and the tokens on which the parser wouldn't have got there.
 data Place { below: Stack, top: State, ban: Ban = [] }

@@ -5,10 +5,10 @@
 // an Earley parser would, and notes which tokens mustn't come next if each reduction is to be made.
 // It tries the rules' own lightest sentences first, and looks no further if those rule out nothing.
 
-import ./cores { Item }
-import ./numbered { Lightest, Numbered }
-import ./states { Automaton, Resolved }
-import ./tables { State, Tables }
+import ../../cores { Item }
+import ../../numbered { Lightest, Numbered }
+import ../../states { Automaton, Resolved }
+import ../../tables { State, Tables }
 
 // The lists have each of the tables' states' kernel items, and the tokens that it has a choice on.
 pub type Finisher {

@@ -1,13 +1,13 @@
 // Lists where the start of an ending can take the parser, cheapest first. Each drop has an ending
 // of its own, and no more of one is spelled than is asked for.
 
+import ../../numbered
+import ../meter { Meter, Obstacle }
+import ../search { Edit, Site }
+import ../stacks { Branch, Stacks }
+import ../tape { Tape }
 import ./drops { Drop, Drops }
 import ./endings { Ending, Endings }
-import ./meter { Meter, Obstacle }
-import ./numbered
-import ./search { Edit, Site }
-import ./stacks { Branch, Stacks }
-import ./tape { Tape }
 
 // A drop and the start of its ending: how many edits they take, what those cost, and where they
 // lead. `ending` is the rest, until its next token has been tried.

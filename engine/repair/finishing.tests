@@ -1,7 +1,7 @@
 // What the quick fix is charged.
 
+import ../samples { Stuck, sample }
 import ./prices { Cost }
-import ./samples { Stuck, sample }
 
 const plenty = 1_000_000
 

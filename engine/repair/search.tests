@@ -1,6 +1,6 @@
 // What each part of the search is charged. The counts are worked out by hand.
 
-import ./samples { Stuck, sample }
+import ../samples { Stuck, sample }
 
 const plenty = 1_000_000
 

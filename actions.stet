@@ -51,7 +51,7 @@ pub fn Parser.parse<Kind: Key + Copy + Owned, Label, Token, Value, E>(
   claim if not @accepts(tokens, kind_of) { fails }
 
   input = @checked_input(tokens, kind_of)
-  var stack = Branch { kept: 0, pushed: [0] }
+  var stack = Overlay { kept: 0, pushed: [0] }
   var children = Children<Token, Value> { size: 0, start: 0, end: 0, tokens, slots: [] }
   for at, token in input {
     is_shifted = @tables.feed([], edit stack, token, (rule, size) => {

@@ -14,12 +14,12 @@ import ./engine/merging
 import ./engine/numbered { Numbered, Production }
 import ./engine/precedence { Rank }
 import ./engine/recognizer { Recognizer }
-import ./engine/repair/fallback/phrases { Finisher }
+import ./engine/repair/fallback/phrases { Blueprint }
 import ./engine/repair/mending
 import ./engine/repair/meter
 import ./engine/repair/prices { Prices }
 import ./engine/repair/search { Job }
 import ./engine/sentences
 import ./engine/states { Automaton }
-import ./engine/tables { Branch, Tables }
+import ./engine/tables { Overlay, Tables }
 import ./policy as policies

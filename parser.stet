@@ -27,7 +27,7 @@ pub type Parser<Kind: Key + Copy + Owned, Label> {
   alphabet: Alphabet<Kind>,
   labels: List<Label>,
   tables: Tables,
-  finisher: Finisher,
+  blueprint: Blueprint,
 }
 
 // Builds the grammar's parser. That's quick for the usual grammars, but a contrived one can take
@@ -54,8 +54,8 @@ pub fn Grammar.compile<Kind: Key + Copy + Owned, Label: Equal + Copy>(
   if loops.find(rules) is some(name) { fail EndlessRule { name: alphabet.name(name) } }
   merged = merging.merge(automaton.resolve(rules))
   tables = Tables(rules, automaton, merged)
-  finisher = Finisher(rules, automaton, merged)
-  Parser { alphabet, labels: @rules.map(rule => rule.label), tables, finisher }
+  blueprint = Blueprint(rules, automaton, merged)
+  Parser { alphabet, labels: @rules.map(rule => rule.label), tables, blueprint }
 }
 
 pub fn Parser.state_count(self) -> Size { @tables.state_count() }

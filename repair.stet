@@ -106,7 +106,7 @@ pub fn Parser.repair<Kind: Key + Copy + Owned, Label, Token: Copy>(
   input = @encode(tokens, kind_of)
   stand_ins = @stand_ins(tokens, kind_of)
   job = Job { prices: costs, input, stand_ins }
-  found = mending.find_edits(@tables, job, @finisher, policy.look_back, budget) catch e {
+  found = mending.find_edits(@tables, job, @blueprint, policy.look_back, budget) catch e {
     fail NotRepaired {
       at: e.at,
       obstacle: e.obstacle,

@@ -2,13 +2,13 @@
 
 import ./machine { Rest, readings, will_accept }
 import ./refusals { Refusals }
-import ./tables { Branch, State, Tables }
+import ./tables { Overlay, State, Tables }
 
 // The parser's stack between two tokens.
-pub type Recognizer { pub readonly stack: List<State>, scratch: Branch, refusals: Refusals }
+pub type Recognizer { pub readonly stack: List<State>, scratch: Overlay, refusals: Refusals }
 
 pub fn Recognizer.new() -> Recognizer {
-  Recognizer { stack: [0], scratch: Branch { kept: 1 }, refusals: Refusals() }
+  Recognizer { stack: [0], scratch: Overlay { kept: 1 }, refusals: Refusals() }
 }
 
 pub spec fn Recognizer.remembers_truly(self, tables: Tables) -> Bool {

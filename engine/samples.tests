@@ -4,7 +4,7 @@ import ./merging
 import ./numbered { Numbered, Production }
 import ./precedence { Rank }
 import ./recognizer { Recognizer }
-import ./repair/fallback/phrases { Finisher }
+import ./repair/fallback/phrases { Blueprint }
 import ./repair/prices { Cost, Prices }
 import ./repair/search { Site }
 import ./repair/stacks { Stacks }
@@ -35,7 +35,7 @@ fn is_rule(word: Str) -> Bool {
 // A parser that has read as much as it can of some input.
 pub data Stuck {
   tables: Tables,
-  finisher: Finisher,
+  blueprint: Blueprint,
   prices: Prices,
   stack: List<State>,
   input: List<i32>,
@@ -47,14 +47,14 @@ pub fn Stuck.new(grammar: Numbered, text: Str, costs: [(u8, Cost?)] = []) -> Stu
   automaton = states.build(grammar)
   merged = merging.merge(automaton.resolve(grammar))
   tables = Tables(grammar, automaton, merged)
-  finisher = Finisher(grammar, automaton, merged)
+  blueprint = Blueprint(grammar, automaton, merged)
   var input = text.bytes.map(byte => i32(byte)) + [numbered.end_token]
   var reader = Recognizer()
   at = reader.read_all(tables, edit input, [])
   var by_token = List<Cost?>.filled(token_count, 1)
   for (token, cost) in costs { by_token[token] = cost }
   prices = Prices(1, by_token, text.bytes.map(byte => by_token[byte]))
-  Stuck { tables, finisher, prices, stack: reader.stack, input, at }
+  Stuck { tables, blueprint, prices, stack: reader.stack, input, at }
 }
 
 // A tree that has the parser's stack, for use with `site`.

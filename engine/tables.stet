@@ -271,14 +271,14 @@ pub fn Tables.byte_size(self) -> Int {
 }
 
 // A stack that's described by how it differs from another, its base: the base's first `kept`
-// states, and then `pushed`. Trying a token on a branch leaves the base as it was.
-pub data Branch { kept: Int, pushed: List<State> = [] }
+// states, and then `pushed`. Trying a token on an overlay leaves the base as it was.
+pub data Overlay { kept: Int, pushed: List<State> = [] }
 
-pub spec fn Branch.stack(self, base: [State]) -> [Int] {
+pub spec fn Overlay.stack(self, base: [State]) -> [Int] {
   if 0 <= @kept <= base.size { base[..@kept] + @pushed } else { [] }
 }
 
-pub fn Branch.top(self, base: [State]) -> State { @pushed.last() else base[@kept - 1] }
+pub fn Overlay.top(self, base: [State]) -> State { @pushed.last() else base[@kept - 1] }
 
 // Makes the reductions that come before a token and then shifts it, or returns false if the token
 // can't come next. `on_reduce` gets each reduction's rule and its size. Shifting the end token
@@ -286,41 +286,41 @@ pub fn Branch.top(self, base: [State]) -> State { @pushed.last() else base[@kept
 pub fn Tables.feed<E>(
   self,
   base: [State],
-  edit branch: Branch,
+  edit overlay: Overlay,
   token: Int,
   on_reduce: fn(Int, Int) fails E,
 ) -> Bool fails E {
   // It does what the textbook parser would, whatever comes after the token.
-  claim if succeeds and 0 <= old branch.kept <= base.size {
-    0 <= branch.kept <= base.size and every rest: Rest {
-      will_accept(self, (old branch).stack(base), [token] + rest.tokens)
-        == (result and will_accept(self, branch.stack(base), rest.tokens))
+  claim if succeeds and 0 <= old overlay.kept <= base.size {
+    0 <= overlay.kept <= base.size and every rest: Rest {
+      will_accept(self, (old overlay).stack(base), [token] + rest.tokens)
+        == (result and will_accept(self, overlay.stack(base), rest.tokens))
     }
   }
 
-  var state = branch.top(base)
+  var state = overlay.top(base)
   loop {
-    spec stack = branch.stack(base)
+    spec stack = overlay.stack(base)
 
-    invariant if 0 <= old branch.kept <= base.size {
-      0 <= branch.kept <= base.size and stack.last() == state and every rest: Rest {
-        will_accept(self, (old branch).stack(base), [token] + rest.tokens)
+    invariant if 0 <= old overlay.kept <= base.size {
+      0 <= overlay.kept <= base.size and stack.last() == state and every rest: Rest {
+        will_accept(self, (old overlay).stack(base), [token] + rest.tokens)
           == will_accept(self, stack, [token] + rest.tokens)
       }
     }
 
     action = @look_up(state, token)
-    spec before = branch.stack(base)
+    spec before = overlay.stack(base)
     proof machine.one_move_before_any(self, before, token)
     if action == reject { return false }
     if action > 0 {
-      branch.pushed.push(action)
+      overlay.pushed.push(action)
       return true
     }
 
     rule = -1 - Int(action)
     on_reduce(rule, @reductions[rule].size)
-    state = @apply(base, edit branch, rule)
+    state = @apply(base, edit overlay, rule)
   }
 }
 
@@ -352,18 +352,18 @@ pub inline fn Tables.goto(self, state: State, rule: Int) -> State {
 }
 
 // Reduces a rule, and returns the new top state.
-pub inline fn Tables.apply(self, base: [State], edit branch: Branch, rule: Int) -> State {
-  claim if 0 <= old branch.kept <= base.size {
-    0 <= branch.kept <= base.size
-      and branch.stack(base) == machine.reduced(self, (old branch).stack(base), rule)
-      and branch.stack(base).last() == result
+pub inline fn Tables.apply(self, base: [State], edit overlay: Overlay, rule: Int) -> State {
+  claim if 0 <= old overlay.kept <= base.size {
+    0 <= overlay.kept <= base.size
+      and overlay.stack(base) == machine.reduced(self, (old overlay).stack(base), rule)
+      and overlay.stack(base).last() == result
   }
 
   size = Int(@reductions[rule].size)
-  from_pushed = min(size, branch.pushed.size)
-  branch.pushed.truncate(branch.pushed.size - from_pushed)
-  branch.kept -= size - from_pushed
-  state = @goto(branch.top(base), rule)
-  branch.pushed.push(state)
+  from_pushed = min(size, overlay.pushed.size)
+  overlay.pushed.truncate(overlay.pushed.size - from_pushed)
+  overlay.kept -= size - from_pushed
+  state = @goto(overlay.top(base), rule)
+  overlay.pushed.push(state)
   state
 }

@@ -136,7 +136,7 @@ test "all the errors in an input share max_steps" {
 }
 
 // Only skipping can get past this junk, and the exhaustive search would use any number of steps.
-test "the exhaustive search leaves half of the steps for the quick one" {
+test "the exhaustive search leaves half of the steps for the fallback" {
   text = "(n{"?".repeat(30)}+n)*n"
   needed = least_steps(text, 0)
   expect needed > 100

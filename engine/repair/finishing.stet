@@ -7,7 +7,7 @@
 import ../numbered { Lightest }
 import ./fallback/drops { Drops }
 import ./fallback/endings { Endings }
-import ./fallback/phrases { Finisher }
+import ./fallback/phrases { Blueprint }
 import ./fallback/splices { Splicer }
 import ./fallback/stops { Stops }
 import ./meter { Meter, Obstacle }
@@ -30,25 +30,25 @@ pub type Route { pricing: Size, endings: Endings }
 
 // Each pricing has its cheapest endings of those that may be inserted, and then its shortest if
 // they can differ. A dearer ending may fit the edits that are left.
-pub fn routes_for(finisher: Finisher, pricings: [Prices]) -> List<Route> {
-  from finisher
+pub fn routes_for(blueprint: Blueprint, pricings: [Prices]) -> List<Route> {
+  from blueprint
 
   var routes = List<Route>()
   for pricing, prices in pricings {
-    routes.push(Route { pricing, endings: Endings(finisher, lightest(finisher, prices, 0)) })
+    routes.push(Route { pricing, endings: Endings(blueprint, lightest(blueprint, prices, 0)) })
     if not prices.are_level(prices.insertions) {
-      shortest = lightest(finisher, prices, weight_of_length)
-      routes.push(Route { pricing, endings: Endings(finisher, shortest) })
+      shortest = lightest(blueprint, prices, weight_of_length)
+      routes.push(Route { pricing, endings: Endings(blueprint, shortest) })
     }
   }
 
   routes
 }
 
-fn lightest(finisher: Finisher, prices: Prices, extra: Int) -> Lightest {
-  if prices.insertions.all(cost => cost == prices.usual) { return finisher.grammar.shortest }
+fn lightest(blueprint: Blueprint, prices: Prices, extra: Int) -> Lightest {
+  if prices.insertions.all(cost => cost == prices.usual) { return blueprint.grammar.shortest }
   weights = prices.insertions.map(price => price.map(cost => cost + extra) else weight_of_forbidden)
-  Lightest(finisher.grammar.rules, weights, finisher.grammar.symbol_count())
+  Lightest(blueprint.grammar.rules, weights, blueprint.grammar.symbol_count())
 }
 
 // What the exhaustive searches found under one pricing, at the error and before it. There's an
@@ -83,7 +83,7 @@ fn Runner.try_next(
   edit self,
   site: Site,
   tape: Tape,
-  edit choice: Endings,
+  edit endings: Endings,
   edit tree: Stacks,
   edit meter: Meter,
 ) -> Draft? fails Obstacle {
@@ -91,16 +91,16 @@ fn Runner.try_next(
   if @may_drop and lead > 0 {
     drops = Drops.before_error(site, tape, edit tree, edit meter)
     @earlier =
-      Splicer(Stops(drops, @here.stops.max_edits), site, tape, edit choice, edit tree, edit meter)
+      Splicer(Stops(drops, @here.stops.max_edits), site, tape, edit endings, edit tree, edit meter)
     @may_drop = false
     return none
   }
 
   if edit @earlier is some(splicer) and splicer.next_cost() is some(cost) and cost < lead {
-    return splicer.try_next(site, tape, edit choice, edit tree, edit meter)
+    return splicer.try_next(site, tape, edit endings, edit tree, edit meter)
   }
 
-  draft = try @here.try_next(site, tape, edit choice, edit tree, edit meter)
+  draft = try @here.try_next(site, tape, edit endings, edit tree, edit meter)
   (@may_drop, @earlier) = (false, none)
   draft
 }

@@ -1,7 +1,7 @@
 // Repairs a whole input, one syntax error after another.
 
 import ../tables { Tables }
-import ./fallback/phrases { Finisher }
+import ./fallback/phrases { Blueprint }
 import ./finishing { Finding, Route }
 import ./lookback { Lookback }
 import ./meter { Meter, Obstacle }
@@ -14,10 +14,11 @@ import ./tape { Tape }
 pub data Budget {
   // How many tokens may be inserted or deleted in all.
   max_edits: Size = 100,
-  // How much searching there may be in all. A step is about one table lookup.
+  // How many steps may go on trying fixes in all. A step is about one table lookup. It isn't a
+  // limit on time, since finding an ending and going far down the stack cost no steps.
   max_steps: Size = 10_000_000,
   // How many of those steps may go on trying every combination of edits at one error. After that,
-  // it only tries closing what's open and skipping tokens, which is quick but may take more edits.
+  // the fallback only tries closing what's open and skipping tokens, which may take more edits.
   // Looking back may take as many again. If either is cut short, both may be repeated at equal
   // prices.
   exhaustive_steps: Size = 100_000,
@@ -33,7 +34,7 @@ pub data GaveUp { at: Size, obstacle: Obstacle, mended: List<Mended> }
 pub fn find_edits(
   tables: Tables,
   job: Job,
-  finisher: Finisher,
+  blueprint: Blueprint,
   look_back: Size,
   budget: Budget,
 ) -> List<Mended> fails GaveUp {
@@ -52,7 +53,7 @@ pub fn find_edits(
 
   var pricings: List<Prices> = [job.prices]
   if job.prices.levelled() is some(level) { pricings.push(level) }
-  var routes = finishing.routes_for(finisher, pricings)
+  var routes = finishing.routes_for(blueprint, pricings)
   var tree = Stacks(tables), tape = Tape(look_back), meter = Meter(budget.max_steps)
   var mended = List<Mended>(), room = budget.max_edits
   tape.read_on(edit tree, job.input, job.stand_ins)

@@ -5,7 +5,7 @@ import ../numbered
 pub type Cost = Int where 1 <= it <= 1000
 
 // The tokens `start..end`, which all cost the same to insert.
-pub data Run { start: Int, end: Int, cost: Cost }
+pub data Band { start: Int, end: Int, cost: Cost }
 
 pub type Prices {
   pub readonly usual: Cost,
@@ -14,7 +14,7 @@ pub type Prices {
   // This is indexed by token.
   pub readonly insertions: List<Cost?>,
   // The kinds that may be inserted, cheapest first and otherwise in order.
-  pub readonly runs: List<Run>,
+  pub readonly bands: List<Band>,
   // This is indexed like the input, since kinds that the rules never mention share one number.
   deletions: List<Cost?>,
 }
@@ -25,23 +25,23 @@ pub fn Prices.new(
   take insertions: List<Cost?>,
   take deletions: List<Cost?>,
 ) -> Prices {
-  var runs = List<Run>()
+  var bands = List<Band>()
   for token in numbered.first_kind..insertions.size {
     cost = insertions[token] else continue
-    if edit runs.last() is some(run) and run.end == token and run.cost == cost {
-      run.end += 1
+    if edit bands.last() is some(band) and band.end == token and band.cost == cost {
+      band.end += 1
     } else {
-      runs.push(Run { start: token, end: token + 1, cost })
+      bands.push(Band { start: token, end: token + 1, cost })
     }
   }
 
-  runs.sort_by_int(run => run.cost)
-  var lowest = min(usual, runs.first()?.cost else usual)
+  bands.sort_by_int(band => band.cost)
+  var lowest = min(usual, bands.first()?.cost else usual)
   for price in deletions {
     if price is some(cost) { lowest = min(lowest, cost) }
   }
 
-  Prices { usual, lowest, insertions, runs, deletions }
+  Prices { usual, lowest, insertions, bands, deletions }
 }
 
 pub fn Prices.deletion(self, at: Size) -> Cost? {

@@ -162,8 +162,8 @@ pub fn Fix.beats(self, rival: Fix?) -> Bool {
 data Node { edits: List<Edit>, cost: Int, places: List<Place> }
 
 // An edit that has yet to be tried at one of a node's places. An insertion stands for each token
-// of `prices.runs[run]` in turn. `cost` includes the node's.
-data Move { cost: Int, node: Size, place: Size, change: Edit, run: Size = 0 }
+// of `prices.bands[band]` in turn. `cost` includes the node's.
+data Move { cost: Int, node: Size, place: Size, change: Edit, band: Size = 0 }
 
 // A search that tries the cheapest edits first, and equally cheap ones in the order that breaks
 // ties. So a later way to a place is only of use if it has fewer edits, which `seen` counts.
@@ -242,8 +242,8 @@ fn Search.try_move(
     return true
   }
 
-  run = site.prices.runs[move.run]
-  for token in run.start..run.end {
+  band = site.prices.bands[move.band]
+  for token in band.start..band.end {
     if meter.left <= reserve { return false }
     branch = after(place.branch, token, edit tree, edit meter) else continue
     edits = @nodes[move.node].edits + [Edit { at: place.at, inserted: token }]
@@ -251,7 +251,7 @@ fn Search.try_move(
     @visit(site, Draft { edits, cost: move.cost, place: next }, edit tree, edit meter)
   }
 
-  @queue_run(site, move.node, move.place, move.run + 1)
+  @queue_band(site, move.node, move.place, move.band + 1)
   true
 }
 
@@ -304,7 +304,7 @@ fn Search.add(edit self, site: Site, take added: Node, may_delete: Bool) {
   @nodes.push(added)
   if @nodes[node].edits.size == @max_edits { return }
   for place in 0..@nodes[node].places.size {
-    @queue_run(site, node, place, 0)
+    @queue_band(site, node, place, 0)
     at = @nodes[node].places[place].at
     if may_delete and site.prices.deletion(at) is some(cost) {
       @queue(Move {
@@ -317,11 +317,11 @@ fn Search.add(edit self, site: Site, take added: Node, may_delete: Bool) {
   }
 }
 
-// A place's runs are queued one at a time, since there can be one for every kind.
-fn Search.queue_run(edit self, site: Site, node: Size, place: Size, run: Size) {
-  tokens = site.prices.runs.get(run) else return
+// A place's bands are queued one at a time, since there can be one for every kind.
+fn Search.queue_band(edit self, site: Site, node: Size, place: Size, band: Size) {
+  tokens = site.prices.bands.get(band) else return
   change = Edit { at: @nodes[node].places[place].at, inserted: tokens.start }
-  @queue(Move { cost: @nodes[node].cost + tokens.cost, node, place, change, run })
+  @queue(Move { cost: @nodes[node].cost + tokens.cost, node, place, change, band })
 }
 
 fn Search.queue(edit self, move: Move) {

@@ -1,7 +1,7 @@
 // Finds the lightest tokens that the parser would accept as the end of the input, from a stack.
 //
 // An ending finishes one of the top state's kernel items and reduces it, and then does the same for
-// the state that this leads to. The best way on from each place is kept, so an error only has to
+// the state that this leads to. The best way on from each stage is kept, so an error only has to
 // measure the states that were pushed since the last one. That costs no steps, any more than
 // reading them did.
 
@@ -9,31 +9,34 @@ import ../../numbered { Lightest }
 import ../../tables { State }
 import ../meter { Meter, Obstacle }
 import ../stacks { Stack, Stacks }
-import ./phrases { Ban, Finisher, Phrase, Phrasebook }
+import ./phrases { Ban, Blueprint, Phrase, Phrasebook }
 
-// A stack with one more state on it, and the tokens on which the parser wouldn't have got there.
-data Place { below: Stack, top: State, ban: Ban = [] }
+// How far an ending has got: a stack with one more state on it, and the tokens on which the parser
+// wouldn't have got there.
+data Stage { below: Stack, top: State, ban: Ban = [] }
 
-// The position of the place after the end token.
+// The position of the stage after the end token.
 const accepted = 0
 
-// The best way from a place to the end, which has `length` moves. `phrase` is the first that isn't
-// empty, so spelling never walks down a long list. `next` is the position of the place after that.
+// The best way from a stage to the end, which has `length` completions. `phrase` is the first that
+// isn't empty, so spelling never walks down a long list. `next` is the position of the stage after
+// that.
 data Way { weight: Int, length: Int, phrase: Phrase, next: Size }
 
-// A move between the places at two positions. `order` is its index among those that `from` has.
+// A completion between the stages at two positions. `order` is its index among those that `from`
+// has.
 data Link { from: Size, to: Size, phrase: Phrase, weight: Int, order: Size }
 
 pub type Endings {
   book: Phrasebook,
-  // A place has no way if nothing can finish the input from there.
-  ways: Map<Place, Way?>,
+  // A stage has no way if nothing can finish the input from there.
+  ways: Map<Stage, Way?>,
 }
 
-pub fn Endings.new(finisher: Finisher, take lightest: Lightest) -> Endings {
-  var ways = Map<Place, Way?>()
-  ways[Place { below: -2, top: 0 }] = Way { weight: 0, length: 0, phrase: :empty, next: accepted }
-  Endings { book: Phrasebook(finisher, lightest), ways }
+pub fn Endings.new(blueprint: Blueprint, take lightest: Lightest) -> Endings {
+  var ways = Map<Stage, Way?>()
+  ways[Stage { below: -2, top: 0 }] = Way { weight: 0, length: 0, phrase: :empty, next: accepted }
+  Endings { book: Phrasebook(blueprint, lightest), ways }
 }
 
 // What's left of an ending: `pending` from last to first, and then the way at this position.
@@ -42,7 +45,7 @@ pub type Ending { pending: List<Phrase>, way: Size }
 // Returns none if nothing can finish the input.
 pub fn Endings.of(edit self, stack: Stack, tree: Stacks) -> Ending? {
   known = @ways.size
-  way = @ways.position_or_insert(Place { below: tree.below(stack, 1), top: tree.top(stack) }, none)
+  way = @ways.position_or_insert(Stage { below: tree.below(stack, 1), top: tree.top(stack) }, none)
   @find_ways(@explore(known, tree), known)
   if @ways.value_at(way) is none { none } else { Ending { pending: [], way } }
 }
@@ -55,7 +58,7 @@ pub fn Endings.next_token(self, edit ending: Ending, edit meter: Meter) -> Int f
       :token(token) => return token
       :pair(index) => ending.pending.extend([@book.pairs[index].1, @book.pairs[index].0])
       :empty => {
-        way = @ways.value_at(ending.way) else panic("an ending only goes through places with ways")
+        way = @ways.value_at(ending.way) else panic("an ending only goes through stages with ways")
         ending.pending.push(way.phrase)
         ending.way = way.next
       }
@@ -63,21 +66,22 @@ pub fn Endings.next_token(self, edit ending: Ending, edit meter: Meter) -> Int f
   }
 }
 
-// Adds every place that those after the first `known` lead to, and returns the moves from them all.
+// Adds every stage that those after the first `known` lead to, and returns the completions from
+// them all.
 fn Endings.explore(edit self, known: Size, tree: Stacks) -> List<Link> {
   var links = List<Link>(), from = known
   while from < @ways.size {
-    place = copy @ways.key_at(from)
-    for order, move in @book.moves(tree.tables, place.top, place.ban) {
-      to = if move.is_last {
+    stage = copy @ways.key_at(from)
+    for order, completion in @book.completions(tree.tables, stage.top, stage.ban) {
+      to = if completion.is_last {
         accepted
       } else {
-        below = tree.below(place.below, move.popped - 1)
-        top = tree.tables.goto(tree.top(below), move.rule)
-        @ways.position_or_insert(Place { below, top, ban: move.ban }, none)
+        below = tree.below(stage.below, completion.popped - 1)
+        top = tree.tables.goto(tree.top(below), completion.rule)
+        @ways.position_or_insert(Stage { below, top, ban: completion.ban }, none)
       }
 
-      links.push(Link { from, to, phrase: move.phrase, weight: move.weight, order })
+      links.push(Link { from, to, phrase: completion.phrase, weight: completion.weight, order })
     }
 
     from += 1
@@ -86,8 +90,9 @@ fn Endings.explore(edit self, known: Size, tree: Stacks) -> List<Link> {
   links
 }
 
-// This is Dijkstra's algorithm, run backward from the places that were known. A tie goes to the way
-// with fewer moves and then to the earlier move, so it doesn't depend on which places those were.
+// This is Dijkstra's algorithm, run backward from the stages that were known. A tie goes to the way
+// with fewer completions and then to the earlier completion, so it doesn't depend on which stages
+// those were.
 fn Endings.find_ways(edit self, take links: List<Link>, known: Size) {
   links.sort_by_int(link => link.to)
   var ready = Heap<(Int, Int, Size, Size)>()
@@ -106,7 +111,7 @@ fn Endings.find_ways(edit self, take links: List<Link>, known: Size) {
   }
 }
 
-// Queues the links to the places at `start..end`.
+// Queues the links to the stages at `start..end`.
 fn Endings.offer(
   self,
   links: [Link],

@@ -6,7 +6,7 @@ const plenty = 1_000_000
 
 // The ending of an input, and the steps that it took to spell.
 fn spelled(stuck: Stuck) -> (Text, Int) {
-  var endings = Endings(stuck.finisher, stuck.finisher.grammar.shortest), meter = Meter(plenty)
+  var endings = Endings(stuck.blueprint, stuck.blueprint.grammar.shortest), meter = Meter(plenty)
   var ending = endings.of(stuck.site().stack, stuck.tree()) else return ("none", 0)
   var text = ""
   loop {
@@ -30,9 +30,9 @@ test "so a long chain of names costs no more than the one token that it's spelle
   expect spelled(Stuck(grammar, "")) == ("1", 2 * 2)
 }
 
-test "a stack that has grown by a state has only a few more places to measure" {
+test "a stack that has grown by a state has only a few more stages to measure" {
   stuck = Stuck(sample("S=(S{"1".repeat(300)} S=2"), "(".repeat(100))
-  var endings = Endings(stuck.finisher, stuck.finisher.grammar.shortest)
+  var endings = Endings(stuck.blueprint, stuck.blueprint.grammar.shortest)
   _ = endings.of(stuck.site().stack - 1, stuck.tree())
   known = endings.ways.size
   _ = endings.of(stuck.site().stack, stuck.tree())

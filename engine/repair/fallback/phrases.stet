@@ -10,15 +10,20 @@ import ../../numbered { Lightest, Numbered }
 import ../../states { Automaton, Resolved }
 import ../../tables { State, Tables }
 
-// The lists have each of the tables' states' kernel items, and the tokens that it has a choice on.
-pub type Finisher {
+// What the tables were built from, which a parser keeps so that it can find phrases. For each of
+// the tables' states, the lists have its kernel items and the tokens that it has a choice on.
+pub type Blueprint {
   pub readonly grammar: Numbered,
   kernels: List<List<Item>>,
   contested: List<List<Size>>,
 }
 
-pub fn Finisher.new(take grammar: Numbered, automaton: Automaton, merged: [Resolved]) -> Finisher {
-  Finisher {
+pub fn Blueprint.new(
+  take grammar: Numbered,
+  automaton: Automaton,
+  merged: [Resolved],
+) -> Blueprint {
+  Blueprint {
     grammar,
     kernels: merged.map(state => automaton.cores[state.core].kernel),
     contested: merged.map(state => automaton.outlines[state.core].contested),
@@ -32,25 +37,30 @@ pub type Ban = List<Size>
 pub type Phrase = empty | token(Int) | pair(Size)
 
 // Reads a phrase and reduces a rule, which pops this many of the states that were there before.
-// The last move of an ending is the one that reads the end token.
-pub data Move { phrase: Phrase, weight: Int, rule: Int, popped: Int, ban: Ban, is_last: Bool }
+// An ending's last completion is the one that reads the end token.
+pub data Completion { phrase: Phrase, weight: Int, rule: Int, popped: Int, ban: Ban, is_last: Bool }
 
 pub type Phrasebook {
-  finisher: read Finisher,
+  blueprint: read Blueprint,
   lightest: Lightest,
   pub readonly pairs: List<(Phrase, Phrase)>,
-  known: Map<(State, Ban), List<Move>>,
+  known: Map<(State, Ban), List<Completion>>,
 }
 
-pub fn Phrasebook.new(finisher: Finisher, take lightest: Lightest) -> Phrasebook {
-  Phrasebook { finisher, lightest, pairs: [], known: Map() }
+pub fn Phrasebook.new(blueprint: Blueprint, take lightest: Lightest) -> Phrasebook {
+  Phrasebook { blueprint, lightest, pairs: [], known: Map() }
 }
 
 // Returns the ways to finish a state's kernel items. It leaves out one if lighter ones do as well
 // before every token.
-pub fn Phrasebook.moves(edit self, tables: Tables, state: State, ban: Ban) -> edit [Move] {
+pub fn Phrasebook.completions(
+  edit self,
+  tables: Tables,
+  state: State,
+  ban: Ban,
+) -> edit [Completion] {
   key = (state, ban)
-  if not @known.has(key) { @known[key] = @find_moves(tables, state, ban) }
+  if not @known.has(key) { @known[key] = @find_completions(tables, state, ban) }
   @known[key]
 }
 
@@ -58,14 +68,18 @@ pub fn Phrasebook.moves(edit self, tables: Tables, state: State, ban: Ban) -> ed
 data Goal { state: State, ban: Ban, name: Int, dot: Int }
 
 // The ways to meet a goal, lightest first, and the attempts that go on from each of them.
-data Progress { moves: List<Move> = [], waiting: List<Attempt> = [], always_banned: Ban? = none }
+data Progress {
+  completions: List<Completion> = [],
+  waiting: List<Attempt> = [],
+  always_banned: Ban? = none,
+}
 
 // An attempt at the goal with this position has read `phrase`, and has got as far as `item`.
 // `weight` counts the rest of the rule too, as if that were its lightest sentence.
 data Attempt { goal: Size, item: Item, state: State, ban: Ban, phrase: Phrase, weight: Int }
 
-// The search for one state's moves. It shares nothing with another state's, so how it breaks ties
-// doesn't depend on which were asked for before.
+// The search for one state's completions. It shares nothing with another state's, so how it breaks
+// ties doesn't depend on which were asked for before.
 type Chart {
   goals: Map<Goal, Progress> = Map(),
   // What every attempt so far has banned, of those that have got to each item of each goal.
@@ -81,11 +95,16 @@ fn Chart.add(edit self, take attempt: Attempt) {
   @attempts.push(attempt)
 }
 
-fn Phrasebook.find_moves(edit self, tables: Tables, state: State, ban: Ban) -> List<Move> {
+fn Phrasebook.find_completions(
+  edit self,
+  tables: Tables,
+  state: State,
+  ban: Ban,
+) -> List<Completion> {
   var chart = Chart {}
-  for item in reverse @finisher.kernels[state] {
+  for item in reverse @blueprint.kernels[state] {
     // Left recursion leads back to the same state, so it's only of use for getting round a ban.
-    rule = @finisher.grammar.rules[item.rule]
+    rule = @blueprint.grammar.rules[item.rule]
     if ban.is_empty() and item.dot == 1 and rule.symbols[0] == rule.name { continue }
     goal = Goal { state, ban: copy ban, name: rule.name, dot: item.dot }
     @begin(edit chart, chart.goals.position_or_insert(goal, Progress {}), item)
@@ -96,14 +115,14 @@ fn Phrasebook.find_moves(edit self, tables: Tables, state: State, ban: Ban) -> L
     @advance(edit chart, tables, chart.attempts[-index])
   }
 
-  var moves = List<Move>()
-  for goal in reverse 0..wanted { moves.extend(chart.goals.value_at(goal).moves) }
-  moves
+  var completions = List<Completion>()
+  for goal in reverse 0..wanted { completions.extend(chart.goals.value_at(goal).completions) }
+  completions
 }
 
 fn Phrasebook.begin(self, edit chart: Chart, goal: Size, item: Item) {
   var weight = 0
-  for symbol in cores.rest(@finisher.grammar, item) {
+  for symbol in cores.rest(@blueprint.grammar, item) {
     weight = weight.saturating_add(@lightest.weights[symbol] else return)
   }
 
@@ -117,12 +136,12 @@ fn Phrasebook.advance(edit self, edit chart: Chart, tables: Tables, take attempt
   edit banned = chart.always_banned.get_or_insert((attempt.goal, attempt.item), none)
   if not allows_more(attempt.ban, edit banned) { return }
 
-  symbol = cores.rest(@finisher.grammar, attempt.item).first() else {
+  symbol = cores.rest(@blueprint.grammar, attempt.item).first() else {
     @reduce(edit chart, tables, attempt)
     return
   }
 
-  if @finisher.grammar.is_token(symbol) {
+  if @blueprint.grammar.is_token(symbol) {
     state = tables.look_up(attempt.state, symbol)
     if state <= 0 or attempt.ban.has(Size(symbol)) { return }
     item = Item { ..attempt.item, dot: attempt.item.dot + 1 }
@@ -138,7 +157,10 @@ fn Phrasebook.advance(edit self, edit chart: Chart, tables: Tables, take attempt
   }
 
   goal = @predict(edit chart, Goal { state: attempt.state, ban: attempt.ban, name: symbol, dot: 0 })
-  for move in copy chart.goals.value_at(goal).moves { chart.add(@resume(tables, attempt, move)) }
+  for completion in copy chart.goals.value_at(goal).completions {
+    chart.add(@resume(tables, attempt, completion))
+  }
+
   chart.goals.value_at(goal).waiting.push(attempt)
 }
 
@@ -149,7 +171,7 @@ fn Phrasebook.predict(self, edit chart: Chart, goal: Goal) -> Size {
   if position < count { return position }
 
   lightest = @lightest.rules[goal.name] else panic("an attempt's names all have sentences")
-  for rule in reverse @finisher.grammar.alternatives[goal.name] {
+  for rule in reverse @blueprint.grammar.alternatives[goal.name] {
     if rule != lightest { @begin(edit chart, position, Item { rule, dot: 0 }) }
   }
 
@@ -159,7 +181,7 @@ fn Phrasebook.predict(self, edit chart: Chart, goal: Goal) -> Size {
 
 fn Phrasebook.reduce(edit self, edit chart: Chart, tables: Tables, attempt: Attempt) {
   rule = attempt.item.rule
-  var ban = attempt.ban + @finisher.contested[attempt.state].filter(
+  var ban = attempt.ban + @blueprint.contested[attempt.state].filter(
     token => tables.look_up(attempt.state, token) != -1 - rule
   )
   ban.sort()
@@ -168,24 +190,37 @@ fn Phrasebook.reduce(edit self, edit chart: Chart, tables: Tables, attempt: Atte
   popped = chart.goals.key_at(attempt.goal).dot
   edit progress = chart.goals.value_at(attempt.goal)
   if not allows_more(ban, edit progress.always_banned) { return }
-  is_last = rule == @finisher.grammar.goal_rule()
-  move = Move { phrase: attempt.phrase, weight: attempt.weight, rule, popped, ban, is_last }
-  resumed = progress.waiting.map(each => @resume(tables, each, move))
-  progress.moves.push(move)
+  is_last = rule == @blueprint.grammar.goal_rule()
+  completion = Completion {
+    phrase: attempt.phrase,
+    weight: attempt.weight,
+    rule,
+    popped,
+    ban,
+    is_last,
+  }
+
+  resumed = progress.waiting.map(each => @resume(tables, each, completion))
+  progress.completions.push(completion)
   for each in take resumed { chart.add(each) }
 }
 
-// Takes an attempt over the name that a move has made.
-fn Phrasebook.resume(edit self, tables: Tables, attempt: Attempt, move: Move) -> Attempt {
-  name = @finisher.grammar.rules[move.rule].name
-  counted = @lightest.weights[name] else panic("a move has made a sentence of this name")
+// Takes an attempt over the name that a completion has made.
+fn Phrasebook.resume(
+  edit self,
+  tables: Tables,
+  attempt: Attempt,
+  completion: Completion,
+) -> Attempt {
+  name = @blueprint.grammar.rules[completion.rule].name
+  counted = @lightest.weights[name] else panic("a completion has made a sentence of this name")
   Attempt {
     goal: attempt.goal,
     item: Item { ..attempt.item, dot: attempt.item.dot + 1 },
-    state: tables.goto(attempt.state, move.rule),
-    ban: move.ban,
-    phrase: @join(attempt.phrase, move.phrase),
-    weight: attempt.weight.saturating_add(move.weight - counted),
+    state: tables.goto(attempt.state, completion.rule),
+    ban: completion.ban,
+    phrase: @join(attempt.phrase, completion.phrase),
+    weight: attempt.weight.saturating_add(completion.weight - counted),
   }
 }
 

@@ -50,12 +50,12 @@ pub fn Splicer.new(
   take stops: Stops,
   site: Site,
   tape: Tape,
-  edit choice: Endings,
+  edit endings: Endings,
   edit tree: Stacks,
   edit meter: Meter,
 ) -> Splicer fails Obstacle {
   var splicer = Splicer { stops }
-  if splicer.stops.list_more(site, tape, edit choice, edit tree, edit meter) {
+  if splicer.stops.list_more(site, tape, edit endings, edit tree, edit meter) {
     splicer.runs[Run { shorter: empty_run, token: -1, stand_in: none, is_whole: false }] = Trial {
       stops: [0],
     }
@@ -82,7 +82,7 @@ pub fn Splicer.try_next(
   edit self,
   site: Site,
   tape: Tape,
-  edit choice: Endings,
+  edit endings: Endings,
   edit tree: Stacks,
   edit meter: Meter,
 ) -> Draft? fails Obstacle {
@@ -109,7 +109,7 @@ pub fn Splicer.try_next(
   }
 
   if stop + 1 == @stops.listed.size
-      and @stops.list_more(site, tape, edit choice, edit tree, edit meter) {
+      and @stops.list_more(site, tape, edit endings, edit tree, edit meter) {
     @pass(empty_run, stop + 1)
   }
 

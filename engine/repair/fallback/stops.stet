@@ -15,12 +15,12 @@ pub type Stop {
   pub readonly edits: Size,
   pub readonly cost: Int,
   pub readonly branch: Branch,
-  way: Way,
+  origin: Origin,
   ending: Ending?,
 }
 
 // A stop comes straight after a drop, or from inserting a token at the stop with this index.
-type Way = dropping(Drop) | inserting(Size, Int)
+type Origin = dropping(Drop) | inserting(Size, Int)
 
 fn is_cheaper(a: Stop, b: Stop) -> Bool { a.cost < b.cost }
 
@@ -40,11 +40,11 @@ pub fn Stops.list_more(
   edit self,
   site: Site,
   tape: Tape,
-  edit choice: Endings,
+  edit endings: Endings,
   edit tree: Stacks,
   edit meter: Meter,
 ) -> Bool fails Obstacle {
-  @insert_more(site, choice, edit tree, edit meter)
+  @insert_more(site, endings, edit tree, edit meter)
   loop {
     stop = if @drops.next_cost() is some(cost)
         and cost < (@waiting.peek()?.cost else Int.max_value()) {
@@ -52,8 +52,8 @@ pub fn Stops.list_more(
       drop = @drops.next(site, tape)
       (edits, branch) = (drop.edit_count(site), Branch { base: drop.stack })
       if edits > @max_edits { continue }
-      ending = choice.of(drop.stack, tree) else continue
-      Stop { edits, cost, branch, way: :dropping(drop), ending }
+      ending = endings.of(drop.stack, tree) else continue
+      Stop { edits, cost, branch, origin: :dropping(drop), ending }
     } else {
       @waiting.pop(is_cheaper) else return false
     }
@@ -67,25 +67,25 @@ pub fn Stops.list_more(
 }
 
 // Queues the stop that's one token on from the last one listed, if that may be inserted.
-fn Stops.insert_more(edit self, site: Site, choice: Endings, edit tree: Stacks, edit meter: Meter)
+fn Stops.insert_more(edit self, site: Site, endings: Endings, edit tree: Stacks, edit meter: Meter)
     fails Obstacle {
   edit last = @listed.last() else return
   var ending = last.ending.take() else return
   if last.edits == @max_edits { return }
-  token = choice.next_token(edit ending, edit meter)
+  token = endings.next_token(edit ending, edit meter)
   if token == numbered.end_token { return }
   price = site.prices.insertions[token] else return
   branch = search.after(last.branch, token, edit tree, edit meter)
     else panic("the parser accepts an ending")
   (edits, cost) = (last.edits + 1, last.cost + price)
-  way = Way.inserting(@listed.size - 1, token)
-  @waiting.push(Stop { edits, cost, branch, way, ending }, is_cheaper)
+  origin = Origin.inserting(@listed.size - 1, token)
+  @waiting.push(Stop { edits, cost, branch, origin, ending }, is_cheaper)
 }
 
 pub fn Stops.edits_to(self, stop: Size, site: Site) -> List<Edit> {
   var inserted = List<Edit>(), index = stop
   loop {
-    match @listed[index].way {
+    match @listed[index].origin {
       :dropping(drop) => return drop.edits(site) + inserted.reversed()
       :inserting(previous, token) => {
         inserted.push(Edit { at: site.error_at, inserted: token })

@@ -8,6 +8,7 @@ import ./engine/audit { Audit }
 import ./engine/cores { Core }
 import ./engine/evidence { Evidence }
 import ./engine/examples { Routes }
+import ./engine/inputs { Input }
 import ./engine/loops
 import ./engine/machine { Rest }
 import ./engine/merging

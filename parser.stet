@@ -102,10 +102,9 @@ pub fn Parser.accepts<Kind: Key + Copy + Owned, Label, Token>(
   claim if @reads(kinds) { result }
 
   var input = @encode(tokens, kind_of), reader = Recognizer()
-  stand_ins = @stand_ins(tokens, kind_of)
-  proof readings_agree(self, kinds, stand_ins)
+  proof readings_agree(self, kinds, input)
   proof sentences_are_read_as_written(self, kinds)
-  reader.read_all(@tables, edit input, stand_ins) == input.size
+  reader.read_all(@tables, edit input) == input.tokens.size
 }
 
 // Whether the textbook LR parser, with these tables, accepts tokens of these kinds.
@@ -157,10 +156,9 @@ fn Parser.checked_input<Kind: Key + Copy + Owned, Label, Token>(
   }
 
   var input = @encode(tokens, kind_of), reader = Recognizer()
-  stand_ins = @stand_ins(tokens, kind_of)
-  proof readings_agree(self, kinds, stand_ins)
-  at = reader.read_all(@tables, edit input, stand_ins)
-  if at == input.size { return input }
+  proof readings_agree(self, kinds, input)
+  at = reader.read_all(@tables, edit input)
+  if at == input.tokens.size { return take input.tokens }
 
   var expected = List<Kind>()
   for kind, token in @alphabet.tokens {
@@ -172,17 +170,16 @@ fn Parser.checked_input<Kind: Key + Copy + Owned, Label, Token>(
   fail SyntaxError { at, found, expected, could_end }
 }
 
-// Returns the tokens' numbers, followed by the end token.
 fn Parser.encode<Kind: Key + Copy + Owned, Label, Token>(
   self,
   tokens: [Token],
   kind_of: pure fn(Token) -> Kind,
-) -> List<i32> {
-  claim result == @alphabet.numbers(tokens.map(token => kind_of(token))) + [numbered.end_token]
+) -> Input {
+  claim @alphabet.encodes(result, tokens.map(token => kind_of(token)))
 
-  var input = tokens.map(token => i32(@alphabet.token_number(kind_of(token))))
-  input.push(numbered.end_token)
-  input
+  var numbers = tokens.map(token => i32(@alphabet.token_number(kind_of(token))))
+  numbers.push(numbered.end_token)
+  Input { tokens: numbers, stand_ins: @stand_ins(tokens, kind_of) }
 }
 
 // Returns the number of the kind that each token may stand for, or nothing if no keyword is soft.

@@ -104,8 +104,7 @@ pub fn Parser.repair<Kind: Key + Copy + Owned, Label, Token: Copy>(
 
   costs = @price_edits(tokens, kind_of, policy)
   input = @encode(tokens, kind_of)
-  stand_ins = @stand_ins(tokens, kind_of)
-  job = Job { prices: costs, input, stand_ins }
+  job = Job { prices: costs, input }
   found = mending.find_edits(@tables, job, @blueprint, policy.look_back, budget) catch e {
     fail NotRepaired {
       at: e.at,

@@ -1,6 +1,7 @@
 // The textbook LR parser, which makes one move at a time. It's only for claims, which compare the
 // recognizer with it.
 
+import ./inputs { Input }
 import ./tables { Tables }
 
 pub spec data Moves { count: Int }
@@ -93,24 +94,18 @@ pub proof fn one_move_before_any(tables: Tables, stack: [Int], token: Int) {
   }
 }
 
-// What `input[start..end]` is read as, by a parser that has this stack before it. A token that has
-// a stand-in is replaced by it, unless the parser can shift it after those before.
-pub spec fn readings(
-  tables: Tables,
-  stack: [Int],
-  input: [Int],
-  stand_ins: [i32?],
-  start: Int,
-  end: Int,
-) -> [Int] {
+// What `input.tokens[start..end]` is read as, by a parser that has this stack before it. A token
+// that has a stand-in is replaced by it, unless the parser can shift it after those before.
+pub spec fn readings(tables: Tables, stack: [Int], input: Input, start: Int, end: Int) -> [Int] {
   decreases end
 
-  claim if 0 <= start <= end <= input.size { result.size == end - start }
+  claim if 0 <= start <= end <= input.tokens.size { result.size == end - start }
 
-  if not 0 <= start < end <= input.size { return [] }
-  before = readings(tables, stack, input, stand_ins, start, end - 1)
-  as_itself = before + [input[end - 1]]
-  if stand_ins.get(end - 1) is some(some(other)) and not will_accept(tables, stack, as_itself) {
+  if not 0 <= start < end <= input.tokens.size { return [] }
+  before = readings(tables, stack, input, start, end - 1)
+  as_itself = before + [Int(input.tokens[end - 1])]
+  if input.stand_ins.get(end - 1) is some(some(other))
+      and not will_accept(tables, stack, as_itself) {
     before + [Int(other)]
   } else {
     as_itself
@@ -121,20 +116,19 @@ pub spec fn readings(
 pub proof fn readings_only_grow(
   tables: Tables,
   stack: [Int],
-  input: [Int],
-  stand_ins: [i32?],
+  input: Input,
   start: Int,
   middle: Int,
   end: Int,
 ) {
-  require 0 <= start <= middle <= end <= input.size
+  require 0 <= start <= middle <= end <= input.tokens.size
   decreases end
 
-  claim readings(tables, stack, input, stand_ins, start, end)[..middle - start]
-    == readings(tables, stack, input, stand_ins, start, middle)
+  claim readings(tables, stack, input, start, end)[..middle - start]
+    == readings(tables, stack, input, start, middle)
 
   if middle < end {
-    readings_only_grow(tables, stack, input, stand_ins, start, middle, end - 1)
+    readings_only_grow(tables, stack, input, start, middle, end - 1)
   }
 }
 

@@ -1,5 +1,6 @@
 // Runs the tables over tokens, and builds nothing.
 
+import ./inputs { Input }
 import ./machine { Rest, readings, will_accept }
 import ./refusals { Refusals }
 import ./tables { Overlay, State, Tables }
@@ -44,61 +45,57 @@ pub fn Recognizer.can_read(edit self, tables: Tables, token: Int) -> Bool {
   tables.feed(@stack, edit @scratch, token, (_, _) => {})
 }
 
-// The token that `input[at]` is read as, if it comes next. `stand_ins` is indexed like the input,
-// and has what each soft keyword stands for. It may stop short.
-pub inline fn Recognizer.reading_of(
-  edit self,
-  tables: Tables,
-  input: [i32],
-  stand_ins: [i32?],
-  at: Int,
-) -> i32 {
+// What the token at this index is read as, if it comes next.
+inline fn Recognizer.reading_of(edit self, tables: Tables, input: Input, at: Int) -> i32 {
   claim @stack == old @stack
   claim if (old self).remembers_truly(tables) {
     @remembers_truly(tables)
-      and 0 <= at < input.size
+      and 0 <= at < input.tokens.size
       and result
-        == if stand_ins.get(at) is some(some(other))
-            and not will_accept(tables, @stack, [Int(input[at])]) {
+        == if input.stand_ins.get(at) is some(some(other))
+            and not will_accept(tables, @stack, [Int(input.tokens[at])]) {
               other
             } else {
-              input[at]
+              input.tokens[at]
             }
   }
 
-  some(some(other)) = stand_ins.get(at) else return input[at]
-  @scratch.kept = @stack.size
-  @scratch.pushed.clear()
-  is_itself = @refusals.can_shift(tables, @stack, edit @scratch, input[at])
-  if is_itself { input[at] } else { other }
+  input.reading_of(at, keyword => {
+    @scratch.kept = @stack.size
+    @scratch.pushed.clear()
+    @refusals.can_shift(tables, @stack, edit @scratch, keyword)
+  })
 }
 
 // Reads as much as it can of the input, and returns the index where it stopped. Each token that it
 // has read is replaced by what it was read as.
-pub fn Recognizer.read_all(edit self, tables: Tables, edit input: [i32], stand_ins: [i32?]) -> Int {
+pub fn Recognizer.read_all(edit self, tables: Tables, edit input: Input) -> Int {
   proved require @stack == [0] and @remembers_truly(tables)
 
-  spec as_read = readings(tables, [0], old input, stand_ins, 0, input.size)
+  spec size = (old input).tokens.size
+  spec as_read = readings(tables, [0], old input, 0, size)
+
+  claim input.tokens.size == size
 
   // It gets to the end exactly when the textbook parser would.
-  claim (result == input.size) == will_accept(tables, [0], as_read)
-  claim if result == input.size { input == as_read }
+  claim (result == size) == will_accept(tables, [0], as_read)
+  claim if result == size { input.tokens == as_read }
 
-  for at in 0..input.size {
-    invariant input[..at] == readings(tables, [0], old input, stand_ins, 0, at)
-      and input[at..] == (old input)[at..]
-    invariant @remembers_truly(tables)
+  for at in 0..input.tokens.size {
+    invariant input.tokens[..at] == readings(tables, [0], old input, 0, at)
+      and input.tokens[at..] == (old input).tokens[at..]
+    invariant @remembers_truly(tables) and input.stand_ins == old input.stand_ins
     invariant every rest: Rest {
-      will_accept(tables, [0], readings(tables, [0], old input, stand_ins, 0, at) + rest.tokens)
+      will_accept(tables, [0], readings(tables, [0], old input, 0, at) + rest.tokens)
         == will_accept(tables, @stack, rest.tokens)
     }
 
-    spec done = readings(tables, [0], old input, stand_ins, 0, at)
-    spec own = Rest { tokens: [Int(input[at])] }
-    prove input[at] == (old input)[at]
+    spec done = readings(tables, [0], old input, 0, at)
+    spec own = Rest { tokens: [Int(input.tokens[at])] }
+    prove input.tokens[at] == (old input).tokens[at]
     prove will_accept(tables, [0], done + own.tokens) == will_accept(tables, @stack, own.tokens)
-    token = @reading_of(tables, input, stand_ins, at)
-    spec next = readings(tables, [0], old input, stand_ins, 0, at + 1)
+    token = @reading_of(tables, input, at)
+    spec next = readings(tables, [0], old input, 0, at + 1)
     prove next == done + [Int(token)]
     prove every rest: Rest {
       will_accept(tables, [0], next + rest.tokens)
@@ -108,9 +105,9 @@ pub fn Recognizer.read_all(edit self, tables: Tables, edit input: [i32], stand_i
       prove next + rest.tokens == done + longer.tokens
     }
 
-    input[at] = token
+    input.tokens[at] = token
     if not @read(tables, token) {
-      proof machine.readings_only_grow(tables, [0], old input, stand_ins, 0, at + 1, input.size)
+      proof machine.readings_only_grow(tables, [0], old input, 0, at + 1, size)
       spec unread = Rest { tokens: as_read[at + 1..] }
       prove as_read == next + unread.tokens
       return at
@@ -120,5 +117,5 @@ pub fn Recognizer.read_all(edit self, tables: Tables, edit input: [i32], stand_i
   proof machine.accepts_at_the_end(tables, @stack)
   spec nothing = Rest { tokens: [] }
   prove as_read + nothing.tokens == as_read
-  input.size
+  input.tokens.size
 }

@@ -3,7 +3,8 @@
 // A keyword can unwind a whole right-recursive list before it's rejected, and then be read as one
 // more item. Doing that afresh for each item would take quadratic time. So a try leaves a note in
 // each block of the stack that it comes down into, and a later one stops at the first note it
-// meets.
+// meets. A token that's shifted needs no note, since parsing then keeps its reductions. Repair
+// doesn't, and so has the shortcuts of repair/stacks.stet instead.
 
 import ./machine { will_accept }
 import ./tables { Overlay, State, Tables }

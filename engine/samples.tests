@@ -1,5 +1,6 @@
 // Numbered grammars and stuck parsers for the engine's tests.
 
+import ./inputs { Input }
 import ./merging
 import ./numbered { Numbered, Production }
 import ./precedence { Rank }
@@ -38,7 +39,7 @@ pub data Stuck {
   blueprint: Blueprint,
   prices: Prices,
   stack: List<State>,
-  input: List<i32>,
+  input: Input,
   at: Size,
 }
 
@@ -48,9 +49,9 @@ pub fn Stuck.new(grammar: Numbered, text: Str, costs: [(u8, Cost?)] = []) -> Stu
   merged = merging.merge(automaton.resolve(grammar))
   tables = Tables(grammar, automaton, merged)
   blueprint = Blueprint(grammar, automaton, merged)
-  var input = text.bytes.map(byte => i32(byte)) + [numbered.end_token]
+  var input = Input { tokens: text.bytes.map(byte => i32(byte)) + [numbered.end_token] }
   var reader = Recognizer()
-  at = reader.read_all(tables, edit input, [])
+  at = reader.read_all(tables, edit input)
   var by_token = List<Cost?>.filled(token_count, 1)
   for (token, cost) in costs { by_token[token] = cost }
   prices = Prices(1, by_token, text.bytes.map(byte => by_token[byte]))
@@ -65,5 +66,5 @@ pub fn Stuck.tree(self) -> Stacks {
 }
 
 pub fn Stuck.site(self) -> Site {
-  Site { prices: @prices, stack: @stack.size - 1, input: @input, stand_ins: [], error_at: @at }
+  Site { prices: @prices, stack: @stack.size - 1, input: @input, error_at: @at }
 }

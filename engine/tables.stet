@@ -283,6 +283,9 @@ pub fn Overlay.top(self, base: [State]) -> State { @pushed.last() else base[@kep
 // Makes the reductions that come before a token and then shifts it, or returns false if the token
 // can't come next. `on_reduce` gets each reduction's rule and its size. Shifting the end token
 // accepts the input.
+//
+// This is for parsing, which never goes back, and so overwrites one flat stack. Repair does go
+// back, and has its own `feed`. repair/stacks.stet says why the two stay apart.
 pub fn Tables.feed<E>(
   self,
   base: [State],

@@ -3,6 +3,10 @@
 
 part of lrparse
 
+spec fn Alphabet.encodes(self, input: Input, kinds: [Kind]) -> Bool {
+  input.tokens == @numbers(kinds) + [numbered.end_token] and @are_stand_ins(input.stand_ins, kinds)
+}
+
 spec fn Alphabet.are_stand_ins(self, listed: [i32?], kinds: [Kind]) -> Bool {
   listed.size <= kinds.size and every at, kind in kinds {
     if listed.get(at) is some(some(token)) {
@@ -16,33 +20,29 @@ spec fn Alphabet.are_stand_ins(self, listed: [i32?], kinds: [Kind]) -> Bool {
 proof fn readings_agree<Kind: Key + Copy + Owned, Label>(
   parser: Parser<Kind, Label>,
   kinds: [Kind],
-  stand_ins: [i32?],
+  input: Input,
 ) {
-  require parser.alphabet.are_stand_ins(stand_ins, kinds)
+  require parser.alphabet.encodes(input, kinds)
 
-  spec input = parser.alphabet.numbers(kinds) + [numbered.end_token]
-
-  claim machine.readings(parser.tables, [0], input, stand_ins, 0, input.size)
+  claim machine.readings(parser.tables, [0], input, 0, input.tokens.size)
     == parser.alphabet.numbers(parser.as_read(kinds)) + [numbered.end_token]
 
-  first_readings_agree(parser, kinds, stand_ins, kinds.size)
+  first_readings_agree(parser, kinds, input, kinds.size)
 }
 
 proof fn first_readings_agree<Kind: Key + Copy + Owned, Label>(
   parser: Parser<Kind, Label>,
   kinds: [Kind],
-  stand_ins: [i32?],
+  input: Input,
   count: Int,
 ) {
-  require parser.alphabet.are_stand_ins(stand_ins, kinds), 0 <= count <= kinds.size
+  require parser.alphabet.encodes(input, kinds), 0 <= count <= kinds.size
   decreases count
 
-  spec input = parser.alphabet.numbers(kinds) + [numbered.end_token]
-
-  claim machine.readings(parser.tables, [0], input, stand_ins, 0, count)
+  claim machine.readings(parser.tables, [0], input, 0, count)
     == parser.alphabet.numbers(parser.as_read(kinds[..count]))
 
-  if count > 0 { first_readings_agree(parser, kinds, stand_ins, count - 1) }
+  if count > 0 { first_readings_agree(parser, kinds, input, count - 1) }
 }
 
 // If the rules alone accept an input, none of its tokens is read as another kind.

@@ -56,8 +56,9 @@ pub fn find_edits(
   var routes = finishing.routes_for(blueprint, pricings)
   var tree = Stacks(tables), tape = Tape(look_back), meter = Meter(budget.max_steps)
   var mended = List<Mended>(), room = budget.max_edits
-  tape.read_on(edit tree, job.input, job.stand_ins)
-  while tape.at < job.input.size {
+  end = job.input.tokens.size
+  tape.read_on(edit tree, job.input, end)
+  while tape.at < end {
     at = tape.at
     limits = Budget { ..budget, max_edits: room }
     fix = fix_error(
@@ -76,13 +77,13 @@ pub fn find_edits(
 
     tape.go_back(fix[0].at)
     for change in fix {
-      tape.read_on(edit tree, job.input[..change.at], job.stand_ins)
+      tape.read_on(edit tree, job.input, change.at)
       tape.make_edit(edit tree, change.inserted)
     }
 
     room -= fix.size
     mended.push(Mended { at, edits: fix })
-    tape.read_on(edit tree, job.input, job.stand_ins)
+    tape.read_on(edit tree, job.input, end)
   }
 
   mended

@@ -1,5 +1,6 @@
 // Searches for the cheapest edits that get the parser past one syntax error.
 
+import ../inputs { Input }
 import ./meter { Meter, Obstacle }
 import ./prices { Prices }
 import ./stacks { Branch, Stack, Stacks }
@@ -16,15 +17,14 @@ pub const max_gap = proof_of_recovery - 1
 // Fixes are compared by how far the parser gets with them, up to this many tokens past the error.
 const horizon = 50
 
-// What all the errors of one repair share. The input ends with the end token. `stand_ins` is
-// indexed like it, and has what each soft keyword stands for. It may stop short.
-pub data Job { prices: read Prices, input: [i32], stand_ins: [i32?] }
+// What all the errors of one repair share.
+pub data Job { prices: read Prices, input: read Input }
 
 // The parser is stuck at `input[error_at]`, and has this stack where a fix would begin.
-pub data Site { prices: read Prices, stack: Stack, input: [i32], stand_ins: [i32?], error_at: Size }
+pub data Site { prices: read Prices, stack: Stack, input: read Input, error_at: Size }
 
 pub fn Job.site(self, stack: Stack, error_at: Size) -> Site {
-  Site { prices: @prices, stack, input: @input, stand_ins: @stand_ins, error_at }
+  Site { prices: @prices, stack, input: @input, error_at }
 }
 
 pub fn Site.root(self) -> Branch { Branch { base: @stack } }
@@ -56,10 +56,11 @@ inline fn Site.reading_of(
   edit tree: Stacks,
   edit meter: Meter,
 ) -> Int fails Obstacle {
-  some(some(other)) = @stand_ins.get(at) else return @input[at]
-  meter.spend(1 + branch.pushed.size)
-  var trial = copy branch
-  if tree.feed(edit trial, @input[at], () => meter.spend(1)) { @input[at] } else { other }
+  @input.reading_of(at, keyword => {
+    meter.spend(1 + branch.pushed.size)
+    var trial = copy branch
+    tree.feed(edit trial, keyword, () => meter.spend(1))
+  })
 }
 
 // Returns the branch after `input[at]`, or none if that can't be read there.
@@ -91,7 +92,7 @@ pub fn Site.reach(
   }
 
   var trial = copy branch, next = at
-  while next < min(limit, @input.size) {
+  while next < min(limit, @input.tokens.size) {
     meter.spend(1)
     token = @reading_of(trial, next, edit tree, edit meter)
     if not tree.feed(edit trial, token, () => meter.spend(1)) { break }
@@ -105,9 +106,9 @@ pub fn Site.reach(
 // counts, and whatever is missing after it is then an error of its own. Deleting that token
 // doesn't, or throwing away the rest of the input would pass for a cheap fix.
 pub fn Site.goal(self, at: Int) -> Int {
-  end = @input.size - 1
+  end = @input.tokens.size - 1
   counted_from = max(at, @error_at)
-  if counted_from == end { @input.size } else { min(counted_from + proof_of_recovery, end) }
+  if counted_from == end { @input.tokens.size } else { min(counted_from + proof_of_recovery, end) }
 }
 
 // Whether the parser has recovered, if it goes on from `input[at]` with this branch.
@@ -129,7 +130,7 @@ pub data Fix { edits: List<Edit>, rank: Int, shortfall: Int }
 
 // Ranks edits after which the parser recovers.
 pub fn Site.judge(self, draft: Draft, edit tree: Stacks, edit meter: Meter) -> Fix fails Obstacle {
-  horizon_end = min(@error_at + horizon, @input.size)
+  horizon_end = min(@error_at + horizon, @input.tokens.size)
   shortfall =
     horizon_end - @reach(draft.place.branch, draft.place.at, horizon_end, edit tree, edit meter)
   @rank(draft.edits, shortfall)
@@ -233,7 +234,7 @@ fn Search.try_move(
   place = @nodes[move.node].places[move.place]
   if move.change.inserted is none {
     if meter.left <= reserve { return false }
-    if place.at < site.input.size - 1 {
+    if place.at < site.input.tokens.size - 1 {
       edits = @nodes[move.node].edits + [move.change]
       next = Place { ..place, at: place.at + 1 }
       @visit(site, Draft { edits, cost: move.cost, place: next }, edit tree, edit meter)

@@ -5,6 +5,12 @@
 // One token can unwind a whole right-recursive list, and repair tries many at each error. So a try
 // that goes far down leaves shortcuts to where it came out, and a later one takes the first that it
 // meets. However many tries there are, each kind of token goes through each state about once.
+//
+// Parsing has `Tables.feed` and `Refusals` for these two jobs, and neither pair could serve both.
+// The tree keeps a node for every token that's read, where a parser's flat stack only needs memory
+// for its depth, and is faster. A shortcut also skips reductions, each of which `parse` has to give
+// to an action. But a flat stack is overwritten, so repair couldn't go back to one, and `Refusals`
+// only notes the tries that fail, where repair also repeats those that succeed.
 
 import ../machine { Rest, will_accept }
 import ../tables { State, Tables }

@@ -1,5 +1,6 @@
 // Reads the input for repair, and remembers the stacks that it had at the last few tokens.
 
+import ../inputs { Input }
 import ../machine { Rest, readings, will_accept }
 import ./stacks { Branch, Stack, Stacks }
 
@@ -20,35 +21,33 @@ pub fn Tape.new(memory: Size) -> Tape {
 // The first index that it can go back to.
 pub fn Tape.earliest(self) -> Int { @at - @behind.size }
 
-// The stack that it had before `input[index]`.
+// The stack that it had before the token at this index.
 pub fn Tape.stack_at(self, index: Int) -> Stack {
   if index == @at { @stack } else { @behind[index - @earliest()] }
 }
 
-// Reads as much more of the input as it can. `stand_ins` is indexed like the input, and has what
-// each soft keyword stands for. It may stop short.
-pub fn Tape.read_on(edit self, edit tree: Stacks, input: [i32], stand_ins: [i32?]) {
+// Reads on until it's stuck, or has got to the token at `end`.
+pub fn Tape.read_on(edit self, edit tree: Stacks, input: Input, end: Size) {
+  require end <= input.tokens.size
+
   spec tables = old tree.tables
   spec first = (old tree).states(old @stack)
-  spec as_read = readings(tables, first, input, stand_ins, old @at, input.size)
+  spec as_read = readings(tables, first, input, old @at, end)
 
   // It gets to the end exactly when the textbook parser would, from the stack that it has.
-  claim if old @at <= input.size { (@at == input.size) == will_accept(tables, first, as_read) }
+  claim if old @at <= end { (@at == end) == will_accept(tables, first, as_read) }
 
   var scratch = Branch { base: @stack }
-  while @at < input.size {
+  while @at < end {
     invariant every rest: Rest {
-      will_accept(
-        tables,
-        first,
-        readings(tables, first, input, stand_ins, old @at, @at) + rest.tokens,
-      ) == will_accept(tables, tree.states(@stack), rest.tokens)
+      will_accept(tables, first, readings(tables, first, input, old @at, @at) + rest.tokens)
+        == will_accept(tables, tree.states(@stack), rest.tokens)
     }
 
-    spec done = readings(tables, first, input, stand_ins, old @at, @at)
-    spec next = readings(tables, first, input, stand_ins, old @at, @at + 1)
+    spec done = readings(tables, first, input, old @at, @at)
+    spec next = readings(tables, first, input, old @at, @at + 1)
     spec states = tree.states(@stack)
-    spec token = readings(tables, states, input, stand_ins, @at, @at + 1)[0]
+    spec token = readings(tables, states, input, @at, @at + 1)[0]
     prove next == done + [token]
     prove every rest: Rest {
       will_accept(tables, first, next + rest.tokens)
@@ -59,16 +58,8 @@ pub fn Tape.read_on(edit self, edit tree: Stacks, input: [i32], stand_ins: [i32?
     }
 
     before = @stack
-    @stack = stack_after(edit tree, edit scratch, before, input, stand_ins, @at) else {
-      proof machine.readings_only_grow(
-        tables,
-        first,
-        input,
-        stand_ins,
-        old @at,
-        @at + 1,
-        input.size,
-      )
+    @stack = stack_after(edit tree, edit scratch, before, input, @at) else {
+      proof machine.readings_only_grow(tables, first, input, old @at, @at + 1, end)
       spec unread = Rest { tokens: as_read[next.size..] }
       prove as_read == next + unread.tokens
       return
@@ -85,19 +76,20 @@ pub fn Tape.read_on(edit self, edit tree: Stacks, input: [i32], stand_ins: [i32?
   proof machine.accepts_at_the_end(tables, tree.states(@stack))
 }
 
-// Returns the stack after `input[at]`, which is read as itself if it can be.
+// Returns the stack after the token at this index. It doesn't ask `Input.reading_of`, which would
+// unwind the stack twice for a keyword that's read as itself. A refused shift changes no stack, so
+// here the try can be the reading.
 inline fn stack_after(
   edit tree: Stacks,
   edit scratch: Branch,
   stack: Stack,
-  input: [i32],
-  stand_ins: [i32?],
+  input: Input,
   at: Size,
 ) -> Stack? {
-  proved require at < input.size
+  proved require at < input.tokens.size
 
   spec before = (old tree).states(stack)
-  spec token = readings(old tree.tables, before, input, stand_ins, at, at + 1)[0]
+  spec token = readings(old tree.tables, before, input, at, at + 1)[0]
 
   claim identical(tree.tables, old tree.tables)
   claim every rest: Rest {
@@ -105,13 +97,12 @@ inline fn stack_after(
       == (result is some(after) and will_accept(tree.tables, tree.states(after), rest.tokens))
   }
 
-  if shift(edit tree, edit scratch, stack, input[at]) is some(after) {
+  if shift(edit tree, edit scratch, stack, input.tokens[at]) is some(after) {
     proof machine.accepts_at_the_end(tree.tables, tree.states(after))
     return after
   }
 
-  some(some(other)) = stand_ins.get(at) else return none
-  shift(edit tree, edit scratch, stack, other)
+  shift(edit tree, edit scratch, stack, try input.stand_in(at))
 }
 
 // Returns the stack after a token, or none if that can't come next as itself.

@@ -6,13 +6,13 @@ const sums = "E=T+E E=T T=(E) T=1"
 test "wherever it goes, the stack is that of a fresh reading" (memory: u8, stops: List<u8>) {
   stuck = Stuck(sample(sums), "1+(1+1+((1)+1))+1?")
   var tree = Stacks(stuck.tables), tape = Tape(memory)
-  tape.read_on(edit tree, stuck.input, [])
+  tape.read_on(edit tree, stuck.input, stuck.input.tokens.size)
   earliest = max(stuck.at - Int(memory), 0)
   expect tape.at == stuck.at and tape.earliest() == earliest
   for stop in stops {
     at = earliest + Int(stop) % (stuck.at - earliest + 1)
-    var fresh = Recognizer(), start = copy stuck.input[..at]
-    expect fresh.read_all(stuck.tables, edit start, []) == at
+    var fresh = Recognizer(), start = Input { tokens: stuck.input.tokens[..at] }
+    expect fresh.read_all(stuck.tables, edit start) == at
     expect tree.below(tape.stack_at(at), fresh.stack.size - 1) == stacks.bottom
     for depth, state in fresh.stack.reversed() {
       expect tree.top(tree.below(tape.stack_at(at), depth)) == state
@@ -28,9 +28,9 @@ test "wherever it goes, the stack is that of a fresh reading" (memory: u8, stops
 test "it can go back to the end of an edit, and no further" {
   stuck = Stuck(sample(sums), "1+?1+1?")
   var tree = Stacks(stuck.tables), tape = Tape(100)
-  tape.read_on(edit tree, stuck.input, [])
+  tape.read_on(edit tree, stuck.input, stuck.input.tokens.size)
   tape.make_edit(edit tree, none)
-  tape.read_on(edit tree, stuck.input, [])
+  tape.read_on(edit tree, stuck.input, stuck.input.tokens.size)
   expect tape.at == 6 and tape.earliest() == 3
 }
 
@@ -39,15 +39,17 @@ test "a keyword that was refused is tried again once the stack under it has chan
   (ones, rules) = ("1".repeat(40), sample("S=L L=IL L= I=1 I=(L2 I=<L>"))
   (is_edited, text) = each((false, "<{ones}2>({ones}2"), (true, "<{ones}2"))
   stuck = Stuck(rules, text)
-  stand_ins = stuck.input.map(token => if token == '2' { some(i32('1')) } else { none })
+  tokens = stuck.input.tokens
+  stand_ins = tokens.map(token => if token == '2' { some(i32('1')) } else { none })
+  input = Input { tokens, stand_ins }
   var tree = Stacks(stuck.tables), tape = Tape(100)
-  tape.read_on(edit tree, stuck.input, stand_ins)
+  tape.read_on(edit tree, input, tokens.size)
   if is_edited {
     tape.go_back(0)
     tape.make_edit(edit tree, '(')
     tape.make_edit(edit tree, none)
-    tape.read_on(edit tree, stuck.input, stand_ins)
+    tape.read_on(edit tree, input, tokens.size)
   }
 
-  expect tape.at == stuck.input.size
+  expect tape.at == tokens.size
 }

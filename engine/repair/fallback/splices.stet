@@ -124,7 +124,7 @@ fn Splicer.find_runs(edit self, turn: Turn, site: Site, edit meter: Meter) fails
   (goal, cost) = (site.goal(at), turn.cost - first.cost)
   @most_deleted = turn.deleted
   if first.edits + turn.deleted < @stops.max_edits
-      and at < site.input.size - 1
+      and at < site.input.tokens.size - 1
       and site.prices.deletion(at) is some(price) {
     @turns.push(Turn { ..turn, cost: turn.cost + price, deleted: turn.deleted + 1 }, comes_first)
   }
@@ -132,8 +132,8 @@ fn Splicer.find_runs(edit self, turn: Turn, site: Site, edit meter: Meter) fails
   var shorter: Size = empty_run
   for index in at..goal {
     meter.spend(1)
-    (stand_in, count) = (site.stand_ins.get(index) else none, @runs.size)
-    run = Run { shorter, token: site.input[index], stand_in, is_whole: index + 1 == goal }
+    (stand_in, count) = (site.input.stand_in(index), @runs.size)
+    run = Run { shorter, token: site.input.tokens[index], stand_in, is_whole: index + 1 == goal }
     shorter =
       @runs.position_or_insert(run, Trial { size: index + 1 - at, deleted: turn.deleted, cost })
     if shorter == count { @queue(shorter) }

@@ -19,7 +19,6 @@ import ./engine/repair/fallback/phrases { Blueprint }
 import ./engine/repair/mending
 import ./engine/repair/meter
 import ./engine/repair/prices { Prices }
-import ./engine/repair/search { Job }
 import ./engine/sentences
 import ./engine/states { Automaton }
 import ./engine/tables { Overlay, Tables }

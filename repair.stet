@@ -96,7 +96,7 @@ pub fn Parser.repair<Kind: Key + Copy + Owned, Label, Token: Copy>(
 
   // There's one search, and it gets the caller's own budget, and may look back as far as they said.
   claim mending.find_edits.calls.size <= 1
-  claim before mending.find_edits(_, _, _, look_back, given) {
+  claim before mending.find_edits(_, _, _, _, look_back, given) {
     given == budget and look_back == policy.look_back
   }
 
@@ -104,8 +104,7 @@ pub fn Parser.repair<Kind: Key + Copy + Owned, Label, Token: Copy>(
 
   costs = @price_edits(tokens, kind_of, policy)
   input = @encode(tokens, kind_of)
-  job = Job { prices: costs, input }
-  found = mending.find_edits(@tables, job, @blueprint, policy.look_back, budget) catch e {
+  found = mending.find_edits(@tables, @blueprint, input, costs, policy.look_back, budget) catch e {
     fail NotRepaired {
       at: e.at,
       obstacle: e.obstacle,

@@ -6,11 +6,13 @@ import ./numbered { Numbered, Production }
 import ./precedence { Rank }
 import ./recognizer { Recognizer }
 import ./repair/fallback/phrases { Blueprint }
+import ./repair/meter { Meter }
 import ./repair/prices { Cost, Prices }
-import ./repair/search { Site }
+import ./repair/sites { Site, Workspace }
 import ./repair/stacks { Stacks }
+import ./repair/tape { Tape }
 import ./states
-import ./tables { State, Tables }
+import ./tables { Tables }
 
 const token_count = 65
 
@@ -38,9 +40,9 @@ pub data Stuck {
   tables: Tables,
   blueprint: Blueprint,
   prices: Prices,
-  stack: List<State>,
   input: Input,
   at: Size,
+  tape: Tape,
 }
 
 // Every edit costs 1, except those of the tokens in `costs`.
@@ -55,16 +57,27 @@ pub fn Stuck.new(grammar: Numbered, text: Str, costs: [(u8, Cost?)] = []) -> Stu
   var by_token = List<Cost?>.filled(token_count, 1)
   for (token, cost) in costs { by_token[token] = cost }
   prices = Prices(1, by_token, text.bytes.map(byte => by_token[byte]))
-  Stuck { tables, blueprint, prices, stack: reader.stack, input, at }
+  var tree = Stacks(tables), tape = Tape(0)
+  tape.read_on(edit tree, input, at)
+  Stuck { tables, blueprint, prices, input, at, tape }
 }
 
-// A tree that has the parser's stack, for use with `site`.
-pub fn Stuck.tree(self) -> Stacks {
-  var tree = Stacks(@tables)
-  _ = tree.add(stacks.Branch { base: stacks.bottom, pushed: @stack[1..] })
-  tree
+pub fn Stuck.site(self, max_edits: Size = 100) -> Site {
+  Site { input: @input, tape: @tape, prices: @prices, max_edits }
 }
 
-pub fn Stuck.site(self) -> Site {
-  Site { prices: @prices, stack: @stack.size - 1, input: @input, error_at: @at }
+pub const plenty = 1_000_000
+
+// Has `plenty` of steps, and a tree that has read what the tape did.
+pub fn Stuck.workspace(self) -> Workspace {
+  var tree = Stacks(@tables), tape = Tape(0)
+  tape.read_on(edit tree, @input, @at)
+  Workspace { tree, meter: Meter(plenty) }
+}
+
+// The steps that a task takes in a fresh workspace.
+pub fn Stuck.spent<T, E>(self, task: fn(edit Workspace) -> T fails E) -> Int fails E {
+  var work = @workspace()
+  _ = task(edit work)
+  plenty - work.meter.left
 }

@@ -10,11 +10,9 @@ import ./fallback/endings { Endings }
 import ./fallback/phrases { Blueprint }
 import ./fallback/splices { Splicer }
 import ./fallback/stops { Stops }
-import ./meter { Meter, Obstacle }
+import ./meter { Obstacle }
 import ./prices { Prices }
-import ./search { Draft, Edit, Fix, Site }
-import ./stacks { Stacks }
-import ./tape { Tape }
+import ./sites { Draft, Edit, Fix, Site, Workspace }
 
 // With this added to each token's cost, the shorter of two endings is the lighter, and cost only
 // breaks a tie. That holds up to four million tokens.
@@ -79,28 +77,21 @@ fn Runner.bound(self) -> Int? {
   (try (here else earlier)) * @scale
 }
 
-fn Runner.try_next(
-  edit self,
-  site: Site,
-  tape: Tape,
-  edit endings: Endings,
-  edit tree: Stacks,
-  edit meter: Meter,
-) -> Draft? fails Obstacle {
+fn Runner.try_next(edit self, site: Site, edit endings: Endings, edit work: Workspace) -> Draft?
+    fails Obstacle {
   lead = (@here.next_cost() else Int.max_value()) - head_start * site.prices.usual
   if @may_drop and lead > 0 {
-    drops = Drops.before_error(site, tape, edit tree, edit meter)
-    @earlier =
-      Splicer(Stops(drops, @here.stops.max_edits), site, tape, edit endings, edit tree, edit meter)
+    drops = Drops.before_error(site, edit work)
+    @earlier = Splicer(Stops(drops), site, edit endings, edit work)
     @may_drop = false
     return none
   }
 
   if edit @earlier is some(splicer) and splicer.next_cost() is some(cost) and cost < lead {
-    return splicer.try_next(site, tape, edit endings, edit tree, edit meter)
+    return splicer.try_next(site, edit endings, edit work)
   }
 
-  draft = try @here.try_next(site, tape, edit endings, edit tree, edit meter)
+  draft = try @here.try_next(site, edit endings, edit work)
   (@may_drop, @earlier) = (false, none)
   draft
 }
@@ -114,14 +105,8 @@ fn best_of(entries: [Entry]) -> Fix? {
 
 // The routes keep pace by cost, and stop once they can't win. Otherwise one of them could skip to
 // the end of the input in vain, at every error.
-pub fn best_fix(
-  findings: [Finding],
-  edit routes: [Route],
-  tape: Tape,
-  max_edits: Size,
-  edit tree: Stacks,
-  edit meter: Meter,
-) -> List<Edit> fails Obstacle {
+pub fn best_fix(findings: [Finding], edit routes: [Route], edit work: Workspace) -> List<Edit>
+    fails Obstacle {
   own = findings[0].site
   var entries = List<Entry>(), runners = List<Runner>()
   for pricing, finding in findings {
@@ -136,27 +121,22 @@ pub fn best_fix(
     for index, edit route in routes {
       finding = findings.get(route.pricing) else continue
       if finding.here is not none or not finding.is_cut_short { continue }
-      stops = Stops(Drops.at_error(finding.site), max_edits)
+      stops = Stops(Drops.at_error(finding.site))
       runners.push(Runner {
         route: index,
         scale: if route.pricing == 0 { 1 } else { own.prices.lowest },
-        here: Splicer(stops, finding.site, tape, edit route.endings, edit tree, edit meter),
-        may_drop: finding.earlier is none and tape.earliest() < tape.at,
+        here: Splicer(stops, finding.site, edit route.endings, edit work),
+        may_drop: finding.earlier is none and own.tape.earliest() < own.error_at(),
       })
     }
 
     while next_runner(runners, best) is some(next) {
       index = runners[next].route
       pricing = routes[index].pricing
-      draft = runners[next].try_next(
-        findings[pricing].site,
-        tape,
-        edit routes[index].endings,
-        edit tree,
-        edit meter,
-      ) else continue
+      draft = runners[next].try_next(findings[pricing].site, edit routes[index].endings, edit work)
+        else continue
       if best is none and next_runner(runners, none) is none { return draft.edits }
-      fix = own.judge(draft, edit tree, edit meter) catch _ { return best?.edits else draft.edits }
+      fix = own.judge(draft, edit work) catch _ { return best?.edits else draft.edits }
       entries.push(Entry { fix, pricing, route: index })
       best = best_of(entries)
     }
@@ -166,7 +146,7 @@ pub fn best_fix(
 
   if best is some(fix) { return fix.edits }
   if findings[0].obstacle is some(obstacle) { fail obstacle }
-  fail if runners.any(runner => runner.here.is_out_of_edits()) {
+  fail if runners.any(runner => runner.here.is_out_of_edits(own)) {
     Obstacle.out_of_edits
   } else {
     :dead_end

@@ -3,17 +3,13 @@
 // Each beginning has a search of its own, on the stack that the parser had there. They take turns,
 // cheapest first and then nearest first, so a distant one is only opened if it could still win.
 
-import ./meter { Meter }
-import ./search { Fix, Job, Search }
-import ./stacks { Stacks }
-import ./tape { Tape }
+import ./search { Search }
+import ./sites { Fix, Site, Workspace }
 
 pub type Lookback {
   pub readonly best: Fix?,
   // Whether its effort ran out while a better fix could still have been found.
   pub readonly is_cut_short: Bool = false,
-  error_at: Size,
-  max_edits: Size,
   // How many more steps it may spend.
   effort: Int,
   // The first begins one token back.
@@ -22,32 +18,22 @@ pub type Lookback {
   turns: Heap<(Int, Int)>,
 }
 
-// The tape is at the error.
-pub fn Lookback.new(job: Job, tape: Tape, max_edits: Size, effort: Int) -> Lookback {
+pub fn Lookback.new(site: Site, effort: Int) -> Lookback {
   var turns = Heap<(Int, Int)>()
-  if tape.earliest() < tape.at { turns.push((job.prices.lowest, 1), (a, b) => a < b) }
-  Lookback { best: none, error_at: tape.at, max_edits, effort, searches: [], turns }
+  if site.tape.earliest() < site.error_at() { turns.push((site.prices.lowest, 1), (a, b) => a < b) }
+  Lookback { best: none, effort, searches: [], turns }
 }
 
 // Tries the fixes that cost less than `limit` and could beat `rival`, while its effort lasts.
-pub fn Lookback.try_below(
-  edit self,
-  limit: Int,
-  rival: Fix?,
-  job: Job,
-  tape: Tape,
-  edit tree: Stacks,
-  edit meter: Meter,
-) {
+pub fn Lookback.try_below(edit self, limit: Int, rival: Fix?, site: Site, edit work: Workspace) {
   while not @is_cut_short and @turns.peek() is some((cost, distance)) and cost < limit {
-    start = @error_at - distance
+    start = site.error_at() - distance
     if not could_beat(rival, cost, start) or not could_beat(@best, cost, start) { break }
 
     @turns.pop((a, b) => a < b)
-    reserve = meter.left - @effort
-    is_finished =
-      @effort > 0 and @take_turn(cost, distance, reserve, job, tape, edit tree, edit meter)
-    (@effort, @is_cut_short) = (meter.left - reserve, not is_finished)
+    reserve = work.meter.left - @effort
+    is_finished = @effort > 0 and @take_turn(cost, distance, reserve, site, edit work)
+    (@effort, @is_cut_short) = (work.meter.left - reserve, not is_finished)
   }
 }
 
@@ -64,21 +50,18 @@ fn Lookback.take_turn(
   cost: Int,
   distance: Int,
   reserve: Int,
-  job: Job,
-  tape: Tape,
-  edit tree: Stacks,
-  edit meter: Meter,
+  site: Site,
+  edit work: Workspace,
 ) -> Bool {
-  start = @error_at - distance
-  site = job.site(tape.stack_at(start), @error_at)
+  start = site.error_at() - distance
   if distance > @searches.size {
-    meter.spend(1) catch _ { return false }
-    @searches.push(Search.before_error(site, start, @max_edits))
-    if tape.earliest() < start { @turns.push((cost, distance + 1), (a, b) => a < b) }
+    work.meter.spend(1) catch _ { return false }
+    @searches.push(Search.before_error(site, start))
+    if site.tape.earliest() < start { @turns.push((cost, distance + 1), (a, b) => a < b) }
   }
 
   edit search = @searches[distance - 1]
-  is_finished = search.try_all(cost, site, reserve, edit tree, edit meter) catch _ { false }
+  is_finished = search.try_all(cost, site, reserve, edit work) catch _ { false }
   if search.best is some(fix) and fix.beats(@best) { @best = fix }
   if search.next_cost() is some(next) { @turns.push((next, distance), (a, b) => a < b) }
   is_finished

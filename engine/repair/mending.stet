@@ -1,12 +1,14 @@
 // Repairs a whole input, one syntax error after another.
 
+import ../inputs { Input }
 import ../tables { Tables }
 import ./fallback/phrases { Blueprint }
 import ./finishing { Finding, Route }
 import ./lookback { Lookback }
 import ./meter { Meter, Obstacle }
 import ./prices { Prices }
-import ./search { Edit, Job, Search }
+import ./search { Search }
+import ./sites { Edit, Site, Workspace }
 import ./stacks { Stacks }
 import ./tape { Tape }
 
@@ -24,7 +26,7 @@ pub data Budget {
   exhaustive_steps: Size = 100_000,
 }
 
-// The parser was stuck at `input[at]`, and these edits got it going again.
+// The parser was stuck at token `at`, and these edits got it going again.
 pub data Mended { at: Size, edits: List<Edit> }
 
 pub data GaveUp { at: Size, obstacle: Obstacle, mended: List<Mended> }
@@ -33,8 +35,9 @@ pub data GaveUp { at: Size, obstacle: Obstacle, mended: List<Mended> }
 // `look_back` tokens before its error.
 pub fn find_edits(
   tables: Tables,
-  job: Job,
   blueprint: Blueprint,
+  input: Input,
+  prices: Prices,
   look_back: Size,
   budget: Budget,
 ) -> List<Mended> fails GaveUp {
@@ -46,30 +49,23 @@ pub fn find_edits(
 
   // The exhaustive search gets all of its steps, unless that would leave less than half. So does
   // looking back, of the steps that remain.
-  claim before search_exhaustively(_, _, _, effort, _, _, rest) {
-    is_share(effort.at_error, budget.exhaustive_steps, rest.left)
-      and is_share(effort.before_error, budget.exhaustive_steps, rest.left - effort.at_error)
+  claim before search_exhaustively(_, effort, _, rest) {
+    is_share(effort.at_error, budget.exhaustive_steps, rest.meter.left)
+      and is_share(effort.before_error, budget.exhaustive_steps, rest.meter.left - effort.at_error)
   }
 
-  var pricings: List<Prices> = [job.prices]
-  if job.prices.levelled() is some(level) { pricings.push(level) }
+  var pricings: List<Prices> = [prices]
+  if prices.levelled() is some(level) { pricings.push(level) }
   var routes = finishing.routes_for(blueprint, pricings)
-  var tree = Stacks(tables), tape = Tape(look_back), meter = Meter(budget.max_steps)
+  var work = Workspace { tree: Stacks(tables), meter: Meter(budget.max_steps) }
+  var tape = Tape(look_back)
   var mended = List<Mended>(), room = budget.max_edits
-  end = job.input.tokens.size
-  tape.read_on(edit tree, job.input, end)
+  end = input.tokens.size
+  tape.read_on(edit work.tree, input, end)
   while tape.at < end {
     at = tape.at
-    limits = Budget { ..budget, max_edits: room }
-    fix = fix_error(
-      job,
-      pricings,
-      edit routes,
-      tape,
-      limits,
-      edit tree,
-      edit meter,
-    ) catch obstacle {
+    site = Site { input, tape, prices, max_edits: room }
+    fix = fix_error(site, pricings, edit routes, budget, edit work) catch obstacle {
       fail GaveUp { at, obstacle, mended }
     }
 
@@ -77,13 +73,13 @@ pub fn find_edits(
 
     tape.go_back(fix[0].at)
     for change in fix {
-      tape.read_on(edit tree, job.input, change.at)
-      tape.make_edit(edit tree, change.inserted)
+      tape.read_on(edit work.tree, input, change.at)
+      tape.make_edit(edit work.tree, change.inserted)
     }
 
     room -= fix.size
     mended.push(Mended { at, edits: fix })
-    tape.read_on(edit tree, job.input, end)
+    tape.read_on(edit work.tree, input, end)
   }
 
   mended
@@ -92,30 +88,24 @@ pub fn find_edits(
 // A search that isn't cut short finds the best fix. One that is may have spent its steps on cheap
 // edits that lead nowhere, so then the error is also fixed as it would be at equal prices.
 fn fix_error(
-  job: Job,
+  site: Site,
   pricings: [Prices],
   edit routes: [Route],
-  tape: Tape,
   budget: Budget,
-  edit tree: Stacks,
-  edit meter: Meter,
+  edit work: Workspace,
 ) -> List<Edit> fails Obstacle {
-  effort = Effort(budget, meter)
-  var findings: List<Finding> = [
-    search_exhaustively(job, tape, budget.max_edits, effort, :at_the_best, edit tree, edit meter),
-  ]
+  effort = Effort(budget, work.meter)
+  var findings: List<Finding> = [search_exhaustively(site, effort, :at_the_best, edit work)]
   if findings[0].is_cut_short and pricings.get(1) is some(prices) {
-    (level, share) = (Job { ..job, prices }, Effort(budget, meter))
-    second = some(
-      search_exhaustively(level, tape, budget.max_edits, share, :separately, edit tree, edit meter)
-    ) catch :out_of_steps {
+    (level, share) = (Site { ..site, prices }, Effort(budget, work.meter))
+    second = some(search_exhaustively(level, share, :separately, edit work)) catch :out_of_steps {
       none
     }
 
     if second is some(finding) { findings.push(finding) }
   }
 
-  finishing.best_fix(findings, edit routes, tape, budget.max_edits, edit tree, edit meter)
+  finishing.best_fix(findings, edit routes, edit work)
 }
 
 spec fn is_share(steps: Int, wanted: Int, left: Int) -> Bool {
@@ -136,35 +126,30 @@ fn Effort.new(budget: Budget, meter: Meter) -> Effort {
 // caller's it mustn't, since its fix could still be the better one at theirs.
 type Stopping = at_the_best | separately
 
-// The two searches keep pace by cost, so that neither tries what the other has already beaten. The
-// tape is at the error.
+// The two searches keep pace by cost, so that neither tries what the other has already beaten.
 fn search_exhaustively(
-  job: Job,
-  tape: Tape,
-  max_edits: Size,
+  site: Site,
   effort: Effort,
   stopping: Stopping,
-  edit tree: Stacks,
-  edit meter: Meter,
+  edit work: Workspace,
 ) -> Finding fails Obstacle {
-  var reserve = meter.left - effort.at_error, is_finished = true
-  site = job.site(tape.stack, tape.at)
-  var here = Search.at_error(site, max_edits, edit tree, edit meter)
-  var earlier = Lookback(job, tape, max_edits, effort.before_error)
+  var reserve = work.meter.left - effort.at_error, is_finished = true
+  var here = Search.at_error(site, edit work)
+  var earlier = Lookback(site, effort.before_error)
   while is_finished and here.next_cost() is some(cost) {
-    left = meter.left
-    earlier.try_below(cost, here.best, job, tape, edit tree, edit meter)
-    reserve -= left - meter.left
+    left = work.meter.left
+    earlier.try_below(cost, here.best, site, edit work)
+    reserve -= left - work.meter.left
     if stopping == :at_the_best and earlier.best is some(fix) and fix.rank < cost { break }
-    is_finished = here.try_all(cost, site, reserve, edit tree, edit meter)
+    is_finished = here.try_all(cost, site, reserve, edit work)
   }
 
-  earlier.try_below(Int.max_value(), here.best, job, tape, edit tree, edit meter)
+  earlier.try_below(Int.max_value(), here.best, site, edit work)
   Finding {
     site,
     here: here.best,
     earlier: earlier.best,
     is_cut_short: not is_finished or earlier.is_cut_short,
-    obstacle: if is_finished and here.best is none { here.obstacle() } else { none },
+    obstacle: if is_finished and here.best is none { here.obstacle(site) } else { none },
   }
 }

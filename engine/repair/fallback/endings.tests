@@ -1,17 +1,15 @@
 import ../../numbered { Numbered, Production }
 import ../../precedence { Rank }
-import ../../samples { Stuck, sample }
-
-const plenty = 1_000_000
+import ../../samples { Stuck, plenty, sample }
 
 // The ending of an input, and the steps that it took to spell.
 fn spelled(stuck: Stuck) -> (Text, Int) {
-  var endings = Endings(stuck.blueprint, stuck.blueprint.grammar.shortest), meter = Meter(plenty)
-  var ending = endings.of(stuck.site().stack, stuck.tree()) else return ("none", 0)
+  var endings = Endings(stuck.blueprint, stuck.blueprint.grammar.shortest), work = stuck.workspace()
+  var ending = endings.of(stuck.tape.stack, work.tree) else return ("none", 0)
   var text = ""
   loop {
-    token = endings.next_token(edit ending, edit meter)
-    if token == numbered.end_token { return (text, plenty - meter.left) }
+    token = endings.next_token(edit ending, edit work.meter)
+    if token == numbered.end_token { return (text, plenty - work.meter.left) }
     text.push_char(Char(u8(token)))
   }
 }
@@ -33,8 +31,9 @@ test "so a long chain of names costs no more than the one token that it's spelle
 test "a stack that has grown by a state has only a few more stages to measure" {
   stuck = Stuck(sample("S=(S{"1".repeat(300)} S=2"), "(".repeat(100))
   var endings = Endings(stuck.blueprint, stuck.blueprint.grammar.shortest)
-  _ = endings.of(stuck.site().stack - 1, stuck.tree())
+  work = stuck.workspace()
+  _ = endings.of(work.tree.below(stuck.tape.stack, 1), work.tree)
   known = endings.ways.size
-  _ = endings.of(stuck.site().stack, stuck.tree())
+  _ = endings.of(stuck.tape.stack, work.tree)
   expect endings.ways.size == known + 2
 }

@@ -7,10 +7,8 @@
 // But whether a fix works depends only on the few tokens after it. So each run of those is tried
 // just where it first comes, and only at the stops where all but its last token could be read.
 
-import ../meter { Meter, Obstacle }
-import ../search { Draft, Edit, Place, Site }
-import ../stacks { Stacks }
-import ../tape { Tape }
+import ../meter { Obstacle }
+import ../sites { Draft, Edit, Place, Site, Workspace }
 import ./endings { Endings }
 import ./stops { Stops }
 
@@ -49,13 +47,11 @@ pub type Splicer {
 pub fn Splicer.new(
   take stops: Stops,
   site: Site,
-  tape: Tape,
   edit endings: Endings,
-  edit tree: Stacks,
-  edit meter: Meter,
+  edit work: Workspace,
 ) -> Splicer fails Obstacle {
   var splicer = Splicer { stops }
-  if splicer.stops.list_more(site, tape, edit endings, edit tree, edit meter) {
+  if splicer.stops.list_more(site, edit endings, edit work) {
     splicer.runs[Run { shorter: empty_run, token: -1, stand_in: none, is_whole: false }] = Trial {
       stops: [0],
     }
@@ -73,57 +69,54 @@ pub fn Splicer.new(
 pub fn Splicer.next_cost(self) -> Int? { @turns.peek()?.cost }
 
 // Whether a splicer that has tried everything got as far as `max_edits`.
-pub fn Splicer.is_out_of_edits(self) -> Bool {
-  @stops.listed.any(stop => stop.edits + @most_deleted >= @stops.max_edits)
+pub fn Splicer.is_out_of_edits(self, site: Site) -> Bool {
+  @stops.listed.any(stop => stop.edits + @most_deleted >= site.max_edits)
 }
 
 // Takes the next turn. If that finds a fix, it returns it and has no more to try.
 pub fn Splicer.try_next(
   edit self,
   site: Site,
-  tape: Tape,
   edit endings: Endings,
-  edit tree: Stacks,
-  edit meter: Meter,
+  edit work: Workspace,
 ) -> Draft? fails Obstacle {
   turn = @turns.pop(comes_first) else panic("there's a next turn")
   if turn.run == empty_run {
-    @find_runs(turn, site, edit meter)
+    @find_runs(turn, site, edit work)
     return none
   }
 
   Run { shorter, is_whole, .. } = @runs.key_at(turn.run)
   Trial { size, tried, .. } = @runs.value_at(turn.run)
   stop = @runs.value_at(shorter).stops[tried]
-  (branch, at) = (@stops.listed[stop].branch, site.error_at + turn.deleted)
-  meter.spend(1 + branch.pushed.size)
-  if site.reach(branch, at, at + size, edit tree, edit meter) == at + size {
+  (branch, at) = (@stops.listed[stop].branch, site.error_at() + turn.deleted)
+  work.meter.spend(1 + branch.pushed.size)
+  if site.reach(branch, at, at + size, edit work) == at + size {
     if is_whole {
       @turns.clear()
       var edits = @stops.edits_to(stop, site)
-      for index in site.error_at..at { edits.push(Edit { at: index, inserted: none }) }
+      for index in site.error_at()..at { edits.push(Edit { at: index, inserted: none }) }
       return Draft { edits, cost: turn.cost, place: Place { branch, at } }
     }
 
-    @pass(turn.run, stop)
+    @pass(site, turn.run, stop)
   }
 
-  if stop + 1 == @stops.listed.size
-      and @stops.list_more(site, tape, edit endings, edit tree, edit meter) {
-    @pass(empty_run, stop + 1)
+  if stop + 1 == @stops.listed.size and @stops.list_more(site, edit endings, edit work) {
+    @pass(site, empty_run, stop + 1)
   }
 
   @runs.value_at(turn.run).tried += 1
-  @queue(turn.run)
+  @queue(site, turn.run)
   none
 }
 
 // Adds the new runs that begin after a turn's deletions, and queues one more deletion.
-fn Splicer.find_runs(edit self, turn: Turn, site: Site, edit meter: Meter) fails Obstacle {
-  (at, first) = (site.error_at + turn.deleted, @stops.listed[0])
+fn Splicer.find_runs(edit self, turn: Turn, site: Site, edit work: Workspace) fails Obstacle {
+  (at, first) = (site.error_at() + turn.deleted, @stops.listed[0])
   (goal, cost) = (site.goal(at), turn.cost - first.cost)
   @most_deleted = turn.deleted
-  if first.edits + turn.deleted < @stops.max_edits
+  if first.edits + turn.deleted < site.max_edits
       and at < site.input.tokens.size - 1
       and site.prices.deletion(at) is some(price) {
     @turns.push(Turn { ..turn, cost: turn.cost + price, deleted: turn.deleted + 1 }, comes_first)
@@ -131,25 +124,25 @@ fn Splicer.find_runs(edit self, turn: Turn, site: Site, edit meter: Meter) fails
 
   var shorter: Size = empty_run
   for index in at..goal {
-    meter.spend(1)
+    work.meter.spend(1)
     (stand_in, count) = (site.input.stand_in(index), @runs.size)
     run = Run { shorter, token: site.input.tokens[index], stand_in, is_whole: index + 1 == goal }
     shorter =
       @runs.position_or_insert(run, Trial { size: index + 1 - at, deleted: turn.deleted, cost })
-    if shorter == count { @queue(shorter) }
+    if shorter == count { @queue(site, shorter) }
   }
 }
 
 // Records that a run can be read at a stop.
-fn Splicer.pass(edit self, run: Size, stop: Size) {
+fn Splicer.pass(edit self, site: Site, run: Size, stop: Size) {
   edit trial = @runs.value_at(run)
   trial.stops.push(stop)
   waiting = replace(edit trial.waiting, [])
-  for longer in waiting { @queue(longer) }
+  for longer in waiting { @queue(site, longer) }
 }
 
 // Gives a run its next turn, or has it wait until the shorter run has another stop.
-fn Splicer.queue(edit self, run: Size) {
+fn Splicer.queue(edit self, site: Site, run: Size) {
   Trial { deleted, cost, tried, .. } = @runs.value_at(run)
   edit shorter = @runs.value_at(@runs.key_at(run).shorter)
   index = shorter.stops.get(tried) else {
@@ -158,7 +151,7 @@ fn Splicer.queue(edit self, run: Size) {
   }
 
   stop = @stops.listed[index]
-  if stop.edits + deleted <= @stops.max_edits {
+  if stop.edits + deleted <= site.max_edits {
     @turns.push(Turn { cost: stop.cost + cost, deleted, run }, comes_first)
   }
 }

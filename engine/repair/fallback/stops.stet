@@ -2,10 +2,9 @@
 // of its own, and no more of one is spelled than is asked for.
 
 import ../../numbered
-import ../meter { Meter, Obstacle }
-import ../search { Edit, Site }
-import ../stacks { Branch, Stacks }
-import ../tape { Tape }
+import ../meter { Obstacle }
+import ../sites { Edit, Site, Workspace }
+import ../stacks { Branch }
 import ./drops { Drop, Drops }
 import ./endings { Ending, Endings }
 
@@ -25,7 +24,6 @@ type Origin = dropping(Drop) | inserting(Size, Int)
 fn is_cheaper(a: Stop, b: Stop) -> Bool { a.cost < b.cost }
 
 pub type Stops {
-  pub readonly max_edits: Size,
   pub readonly listed: List<Stop> = [],
   drops: Drops,
   waiting: Heap<Stop> = Heap(),
@@ -33,26 +31,20 @@ pub type Stops {
   reached: Set<Branch> = Set(),
 }
 
-pub fn Stops.new(take drops: Drops, max_edits: Size) -> Stops { Stops { max_edits, drops } }
+pub fn Stops.new(take drops: Drops) -> Stops { Stops { drops } }
 
 // Lists the next stop, or returns false if there are no more.
-pub fn Stops.list_more(
-  edit self,
-  site: Site,
-  tape: Tape,
-  edit endings: Endings,
-  edit tree: Stacks,
-  edit meter: Meter,
-) -> Bool fails Obstacle {
-  @insert_more(site, endings, edit tree, edit meter)
+pub fn Stops.list_more(edit self, site: Site, edit endings: Endings, edit work: Workspace) -> Bool
+    fails Obstacle {
+  @insert_more(site, endings, edit work)
   loop {
     stop = if @drops.next_cost() is some(cost)
         and cost < (@waiting.peek()?.cost else Int.max_value()) {
-      meter.spend(1)
-      drop = @drops.next(site, tape)
+      work.meter.spend(1)
+      drop = @drops.next(site)
       (edits, branch) = (drop.edit_count(site), Branch { base: drop.stack })
-      if edits > @max_edits { continue }
-      ending = endings.of(drop.stack, tree) else continue
+      if edits > site.max_edits { continue }
+      ending = endings.of(drop.stack, work.tree) else continue
       Stop { edits, cost, branch, origin: :dropping(drop), ending }
     } else {
       @waiting.pop(is_cheaper) else return false
@@ -67,16 +59,14 @@ pub fn Stops.list_more(
 }
 
 // Queues the stop that's one token on from the last one listed, if that may be inserted.
-fn Stops.insert_more(edit self, site: Site, endings: Endings, edit tree: Stacks, edit meter: Meter)
-    fails Obstacle {
+fn Stops.insert_more(edit self, site: Site, endings: Endings, edit work: Workspace) fails Obstacle {
   edit last = @listed.last() else return
   var ending = last.ending.take() else return
-  if last.edits == @max_edits { return }
-  token = endings.next_token(edit ending, edit meter)
+  if last.edits == site.max_edits { return }
+  token = endings.next_token(edit ending, edit work.meter)
   if token == numbered.end_token { return }
   price = site.prices.insertions[token] else return
-  branch = search.after(last.branch, token, edit tree, edit meter)
-    else panic("the parser accepts an ending")
+  branch = sites.after(last.branch, token, edit work) else panic("the parser accepts an ending")
   (edits, cost) = (last.edits + 1, last.cost + price)
   origin = Origin.inserting(@listed.size - 1, token)
   @waiting.push(Stop { edits, cost, branch, origin, ending }, is_cheaper)
@@ -88,7 +78,7 @@ pub fn Stops.edits_to(self, stop: Size, site: Site) -> List<Edit> {
     match @listed[index].origin {
       :dropping(drop) => return drop.edits(site) + inserted.reversed()
       :inserting(previous, token) => {
-        inserted.push(Edit { at: site.error_at, inserted: token })
+        inserted.push(Edit { at: site.error_at(), inserted: token })
         index = previous
       }
     }

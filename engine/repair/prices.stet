@@ -7,7 +7,11 @@ pub type Cost = Int where 1 <= it <= 1000
 // The tokens `start..end`, which all cost the same to insert.
 pub data Band { start: Int, end: Int, cost: Cost }
 
+// Repair uses the caller's prices, and sometimes also those that `levelled` makes of them.
+pub type Pricing = callers | equal
+
 pub type Prices {
+  pub readonly pricing: Pricing,
   pub readonly usual: Cost,
   // No edit costs less than this.
   pub readonly lowest: Cost,
@@ -24,6 +28,7 @@ pub fn Prices.new(
   usual: Cost,
   take insertions: List<Cost?>,
   take deletions: List<Cost?>,
+  pricing: Pricing = :callers,
 ) -> Prices {
   var bands = List<Band>()
   for token in numbered.first_kind..insertions.size {
@@ -41,7 +46,7 @@ pub fn Prices.new(
     if price is some(cost) { lowest = min(lowest, cost) }
   }
 
-  Prices { usual, lowest, insertions, bands, deletions }
+  Prices { pricing, usual, lowest, insertions, bands, deletions }
 }
 
 pub fn Prices.deletion(self, at: Size) -> Cost? {
@@ -56,7 +61,7 @@ pub fn Prices.are_level(self, costs: [Cost?]) -> Bool {
 // Returns prices that forbid the same edits and make the rest cost 1, or none if that's no change.
 pub fn Prices.levelled(self) -> Prices? {
   if @are_level(@insertions) and @are_level(@deletions) { return none }
-  Prices(1, @insertions.map(at_one), @deletions.map(at_one))
+  Prices(1, @insertions.map(at_one), @deletions.map(at_one), :equal)
 }
 
 fn at_one(price: Cost?) -> Cost? { price.map(_ => 1) }

@@ -3,7 +3,7 @@
 
 import ../inputs { Input }
 import ./meter { Meter, Obstacle }
-import ./prices { Prices }
+import ./prices { Prices, Pricing }
 import ./stacks { Branch, Stacks }
 import ./tape { Tape }
 
@@ -143,3 +143,11 @@ pub fn Fix.beats(self, rival: Fix?) -> Bool {
   other = rival else return true
   @standing() < other.standing()
 }
+
+pub type Method = search | cheapest_ending | shortest_ending
+
+// How a fix was found.
+pub data Finder { pricing: Pricing, method: Method }
+
+// Of fixes that stand alike, one found at the caller's prices wins, and then the earlier method.
+pub fn Finder.tie_order(self) -> (Int, Int) { (Int(@pricing), Int(@method)) }

@@ -1,4 +1,4 @@
-// What the fallback is charged.
+// What the fallback chooses, and what it's charged.
 
 import ../samples { Stuck, plenty, sample }
 import ./prices { Cost }
@@ -8,11 +8,10 @@ data Outcome { edits: Text, steps: Int }
 
 // What's chosen if the exhaustive search has found nothing.
 fn fall_back(stuck: Stuck, max_edits: Size = 100) -> Outcome {
-  var routes = routes_for(stuck.blueprint, [stuck.prices]), work = stuck.workspace()
-  site = stuck.site(max_edits)
-  finding = Finding { site, here: none, earlier: none, is_cut_short: true, obstacle: none }
-  edits = spelled(best_fix([finding], edit routes, edit work)) catch obstacle { "{obstacle}" }
-  Outcome { edits, steps: plenty - work.meter.left }
+  var fallback = Fallback(stuck.blueprint, stuck.prices, none), work = stuck.workspace()
+  (site, finding) = (stuck.site(max_edits), Finding { pricing: :callers, is_cut_short: true })
+  edits = best_edits(site, [finding], edit fallback, edit work).map(spelled)
+  Outcome { edits: edits else "{fallback.obstacle(site)}", steps: plenty - work.meter.left }
 }
 
 fn spelled(edits: [Edit]) -> Text {

@@ -3,8 +3,8 @@
 
 import random
 import ./tests/canonical { Canonical }
+import ./tests/drawing { random_grammar }
 import ./tests/larger
-import ./tests/notation { random_grammar }
 
 // A canonical state's items, without their lookaheads.
 fn core_of(model: Canonical, state: Int) -> List<(Int, Int)> {

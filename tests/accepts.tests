@@ -1,8 +1,10 @@
 import lrparse { Conflicts, EndlessRule, Parser, SyntaxError }
 import random
+import ./drawing { inputs_up_to, random_grammar }
+import ./helpers { outcome }
 import ./language
 import ./larger
-import ./notation { grammar, inputs_up_to, level, outcome, random_grammar }
+import ./notation { grammar, level }
 
 fn accepts(parser: Parser<Char, Int>, text: Str) -> Bool {
   parser.accepts(text.char_list(), c => c)

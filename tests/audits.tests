@@ -3,8 +3,9 @@
 
 import random
 import /lrparse { EndlessRule }
+import ./drawing { random_grammar }
 import ./larger
-import ./notation { grammar, level, random_grammar }
+import ./notation { grammar, level }
 
 test "whatever precedence does, a parser accepts nothing but sentences" (seed: u32) {
   var rng = random.new(seed)

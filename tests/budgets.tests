@@ -3,20 +3,15 @@
 // has them too.
 
 import lrparse { Budget, Edit, Policy }
-import ./notation { grammar, softened }
+import ./helpers { repaired }
+import ./notation { grammar, softened, sums }
 
 // Repairs a sum under each limit from 0 up, and lists the limits at which the outcome changes.
 fn turning_points(text: Str, budget_of: fn(Size) -> Budget) -> Text {
-  parser = grammar("E=E+T E=T T=T*F T=F F=(E) F=n").compile()
+  parser = grammar(sums).compile()
   policy = each(Policy<Char>.plain(), Policy<Char>())
   var outcomes = List.filled_by(400, limit => {
-    result = parser.repair(
-      text.char_list(),
-      c => c,
-      (kind, _) => kind,
-      budget_of(limit),
-      policy,
-    ) catch e {
+    result = repaired(parser, text.char_list(), budget_of(limit), policy) catch e {
       return (limit, "{e.obstacle} at {e.at}")
     }
 
@@ -58,7 +53,7 @@ fn steps_to_skip_junk(text: Str) -> Int? {
   deletion = Edit<Char>.delete(try text.find('?'))
   for max_steps in 0..100 {
     budget = Budget { max_steps, exhaustive_steps: 0 }
-    result = parser.repair(text.char_list(), c => c, (kind, _) => kind, budget) catch _ { continue }
+    result = repaired(parser, text.char_list(), budget) catch _ { continue }
     if result.errors.size == 1 and result.edits == [deletion] { return max_steps }
   }
 

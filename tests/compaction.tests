@@ -1,8 +1,10 @@
 import lrparse { EndlessRule, Grammar }
 import random
 import ./canonical { Canonical }
+import ./drawing { random_grammar }
+import ./helpers { outcome }
 import ./larger
-import ./notation { grammar, inputs_up_to, level, outcome, random_grammar }
+import ./notation { grammar, level }
 
 fn expect_canonical_parses(rules: Grammar<Char, Int>, max_size: Int) {
   parser = rules.compile(:shift_or_first_rule) catch EndlessRule(_) {

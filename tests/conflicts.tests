@@ -3,9 +3,11 @@ import lrparse {
 }
 import random
 import ./canonical { Canonical, Offer }
+import ./drawing { random_grammar }
+import ./helpers { outcome }
 import ./language
 import ./larger
-import ./notation { grammar, level, outcome, random_grammar }
+import ./notation { grammar, level }
 
 fn explained(rules: Grammar<Char, Int>) -> List<Text> {
   rules.conflicts().map(conflict => rules.explain(conflict))
@@ -24,10 +26,10 @@ test "the dangling else needs two ifs" {
 }
 
 test "a conflict says how precedence settles it" {
-  sums = grammar("E=E+E E=E<E E=n", [level(:nonassociative, "<"), level(:left, "+")])
-  expect sums.conflicts().map(conflict => conflict.resolution)
+  operators = grammar("E=E+E E=E<E E=n", [level(:nonassociative, "<"), level(:left, "+")])
+  expect operators.conflicts().map(conflict => conflict.resolution)
     == [:reduce(0), :reduce(0), :shift, :reject]
-  expect explained(sums).map(text => text.lines()[4]).last_items(3) == [
+  expect explained(operators).map(text => text.lines()[4]).last_items(3) == [
     "precedence says to reduce E -> E + E •",
     "precedence says to shift",
     "precedence makes this a syntax error",

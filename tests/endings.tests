@@ -2,24 +2,23 @@
 
 import lrparse { Budget, Edit, EndlessRule, FixedError, Grammar, NotRepaired, Policy }
 import random
-import ./notation { draw, grammar, inputs_up_to, level, random_grammar, randomly_softened }
-import ./repair { edited, random_input }
-
-const hasty = Budget { exhaustive_steps: 0 }
+import ./drawing { draw, inputs_up_to, random_grammar, random_input, randomly_softened }
+import ./helpers { edited, fallback_only, repaired }
+import ./notation { grammar, level }
 
 // An s is SELECT, an f is FROM, an i is a name, a j is JOIN, an l is LEFT and an o is ON.
 test "a left join gets its ON, though the join inside it takes the first" {
   levels = [level(:left, "jl"), level(:left, "o")]
   parser = grammar("Q=s*fS S=i S=(Q) S=SjS S=SjSoi S=SljSoi", levels).compile()
   edits = "oioi".char_list().map(kind => Edit<Char>.insert(9, kind))
-  expect parser.repair("s*filjiji".char_list(), c => c, (kind, _) => kind, hasty).errors
+  expect repaired(parser, "s*filjiji".char_list(), fallback_only).errors
     == [FixedError { at: 9, edits, cost: 4 }]
 }
 
 // Each a goes to the run, so S never gets its last one.
 test "input that no tokens could finish is a dead end at its first error" {
   parser = grammar("S=Ra R=aR R=a", [level(:right, "a")]).compile()
-  expect parser.repair("a?aaa".char_list(), c => c, (kind, _) => kind, hasty) fails NotRepaired {
+  expect repaired(parser, "a?aaa".char_list(), fallback_only) fails NotRepaired {
     at: 1,
     obstacle: :dead_end,
     errors: [],
@@ -54,7 +53,7 @@ test "however conflicts are settled, the fallback finds the cheapest ending ther
           .map(ending => ending.sum(kind => Int(policy.cost_to_insert(kind) else 0)))
           .min()
         else continue
-      result = parser.repair(start, c => c, (kind, _) => kind, hasty, policy)
+      result = repaired(parser, start, fallback_only, policy)
       expect result.errors.sum(error => error.cost) <= cheapest
     }
   }
@@ -69,7 +68,7 @@ test "with nothing forbidden, a dead end is one that no tokens get out of" (seed
     for _ in 0..4 {
       input = random_input(edit rng)
       budget = Budget { max_edits: rng.below(30), exhaustive_steps: rng.below(3) * 100 }
-      _ = parser.repair(input, c => c, (kind, _) => kind, budget) catch e {
+      _ = repaired(parser, input, budget) catch e {
         if e.obstacle != :dead_end { continue }
         start = edited(input[..e.at], e.errors.flat_map(error => error.edits))
         expect not endings.any(ending => parser.accepts(start + ending, c => c))

@@ -1,14 +1,13 @@
 // Chooses repairs by the rules in NOTES.md, by listing every fix and parsing its result afresh. It
 // shares nothing with the search.
 
-import lrparse {
-  Budget, Edit, EndlessRule, FixedError, Grammar, NotRepaired, Parser, Policy, Symbol,
-}
+import lrparse { Budget, Edit, EndlessRule, FixedError, Grammar, Parser, Policy }
 import random
 import ./canonical { Canonical }
+import ./drawing { draw, inputs_up_to, random_grammar, random_input, randomly_softened }
+import ./helpers { edited, fixed_errors, repaired }
 import ./language
-import ./notation { draw, grammar, inputs_up_to, random_grammar, randomly_softened }
-import ./repair { edited, random_input }
+import ./notation { grammar }
 
 // A policy, kept in plain Maps. A cost of 0 forbids an edit.
 data Wishes {
@@ -191,15 +190,13 @@ test "repair chooses the edits that a list of every fix would" (seed: u32) {
     for _ in 0..3 {
       input = random_input(edit rng)
       budget = Budget { max_edits: 3 }
-      found = some(parser.repair(input, c => c, (kind, _) => kind, budget).edits) catch _ { none }
+      found = some(repaired(parser, input, budget).edits) catch _ { none }
       expect found
         == Problem { parser, kinds, input, wishes: Wishes {}, soft }.edits(budget.max_edits)
 
       wishes = random_wishes(edit rng)
       policy = wishes.policy()
-      chosen = some(parser.repair(input, c => c, (kind, _) => kind, budget, policy).edits) catch _ {
-        none
-      }
+      chosen = some(repaired(parser, input, budget, policy).edits) catch _ { none }
 
       expect chosen == Problem { parser, kinds, input, wishes, soft }.edits(budget.max_edits)
     }
@@ -208,8 +205,7 @@ test "repair chooses the edits that a list of every fix would" (seed: u32) {
 
 // The errors that repair fixes, whether or not it gets to the end.
 fn Problem.fixed_errors(self, budget: Budget) -> List<FixedError<Char>> {
-  policy = @wishes.policy()
-  @parser.repair(@input, c => c, (kind, _) => kind, budget, policy).errors catch e { e.errors }
+  fixed_errors(@parser, @input, budget, @wishes.policy())
 }
 
 fn start_of(error: FixedError<Char>) -> Int {
@@ -256,7 +252,7 @@ test "repair keeps to any policy under any budget, and reports each error truly"
       }
 
       policy = wishes.policy()
-      result = parser.repair(input, c => c, (kind, _) => kind, budget, policy) catch e {
+      result = repaired(parser, input, budget, policy) catch e {
         expect e.at == problem.reach(done)
         continue
       }
@@ -360,8 +356,7 @@ test "the fallback ends a cut-off sentence as cheaply as is allowed" (seed: u32)
     cheapest =
       endings.filter(costs => not costs.has(0)).map(costs => costs.sum()).min() else continue
     budget = Budget { exhaustive_steps: 0 }
-    result =
-      rules.compile().repair(start.char_list(), c => c, (kind, _) => kind, budget, wishes.policy())
+    result = repaired(rules.compile(), start.char_list(), budget, wishes.policy())
     expect result.errors.sum(error => error.cost) <= cheapest
   }
 }

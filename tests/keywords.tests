@@ -6,9 +6,10 @@ import lrparse {
 }
 import random
 import ./canonical { Canonical }
+import ./drawing { draw, random_grammar, random_input, randomly_softened }
+import ./helpers { outcome, repaired }
 import ./larger
-import ./notation { draw, grammar, level, outcome, random_grammar, randomly_softened, softened }
-import ./repair { random_input }
+import ./notation { grammar, level, softened }
 
 fn queries(keywords: Str = "o=n b=n k=n") -> Grammar<Char, Int> {
   softened(grammar("Q=sCfR Q=sCfRobn C=n C=C,n R=n R=nn"), keywords)
@@ -121,38 +122,42 @@ test "so it is for long inputs in larger grammars" (seed: u32) {
   }
 }
 
-fn repaired(
+fn repaired_query(
   text: Str,
   policy: Policy<Char> = Policy.plain(),
   budget: Budget = Budget {},
 ) -> Repaired<Char, Char> {
-  queries().compile().repair(text.char_list(), c => c, (kind, _) => kind, budget, policy)
+  repaired(queries().compile(), text.char_list(), budget, policy)
 }
 
 test "repair leaves keywords that stand for names alone" {
-  result = repaired("sofb", budget: Budget { max_edits: 0, max_steps: 0, exhaustive_steps: 0 })
+  result =
+    repaired_query("sofb", budget: Budget { max_edits: 0, max_steps: 0, exhaustive_steps: 0 })
   expect result.tokens == "sofb".char_list() and result.errors == []
 }
 
 test "repair reads keywords before and after an error, and gives them back" {
-  result = repaired("sobfn")
+  result = repaired_query("sobfn")
   expect result.errors == [FixedError<Char> { at: 2, edits: [:insert(2, ',')], cost: 1 }]
   expect result.tokens == "so,bfn".char_list()
 }
 
 test "repair doesn't insert a keyword as a cheap name" {
   budget = Budget { exhaustive_steps: each(0, 100_000) }
-  expect repaired("snfnob", Policy(insert_costs: [('n', 5)]), budget).errors
+  expect repaired_query("snfnob", Policy(insert_costs: [('n', 5)]), budget).errors
     == [FixedError<Char> { at: 6, edits: [:insert(6, 'n')], cost: 5 }]
-  expect repaired("snfnob", Policy(never_insert: ['n']), budget) fails NotRepaired { at: 6, .. }
+  expect repaired_query("snfnob", Policy(never_insert: ['n']), budget) fails NotRepaired {
+    at: 6,
+    ..,
+  }
 }
 
 test "deleting a keyword is priced or forbidden by its own kind" {
-  expect repaired(
+  expect repaired_query(
     "snfnnk",
     each(Policy<Char>(delete_costs: [('n', 4)]), Policy<Char>(never_delete: ['n'])),
   ).errors == [FixedError<Char> { at: 5, edits: [:delete(5)], cost: 1 }]
-  expect repaired(
+  expect repaired_query(
     "snfnnk",
     each(Policy<Char>(delete_costs: [('k', 4)]), Policy<Char>(never_delete: ['k'])),
   ).errors == [FixedError<Char> { at: 5, edits: [:insert(5, 'o'), :insert(5, 'b')], cost: 2 }]
@@ -161,7 +166,7 @@ test "deleting a keyword is priced or forbidden by its own kind" {
 // The o was read as the keyword, and is a name once another ORDER BY is put before it.
 test "looking back can change how a keyword is read" {
   policy = Policy<Char>(insert_costs: [('n', 9)], never_delete: ['o'], look_back: 1)
-  expect repaired("snfno", policy).errors
+  expect repaired_query("snfno", policy).errors
     == [FixedError<Char> { at: 5, edits: [:insert(4, 'o'), :insert(4, 'b')], cost: 2 }]
 }
 
@@ -184,6 +189,6 @@ test "keywords are read rightly as a deep stack grows and shrinks" (seed: u32) {
   // Repair panics if its tape reads a keyword otherwise than its search or a fresh parser does.
   broken = input + "]".char_list() + input
   policy = Policy<Char>(delete_costs: [(']', 2)], look_back: rng.below(80))
-  result = parser.repair(broken, c => c, (kind, _) => kind, policy: policy)
+  result = repaired(parser, broken, policy: policy)
   expect result.errors[0].at == input.size
 }

@@ -2,7 +2,8 @@
 
 import lrparse { Associativity, Grammar, Level, Rule, Symbol }
 import random
-import ./notation { draw, symbol }
+import ./drawing { draw }
+import ./notation { symbol }
 
 const names = "SABCDEFG"
 const kinds = "abcdefghijkl"

@@ -1,19 +1,17 @@
-// Repairs in long lists. An i is a name, an n is a number, and an f is IF.
+// Repairs in long lists.
 
 import lrparse { Budget, Parser, Policy }
 import random
-import ./notation { draw, grammar, softened }
-import ./policy { report }
-
-const statements = `S=i=n; S={L} S=f(i){L}`
-const left = "L= L=LS {statements}"
-const right = "L= L=SL {statements}"
+import ./drawing { draw }
+import ./helpers { fixed_errors, report }
+import ./notation { grammar, left_recursive, right_recursive, softened, statements }
 
 fn good(count: Int) -> Text { "i=n;".repeat(count) }
 
 test "a condition is kept after 100,000 statements" {
   text = good(100_000) + `(i){i=n;}` + good(20)
-  expect report(each(left, right), text, Policy.plain()) == "at 400000: +f400000 costs 1"
+  expect report(each(left_recursive, right_recursive), text, Policy.plain())
+    == "at 400000: +f400000 costs 1"
 }
 
 test "the default budget is enough for 100 typos in a long list" {
@@ -23,7 +21,8 @@ test "the default budget is enough for 100 typos in a long list" {
     "at {at}: +i{at} costs 1"
   })
 
-  expect report(each(left, right), unit.repeat(100), Policy.plain()) == expected.join("; ")
+  expect report(each(left_recursive, right_recursive), unit.repeat(100), Policy.plain())
+    == expected.join("; ")
 }
 
 // The edits that repair makes after this many good statements, indexed from the end of those.
@@ -36,10 +35,7 @@ fn edits_after(
 ) -> List<(Int, Char?)> {
   start = "\{{good(count)}"
   tokens = (start + text).char_list()
-  errors = parser.repair(tokens, c => c, (kind, _) => kind, budget, policy).errors catch e {
-    e.errors
-  }
-
+  errors = fixed_errors(parser, tokens, budget, policy)
   errors.flat_map(error => error.edits).map(change => match change {
     :insert(at, kind) => (at - start.size, some(kind))
     :delete(at) => (at - start.size, none)
@@ -61,10 +57,9 @@ test "the length of a list changes no fix, however few the exhaustive steps" (se
 
 // The typo is fixed near where it is, so the blocks and statements before it are never reached.
 test "nor does depth or length change what the fallback costs" {
-  parser = grammar(each(left, right)).compile()
+  parser = grammar(each(left_recursive, right_recursive)).compile()
   before = each(`{`, `{i=n;`, "i=n;").repeat(each(20, 5000))
   tokens = (before + each("?", "=n;", "i=???", `f({`) + good(3)).char_list()
   budget = Budget { max_edits: 10, max_steps: 500, exhaustive_steps: 0 }
-  errors = parser.repair(tokens, c => c, (kind, _) => kind, budget).errors catch e { e.errors }
-  expect not errors.is_empty()
+  expect not fixed_errors(parser, tokens, budget).is_empty()
 }

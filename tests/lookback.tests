@@ -1,6 +1,6 @@
 import lrparse { Budget, NotRepaired, Policy }
-import ./notation { grammar, level }
-import ./policy { json, report }
+import ./helpers { fallback_only, fallback_with_room, repaired, report }
+import ./notation { grammar, json, level }
 
 fn back(look_back: Size) -> Policy<Char> { Policy(look_back: look_back) }
 
@@ -103,54 +103,56 @@ test "a dangling operator is dropped, however many brackets are open" {
   depth = each(5, 6, 8, 30)
   tokens = "{"(".repeat(depth)}n*".char_list()
   policy = Policy<Char>(never_insert: ['n'], look_back: 1)
-  result = parser.repair(tokens, c => c, (kind, _) => kind, policy: policy)
+  result = repaired(parser, tokens, policy: policy)
   expect result.tokens == "{"(".repeat(depth)}n{")".repeat(depth)}".char_list()
   expect result.errors.map(error => (error.at, error.cost)) == [(depth + 2, depth + 1)]
 
-  expect parser.repair(tokens, c => c, (kind, _) => kind, policy: Policy(never_insert: [
-    'n',
-  ])) fails NotRepaired { obstacle: :dead_end, .. }
+  expect repaired(parser, tokens, policy: Policy(never_insert: ['n'])) fails NotRepaired {
+    obstacle: :dead_end,
+    ..,
+  }
 }
 
-const sums = "L=LE; L= E=E*T E=T T=n T=(E) T=[E]"
-const hasty = Budget { max_edits: 1000, exhaustive_steps: 0 }
+// Statements that are products, with two kinds of bracket.
+const products = "L=LE; L= E=E*T E=T T=n T=(E) T=[E]"
 
 test "so it is in the middle of the input, and with no exhaustive search" {
   policy = Policy<Char>(never_insert: ['n'], never_delete: [';'], look_back: 1)
-  expect report(sums, "((n*;n;n;", policy, hasty) == "at 4: -3 +)4 +)4 costs 3"
+  expect report(products, "((n*;n;n;", policy, fallback_with_room) == "at 4: -3 +)4 +)4 costs 3"
 }
 
 test "a token can be kept between those that are dropped" {
   policy = Policy<Char>(never_insert: ['n', ']'], never_delete: ['n'], look_back: 3)
-  expect report(sums, "(([n*", policy, hasty) == "at 5: -2 -4 +)5 +)5 +;5 costs 5"
+  expect report(products, "(([n*", policy, fallback_with_room) == "at 5: -2 -4 +)5 +)5 +;5 costs 5"
 }
 
 test "a long run is dropped too, if it can be looked back over" {
   text = "n*{"(".repeat(20)}"
   dropped = List.filled_by(21, at => "-{at + 1}").join(" ")
-  expect report(sums, text, Policy(never_insert: ['n'], look_back: 21), hasty)
+  expect report(products, text, Policy(never_insert: ['n'], look_back: 21), fallback_with_room)
     == "at 22: {dropped} +;22 costs 22"
-  expect report(sums, text, Policy(never_insert: ['n'], look_back: 20), hasty) == "dead_end at 22"
+  expect report(products, text, Policy(never_insert: ['n'], look_back: 20), fallback_with_room)
+    == "dead_end at 22"
 }
 
 test "the fallback drops nothing if a fix from the stuck token is nearly as cheap" {
-  expect report(sums, "n;(((", back(3), hasty) == "at 5: +n5 +)5 +)5 +)5 +;5 costs 5"
+  expect report(products, "n;(((", back(3), fallback_with_room)
+    == "at 5: +n5 +)5 +)5 +)5 +;5 costs 5"
 
   policy = Policy<Char>(insert_costs: [('n', 200)], look_back: 3)
-  expect report(sums, "n;(((", policy, hasty) == "at 5: -2 -3 -4 costs 3"
+  expect report(products, "n;(((", policy, fallback_with_room) == "at 5: -2 -3 -4 costs 3"
 }
 
 test "the fallback chooses what to drop among the last eight tokens, and no more" {
   policy = Policy<Char>(never_insert: ['n', ']'], never_delete: ['n'], look_back: 20)
-  budget = Budget { exhaustive_steps: 0 }
-  expect report(sums, "[n*(((((", policy, budget) == "at 8: -0 -2 -3 -4 -5 -6 -7 +;8 costs 8"
-  expect report(sums, "[n*((((((", policy, budget) == "dead_end at 9"
+  expect report(products, "[n*(((((", policy, fallback_only)
+    == "at 8: -0 -2 -3 -4 -5 -6 -7 +;8 costs 8"
+  expect report(products, "[n*((((((", policy, fallback_only) == "dead_end at 9"
 }
 
 test "a drop wins only if it saves over 100 times the usual cost" {
-  budget = Budget { exhaustive_steps: 0 }
-  expect report(sums, "n;(((", Policy(insert_costs: [('n', 99)], look_back: 3), budget)
+  expect report(products, "n;(((", Policy(insert_costs: [('n', 99)], look_back: 3), fallback_only)
     == "at 5: +n5 +)5 +)5 +)5 +;5 costs 103"
-  expect report(sums, "n;(((", Policy(insert_costs: [('n', 100)], look_back: 3), budget)
+  expect report(products, "n;(((", Policy(insert_costs: [('n', 100)], look_back: 3), fallback_only)
     == "at 5: -2 -3 -4 costs 3"
 }

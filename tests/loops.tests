@@ -1,11 +1,11 @@
 // Works out from their definitions which rules are unused, and which names could make a parser
 // hang.
 
-import lrparse { EndlessRule, Grammar, Rule, Symbol }
+import lrparse { EndlessRule, Grammar, Rule }
 import random
+import ./drawing { random_grammar }
 import ./language
 import ./larger
-import ./notation { random_grammar }
 
 fn names_in(rule: Rule<Char, Int>) -> List<Text> {
   rule.symbols.filter_map(symbol => if symbol is :rule(name) { some(name) } else { none })

@@ -1,5 +1,6 @@
 import lrparse { Children, SyntaxError }
-import ./notation { grammar, level, outcome }
+import ./helpers { outcome }
+import ./notation { grammar, level }
 
 // Puts brackets around each operator's operands.
 fn bracketed(text: Str) -> Text {

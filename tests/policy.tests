@@ -1,27 +1,6 @@
-import lrparse { Budget, FixedError, InvalidCost, Policy }
-import ./notation { grammar }
-
-// An s is a string, and an n is a number.
-pub const json = `V=s V=n V={} V={M} V=[] V=[L] M=s:V M=M,s:V L=V L=L,V`
-
-// Describes each error, as in "at 1: +a0 -1 costs 2" for inserting an a at 0 and deleting token 1.
-pub fn report(rules: Str, text: Str, policy: Policy<Char>, budget: Budget = Budget {}) -> Text {
-  parser = grammar(rules).compile()
-  result = parser.repair(text.char_list(), c => c, (kind, _) => kind, budget, policy) catch e {
-    return (e.errors.map(describe) + ["{e.obstacle} at {e.at}"]).join("; ")
-  }
-
-  result.errors.map(describe).join("; ")
-}
-
-fn describe(error: FixedError<Char>) -> Text {
-  edits = error.edits.map(change => match change {
-    :insert(at, kind) => "+{kind}{at}"
-    :delete(at) => "-{at}"
-  })
-
-  "at {error.at}: {edits.join(" ")} costs {error.cost}"
-}
+import lrparse { Budget, InvalidCost, Policy }
+import ./helpers { fallback_only, repaired, report }
+import ./notation { grammar, json }
 
 test "a cost is from 1 to 1,000" {
   bad = each(0, -1, 1001, Int.max_value())
@@ -93,10 +72,9 @@ test "the fallback closes what's open by the cheapest ending that's allowed" {
 
 test "a rule or an ending may have any number of forbidden tokens" {
   policy = Policy<Char>(never_insert: ['s'])
-  hasty = Budget { exhaustive_steps: 0 }
-  expect report("S=ssssssss S=a", "", policy, hasty) == "at 0: +a0 costs 1"
-  expect report("S=ssssssss", "", policy, hasty) == "dead_end at 0"
-  expect report("S=(Ss S=a", "(".repeat(20) + "s".repeat(20), policy, hasty)
+  expect report("S=ssssssss S=a", "", policy, fallback_only) == "at 0: +a0 costs 1"
+  expect report("S=ssssssss", "", policy, fallback_only) == "dead_end at 0"
+  expect report("S=(Ss S=a", "(".repeat(20) + "s".repeat(20), policy, fallback_only)
     == "at 20: +a20 costs 1"
 }
 
@@ -104,7 +82,6 @@ test "valid input needs no edit to be allowed" {
   kinds = `sn{}[]:,`.char_list()
   nothing = Budget { max_edits: 0, max_steps: 0, exhaustive_steps: 0 }
   policy = Policy<Char>(never_insert: kinds, never_delete: kinds)
-  result =
-    grammar(json).compile().repair(['[', 'n', ']'], c => c, (kind, _) => kind, nothing, policy)
+  result = repaired(grammar(json).compile(), ['[', 'n', ']'], nothing, policy)
   expect result.tokens == ['[', 'n', ']'] and result.edits.is_empty() and result.errors.is_empty()
 }

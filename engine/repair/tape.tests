@@ -1,10 +1,10 @@
 import ../recognizer { Recognizer }
 import ../samples { Stuck, sample }
 
-const sums = "E=T+E E=T T=(E) T=1"
+const right_sums = "E=T+E E=T T=(E) T=1"
 
 test "wherever it goes, the stack is that of a fresh reading" (memory: u8, stops: List<u8>) {
-  stuck = Stuck(sample(sums), "1+(1+1+((1)+1))+1?")
+  stuck = Stuck(sample(right_sums), "1+(1+1+((1)+1))+1?")
   var tree = Stacks(stuck.tables), tape = Tape(memory)
   tape.read_on(edit tree, stuck.input, stuck.input.tokens.size)
   earliest = max(stuck.at - Int(memory), 0)
@@ -26,7 +26,7 @@ test "wherever it goes, the stack is that of a fresh reading" (memory: u8, stops
 }
 
 test "it can go back to the end of an edit, and no further" {
-  stuck = Stuck(sample(sums), "1+?1+1?")
+  stuck = Stuck(sample(right_sums), "1+?1+1?")
   var tree = Stacks(stuck.tables), tape = Tape(100)
   tape.read_on(edit tree, stuck.input, stuck.input.tokens.size)
   tape.make_edit(edit tree, none)

@@ -1,32 +1,8 @@
-// A short way to write grammars in tests. Every symbol is one character: a capital letter is a
-// name, and anything else is a token.
+// Random grammars and inputs, in the notation of notation.stet.
 
-import lrparse { Associativity, Children, Grammar, Level, Parser, Rule, SoftKeyword, Symbol }
+import lrparse { Associativity, Grammar, Level, SoftKeyword }
 import random
-
-// Reads rules such as "S=(S)S S=", whose first name is the start. A rule's label is its index.
-pub fn grammar(rules: Str, take precedence: List<Level<Char, Int>> = []) -> Grammar<Char, Int> {
-  var list = List<Rule<Char, Int>>()
-  for rule in rules.words() {
-    list.push(Rule(rule[..1], rule[2..].char_list().map(symbol), list.size))
-  }
-
-  Grammar { start: rules[..1], rules: list, precedence }
-}
-
-// Gives a grammar soft keywords such as "o=n b=n", in which o and b each stand for n.
-pub fn softened(rules: Grammar<Char, Int>, keywords: Str) -> Grammar<Char, Int> {
-  soft_keywords = keywords.words().map(word => SoftKeyword(Char(word[0]), Char(word[2])))
-  Grammar { ..rules, soft_keywords }
-}
-
-pub fn symbol(letter: Char) -> Symbol<Char> {
-  if letter is 'A'..='Z' { :rule("{letter}") } else { :token(letter) }
-}
-
-pub fn level(associativity: Associativity, tokens: Str, labels: [Int] = []) -> Level<Char, Int> {
-  Level { associativity, tokens: tokens.char_list(), labels }
-}
+import ./notation { grammar }
 
 // Returns a small grammar over the tokens a, b and c. Half of these have precedence. Half put the
 // same few names in several contexts, which is where merging states goes wrong.
@@ -103,18 +79,6 @@ pub fn inputs_up_to(size: Int) -> List<List<Char>> {
   inputs
 }
 
-// Returns the parse tree, as in "0(1(n)+1(n))", or where the error is and what was expected.
-pub fn outcome(parser: Parser<Char, Int>, input: [Char]) -> Text {
-  parser.parse(input, c => c, show) catch e {
-    "error at {e.at}: {e.expected}{if e.could_end { " or the end" } else { "" }}"
-  }
-}
-
-fn show(label: Int, edit children: Children<Char, Text>) -> Text {
-  var text = "{label}("
-  for at in 0..children.size {
-    text.add(if children.is_token(at) { "{children.token(at)}" } else { children.value(at) })
-  }
-
-  text + ")"
+pub fn random_input(edit rng: random.Rng) -> List<Char> {
+  List.filled_by(rng.below(9), _ => Char("aabbcc?"[rng.below(7)]))
 }

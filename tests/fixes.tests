@@ -1,162 +1,14 @@
-// Chooses repairs by the rules in NOTES.md, by listing every fix and parsing its result afresh. It
-// shares nothing with the search.
+// Compares repair with the slow model in fix_model.tests, on random grammars, inputs and policies.
 
-import lrparse { Budget, Edit, EndlessRule, FixedError, Grammar, Parser, Policy }
+import lrparse { Budget, Edit, EndlessRule, FixedError, Grammar }
 import random
 import ./canonical { Canonical }
 import ./drawing { draw, inputs_up_to, random_grammar, random_input, randomly_softened }
+import ./fix_model { Draft, Problem, end_of, start_of }
 import ./helpers { edited, fixed_errors, repaired }
 import ./language
 import ./notation { grammar }
-
-// A policy, kept in plain Maps. A cost of 0 forbids an edit.
-data Wishes {
-  usual: Int = 1,
-  inserting: Map<Char, Int> = Map(),
-  deleting: Map<Char, Int> = Map(),
-  look_back: Int = 0,
-}
-
-fn random_wishes(edit rng: random.Rng) -> Wishes {
-  var wishes = Wishes { usual: 1 + rng.below(3), look_back: rng.below(6) }
-  for kind in "abc?".chars {
-    if rng.chance(0.5) { wishes.inserting[kind] = rng.below(5) }
-    if rng.chance(0.5) { wishes.deleting[kind] = rng.below(5) }
-  }
-
-  wishes
-}
-
-fn Wishes.policy(self) -> Policy<Char> {
-  Policy(
-    @usual,
-    priced(@inserting),
-    priced(@deleting),
-    forbidden(@inserting),
-    forbidden(@deleting),
-    @look_back,
-  )
-}
-
-fn priced(costs: Map<Char, Int>) -> List<(Char, Int)> {
-  costs.map((kind, cost) => (kind, cost)).filter(pair => pair.1 > 0)
-}
-
-fn forbidden(costs: Map<Char, Int>) -> List<Char> { costs.keys().filter(kind => costs[kind] == 0) }
-
-fn Wishes.cost(self, input: [Char], change: Edit<Char>) -> Int {
-  match change {
-    :insert(_, kind) => @inserting.get(kind) else @usual
-    :delete(at) => @deleting.get(input[at]) else @usual
-  }
-}
-
-// `kinds` are in the order that the rules mention them, and `soft` has the soft keywords.
-data Problem {
-  parser: read Parser<Char, Int>,
-  kinds: List<Char>,
-  input: [Char],
-  wishes: Wishes,
-  soft: List<Char> = [],
-}
-
-// All the edits so far, the index of the first token after them, and that of the error being fixed.
-data Draft { edits: List<Edit<Char>>, resume_at: Int, error_at: Int = 0 }
-
-// The index in the input where the parser gets stuck after these edits, or one past the end if it
-// accepts. It's less than `resume_at` if the parser doesn't get through the edits.
-fn Problem.reach(self, draft: Draft) -> Int {
-  tokens = edited(@input, draft.edits)
-  @parser.check(tokens, c => c) catch error {
-    return if error.at < tokens.size - (@input.size - draft.resume_at) {
-      -1
-    } else {
-      @input.size - (tokens.size - error.at)
-    }
-  }
-
-  @input.size + 1
-}
-
-fn Problem.has_worked(self, draft: Draft) -> Bool {
-  reach = @reach(draft)
-  start = max(draft.resume_at, draft.error_at)
-  reach >= start + 3 or reach > @input.size or start < reach == @input.size
-}
-
-// A syntax error lists just the kinds that would be read as themselves, and no rule has a !.
-fn Problem.can_come_as_itself(self, draft: Draft, at: Int, kind: Char) -> Bool {
-  if not @soft.has(kind) { return true }
-  @parser.check(edited(@input[..at], draft.edits) + ['!'], c => c) catch error {
-    return error.expected.has(kind)
-  }
-
-  panic("a ! can't be read")
-}
-
-// Each way to make one more edit, at most `gap` tokens after the last.
-// A fix that has worked only gets insertions at its end.
-fn Problem.longer(self, draft: Draft, gap: Int) -> List<Draft> {
-  var insertions = List<Draft>(), deletions = List<Draft>()
-  stuck_at = min(@reach(draft), @input.size)
-  for at in draft.resume_at..=min(draft.resume_at + gap, stuck_at) {
-    for kind in @kinds.filter(each => @can_come_as_itself(draft, at, each)) {
-      insertions.push(Draft {
-        ..draft,
-        edits: draft.edits + [Edit<Char>.insert(at, kind)],
-        resume_at: at,
-      })
-    }
-
-    if @has_worked(draft) { break }
-    if at < @input.size {
-      deletions.push(Draft {
-        ..draft,
-        edits: draft.edits + [Edit<Char>.delete(at)],
-        resume_at: at + 1,
-      })
-    }
-  }
-
-  (insertions + deletions).filter(
-    each => each.edits.all(change => @wishes.cost(@input, change) > 0)
-  )
-}
-
-// These inputs are short, so any later error is within 50 tokens.
-fn Problem.rank(self, fix: Draft) -> Int {
-  cost = fix.edits.sum(change => @wishes.cost(@input, change))
-  if @reach(fix) <= @input.size { cost + @wishes.usual } else { cost }
-}
-
-fn Problem.tie_breaker(self, change: Edit<Char>) -> (Int, Int, Int) {
-  match change {
-    :insert(at, kind) => (0, at, @kinds.find(kind) else panic("only these kinds are inserted"))
-    :delete(at) => (1, at, 0)
-  }
-}
-
-fn Problem.edits(self, max_edits: Int) -> List<Edit<Char>>? {
-  var done = Draft { edits: [], resume_at: 0 }
-  while @reach(done) <= @input.size {
-    error_at = @reach(done)
-    var fixes = List<Draft>()
-    for start in reverse max(done.resume_at, error_at - @wishes.look_back)..error_at + 1 {
-      var drafts: List<Draft> = [Draft { edits: done.edits, resume_at: start, error_at }]
-      for count in 0..max_edits - done.edits.size {
-        drafts = drafts.flat_map(draft => @longer(draft, if count == 0 { 0 } else { 2 }))
-        fixes.append(drafts.filter(draft => @has_worked(draft)))
-      }
-    }
-
-    done = try fixes.min_by(fix => {
-      ties = fix.edits[done.edits.size..].map(change => @tie_breaker(change))
-      (@rank(fix), -@reach(fix), error_at - ties[0].1, ties)
-    })
-  }
-
-  done.edits
-}
+import ./wishes { Wishes, random_wishes, steep_wishes }
 
 // Sentences that begin alike, so that a fix can seem to work for a while.
 fn look_alikes(edit rng: random.Rng) -> Text {
@@ -203,22 +55,8 @@ test "repair chooses the edits that a list of every fix would" (seed: u32) {
   }
 }
 
-// The errors that repair fixes, whether or not it gets to the end.
 fn Problem.fixed_errors(self, budget: Budget) -> List<FixedError<Char>> {
   fixed_errors(@parser, @input, budget, @wishes.policy())
-}
-
-fn start_of(error: FixedError<Char>) -> Int {
-  match error.edits[0] {
-    :insert(at, _) | :delete(at) => at
-  }
-}
-
-fn end_of(error: FixedError<Char>) -> Int {
-  match error.edits[error.edits.size - 1] {
-    :insert(at, _) => at
-    :delete(at) => at + 1
-  }
 }
 
 test "repair keeps to any policy under any budget, and reports each error truly" (seed: u32) {
@@ -271,35 +109,6 @@ test "repair keeps to any policy under any budget, and reports each error truly"
 fn Problem.first_standing(self, budget: Budget) -> (Int, Int)? {
   errors = @fixed_errors(budget)
   @standing(try errors.first())
-}
-
-fn Problem.standing(self, error: FixedError<Char>) -> (Int, Int) {
-  fix = Draft { edits: error.edits, resume_at: end_of(error) }
-  (@rank(fix), -@reach(fix))
-}
-
-// Forbids the same edits and looks back as far, but gives every other edit this cost.
-fn Wishes.levelled(self, cost: Int) -> Wishes {
-  Wishes {
-    usual: cost,
-    inserting: @inserting.filter((_, each) => each == 0),
-    deleting: @deleting.filter((_, each) => each == 0),
-    look_back: @look_back,
-  }
-}
-
-// Makes some of the edits far dearer than the rest.
-fn steep_wishes(edit rng: random.Rng) -> Wishes {
-  var wishes = random_wishes(edit rng)
-  for _, edit cost in wishes.inserting {
-    cost *= if rng.chance(0.3) { 200 } else { 1 }
-  }
-
-  for _, edit cost in wishes.deleting {
-    cost *= if rng.chance(0.5) { 200 } else { 1 }
-  }
-
-  wishes
 }
 
 test "prices never make a fix worse than equal ones would, however few the exhaustive steps" (
@@ -359,27 +168,6 @@ test "the fallback ends a cut-off sentence as cheaply as is allowed" (seed: u32)
     result = repaired(rules.compile(), start.char_list(), budget, wishes.policy())
     expect result.errors.sum(error => error.cost) <= cheapest
   }
-}
-
-// Each way to drop some of the tokens that may be looked back over, with at most two kept in a row.
-fn Problem.drops(self, error_at: Int) -> List<List<Edit<Char>>> {
-  var drops: List<List<Int>> = [[]]
-  for at in max(error_at - @wishes.look_back, 0)..error_at {
-    drops = drops.filter(each => at - (each.last() else at) <= 2) + drops.map(each => each + [at])
-  }
-
-  drops.map(each => each.map(at => Edit<Char>.delete(at)))
-}
-
-fn Problem.inserts_as_written(self, edits: [Edit<Char>]) -> Bool {
-  for count, change in edits {
-    :insert(at, kind) = change else continue
-    if not @can_come_as_itself(Draft { edits: edits[..count], resume_at: at }, at, kind) {
-      return false
-    }
-  }
-
-  true
 }
 
 test "an error is fixed if dropping tokens and closing what's open fits the policy" (seed: u32) {

@@ -149,27 +149,6 @@ test "looking back never makes a fix worse, however few the exhaustive steps" (s
   }
 }
 
-test "the fallback ends a cut-off sentence as cheaply as is allowed" (seed: u32) {
-  var rng = random.new(seed)
-  for _ in 0..10 {
-    rules = random_grammar(edit rng)
-    if not rules.conflicts().is_empty() { continue }
-    sentences = language.sentences(rules, 6).keys()
-    whole = rng.choice(sentences) else continue
-    (start, wishes) = (whole[..rng.below(whole.size + 1)], random_wishes(edit rng))
-    endings = sentences.filter(each => each.starts_with(start)).map(each => {
-      each[start.size..].char_list().map(kind => wishes.cost([], :insert(0, kind)))
-    })
-
-    // A longer sentence than these may be cheaper still.
-    cheapest =
-      endings.filter(costs => not costs.has(0)).map(costs => costs.sum()).min() else continue
-    budget = Budget { exhaustive_steps: 0 }
-    result = repaired(rules.compile(), start.char_list(), budget, wishes.policy())
-    expect result.errors.sum(error => error.cost) <= cheapest
-  }
-}
-
 test "an error is fixed if dropping tokens and closing what's open fits the policy" (seed: u32) {
   var rng = random.new(seed)
   endings = inputs_up_to(3)

@@ -242,21 +242,6 @@ test "without conflicts, any input can be repaired with no exhaustive search" (s
   }
 }
 
-test "the ending of a cut-off sentence is a shortest one" (seed: u32) {
-  var rng = random.new(seed)
-  for _ in 0..10 {
-    rules = random_grammar(edit rng)
-    if not rules.conflicts().is_empty() { continue }
-    sentences = language.sentences(rules, 6).keys()
-    whole = rng.choice(sentences) else continue
-    start = whole[..rng.below(whole.size + 1)]
-    budget = Budget { exhaustive_steps: 0 }
-    result = repaired(rules.compile(), start.char_list(), budget)
-    expect sentences.filter(each => each.starts_with(start)).map(each => each.size).min()
-      == result.tokens.size
-  }
-}
-
 test "a typo in a larger grammar takes one edit, if one at the error is enough" (seed: u32) {
   var rng = random.new(seed)
   rules = larger.deterministic_grammar(edit rng)

@@ -65,7 +65,7 @@ test "the tables of small grammars act as the canonical ones do, in every state"
   for _ in 0..5 { expect_canonical_tables(random_grammar(edit rng)) }
 }
 
-test "so do those of larger grammars" (seed: u32) {
+test "the tables of larger grammars act as the canonical ones do, in every state" (seed: u32) {
   var rng = random.new(seed)
   expect_canonical_tables(larger.any_grammar(edit rng))
   expect_canonical_tables(larger.deterministic_grammar(edit rng))

@@ -6,12 +6,12 @@ test "a name that derives itself is a loop" {
   expect find(sample("S=SS S=")) == 'S'
 }
 
-test "so is left recursion behind an empty name" {
+test "left recursion behind an empty name is a loop" {
   expect find(sample("S=AS1 S=2 A=")) == 'S'
   expect find(sample("S=T1 S=2 T=AS A= A=3")) == 'T'
 }
 
-test "ordinary recursion isn't, and nor is a rule that's never used" {
+test "neither ordinary recursion nor a rule that's never used is a loop" {
   expect find(sample("S=S1 S=")) is none
   expect find(sample("S=A1S S= A=")) is none
   expect find(sample("S=SS S=1")) is none

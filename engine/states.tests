@@ -10,7 +10,7 @@ test "an LALR(1) grammar needs no more states than it has cores" {
   expect extra_states("S=L=R S=R L=*R L=1 R=L") == 0
 }
 
-test "nor does a conflict that's the same in every context" {
+test "a conflict that's the same in every context needs no extra states" {
   expect extra_states("E=E+E E=E*E E=(E) E=1") == 0
 }
 

@@ -221,7 +221,7 @@ fn closure(rules: [Rule<Char, Int>], facts: Facts, kernel: [Item]) -> List<Item>
   items.sorted_by(item => (item.rule, item.dot, Int(item.lookahead)))
 }
 
-test "it has the textbook's ten states for S = C C, and one for the end" {
+test "the canonical model has the textbook's ten states for S = C C, and one for the end" {
   rules: List<Rule<Char, Int>> = [
     Rule { name: "S", symbols: [:rule("C"), :rule("C")], label: 0 },
     Rule { name: "C", symbols: [:token('c'), :rule("C")], label: 1 },

@@ -32,7 +32,7 @@ test "trees and errors are those of the canonical parser" (seed: u32) {
   for _ in 0..5 { expect_canonical_parses(random_grammar(edit rng), 5) }
 }
 
-test "so are those of long inputs, with and without typos, in larger grammars" (seed: u32) {
+test "long inputs in larger grammars get the canonical parser's trees and errors" (seed: u32) {
   var rng = random.new(seed)
   for rules in [larger.deterministic_grammar(edit rng), larger.any_grammar(edit rng)] {
     parser = rules.compile(:shift_or_first_rule) catch EndlessRule(_) { continue }
@@ -51,7 +51,7 @@ test "a conflict that precedence settles in one context doesn't leak into anothe
   expect_canonical_parses(rules, 5)
 }
 
-test "nor does a nonassociative error" {
+test "a nonassociative error in one context doesn't leak into another" {
   rules = grammar("S=aAa S=bAb A=a A=aa", [level(:nonassociative, "a")])
   expect outcome(rules.compile(), "baab".char_list()) == "1(b3(aa)b)"
   expect_canonical_parses(rules, 5)

@@ -161,7 +161,9 @@ test "conflicts are the canonical automaton's, and each has a shortest example" 
   for _ in 0..5 { expect_canonical_conflicts(random_grammar(edit rng)) }
 }
 
-test "so are the conflicts of larger grammars" (seed: u32) {
+test "larger grammars have the canonical automaton's conflicts, with shortest examples" (
+  seed: u32,
+) {
   var rng = random.new(seed)
   expect_canonical_conflicts(larger.any_grammar(edit rng))
 }

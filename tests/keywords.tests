@@ -107,7 +107,9 @@ test "trees and errors are the canonical parser's, and one more keyword breaks n
   }
 }
 
-test "so it is for long inputs in larger grammars" (seed: u32) {
+test "soft keywords in long inputs of larger grammars are read as the canonical parser would" (
+  seed: u32,
+) {
   var rng = random.new(seed)
   for strict in [larger.deterministic_grammar(edit rng), larger.any_grammar(edit rng)] {
     rules = randomly_softened(edit rng, strict, "abcdefghijkl")

@@ -56,7 +56,7 @@ test "the length of a list changes no fix, however few the exhaustive steps" (se
 }
 
 // The typo is fixed near where it is, so the blocks and statements before it are never reached.
-test "nor does depth or length change what the fallback costs" {
+test "neither the depth nor the length of the input changes what the fallback costs" {
   parser = grammar(each(left_recursive, right_recursive)).compile()
   before = each(`{`, `{i=n;`, "i=n;").repeat(each(20, 5000))
   tokens = (before + each("?", "=n;", "i=???", `f({`) + good(3)).char_list()

@@ -9,7 +9,7 @@ test "a missing first bracket is put back" {
   expect report(json, `s:n,s:n}`, back(1)) == `at 1: +{0 costs 1`
 }
 
-test "that's so even if there's no fix at the error" {
+test "looking back finds a fix even if there's none at the error" {
   expect report(json, `s:n,s:n}`, back(1), Budget { max_edits: 1 }) == `at 1: +{0 costs 1`
   expect report(json, `s:n,s:n}`, Policy(never_delete: [':'], look_back: 1)) == `at 1: +{0 costs 1`
   expect report(json, `s:n,s:n}`, back(1), Budget { max_edits: 0 }) == "out_of_edits at 1"
@@ -21,7 +21,7 @@ test "a fix begins no further back than the policy allows" {
   expect report(rules, "axxxdddd", back(3)) == "at 4: +b4 -4 -5 -6 -7 costs 5"
 }
 
-test "nor before the end of the previous fix" {
+test "a fix never begins before the end of the previous one" {
   expect report("S=axxxb S=cxxxdddd", "?axxxdddd", back(9))
     == "at 0: -0 costs 1; at 5: +c1 -1 costs 2"
   expect report("S=axxxb S=cxxxdddd", "a?xxxdddd", back(9))
@@ -45,7 +45,7 @@ test "the three tokens that show a fix has worked are counted from the stuck tok
   expect report("S=xxx S=axxxyyy", "xxxyyy?", back(3)) == "at 3: +a0 costs 1; at 6: -6 costs 1"
 }
 
-test "a fix's edits are still at most two tokens apart" {
+test "a fix that looks back has its edits at most two tokens apart" {
   expect report("S=xx S=axxbyyy", "xxyyy", back(9)) == "at 2: +a0 +b2 costs 2"
   expect report("S=xxx S=axxxbyyy", "xxxyyy", back(9)) == "at 3: -3 -4 -5 costs 3"
 }
@@ -116,7 +116,7 @@ test "a dangling operator is dropped, however many brackets are open" {
 // Statements that are products, with two kinds of bracket.
 const products = "L=LE; L= E=E*T E=T T=n T=(E) T=[E]"
 
-test "so it is in the middle of the input, and with no exhaustive search" {
+test "the fallback drops a dangling operator in the middle of the input" {
   policy = Policy<Char>(never_insert: ['n'], never_delete: [';'], look_back: 1)
   expect report(products, "((n*;n;n;", policy, fallback_with_room) == "at 4: -3 +)4 +)4 costs 3"
 }
@@ -126,7 +126,7 @@ test "a token can be kept between those that are dropped" {
   expect report(products, "(([n*", policy, fallback_with_room) == "at 5: -2 -4 +)5 +)5 +;5 costs 5"
 }
 
-test "a long run is dropped too, if it can be looked back over" {
+test "the fallback drops a long run of tokens, if it can be looked back over" {
   text = "n*{"(".repeat(20)}"
   dropped = List.filled_by(21, at => "-{at + 1}").join(" ")
   expect report(products, text, Policy(never_insert: ['n'], look_back: 21), fallback_with_room)

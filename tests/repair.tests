@@ -34,7 +34,7 @@ test "two edits are made at once if one would only lead to another error" {
 }
 
 // Inserting the a alone gets past the xs, but then all the ds would have to go.
-test "that's so even if the first of them would have worked alone" {
+test "two edits are made at once to avoid another error, even if the first would work alone" {
   expect repaired_text("S=axxxb S=acxxxddd", "xxxddd") == "acxxxddd"
   expect repaired_text("S=axxxb S=acxxxddd", "xxxddd", Budget { max_edits: 2 }) == "acxxxddd"
 }
@@ -45,7 +45,7 @@ test "a fix has worked once three more tokens can be read" {
   expect repaired_text("S=axxxb S=cdfxxxeee", "xxxeee") == "axxxb"
 }
 
-test "or once the last token can be, but not by deleting it" {
+test "a fix has worked once the last token can be read, but not by deleting it" {
   expect repaired_text("S=axbbb S=cdfx", "x") == "axbbb"
   expect repaired_text("S=bbb S=cdfx", "x") == "cdfx"
 }
@@ -63,7 +63,7 @@ test "a tie goes to an insertion, and to the kind that the rules mention first" 
 }
 
 // Once the ? has gone, either deleting the a or inserting a b would do.
-test "so does a tie between later edits, even if the deletion could be made sooner" {
+test "a tie between later edits goes to an insertion, even if the deletion could be made sooner" {
   expect repaired_text("S=xc S=xabc", "?xac") == "xabc"
 }
 
@@ -143,7 +143,7 @@ test "the exhaustive search leaves half of the steps for the fallback" {
   expect 2 * needed - 100 <= least_steps(text, Size.largest()) <= 2 * needed + 100
 }
 
-test "it does so even if the grammar has no tokens to insert" {
+test "steps are left for the fallback even if the grammar has no tokens to insert" {
   expect repaired_text("S=", "?".repeat(200), Budget { max_edits: 200, max_steps: 5000 }) == ""
 }
 
@@ -180,7 +180,7 @@ test "a deeply nested input that's cut off is closed" {
   }
 }
 
-test "brackets are closed in the middle of the input too" {
+test "brackets that are left open in the middle of the input are closed" {
   rules = "L=LE; L= {sums}"
   expect repaired_text(rules, "{"(".repeat(30)}n;n;n;") == "{"(".repeat(30)}n{")".repeat(30)};n;n;"
 }

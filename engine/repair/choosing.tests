@@ -47,7 +47,7 @@ test "a forbidden token is avoided, however dear the other ending is" {
   expect fall_back(Stuck(sample("S=(1 S=(222"), "(", [('1', none), ('2', 1000)])).edits == "222"
 }
 
-test "if no ending is allowed, it still closes and skips what it can" {
+test "if no ending is allowed, the fallback still closes and skips what it can" {
   grammar = sample("S=A; A=(A) A=1")
   expect fall_back(Stuck(grammar, "(((??;", [(';', none)])).edits == "1)))xx"
   expect fall_back(Stuck(grammar, "(((", [(';', none)])).edits == "dead_end"

@@ -3,7 +3,7 @@ import ../samples { Stuck, sample }
 
 const right_sums = "E=T+E E=T T=(E) T=1"
 
-test "wherever it goes, the stack is that of a fresh reading" (memory: u8, stops: List<u8>) {
+test "wherever the tape goes, its stack is that of a fresh reading" (memory: u8, stops: List<u8>) {
   stuck = Stuck(sample(right_sums), "1+(1+1+((1)+1))+1?")
   var tree = Stacks(stuck.tables), tape = Tape(memory)
   tape.read_on(edit tree, stuck.input, stuck.input.tokens.size)
@@ -25,7 +25,7 @@ test "wherever it goes, the stack is that of a fresh reading" (memory: u8, stops
   }
 }
 
-test "it can go back to the end of an edit, and no further" {
+test "the tape can go back to the end of an edit, and no further" {
   stuck = Stuck(sample(right_sums), "1+?1+1?")
   var tree = Stacks(stuck.tables), tape = Tape(100)
   tape.read_on(edit tree, stuck.input, stuck.input.tokens.size)

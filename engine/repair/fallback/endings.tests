@@ -20,7 +20,7 @@ test "spelling an ending costs two steps for each token, and finding it costs no
   expect spelled(Stuck(sample("S=(L) L=1L L="), "({"1".repeat(each(1, 1000))}")) == (")", 2 * 2)
 }
 
-test "so a long chain of names costs no more than the one token that it's spelled as" {
+test "an ending through a long chain of names costs no more steps than its one token" {
   var rules =
     List<Production>.filled_by(500, at => Production { name: 65 + at, symbols: [66 + at] })
   rules.push(Production { name: 565, symbols: ['1'] })

@@ -1,25 +1,14 @@
 // Repairs awkward inputs at two lengths, and checks that the time grows only with the length.
 
 import random
-import /lrparse { Budget, Edit, FixedError, Grammar, Parser, Policy, Rule, SoftKeyword, Symbol }
+import /lrparse { Budget, Edit, FixedError, Parser, Policy, Rule }
+import /tests/notation { grammar, left_recursive, right_recursive, softened, statements }
+import ./support/letters { repaired, unlimited }
+import ./support/timing
 
 // The long input is 16 times the short one, so quadratic work would take 16 times as long for each
 // token.
 const max_slowdown = 5
-
-// An i is a name, an n is a number, an f is IF, and a capital letter is one of the grammar's names.
-const statements = `S=i=n; S={L} S=f(i){L}`
-const left = "L= L=LS {statements}"
-const right = "L= L=SL {statements}"
-
-fn grammar(text: Str) -> Grammar<Char, Int> {
-  rules = text.words().map(rule => Rule<Char, Int>(rule[..1], rule[2..].char_list().map(symbol), 0))
-  Grammar { start: text[..1], rules }
-}
-
-fn symbol(letter: Char) -> Symbol<Char> {
-  if letter is 'A'..='Z' { :rule("{letter}") } else { :token(letter) }
-}
 
 // After `start`, the input has `head` over and over, then `middle`, then `tail` as often, and then
 // as many tokens of `junk`.
@@ -36,41 +25,25 @@ data Trial {
 
 fn Trial.errors(self, count: Int) -> List<FixedError<Char>> {
   text = @start + @head.repeat(count) + @middle + @tail.repeat(count) + @junk.first_bytes(count)
-  budget = Budget {
-    max_edits: Size.largest(),
-    max_steps: Size.largest(),
-    exhaustive_steps: @exhaustive_steps,
-  }
-
-  @parser.repair(text.bytes, byte => Char(byte), (kind, _) => u8(Int(kind)), budget, @policy).errors
+  budget = Budget { ..unlimited, exhaustive_steps: @exhaustive_steps }
+  repaired(@parser, text, budget, @policy).errors
 }
 
 fn Trial.time(self, count: Int, runs: Int) -> Duration {
-  start = Clock.monotonic()
-  for _ in 0..runs {
-    _ = @errors(count) catch e { e.errors }
-  }
-
-  Clock.monotonic() - start
+  timing.time(() => {
+    for _ in 0..runs {
+      _ = @errors(count) catch e { e.errors }
+    }
+  })
 }
 
-data TooSlow { input: Text }
-
-// A busy machine can slow any one run, so the two are timed side by side up to five times.
 fn Trial.expect_linear(self, count: Int) {
   input = "{@start} {@head.last_bytes(24)}... {@middle} {@tail}..."
-  for _ in 0..5 {
-    usual = @time(count / 16, 16)
-    taken = @time(count, 1)
-    Console.print("{input}: {taken.ms()} ms, against {usual.ms()} ms")
-    if taken <= usual * max_slowdown { return }
-  }
-
-  fail TooSlow { input }
+  timing.expect_linear(input, max_slowdown, () => @time(count / 16, 16), () => @time(count, 1))
 }
 
 fn typos_in_a_right_recursive_list() {
-  trial = Trial { parser: grammar(right).compile(), head: "i=n;".repeat(20) + "=n;" }
+  trial = Trial { parser: grammar(right_recursive).compile(), head: "i=n;".repeat(20) + "=n;" }
   trial.expect_linear(32_000)
   expected = List.filled_by(32_000, index => {
     at = (index + 1) * trial.head.size - 3
@@ -86,7 +59,7 @@ fn typos_in_a_right_recursive_list() {
 fn tokens_that_end_a_list() {
   for list in ["L= L=LS", "L= L=SL", "L=S L=SL"] {
     rules = grammar("{list} {statements} S=[L] S=(Lk")
-    parser = Grammar { ..rules, soft_keywords: [SoftKeyword('k', stands_for: 'i')] }.compile()
+    parser = softened(rules, "k=i").compile()
     Trial { parser, head: "i=n;i=n;]" }.expect_linear(16_000)
     Trial { parser, head: "i=n;k=;" }.expect_linear(16_000)
 
@@ -102,7 +75,12 @@ fn tokens_that_end_a_list() {
 }
 
 fn stray_tokens_in_open_blocks() {
-  trial = Trial { parser: grammar(left).compile(), head: `{i=n;?i=n;`, exhaustive_steps: 0 }
+  trial = Trial {
+    parser: grammar(left_recursive).compile(),
+    head: `{i=n;?i=n;`,
+    exhaustive_steps: 0,
+  }
+
   trial.expect_linear(32_000)
   var expected = List.filled_by(32_000, index => {
     FixedError<Char> { at: 10 * index + 5, edits: [:delete(10 * index + 5)], cost: 1 }
@@ -114,7 +92,7 @@ fn stray_tokens_in_open_blocks() {
 }
 
 fn open_blocks_and_then_junk() {
-  trial = Trial { parser: grammar(left).compile(), head: `{`, middle: "i=n;", tail: "?" }
+  trial = Trial { parser: grammar(left_recursive).compile(), head: `{`, middle: "i=n;", tail: "?" }
   trial.expect_linear(32_000)
   if trial.errors(32_000).map(error => error.cost) != [64_000] {
     panic("the junk wasn't swapped for closers")
@@ -125,7 +103,7 @@ fn open_blocks_and_then_junk() {
 // alike.
 fn open_blocks_and_then_varied_junk() {
   letters = "ABCDEFGHIJKLMNOPQRSTUV"
-  var rules = grammar(left), rng = random.new(1)
+  var rules = grammar(left_recursive), rng = random.new(1)
   for letter in letters.chars {
     rules.rules.push(Rule("S", [:token(letter), :token(';')], 0))
   }
@@ -153,7 +131,7 @@ fn draw(edit rng: random.Rng, count: Int) -> Text {
 
 // Any few pieces over and over make a long list, a deep nest, a run of junk, or all three.
 fn drawn_inputs() {
-  parsers = [grammar(left).compile(), grammar(right).compile()]
+  parsers = [grammar(left_recursive).compile(), grammar(right_recursive).compile()]
   policies = [
     Policy<Char>.plain(),
     Policy<Char>(insert_costs: [('}', 2)], delete_costs: [('?', 5), ('{', 3)]),

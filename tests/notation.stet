@@ -5,6 +5,8 @@ import lrparse { Associativity, Grammar, Level, Rule, SoftKeyword, Symbol }
 
 // Reads rules such as "S=(S)S S=", whose first name is the start. A rule's label is its index.
 pub fn grammar(rules: Str, take precedence: List<Level<Char, Int>> = []) -> Grammar<Char, Int> {
+  require is_rule(rules) and rules.words().all(is_rule)
+
   var list = List<Rule<Char, Int>>()
   for rule in rules.words() {
     list.push(Rule(rule[..1], rule[2..].char_list().map(symbol), list.size))
@@ -13,8 +15,12 @@ pub fn grammar(rules: Str, take precedence: List<Level<Char, Int>> = []) -> Gram
   Grammar { start: rules[..1], rules: list, precedence }
 }
 
+fn is_rule(text: Str) -> Bool { text.size >= 2 and text[0] is 'A'..='Z' and text[1] == '=' }
+
 // Gives a grammar soft keywords such as "o=n b=n", in which o and b each stand for n.
 pub fn softened(rules: Grammar<Char, Int>, keywords: Str) -> Grammar<Char, Int> {
+  require keywords.words().all(word => word.size == 3 and word[1] == '=')
+
   soft_keywords = keywords.words().map(word => SoftKeyword(Char(word[0]), Char(word[2])))
   Grammar { ..rules, soft_keywords }
 }
